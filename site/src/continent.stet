@@ -1,0 +1,98 @@
+// A continent is a raft of blocks that the mantle drags around the rim. Positions are in meters
+// east of the top of the planet.
+import ./block { Block, BlockId }
+import ./mesh { Sector, sectors }
+
+pub const sector_width = 160_000
+pub const circumference = sectors * sector_width
+
+pub type Position = Int where 0 <= it < circumference
+
+pub fn wrap(meters: Int) -> Position { meters.floor_mod(circumference) }
+
+// How far the top of the mantle moves east in one step, in each sector.
+pub type Currents = List<Int> where it.size == sectors
+
+// Its blocks run from west to east.
+pub data Continent { west: Position, blocks: List<Block> } where blocks.size > 0
+
+pub fn span(blocks: [Block]) -> Int { blocks.sum(each => Int(each.width)) }
+
+pub fn Continent.width(self) -> Int { span(@blocks) }
+pub fn Continent.middle(self) -> Position { wrap(@west + @width() / 2) }
+pub fn Continent.ids(self) -> List<BlockId> { @blocks.map(each => each.id) }
+pub fn Continent.covers(self, position: Position) -> Bool { wrap(position - @west) < @width() }
+
+// The current under the middle of each block.
+pub fn Continent.drags(self, currents: Currents) -> List<Int> {
+  claim result.size == @blocks.size
+  claim every k in 0..@blocks.size {
+    result[k] == currents[wrap(@west + span(@blocks[..k]) + @blocks[k].width / 2) / sector_width]
+  }
+
+  var drags = List<Int>(), edge: Int = @west
+  for each in @blocks {
+    drags.push(currents[wrap(edge + each.width / 2) / sector_width])
+    edge += each.width
+  }
+
+  drags
+}
+
+// A rigid raft moves at the mean speed of the currents under it, since their drags then cancel.
+pub fn Continent.speed(self, currents: Currents) -> Int { @drags(currents).sum() / @blocks.size }
+
+// The tension at a seam is the force with which the currents hold back the blocks to its west, as
+// the raft carries them along. Seam k is on the west side of block k.
+pub spec fn pull_at(drags: [Int], seam: Int) -> Int {
+  require 0 <= seam < drags.size
+
+  seam * drags.sum() / drags.size - drags[..seam].sum()
+}
+
+// The tension at each seam. It's negative where the continent is squeezed.
+pub fn Continent.pulls(self, currents: Currents) -> List<Int> {
+  claim result.size == @blocks.size
+  claim every seam in 0..@blocks.size { result[seam] == pull_at(@drags(currents), seam) }
+
+  drags = @drags(currents)
+  total = drags.sum()
+  var pulls = List<Int>(), to_the_west = 0
+  for seam, drag in drags {
+    pulls.push(seam * total / drags.size - to_the_west)
+    to_the_west += drag
+  }
+
+  pulls
+}
+
+// Carries the continent for one step, and stretches or squeezes it about its middle.
+pub fn Continent.drift(edit self, currents: Currents) {
+  claim @ids() == old @ids()
+
+  (speed, pulls, width_before) = (@speed(currents), @pulls(currents), @width())
+  for k in 0..@blocks.size {
+    // The east coast is free, so nothing pulls there.
+    @blocks[k].creep((pulls[k] + (pulls.get(k + 1) else 0)) / 2)
+  }
+
+  @west = wrap(@west + speed - (@width() - width_before) / 2)
+}
+
+// A collision scars this many blocks on each side.
+const scar_reach = 5
+
+// The continent that's made when this one runs into its neighbor to the east.
+pub fn Continent.joined_to(self, neighbor: Continent) -> Continent {
+  claim result.ids() == @ids() + neighbor.ids()
+
+  var blocks = @blocks + neighbor.blocks
+  for k in 0..blocks.size {
+    distance = max(k - @blocks.size, @blocks.size - 1 - k)
+    blocks[k].scar = max(blocks[k].scar, block.fresh_scar * (scar_reach - distance) / scar_reach)
+  }
+
+  // The smaller of the two gives way more.
+  overlap = @width() - wrap(neighbor.west - @west)
+  Continent { west: wrap(@west - overlap * neighbor.blocks.size / blocks.size), blocks }
+}

@@ -1,0 +1,19 @@
+// Continents and currents for tests to use.
+import ./block { Block }
+import ./continent { Continent, Currents, sector_width }
+import ./mesh { Sector, sectors }
+
+// Each of its blocks covers one sector.
+pub fn raft(west: Sector, first_id: Int, size: Size) -> Continent {
+  Continent {
+    west: west * sector_width,
+    blocks: List.filled_by(size, k => Block { id: first_id + k }),
+  }
+}
+
+pub fn steady(speed: Int) -> Currents { List.filled(sectors, speed) }
+
+// Currents that run away from a sector's west side, or toward it if the speed is negative.
+pub fn parting_at(sector: Sector, speed: Int) -> Currents {
+  List.filled_by(sectors, k => if k < sector { -speed } else { speed })
+}
