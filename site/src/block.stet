@@ -32,6 +32,13 @@ pub fn Block.thickness(self) -> Int {
   rock / @width
 }
 
+// The tension that the block can bear, in the units of a continent's pulls.
+pub fn Block.strength(self) -> Int {
+  claim result >= 25_000
+
+  @thickness() * (2 * fresh_scar - @scar) / fresh_scar
+}
+
 // Stretches the block a little, or squeezes it if the pull is negative. Left alone, it slowly
 // slumps back to its usual shape.
 pub fn Block.creep(edit self, pull: Int) {

@@ -24,14 +24,23 @@ pub fn Continent.ids(self) -> List<BlockId> { @blocks.map(each => each.id) }
 pub fn Continent.covers(self, position: Position) -> Bool { wrap(position - @west) < @width() }
 
 // The current under the middle of each block.
-pub fn Continent.drags(self, currents: Currents) -> List<Int> {
+pub spec fn Continent.currents_under(self, currents: Currents) -> [Int] {
   claim result.size == @blocks.size
-  claim every k in 0..@blocks.size {
-    result[k] == currents[wrap(@west + span(@blocks[..k]) + @blocks[k].width / 2) / sector_width]
-  }
+
+  range_list(0, @blocks.size).map(k => {
+    middle = @west + @blocks[..k].sum(each => Int(each.width)) + @blocks[k].width / 2
+    currents[middle.floor_mod(circumference) / sector_width]
+  })
+}
+
+fn Continent.drags(self, currents: Currents) -> List<Int> {
+  claim result == @currents_under(currents)
 
   var drags = List<Int>(), edge: Int = @west
-  for each in @blocks {
+  for k, each in @blocks {
+    invariant edge == @west + @blocks[..k].sum(other => Int(other.width))
+    invariant drags == @currents_under(currents)[..k]
+
     drags.push(currents[wrap(edge + each.width / 2) / sector_width])
     edge += each.width
   }
@@ -50,10 +59,18 @@ pub spec fn pull_at(drags: [Int], seam: Int) -> Int {
   seam * drags.sum() / drags.size - drags[..seam].sum()
 }
 
+pub proof fn even_drags_pull_nothing(drags: [Int], speed: Int, seam: Int) {
+  require 0 <= seam < drags.size
+  require every drag in drags { drag == speed }
+  claim pull_at(drags, seam) == 0
+
+  prove every n in 0..=drags.size { drags[..n].sum() == n * speed }
+}
+
 // The tension at each seam. It's negative where the continent is squeezed.
 pub fn Continent.pulls(self, currents: Currents) -> List<Int> {
   claim result.size == @blocks.size
-  claim every seam in 0..@blocks.size { result[seam] == pull_at(@drags(currents), seam) }
+  claim every seam in 0..@blocks.size { result[seam] == pull_at(@currents_under(currents), seam) }
 
   drags = @drags(currents)
   total = drags.sum()
@@ -64,6 +81,60 @@ pub fn Continent.pulls(self, currents: Currents) -> List<Int> {
   }
 
   pulls
+}
+
+// How strong the crust is, as a percentage of its usual strength.
+pub type Toughness = Int where 25 <= it <= 300
+
+// The tension that a seam can bear. Crust that's thin or scarred is weaker.
+pub fn Continent.strength(self, seam: Int, toughness: Toughness) -> Int {
+  require 0 < seam < @blocks.size
+  claim result > 0
+
+  min(@blocks[seam - 1].strength(), @blocks[seam].strength()) * toughness / 100
+}
+
+// The seam that's pulled furthest past its strength, if any is.
+pub fn Continent.failing_seam(self, currents: Currents, toughness: Toughness) -> Int? {
+  claim if result is some(seam) { @is_overloaded(seam, currents, toughness) }
+  claim if result is none {
+    every seam in 1..@blocks.size { not @is_overloaded(seam, currents, toughness) }
+  }
+
+  pulls = @pulls(currents)
+  var worst: Int? = none, most = 0
+  for seam in 1..@blocks.size {
+    invariant if worst is some(found) { most > 0 and @is_overloaded(found, currents, toughness) }
+    invariant if worst is none {
+      most == 0 and every k in 1..seam { not @is_overloaded(k, currents, toughness) }
+    }
+
+    excess = pulls[seam] - @strength(seam, toughness)
+    if excess > most { (worst, most) = (seam, excess) }
+  }
+
+  worst
+}
+
+pub spec fn Continent.is_overloaded(
+  self,
+  seam: Int,
+  currents: Currents,
+  toughness: Toughness,
+) -> Bool {
+  0 < seam < @blocks.size and pull_at(@currents_under(currents), seam) > @strength(seam, toughness)
+}
+
+// The two continents on either side of a seam, each lying where its blocks already were.
+pub fn Continent.split_at(self, seam: Int) -> (Continent, Continent) {
+  require 0 < seam < @blocks.size
+  claim result.0.blocks + result.1.blocks == @blocks
+
+  (western, eastern) = (@blocks[..seam], @blocks[seam..])
+  (
+    Continent { west: @west, blocks: western },
+    Continent { west: wrap(@west + span(western)), blocks: eastern },
+  )
 }
 
 // Carries the continent for one step, and stretches or squeezes it about its middle.

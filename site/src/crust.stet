@@ -1,0 +1,106 @@
+// All the continental crust: the continents on the planet, and the tray of spare blocks that pupils
+// make new ones from. Other modules can only change it through these methods.
+import ./block { Block, BlockId, supply }
+import ./continent { Continent, Currents, Position, Toughness }
+
+pub type Crust { pub readonly continents: List<Continent>, pub readonly tray: List<BlockId> }
+  // Each block of the supply is in exactly one place, so no crust is ever made or lost.
+  claim every id in 0..supply { times_afloat(@continents, id) + times_in(@tray, id) == 1 }
+
+spec fn times_in(ids: [BlockId], id: Int) -> Int { ids.count(each => each == id) }
+
+spec fn times_afloat(continents: [Continent], id: Int) -> Int {
+  continents.sum(land => times_in(land.ids(), id))
+}
+
+pub fn Crust.new() -> Crust {
+  Crust { continents: [], tray: List.filled_by(supply, id => id) }
+}
+
+pub fn Crust.blocks_afloat(self) -> Int { @continents.sum(land => land.blocks.size) }
+
+// Makes a continent from the first blocks in the tray.
+pub fn Crust.drop(edit self, west: Position, size: Int) {
+  require 0 < size <= @tray.size
+  claim @tray == (old @tray)[size..]
+  claim @continents.size == old @continents.size + 1
+  claim every k, land in old @continents { @continents[k] == land }
+
+  @continents.push(Continent { west, blocks: @tray[..size].map(id => Block { id }) })
+  @tray.remove_range(0, size)
+}
+
+// Puts a whole continent back in the tray.
+pub fn Crust.lift(edit self, index: Int) {
+  require 0 <= index < @continents.size
+  claim @tray == old @tray + (old @continents)[index].ids()
+  claim @continents == (old @continents).without(index)
+
+  @tray.append(@continents.remove(index).ids())
+}
+
+pub fn Crust.drift(edit self, currents: Currents) {
+  // Drifting and piling up never take a continent apart.
+  claim @continents.size == old @continents.size and @tray == old @tray
+  claim every k, land in old @continents { @continents[k].ids() == land.ids() }
+
+  for k in 0..@continents.size { @continents[k].drift(currents) }
+}
+
+// Splits a continent if the currents pull harder than its strength, and returns the seam that tore.
+// The western part keeps its place in the list, and the eastern part goes at the end.
+pub fn Crust.rift(edit self, index: Int, currents: Currents, toughness: Toughness) -> Int? {
+  require 0 <= index < @continents.size
+  spec whole = (old @continents)[index]
+  claim if result is some(seam) { whole.is_overloaded(seam, currents, toughness) }
+  claim if result is some(seam) {
+    @continents
+      == (old @continents).with_item_at(index, whole.split_at(seam).0) + [whole.split_at(seam).1]
+  }
+
+  claim if result is none {
+    @continents == old @continents
+      and every seam in 1..whole.blocks.size { not whole.is_overloaded(seam, currents, toughness) }
+  }
+
+  claim @tray == old @tray
+
+  // A continent that's only being carried along never tears, however fast it goes.
+  claim if currents.all(speed => speed == currents[0]) { result is none }
+
+  torn = try @continents[index].failing_seam(currents, toughness)
+  prove if currents.all(speed => speed == currents[0]) {
+    continent.pull_at(whole.currents_under(currents), torn) == 0
+  } by {
+    continent.even_drags_pull_nothing(whole.currents_under(currents), currents[0], torn)
+  }
+
+  (western, eastern) = @continents[index].split_at(torn)
+  @continents[index] = western
+  @continents.push(eastern)
+  torn
+}
+
+// Makes one continent of two that have met.
+pub fn Crust.weld(edit self, western: Int, eastern: Int) {
+  require 0 <= western < @continents.size and 0 <= eastern < @continents.size
+  require western != eastern
+  spec before = old @continents
+  claim @continents
+    == before.with_item_at(western, before[western].joined_to(before[eastern])).without(eastern)
+  claim @tray == old @tray
+
+  @continents[western] = @continents[western].joined_to(@continents[eastern])
+  @continents.remove(eastern)
+}
+
+// A continent that has run into another, and that other, which lies to its east.
+pub fn Crust.find_collision(self) -> (Int, Int)? {
+  for western, land in @continents {
+    for eastern, other in @continents {
+      if western != eastern and land.covers(other.west) { return (western, eastern) }
+    }
+  }
+
+  none
+}

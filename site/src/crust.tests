@@ -1,0 +1,43 @@
+import ./continent { sector_width }
+import ./rafts { parting_at, raft, steady }
+
+fn with_rafts(rafts: [(Int, Int)]) -> Crust {
+  var crust = Crust.new()
+  for (sector, size) in rafts { crust.drop(sector * sector_width, size) }
+  crust
+}
+
+test "continents come out of the tray, and go back to it" {
+  var crust = with_rafts([(8, 4), (50, 3)])
+  expect crust.continents == [raft(8, 0, 4), raft(50, 4, 3)]
+  expect crust.blocks_afloat() == 7 and crust.tray.size == 153
+
+  crust.lift(0)
+  expect crust.continents == [raft(50, 4, 3)] and crust.tray[153..] == [0, 1, 2, 3]
+}
+
+test "a continent bears a pull that equals its strength, and tears at a greater one" {
+  var crust = with_rafts([(8, 4)])
+  just_borne = crust.continents[0].strength(2, 100) / 2
+  expect crust.rift(0, parting_at(10, just_borne), 100) is none
+  expect crust.rift(0, parting_at(10, just_borne + 1), 101) is none
+  expect crust.rift(0, parting_at(10, just_borne + 1), 100) == 2
+  expect crust.continents == [raft(8, 0, 2), raft(10, 2, 2)]
+}
+
+test "squeezing never tears a continent" {
+  var crust = with_rafts([(8, 4)])
+  expect crust.rift(0, parting_at(10, -1_000_000), 25) is none
+}
+
+test "continents that touch haven't collided until they overlap" {
+  var crust = with_rafts([(10, 2), (8, 2)])
+  expect crust.find_collision() is none
+  crust.drift(steady(5000))
+  expect crust.find_collision() is none
+  crust.drift(parting_at(10, -100))
+  expect crust.find_collision() == some((1, 0))
+
+  crust.weld(1, 0)
+  expect crust.continents.map(land => land.ids()) == [[2, 3, 0, 1]]
+}
