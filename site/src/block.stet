@@ -34,9 +34,9 @@ pub fn Block.thickness(self) -> Int {
 
 // The tension that the block can bear, in the units of a continent's pulls.
 pub fn Block.strength(self) -> Int {
-  claim result >= 25_000
+  claim result >= 5000
 
-  @thickness() * (2 * fresh_scar - @scar) / fresh_scar
+  @thickness() * (2 * fresh_scar - @scar) / (5 * fresh_scar)
 }
 
 // Stretches the block a little, or squeezes it if the pull is negative. Left alone, it slowly
@@ -44,7 +44,7 @@ pub fn Block.strength(self) -> Int {
 pub fn Block.creep(edit self, pull: Int) {
   claim @id == old @id
 
-  yielded = pull * (fresh_scar + 5 * @scar) / (fresh_scar * 600)
+  yielded = pull * (fresh_scar + 5 * @scar) / (fresh_scar * 250)
   slumped = (usual_width - @width) / 700
   @width = (@width + yielded + slumped).clamp(narrowest, widest)
   @scar = max(@scar - 1, 0)

@@ -23,6 +23,13 @@ pub fn Continent.middle(self) -> Position { wrap(@west + @width() / 2) }
 pub fn Continent.ids(self) -> List<BlockId> { @blocks.map(each => each.id) }
 pub fn Continent.covers(self, position: Position) -> Bool { wrap(position - @west) < @width() }
 
+// The sectors whose middles it covers.
+pub fn Continent.sectors_under(self) -> List<Sector> {
+  first = (@west - sector_width / 2).ceil_div(sector_width)
+  end = (@west + @width() - sector_width / 2).ceil_div(sector_width)
+  List.filled_by(end - first, k => (first + k) % sectors)
+}
+
 // The current under the middle of each block.
 pub spec fn Continent.currents_under(self, currents: Currents) -> [Int] {
   claim result.size == @blocks.size
@@ -125,15 +132,19 @@ pub spec fn Continent.is_overloaded(
   0 < seam < @blocks.size and pull_at(@currents_under(currents), seam) > @strength(seam, toughness)
 }
 
-// The two continents on either side of a seam, each lying where its blocks already were.
+// Each side of a tear springs back this far. Without that gap, crust that's still stretching would
+// close the rift as soon as it opened.
+const recoil = 30_000
+
+// The two continents on either side of a seam.
 pub fn Continent.split_at(self, seam: Int) -> (Continent, Continent) {
   require 0 < seam < @blocks.size
   claim result.0.blocks + result.1.blocks == @blocks
 
   (western, eastern) = (@blocks[..seam], @blocks[seam..])
   (
-    Continent { west: @west, blocks: western },
-    Continent { west: wrap(@west + span(western)), blocks: eastern },
+    Continent { west: wrap(@west - recoil), blocks: western },
+    Continent { west: wrap(@west + span(western) + recoil), blocks: eastern },
   )
 }
 

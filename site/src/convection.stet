@@ -5,7 +5,7 @@ import ./heat { Heat, Units, units_per_degree }
 import ./mesh { Layer, Place, Sector, cell, cell_area, layers, sector_angle, sectors }
 
 // The rock's thermal diffusivity, in square radii a second.
-const diffusivity = 4.0e-5
+const diffusivity = 6.0e-5
 
 // Transport is unstable if much more of a cell than this crosses one of its sides at a time.
 const largest_share = 0.6

@@ -17,14 +17,14 @@ fn radius_of(heat: Heat, units: Units?) -> F64 {
 
 test "a warm blob rises, and gets no hotter on the way" {
   var heat = with_blob(200_000)
-  stir(edit heat, 60)
+  stir(edit heat, 11)
   expect radius_of(heat, heat.cells.max()) > 0.84
   expect heat.cells.all(units => 97_000 < units < 203_000)
 }
 
 test "a cool blob sinks" {
   var heat = with_blob(10_000)
-  stir(edit heat, 60)
+  stir(edit heat, 11)
   expect radius_of(heat, heat.cells.min()) < 0.66
 }
 

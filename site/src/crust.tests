@@ -22,7 +22,10 @@ test "a continent bears a pull that equals its strength, and tears at a greater 
   expect crust.rift(0, parting_at(10, just_borne), 100) is none
   expect crust.rift(0, parting_at(10, just_borne + 1), 101) is none
   expect crust.rift(0, parting_at(10, just_borne + 1), 100) == 2
-  expect crust.continents == [raft(8, 0, 2), raft(10, 2, 2)]
+  expect crust.continents == [
+    Continent { ..raft(8, 0, 2), west: 1_250_000 },
+    Continent { ..raft(10, 2, 2), west: 1_630_000 },
+  ]
 }
 
 test "squeezing never tears a continent" {

@@ -1,0 +1,163 @@
+// The whole planet. The mantle drags the crust, and the crust blankets and brakes the mantle.
+import math { tau }
+import ./birth
+import ./continent { Continent, Currents, Position, Toughness, circumference, sector_width }
+import ./convection
+import ./crust { Crust }
+import ./flow { Flow }
+import ./heat { Heat }
+import ./mesh { Place, sectors }
+
+pub const steps_per_second = 60
+pub const steps_per_million_years = 10
+const step_seconds = 1.0 / F64(steps_per_second)
+
+// Turns radians a second into meters a step.
+const current_scale = F64(circumference) / tau * step_seconds
+
+// The units of heat that radioactivity gives each cell at each step.
+const decay = 8
+
+// A continent of the usual thickness lets out this share of the heat that the sea floor would.
+const blanket_leak = 0.03
+
+// The stress between a continent and the mantle, for each radian a second that one slips past the
+// other.
+const grip = 70.0
+
+// A new continent has this many blocks.
+pub const continent_size = 16
+
+// What a class can experiment with.
+pub data Settings { core_degrees: Int = 4000, toughness: Toughness = 100, blankets: Bool = true }
+
+// Both kinds of event have the two continents as they were while they were apart.
+pub type EventKind = collision | rift
+pub data Event { kind: EventKind, western: Continent, eastern: Continent, step: Int }
+
+pub type Planet {
+  pub readonly heat: Heat,
+  pub readonly crust: Crust,
+  pub readonly flow: Flow,
+  pub readonly currents: Currents = List.filled(sectors, 0),
+  pub readonly steps: Int = 0,
+  braking: List<F64>,
+}
+
+// It begins with one large continent and three small ones.
+pub fn Planet.new(seed: Int) -> Planet {
+  var crust = Crust.new()
+  crust.drop(232 * sector_width, 3 * continent_size)
+  for sector in [70, 96, 176] { crust.drop(sector * sector_width, continent_size) }
+  Planet.with_crust(seed, crust)
+}
+
+// The mantle is brought to the boil under a crust that's held still, and then the ledger opens.
+fn Planet.with_crust(seed: Int, take crust: Crust) -> Planet {
+  (heat, braking) = (birth.young_mantle(seed), List.filled(sectors, 0.0))
+  var planet = Planet { flow: Flow.new(heat.cells, braking), heat, crust, braking }
+  for _ in 0..100 {
+    planet.update_flow()
+    planet.move_heat(Settings {}, 0.1)
+  }
+
+  planet.heat = Heat.new(planet.heat.cells)
+  planet.take_grip()
+  planet
+}
+
+pub fn Planet.step(edit self, settings: Settings) -> List<Event> {
+  @steps += 1
+  @update_flow()
+  @move_heat(settings, step_seconds)
+  @heat.add_decay(decay)
+
+  rifts = @open_rifts(settings.toughness)
+  @crust.drift(@currents)
+  rifts + @weld_collisions()
+}
+
+fn Planet.update_flow(edit self) {
+  @flow = Flow.new(@heat.cells, @braking)
+  @currents = currents_of(@flow)
+  @brake_mantle()
+}
+
+// Lets the braking catch up with a new continent, which unbraked currents would tear at once.
+fn Planet.take_grip(edit self) {
+  for _ in 0..20 { @update_flow() }
+}
+
+fn currents_of(flow: Flow) -> Currents {
+  List.filled_by(sectors, sector => {
+    speed = (flow.surface_speed(sector) + flow.surface_speed(mesh.east_of(sector))) / 2.0
+    (speed * current_scale).round().to_int() else panic("the flow isn't finite")
+  })
+}
+
+fn Planet.move_heat(edit self, settings: Settings, seconds: F64) {
+  exposure = @exposure(settings)
+  convection.circulate(edit @heat, @flow, seconds)
+  convection.warm_from_core(edit @heat, settings.core_degrees, seconds)
+  convection.cool_to_space(edit @heat, exposure, seconds)
+}
+
+// How freely each sector loses heat, where bare sea floor is 1.0. Thicker crust is a better
+// blanket.
+pub fn Planet.exposure(self, settings: Settings) -> List<F64> {
+  var exposure = List.filled(sectors, 1.0)
+  if not settings.blankets { return exposure }
+
+  for land in @crust.continents {
+    leak = blanket_leak * F64(land.width()) / F64(land.blocks.size * sector_width)
+    for sector in land.sectors_under() { exposure[sector] = leak }
+  }
+
+  exposure
+}
+
+// A continent resists rock that slides beneath it, which turns cold slabs down at its coasts. The
+// stress and the flow depend on each other, so each step moves the stress part of the way.
+fn Planet.brake_mantle(edit self) {
+  var wanted = List.filled(sectors, 0.0)
+  for land in @crust.continents {
+    speed = land.speed(@currents)
+    for sector in land.sectors_under() {
+      stress = grip * F64(@currents[sector] - speed) / current_scale
+      wanted[sector] += stress / 2.0
+      wanted[mesh.east_of(sector)] += stress / 2.0
+    }
+  }
+
+  for corner in 0..sectors {
+    @braking[corner] += (wanted[corner] - @braking[corner]) * 0.1
+  }
+}
+
+fn Planet.open_rifts(edit self, toughness: Toughness) -> List<Event> {
+  var events = List<Event>()
+  for index in 0..@crust.continents.size {
+    if @crust.rift(index, @currents, toughness) is none { continue }
+
+    (western, eastern) = (@crust.continents[index], @crust.continents[@crust.continents.size - 1])
+    events.push(Event { kind: :rift, western, eastern, step: @steps })
+  }
+
+  events
+}
+
+fn Planet.weld_collisions(edit self) -> List<Event> {
+  var events = List<Event>()
+  while @crust.find_collision() is some((west, east)) {
+    (western, eastern) = (@crust.continents[west], @crust.continents[east])
+    events.push(Event { kind: :collision, western, eastern, step: @steps })
+    @crust.weld(west, east)
+  }
+
+  events
+}
+
+// Holds a pupil's torch to a place for a moment.
+pub fn Planet.warm(edit self, place: Place, seconds: F64) {
+  convection.apply_torch(edit @heat, place, seconds)
+}

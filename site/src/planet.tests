@@ -1,0 +1,78 @@
+fn run(edit planet: Planet, seconds: Int, settings: Settings = Settings {}) -> List<Event> {
+  var events = List<Event>()
+  for _ in 0..seconds * steps_per_second { events.append(planet.step(settings)) }
+  events
+}
+
+// It covers a quarter of the rim, from the top of the planet to its right side.
+fn with_supercontinent(seed: Int) -> Planet {
+  var crust = Crust.new()
+  crust.drop(0, 64)
+  Planet.with_crust(seed, crust)
+}
+
+fn degrees_beneath(planet: Planet) -> Int {
+  under = planet.crust.continents[0].sectors_under()
+  under.sum(sector => planet.heat.cells[mesh.cell(36, sector)]) / under.size / 100
+}
+
+test "left alone, continents collide and split, and never overlap" {
+  set_time_limit(120s)
+  var planet = Planet.new(1), events = List<Event>()
+  for _ in 0..40 * steps_per_second {
+    events.append(planet.step(Settings {}))
+    covered = planet.crust.continents.flat_map(land => land.sectors_under())
+    expect Set.of(covered).size == covered.size
+  }
+
+  expect events.any(event => event.kind == :rift) and events.any(event => event.kind == :collision)
+  expect planet.crust.blocks_afloat() == 96
+  expect planet.heat.ledger.from_core > 0 and planet.heat.ledger.to_space > 0
+  expect planet.heat.ledger.from_decay == 2400 * 8 * 10_240 and planet.heat.ledger.from_pupils == 0
+}
+
+// The area of rock that rises through the middle of the mantle under the first continent, less what
+// sinks. Plumes and slabs come and go, so it's added up over half a minute.
+fn upwelling(edit planet: Planet, settings: Settings) -> F64 {
+  var total = 0.0
+  for _ in 0..30 {
+    _ = run(edit planet, 1, settings: settings)
+    for sector in planet.crust.continents[0].sectors_under() {
+      total += planet.flow.upward(20, sector)
+    }
+  }
+
+  total
+}
+
+test "a large continent traps heat, and plumes gather beneath it" {
+  set_time_limit(120s)
+  var blanketed = with_supercontinent(each(1, 2, 3)), bare = copy blanketed
+  risen = upwelling(edit blanketed, Settings { toughness: 300 })
+  expect risen > max(upwelling(edit bare, Settings { toughness: 300, blankets: false }), 0.0)
+  expect degrees_beneath(blanketed) > degrees_beneath(bare) + 200
+}
+
+test "heat under a continent tears it there, when it would otherwise have held" {
+  var heated = with_supercontinent(1), left_alone = copy heated, events = List<Event>()
+  settings = Settings { toughness: 300 }
+  while events.is_empty() and heated.steps < 4 * steps_per_second {
+    heated.warm(Place { radius: 0.8, angle: tau / 8.0 }, step_seconds)
+    events = heated.step(settings)
+  }
+
+  expect events.map(event => event.kind) == [EventKind.rift]
+  expect 24 < events[0].eastern.west / sector_width < 40
+  expect run(edit left_alone, 4, settings: settings).is_empty()
+}
+
+test "a rift doesn't close as soon as it has opened" {
+  set_time_limit(120s)
+  var planet = Planet.new(8)
+  events = run(edit planet, 40, settings: Settings { toughness: 40 })
+  expect events.count(event => event.kind == :rift) >= 3
+  for k in 1..events.size {
+    is_same_seam = events[k].eastern.blocks[0].id == events[k - 1].eastern.blocks[0].id
+    expect not is_same_seam or events[k].step - events[k - 1].step > steps_per_second
+  }
+}
