@@ -1,0 +1,43 @@
+// Opening the page in a tab that has a GPU, and looking at its picture.
+import math { tau }
+import test_tabs { BrowserTab, TestColor, css, open_blank_tab, wait }
+
+pub fn open_planet(width: Int = 1200, height: Int = 680) -> BrowserTab {
+  tab = open_blank_tab()
+  tab.add_gpu()
+  tab.resize(width, height)
+  tab.set_frame_rate(10)
+  tab.visit("/")
+  wait(200ms)
+  tab
+}
+
+// The GPU is drawn in software, so only the last two frames are drawn.
+pub fn play_for(tab: BrowserTab, time: Duration) {
+  tab.set_gpu_drawing(false)
+  wait(time - 200ms)
+  tab.set_gpu_drawing(true)
+  wait(200ms)
+}
+
+// Where a place is on the canvas, which shows 1.7 planet radii from its center to its nearest edge.
+// The turn goes clockwise from 0.0 at the top to 1.0.
+pub fn pixel_of(tab: BrowserTab, radius: F64, turn: F64) -> (F64, F64) {
+  box = tab.bounding_box(css("canvas"))
+  distance = radius * min(box.width, box.height) / 3.4
+  (
+    box.width / 2.0 + distance * (turn * tau).sin(),
+    box.height / 2.0 - distance * (turn * tau).cos(),
+  )
+}
+
+pub fn color_at(tab: BrowserTab, radius: F64, turn: F64) -> TestColor {
+  (x, y) = pixel_of(tab, radius, turn)
+  tab.color_at(css("canvas"), x, y)
+}
+
+pub fn colors_around(tab: BrowserTab, radius: F64, count: Size) -> List<TestColor> {
+  List.filled_by(count, k => color_at(tab, radius, (F64(k) + 0.5) / F64(count)))
+}
+
+pub fn brightness(color: TestColor) -> Int { color.r + color.g + color.b }
