@@ -23,3 +23,15 @@ test "a plume is drawn orange and a slab blue, where the rules have them" {
     expect if is_warm { color.r > color.b + 120 } else { color.b > color.r + 60 }
   }
 }
+
+test "each continent is drawn in its homeland's color, with sea between them" {
+  tab = open_planet()
+  (laurentia, baltica) = (color_at(tab, 1.02, 240.0 / 256.0), color_at(tab, 1.02, 0.002))
+  expect laurentia.r > laurentia.g > laurentia.b + 50
+  expect baltica.g > max(baltica.r, baltica.b) + 30
+
+  // Pilbara is pink, and covers sectors 176 to 191.
+  coasts = [175.0, 177.0, 191.0, 193.0].map(sector => color_at(tab, 1.02, sector / 256.0))
+  expect coasts.map(color => color.r > color.b) == [false, true, true, false]
+  expect coasts[0].b > coasts[0].r + 80
+}

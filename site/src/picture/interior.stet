@@ -38,7 +38,7 @@ pub fn core_color(at: Vec2, degrees: F32, time: F32) -> Rgb {
   warp = vec2(noise(turned * 7 + time * 0.2), noise(turned * 7 - time * 0.17 + 9))
   swirl = noise(turned * 11 + warp * 2.5) * 0.65 + noise(turned * 27 + warp * 5) * 0.35
   molten =
-    rock_color(degrees - 650 + swirl * 700 + (0.7 - depth) * 600 + exp((depth - 1) * 30) * 700)
+    rock_color(degrees - 1020 + swirl * 650 + (0.8 - depth) * 800 + exp((depth - 1) * 30) * 700)
   solid = rock_color(degrees + 300) + rgb(0, 0.06, 0.25) * saturate(1 - depth * 2.2)
   molten.mix(solid, smoothstep(0.40, 0.37, depth))
 }

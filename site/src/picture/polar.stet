@@ -1,6 +1,7 @@
 // Places in the picture. The planet's center is the origin, its radius is 1, and y runs down.
 import math
 import shading { Vec2, cos, fract, sin, vec2 }
+import ../rules/continent { circumference }
 
 pub const tau = F32(math.tau)
 
@@ -12,6 +13,8 @@ pub fn Polar.of(at: Vec2) -> Polar {
 }
 
 pub fn Polar.point(self) -> Vec2 { vec2(sin(@turn * tau), -cos(@turn * tau)) * @radius }
+
+pub fn turn_of(meters: Int) -> F32 { F32(meters) / circumference }
 
 test "a quarter turn is to the right of the planet" {
   expect (Polar { radius: 2, turn: 0.25 }.point() - vec2(2, 0)).length() < 1e-5

@@ -6,7 +6,9 @@ import shading { Camera2d, Rgb, Vec2, smoothstep, vec2 }
 import ../rules/planet { Planet, Settings }
 import ./field { Field, core_radius }
 import ./interior
+import ./land
 import ./polar { Polar }
+import ./sea
 import ./sky
 
 // The picture shows at least this far from the planet's center.
@@ -22,16 +24,22 @@ pub fn Scene.draw(edit self, canvas: HTMLCanvasElement, planet: Planet, settings
   pixel_size = 2 * reach / F32(min(frame.width, frame.height))
   size = vec2(F32(frame.width), F32(frame.height)) * pixel_size
   (core_degrees, time) = (F32(settings.core_degrees), F32(planet.steps) / 60)
+  columns = planet.crust.continents.flat_map(
+    each => land.columns(each, each.loads(planet.currents, settings.toughness))
+  )
   frame.render_to_screen(sky.space, (edit pass) => {
     pass.camera = Camera2d { top_left: size * -0.5, size }
     pass.fill(pixel => slice_color(@field, pixel.position_2d(), pixel_size, core_degrees, time))
+    land.draw(edit pass, columns, pixel_size, 1)
   })
 }
 
 fn slice_color(field: Field, at: Vec2, pixel_size: F32, core_degrees: F32, time: F32) -> Rgb {
   place = Polar.of(at)
-  mantle = interior.rock_color(field.degrees_at(place))
+  degrees = field.degrees_at(place)
+  mantle = interior.rock_color(degrees)
+  outside = sea.over(sky.color(at, pixel_size), place, degrees, pixel_size, time)
   interior.core_color(at, core_degrees, time)
     .mix(mantle, smoothstep(-pixel_size, pixel_size, place.radius - core_radius))
-    .mix(sky.color(at, pixel_size), smoothstep(-pixel_size, pixel_size, place.radius - 1))
+    .mix(outside, smoothstep(-pixel_size, pixel_size, place.radius - 1))
 }

@@ -23,6 +23,17 @@ pub fn Continent.middle(self) -> Position { wrap(@west + @width() / 2) }
 pub fn Continent.ids(self) -> List<BlockId> { @blocks.map(each => each.id) }
 pub fn Continent.covers(self, position: Position) -> Bool { wrap(position - @west) < @width() }
 
+// Where each block's west side is.
+pub fn Continent.edges(self) -> List<Position> {
+  var edges = List<Position>(), edge = @west
+  for each in @blocks {
+    edges.push(edge)
+    edge = wrap(edge + each.width)
+  }
+
+  edges
+}
+
 // The sectors whose middles it covers.
 pub fn Continent.sectors_under(self) -> List<Sector> {
   first = (@west - sector_width / 2).ceil_div(sector_width)
@@ -99,6 +110,14 @@ pub fn Continent.strength(self, seam: Int, toughness: Toughness) -> Int {
   claim result > 0
 
   min(@blocks[seam - 1].strength(), @blocks[seam].strength()) * toughness / 100
+}
+
+// Each seam's pull, as a share of its strength.
+pub fn Continent.loads(self, currents: Currents, toughness: Toughness) -> List<F64> {
+  pulls = @pulls(currents)
+  List.filled_by(pulls.size, seam => {
+    if seam == 0 { 0.0 } else { F64(pulls[seam]) / F64(@strength(seam, toughness)) }
+  })
 }
 
 // The seam that's pulled furthest past its strength, if any is.
