@@ -22,7 +22,11 @@ pub const fresh_scar = 6000
 
 pub type Scar = Int where 0 <= it <= fresh_scar
 
-pub data Block { id: BlockId, width: Width = usual_width, scar: Scar = 0 }
+// A collision shortens the blocks beside it by this much, over a few seconds.
+pub const full_crumple = 70_000
+
+// `crumple` is the shortening that's still to come.
+pub data Block { id: BlockId, width: Width = usual_width, scar: Scar = 0, crumple: Int = 0 }
 
 pub fn Block.thickness(self) -> Int {
   // However it's squeezed, it's as thick as its rock requires, to the meter.
@@ -46,7 +50,9 @@ pub fn Block.creep(edit self, pull: Int) {
 
   yielded = pull * (fresh_scar + 5 * @scar) / (fresh_scar * 250)
   slumped = (usual_width - @width) / 700
-  @width = (@width + yielded + slumped).clamp(narrowest, widest)
+  crumpled = @crumple.ceil_div(100)
+  @width = (@width + yielded + slumped - crumpled).clamp(narrowest, widest)
+  @crumple -= crumpled
   @scar = max(@scar - 1, 0)
 }
 

@@ -180,7 +180,7 @@ pub fn Continent.drift(edit self, currents: Currents) {
   @west = wrap(@west + speed - (@width() - width_before) / 2)
 }
 
-// A collision scars this many blocks on each side.
+// A collision scars and crumples this many blocks on each side.
 const scar_reach = 5
 
 // The continent that's made when this one runs into its neighbor to the east.
@@ -189,8 +189,9 @@ pub fn Continent.joined_to(self, neighbor: Continent) -> Continent {
 
   var blocks = @blocks + neighbor.blocks
   for k in 0..blocks.size {
-    distance = max(k - @blocks.size, @blocks.size - 1 - k)
-    blocks[k].scar = max(blocks[k].scar, block.fresh_scar * (scar_reach - distance) / scar_reach)
+    nearness = max(scar_reach - max(k - @blocks.size, @blocks.size - 1 - k), 0)
+    blocks[k].scar = max(blocks[k].scar, block.fresh_scar * nearness / scar_reach)
+    blocks[k].crumple += block.full_crumple * nearness / scar_reach
   }
 
   // The smaller of the two gives way more.

@@ -30,3 +30,10 @@ test "a collision shares out the overlap, and scars the blocks near it" {
   expect joined.west == 1_520_000
   expect joined.blocks.map(each => each.scar / 1200) == [0, 1, 2, 3, 4, 5, 5, 4, 3, 2, 1, 0]
 }
+
+test "a collision piles up mountains where the two continents met" {
+  var land = raft(10, 0, 6).joined_to(raft(16, 6, 6))
+  for _ in 0..200 { land.drift(steady(0)) }
+  expect land.blocks[5].thickness() > 50_000 and land.blocks[6].thickness() > 50_000
+  expect land.blocks[0].thickness() == 35_000
+}
