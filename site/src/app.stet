@@ -6,7 +6,7 @@ import ./picture/scene { Scene }
 import ./rules/planet { Planet, Settings, steps_per_second }
 
 // This planet has a collision and a rift in its first twenty seconds.
-const first_seed = 7
+const first_seed = 4
 
 var screen: HTMLCanvasElement? = none
 var has_gpu: Bool? = none

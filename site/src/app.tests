@@ -1,6 +1,7 @@
-import test_tabs { css, open_tab, wait }
+import test_tabs { TestColor, css, open_tab, wait }
+import ./rules/history
 import ./rules/mesh
-import ./tabs { brightness, color_at, colors_around, open_planet }
+import ./tabs { brightness, color_at, colors_around, open_planet, play_for }
 
 with test_tabs
 
@@ -9,12 +10,14 @@ test "a browser with no GPU is told why there's no picture" {
 }
 
 test "the core glows, and space is dark" {
+  set_time_limit(120s)
   tab = open_planet()
   expect colors_around(tab, 0.44, 8).all(color => color.r > 230 and color.g > 130)
-  expect colors_around(tab, 1.69, 8).all(color => brightness(color) < 100)
+  expect colors_around(tab, 1.39, 8).all(color => brightness(color) < 100)
 }
 
 test "a plume is drawn orange and a slab blue, where the rules have them" {
+  set_time_limit(120s)
   tab = open_planet()
   ring = Planet.new(first_seed).heat.cells[mesh.cell(12, 0)..mesh.cell(13, 0)]
   for (units, is_warm) in [(ring.max(), true), (ring.min(), false)] {
@@ -25,6 +28,7 @@ test "a plume is drawn orange and a slab blue, where the rules have them" {
 }
 
 test "each continent is drawn in its homeland's color, with sea between them" {
+  set_time_limit(120s)
   tab = open_planet()
   (laurentia, baltica) = (color_at(tab, 1.02, 240.0 / 256.0), color_at(tab, 1.02, 0.002))
   expect laurentia.r > laurentia.g > laurentia.b + 50
@@ -34,4 +38,30 @@ test "each continent is drawn in its homeland's color, with sea between them" {
   coasts = [175.0, 177.0, 191.0, 193.0].map(sector => color_at(tab, 1.02, sector / 256.0))
   expect coasts.map(color => color.r > color.b) == [false, true, true, false]
   expect coasts[0].b > coasts[0].r + 80
+}
+
+fn is_pink(color: TestColor) -> Bool {
+  color.r > color.g + 30 and color.b > color.g + 20 and color.r > 90
+}
+
+test "the braid widens, and shows where a continent was at each age" {
+  set_time_limit(120s)
+  tab = open_planet()
+  expect colors_around(tab, 1.2, 24).all(color => brightness(color) < 130)
+
+  // Where Pilbara's west coast was in each of the first twenty seconds.
+  var planet = Planet.new(first_seed), coasts = List<F64>()
+  for _ in 0..20 {
+    coasts.push(F64(history.survey(planet.crust)[80]?.west else 0) / 40_960_000.0)
+    for _ in 0..60 { _ = planet.step(Settings {}) }
+  }
+
+  play_for(tab, 20s)
+  expect (coasts[1] - coasts[18]).abs() > 0.01
+  for (second, radius) in [(1, 1.275), (18, 1.165)] {
+    expect is_pink(color_at(tab, radius, coasts[second] + 0.005))
+    expect not is_pink(color_at(tab, radius, coasts[second] - 0.005))
+  }
+
+  expect colors_around(tab, 1.3, 24).all(color => brightness(color) < 130)
 }

@@ -20,11 +20,11 @@ pub fn play_for(tab: BrowserTab, time: Duration) {
   wait(200ms)
 }
 
-// Where a place is on the canvas, which shows 1.7 planet radii from its center to its nearest edge.
-// The turn goes clockwise from 0.0 at the top to 1.0.
+// Where a place is on the canvas, which at first shows 1.4 planet radii from its center to its
+// nearest edge. The turn goes clockwise from 0.0 at the top to 1.0.
 pub fn pixel_of(tab: BrowserTab, radius: F64, turn: F64) -> (F64, F64) {
   box = tab.bounding_box(css("canvas"))
-  distance = radius * min(box.width, box.height) / 3.4
+  distance = radius * min(box.width, box.height) / 2.8
   (
     box.width / 2.0 + distance * (turn * tau).sin(),
     box.height / 2.0 - distance * (turn * tau).cos(),

@@ -3,7 +3,8 @@
 import browser
 import graphics { Frame, RenderPass }
 import shading { Camera2d, Rgb, Vec2, smoothstep, vec2 }
-import ../rules/planet { Planet, Settings }
+import ../rules/planet { Planet, Settings, steps_per_second }
+import ./braid { Braid }
 import ./field { Field, core_radius }
 import ./interior
 import ./land
@@ -11,35 +12,54 @@ import ./polar { Polar }
 import ./sea
 import ./sky
 
-// The picture shows at least this far from the planet's center.
-const reach: F32 = 1.7
+// How far the picture shows from the planet's center. It draws back as the braid widens.
+pub fn reach(age: F32) -> F32 { max(braid.radius_at(age) + 0.04, 1.4) }
 
-pub type Scene { field: Field }
+pub type Scene { field: Field, braid: Braid }
 
-pub fn Scene.new() -> Scene { Scene { field: Field.new() } }
+pub fn Scene.new() -> Scene { Scene { field: Field.new(), braid: Braid.new() } }
+
+// What the shaders need to know about this frame. The time is in seconds of the planet's steps, and
+// the age in millions of years.
+data Conditions { pixel_size: F32, core_degrees: F32, time: F32, age: F32 }
 
 pub fn Scene.draw(edit self, canvas: HTMLCanvasElement, planet: Planet, settings: Settings) {
   @field.update(planet)
+  @braid.update(planet)
   frame = Frame.new(canvas)
-  pixel_size = 2 * reach / F32(min(frame.width, frame.height))
-  size = vec2(F32(frame.width), F32(frame.height)) * pixel_size
-  (core_degrees, time) = (F32(settings.core_degrees), F32(planet.steps) / 60)
+  now = Conditions {
+    pixel_size: 2 * reach(F32(planet.million_years())) / F32(min(frame.width, frame.height)),
+    core_degrees: F32(settings.core_degrees),
+    time: F32(planet.steps) / steps_per_second,
+    age: F32(planet.million_years()),
+  }
+
+  size = vec2(F32(frame.width), F32(frame.height)) * now.pixel_size
   columns = planet.crust.continents.flat_map(
     each => land.columns(each, each.loads(planet.currents, settings.toughness))
   )
   frame.render_to_screen(sky.space, (edit pass) => {
     pass.camera = Camera2d { top_left: size * -0.5, size }
-    pass.fill(pixel => slice_color(@field, pixel.position_2d(), pixel_size, core_degrees, time))
-    land.draw(edit pass, columns, pixel_size, 1)
+    pass.fill(pixel => slice_color(@field, pixel.position_2d(), now))
+    @braid.draw(edit pass, planet.steps)
+    land.draw(edit pass, columns, now.pixel_size, 1)
   })
 }
 
-fn slice_color(field: Field, at: Vec2, pixel_size: F32, core_degrees: F32, time: F32) -> Rgb {
-  place = Polar.of(at)
+fn slice_color(field: Field, at: Vec2, now: Conditions) -> Rgb {
+  (place, edge) = (Polar.of(at), now.pixel_size)
+  heavens = sky.color(at, edge) + braid.backdrop(place.radius, now.age, edge)
+  if place.radius > 1.1 { return heavens }
+
   degrees = field.degrees_at(place)
   mantle = interior.rock_color(degrees)
-  outside = sea.over(sky.color(at, pixel_size), place, degrees, pixel_size, time)
-  interior.core_color(at, core_degrees, time)
-    .mix(mantle, smoothstep(-pixel_size, pixel_size, place.radius - core_radius))
-    .mix(outside, smoothstep(-pixel_size, pixel_size, place.radius - 1))
+  if place.radius < core_radius + edge {
+    core = interior.core_color(at, now.core_degrees, now.time)
+    return core.mix(mantle, smoothstep(-edge, edge, place.radius - core_radius))
+  }
+
+  mantle.mix(
+    sea.over(heavens, place, degrees, edge, now.time),
+    smoothstep(-edge, edge, place.radius - 1),
+  )
 }

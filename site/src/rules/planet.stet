@@ -6,6 +6,7 @@ import ./convection
 import ./crust { Crust }
 import ./flow { Flow }
 import ./heat { Heat }
+import ./history { History }
 import ./mesh { Place, sectors }
 
 pub const steps_per_second = 60
@@ -40,6 +41,7 @@ pub type Planet {
   pub readonly crust: Crust,
   pub readonly flow: Flow,
   pub readonly currents: Currents = List.filled(sectors, 0),
+  pub readonly history: History = History.new(),
   pub readonly steps: Int = 0,
   braking: List<F64>,
 }
@@ -63,6 +65,7 @@ fn Planet.with_crust(seed: Int, take crust: Crust) -> Planet {
 
   planet.heat = Heat.new(planet.heat.cells)
   planet.take_grip()
+  planet.history.add(planet.crust)
   planet
 }
 
@@ -74,8 +77,12 @@ pub fn Planet.step(edit self, settings: Settings) -> List<Event> {
 
   rifts = @open_rifts(settings.toughness)
   @crust.drift(@currents)
-  rifts + @weld_collisions()
+  collisions = @weld_collisions()
+  if @steps % history.steps_per_record == 0 { @history.add(@crust) }
+  rifts + collisions
 }
+
+pub fn Planet.million_years(self) -> F64 { F64(@steps) / F64(steps_per_million_years) }
 
 fn Planet.update_flow(edit self) {
   @flow = Flow.new(@heat.cells, @braking)
