@@ -1,7 +1,7 @@
 import test_tabs { TestColor, css, open_tab, wait }
 import ./rules/history
 import ./rules/mesh
-import ./tabs { brightness, color_at, colors_around, open_planet, play_for }
+import ./tabs { brightness, color_at, colors_along, colors_around, open_planet, play_for }
 
 with test_tabs
 
@@ -64,4 +64,18 @@ test "the braid widens, and shows where a continent was at each age" {
   }
 
   expect colors_around(tab, 1.3, 24).all(color => brightness(color) < 130)
+}
+
+test "heat rays leave the sea but not the land, and specks streak the mantle" {
+  set_time_limit(120s)
+  tab = open_planet()
+  expect colors_along(tab, 1.045, 0.5, 30).any(color => color.r > 90)
+  expect colors_along(tab, 1.075, 0.99, 30).all(color => color.r < 50)
+
+  // The rock's own color changes smoothly, so a speck is brighter than the rock on both sides.
+  levels = colors_along(tab, 0.75, 0.2, 100).map(brightness)
+  expect List
+      .filled_by(96, k => levels[k + 2] - max(levels[k], levels[k + 4]))
+      .count(rise => rise > 30)
+    >= 3
 }

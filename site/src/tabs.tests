@@ -41,3 +41,8 @@ pub fn colors_around(tab: BrowserTab, radius: F64, count: Size) -> List<TestColo
 }
 
 pub fn brightness(color: TestColor) -> Int { color.r + color.g + color.b }
+
+// About one color for each pixel of a short arc.
+pub fn colors_along(tab: BrowserTab, radius: F64, from_turn: F64, count: Size) -> List<TestColor> {
+  List.filled_by(count, k => color_at(tab, radius, from_turn + F64(k) * 0.00066 / radius))
+}

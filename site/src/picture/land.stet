@@ -79,7 +79,7 @@ pub fn draw(edit pass: RenderPass, all: List<Column>, pixel_size: F32, opacity: 
 
 fn Column.quad(self) -> Quad {
   turn = @west + @width / 2
-  Quad.rectangle(Polar { radius: 1.036, turn }.point(), vec2(@width * tau * 1.2, 0.22), turn * tau)
+  Quad.rectangle(Polar { radius: 1.036, turn }.point(), vec2(@width * tau + 0.03, 0.22), turn * tau)
 }
 
 fn Column.color_at(self, place: Polar, pixel_size: F32) -> Rgba {

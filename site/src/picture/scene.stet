@@ -8,6 +8,7 @@ import ./braid { Braid }
 import ./field { Field, core_radius }
 import ./interior
 import ./land
+import ./motes { Motes }
 import ./polar { Polar }
 import ./sea
 import ./sky
@@ -15,16 +16,20 @@ import ./sky
 // How far the picture shows from the planet's center. It draws back as the braid widens.
 pub fn reach(age: F32) -> F32 { max(braid.radius_at(age) + 0.04, 1.4) }
 
-pub type Scene { field: Field, braid: Braid }
+pub type Scene { field: Field, braid: Braid, motes: Motes, steps_drawn: Int = 0 }
 
-pub fn Scene.new() -> Scene { Scene { field: Field.new(), braid: Braid.new() } }
+pub fn Scene.new() -> Scene {
+  Scene { field: Field.new(), braid: Braid.new(), motes: Motes.new() }
+}
 
 // What the shaders need to know about this frame. The time is in seconds of the planet's steps, and
 // the age in millions of years.
 data Conditions { pixel_size: F32, core_degrees: F32, time: F32, age: F32 }
 
 pub fn Scene.draw(edit self, canvas: HTMLCanvasElement, planet: Planet, settings: Settings) {
-  @field.update(planet)
+  @field.update(planet, settings)
+  @motes.drift(@field, F32(planet.steps - @steps_drawn) / steps_per_second)
+  @steps_drawn = planet.steps
   @braid.update(planet)
   frame = Frame.new(canvas)
   now = Conditions {
@@ -41,6 +46,7 @@ pub fn Scene.draw(edit self, canvas: HTMLCanvasElement, planet: Planet, settings
   frame.render_to_screen(sky.space, (edit pass) => {
     pass.camera = Camera2d { top_left: size * -0.5, size }
     pass.fill(pixel => slice_color(@field, pixel.position_2d(), now))
+    @motes.draw(edit pass, @field, now.pixel_size)
     @braid.draw(edit pass, planet.steps)
     land.draw(edit pass, columns, now.pixel_size, 1)
   })
@@ -49,7 +55,7 @@ pub fn Scene.draw(edit self, canvas: HTMLCanvasElement, planet: Planet, settings
 fn slice_color(field: Field, at: Vec2, now: Conditions) -> Rgb {
   (place, edge) = (Polar.of(at), now.pixel_size)
   heavens = sky.color(at, edge) + braid.backdrop(place.radius, now.age, edge)
-  if place.radius > 1.1 { return heavens }
+  if place.radius > 1.12 { return heavens }
 
   degrees = field.degrees_at(place)
   mantle = interior.rock_color(degrees)
@@ -58,8 +64,9 @@ fn slice_color(field: Field, at: Vec2, now: Conditions) -> Rgb {
     return core.mix(mantle, smoothstep(-edge, edge, place.radius - core_radius))
   }
 
+  air = heavens + sky.heat_rays(place, field.heat_loss_at(place.turn), edge, now.time)
   mantle.mix(
-    sea.over(heavens, place, degrees, edge, now.time),
+    sea.over(air, place, degrees, edge, now.time),
     smoothstep(-edge, edge, place.radius - 1),
   )
 }
