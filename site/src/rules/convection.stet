@@ -114,7 +114,7 @@ pub fn apply_torch(edit heat: Heat, place: Place, seconds: F64) {
     nearness = 1.0 - (middle.distance_to(place) / torch_radius).powi(2)
     shortfall = torch_degrees * units_per_degree - heat.cells[index]
     if nearness > 0.0 and shortfall > 0 {
-      heat.add_by_hand(index, whole(F64(shortfall) * nearness * nearness * 4.0 * seconds))
+      heat.add_by_hand(index, whole(F64(shortfall) * nearness * nearness * min(4.0 * seconds, 1.0)))
     }
   }
 }

@@ -1,7 +1,7 @@
 // All the continental crust: the continents on the planet, and the tray of spare blocks that pupils
 // make new ones from. Other modules can only change it through these methods.
 import ./block { Block, BlockId, supply }
-import ./continent { Continent, Currents, Position, Toughness }
+import ./continent { Continent, Currents, Position, Toughness, circumference, sector_width, wrap }
 
 pub type Crust { pub readonly continents: List<Continent>, pub readonly tray: List<BlockId> }
   // Each block of the supply is in exactly one place, so no crust is ever made or lost.
@@ -19,6 +19,27 @@ pub fn Crust.new() -> Crust {
 
 pub fn Crust.blocks_afloat(self) -> Int { @continents.sum(land => land.blocks.size) }
 
+fn Crust.from_tray(self, west: Position, size: Int) -> Continent {
+  Continent { west, blocks: @tray[..size].map(id => Block { id }) }
+}
+
+// The continent of up to this many blocks that the tray could make, in the open sea nearest to a
+// position. It's none if the tray is empty or no sea is wide enough.
+pub fn Crust.landing_near(self, middle: Position, most_blocks: Size) -> Continent? {
+  size = min(most_blocks, @tray.size)
+  if size == 0 { return none }
+
+  var new = @from_tray(0, size)
+  for distance in 0..=circumference / 2 by sector_width / 4 {
+    for offset in [distance, -distance] {
+      new.west = wrap(middle + offset - new.width() / 2)
+      if not @continents.any(land => land.covers(new.west) or new.covers(land.west)) { return new }
+    }
+  }
+
+  none
+}
+
 // Makes a continent from the first blocks in the tray.
 pub fn Crust.drop(edit self, west: Position, size: Int) {
   require 0 < size <= @tray.size
@@ -26,7 +47,7 @@ pub fn Crust.drop(edit self, west: Position, size: Int) {
   claim @continents.size == old @continents.size + 1
   claim every k, land in old @continents { @continents[k] == land }
 
-  @continents.push(Continent { west, blocks: @tray[..size].map(id => Block { id }) })
+  @continents.push(@from_tray(west, size))
   @tray.remove_range(0, size)
 }
 

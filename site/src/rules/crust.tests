@@ -1,4 +1,3 @@
-import ./continent { sector_width }
 import ./rafts { parting_at, raft, steady }
 
 fn with_rafts(rafts: [(Int, Int)]) -> Crust {
@@ -43,4 +42,18 @@ test "continents that touch haven't collided until they overlap" {
 
   crust.weld(1, 0)
   expect crust.continents.map(land => land.ids()) == [[2, 3, 0, 1]]
+}
+
+test "a new continent lands where it's asked to, or else in the nearest sea that fits it" {
+  crust = with_rafts([(10, 10), (23, 10)])
+  expect crust.landing_near(0, 4) == raft(254, 20, 4)
+  expect crust.landing_near(12 * sector_width, 4) == raft(6, 20, 4)
+  expect crust.landing_near(22 * sector_width, 4) == raft(33, 20, 4)
+  expect crust.landing_near(22 * sector_width, 3) == raft(20, 20, 3)
+}
+
+test "nothing lands if the tray is empty or every sea is too narrow" {
+  expect with_rafts([(0, 160)]).landing_near(0, 16) is none
+  expect with_rafts([(0, 157)]).landing_near(0, 16) == raft(253, 157, 3)
+  expect with_rafts(List.filled_by(16, k => (k * 16, 1))).landing_near(0, 16) is none
 }

@@ -168,3 +168,20 @@ fn Planet.weld_collisions(edit self) -> List<Event> {
 pub fn Planet.warm(edit self, place: Place, seconds: F64) {
   convection.apply_torch(edit @heat, place, seconds)
 }
+
+pub type Refusal = empty_tray | no_room | no_continent
+
+pub fn Planet.drop_continent(edit self, near: Position) -> Continent {
+  if @crust.tray.is_empty() { fail Refusal.empty_tray }
+  land = @crust.landing_near(near, continent_size) else fail Refusal.no_room
+  @crust.drop(land.west, land.blocks.size)
+  @take_grip()
+  land
+}
+
+pub fn Planet.lift_continent(edit self, at: Position) -> Continent {
+  index = @crust.continents.find_where(each => each.covers(at)) else fail Refusal.no_continent
+  land = @crust.continents[index]
+  @crust.lift(index)
+  land
+}

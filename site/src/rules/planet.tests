@@ -76,3 +76,33 @@ test "a rift doesn't close as soon as it has opened" {
     expect not is_same_seam or events[k].step - events[k - 1].step > steps_per_second
   }
 }
+
+type Move = drop(Position) | lift(Position) | warm(cell: mesh.Cell) | wait(Toughness, Bool)
+type Moves = List<Move> where it.size <= 12
+
+test "whatever pupils do, the crust is all there, lies apart and the books balance" (moves: Moves) {
+  set_time_limit(120s)
+  var planet = Planet.new(4)
+  for move in moves {
+    match move {
+      :drop(near) => {
+        _ = planet.drop_continent(near) catch :empty_tray { continue }
+      }
+      :lift(at) => {
+        _ = planet.lift_continent(at) catch :no_continent { continue }
+      }
+      :warm(cell) => planet.warm(mesh.middle_of(cell), 1.0)
+      :wait(toughness, blankets) => for _ in 0..10 {
+        _ = planet.step(Settings { toughness, blankets })
+      }
+    }
+
+    ids = planet.crust.continents.flat_map(land => land.ids()) + planet.crust.tray
+    expect ids.size == 160 and Set.of(ids).size == 160
+    covered = planet.crust.continents.flat_map(land => land.sectors_under())
+    expect Set.of(covered).size == covered.size
+    books = planet.heat.ledger
+    expect planet.heat.cells.sum() + books.to_space
+      == books.at_start + books.from_core + books.from_decay + books.from_pupils
+  }
+}
