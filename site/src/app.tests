@@ -1,7 +1,11 @@
 import test_tabs { TestColor, css, open_tab, wait }
 import ./rules/history
 import ./rules/mesh
-import ./tabs { brightness, color_at, colors_along, colors_around, open_planet, play_for }
+import ./rules/planet { Planet, Settings }
+import ./session { first_seed }
+import ./tabs {
+  brightness, click_at, color_at, colors_along, colors_around, open_planet, play_for, point_at,
+}
 
 with test_tabs
 
@@ -78,4 +82,39 @@ test "heat rays leave the sea but not the land, and specks streak the mantle" {
       .filled_by(96, k => levels[k + 2] - max(levels[k], levels[k + 4]))
       .count(rise => rise > 30)
     >= 3
+}
+
+test "the torch shows where it's aimed, and makes the rock there white hot" {
+  set_time_limit(120s)
+  tab = open_planet()
+  point_at(tab, 0.75, 0.45)
+  wait(100ms)
+  expect color_at(tab, 0.75, 0.45).g < 130
+  expect [0.837, 0.84, 0.843].any(radius => color_at(tab, radius, 0.45).g > 150)
+
+  tab.pointer_down()
+  play_for(tab, 400ms)
+  expect color_at(tab, 0.77, 0.45).g > 180 and color_at(tab, 0.77, 0.55).g < 180
+}
+
+test "a continent is previewed, dropped, picked out and lifted" {
+  set_time_limit(120s)
+  tab = open_planet()
+  sea = color_at(tab, 1.02, 0.55)
+  tab.click("Drop")
+  point_at(tab, 1.1, 0.55)
+  wait(100ms)
+  ghost = color_at(tab, 1.02, 0.55)
+  click_at(tab, 1.1, 0.55)
+  land = color_at(tab, 1.02, 0.55)
+  expect sea.r + 40 < ghost.r < land.r - 30 and land.g > land.b + 60
+
+  tab.click("Lift")
+  point_at(tab, 1.02, 0.55)
+  wait(100ms)
+  expect color_at(tab, 1.02, 0.55).r > land.r + 30
+  click_at(tab, 1.02, 0.55)
+  expect color_at(tab, 1.02, 0.55).r < sea.r + 40
+  click_at(tab, 1.02, 0.55)
+  expect tab.is_visible("There's only sea there.")
 }

@@ -2,7 +2,7 @@
 import math { tau }
 import test_tabs { BrowserTab, TestColor, css, open_blank_tab, wait }
 
-pub fn open_planet(width: Int = 1200, height: Int = 680) -> BrowserTab {
+pub fn open_planet(width: Int = 1240, height: Int = 680) -> BrowserTab {
   tab = open_blank_tab()
   tab.add_gpu()
   tab.resize(width, height)
@@ -45,4 +45,16 @@ pub fn brightness(color: TestColor) -> Int { color.r + color.g + color.b }
 // About one color for each pixel of a short arc.
 pub fn colors_along(tab: BrowserTab, radius: F64, from_turn: F64, count: Size) -> List<TestColor> {
   List.filled_by(count, k => color_at(tab, radius, from_turn + F64(k) * 0.00066 / radius))
+}
+
+pub fn point_at(tab: BrowserTab, radius: F64, turn: F64) {
+  (x, y) = pixel_of(tab, radius, turn)
+  tab.point_at(css("canvas"), x, y)
+}
+
+pub fn click_at(tab: BrowserTab, radius: F64, turn: F64) {
+  point_at(tab, radius, turn)
+  tab.pointer_down()
+  tab.pointer_up()
+  wait(100ms)
 }

@@ -63,17 +63,21 @@ pub fn columns(land: Continent, loads: [F64]) -> List<Column> {
   })
 }
 
+pub fn unstressed_columns(land: Continent) -> List<Column> {
+  columns(land, List.filled(land.blocks.size, 0.0))
+}
+
 fn side_at(sections: [Section], loads: [F64], seam: Int) -> Side {
   if seam == 0 or seam == sections.size { return Side { section: shore, load: 0 } }
   Side { section: (sections[seam - 1] + sections[seam]) * 0.5, load: F32(loads[seam]) }
 }
 
-pub fn draw(edit pass: RenderPass, all: List<Column>, pixel_size: F32, opacity: F32) {
+pub fn draw(edit pass: RenderPass, all: List<Column>, pixel_size: F32, tint: Rgba) {
   pass.draw_quads(
     gpu.Buffer.of(all),
     :premultiplied,
     column => column.quad(),
-    (pixel, column) => column.color_at(Polar.of(pixel.position_2d()), pixel_size) * opacity,
+    (pixel, column) => column.color_at(Polar.of(pixel.position_2d()), pixel_size) * tint,
   )
 }
 

@@ -2,6 +2,7 @@
 import math
 import shading { Vec2, cos, fract, sin, vec2 }
 import ../rules/continent { circumference }
+import ../rules/mesh { Place }
 
 pub const tau = F32(math.tau)
 
@@ -11,6 +12,12 @@ pub data Polar { radius: F32, turn: F32 }
 pub fn Polar.of(at: Vec2) -> Polar {
   Polar { radius: at.length(), turn: fract(at.x.atan2(-at.y) / tau) }
 }
+
+pub fn Polar.of_place(place: Place) -> Polar {
+  Polar { radius: F32(place.radius), turn: F32(place.angle) / tau }
+}
+
+pub fn Polar.place(self) -> Place { Place { radius: F64(@radius), angle: F64(@turn * tau) } }
 
 pub fn Polar.point(self) -> Vec2 { vec2(sin(@turn * tau), -cos(@turn * tau)) * @radius }
 

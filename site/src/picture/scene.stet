@@ -1,10 +1,12 @@
 // Draws the whole picture. A Scene holds only what's on the GPU, so a new one can be made if the
 // GPU is lost, while the planet carries on.
 import browser
-import graphics { Frame, RenderPass }
-import shading { Camera2d, Rgb, Vec2, smoothstep, vec2 }
+import graphics { Frame }
+import shading { Camera2d, Rgb, Vec2, smoothstep }
+import ../hand { Aim }
 import ../rules/planet { Planet, Settings, steps_per_second }
 import ./braid { Braid }
+import ./cursor
 import ./field { Field, core_radius }
 import ./interior
 import ./land
@@ -12,9 +14,6 @@ import ./motes { Motes }
 import ./polar { Polar }
 import ./sea
 import ./sky
-
-// How far the picture shows from the planet's center. It draws back as the braid widens.
-pub fn reach(age: F32) -> F32 { max(braid.radius_at(age) + 0.04, 1.4) }
 
 pub type Scene { field: Field, braid: Braid, motes: Motes, steps_drawn: Int = 0 }
 
@@ -26,29 +25,36 @@ pub fn Scene.new() -> Scene {
 // the age in millions of years.
 data Conditions { pixel_size: F32, core_degrees: F32, time: F32, age: F32 }
 
-pub fn Scene.draw(edit self, canvas: HTMLCanvasElement, planet: Planet, settings: Settings) {
+pub fn Scene.draw(
+  edit self,
+  canvas: HTMLCanvasElement,
+  camera: Camera2d,
+  planet: Planet,
+  settings: Settings,
+  aim: Aim,
+) {
   @field.update(planet, settings)
   @motes.drift(@field, F32(planet.steps - @steps_drawn) / steps_per_second)
   @steps_drawn = planet.steps
   @braid.update(planet)
   frame = Frame.new(canvas)
   now = Conditions {
-    pixel_size: 2 * reach(F32(planet.million_years())) / F32(min(frame.width, frame.height)),
+    pixel_size: camera.size.y / F32(frame.height),
     core_degrees: F32(settings.core_degrees),
     time: F32(planet.steps) / steps_per_second,
     age: F32(planet.million_years()),
   }
 
-  size = vec2(F32(frame.width), F32(frame.height)) * now.pixel_size
   columns = planet.crust.continents.flat_map(
     each => land.columns(each, each.loads(planet.currents, settings.toughness))
   )
   frame.render_to_screen(sky.space, (edit pass) => {
-    pass.camera = Camera2d { top_left: size * -0.5, size }
+    pass.camera = camera
     pass.fill(pixel => slice_color(@field, pixel.position_2d(), now))
     @motes.draw(edit pass, @field, now.pixel_size)
     @braid.draw(edit pass, planet.steps)
-    land.draw(edit pass, columns, now.pixel_size, 1)
+    land.draw(edit pass, columns, now.pixel_size, shading.white.opaque())
+    cursor.draw(edit pass, aim, now.pixel_size)
   })
 }
 

@@ -171,17 +171,18 @@ pub fn Planet.warm(edit self, place: Place, seconds: F64) {
 
 pub type Refusal = empty_tray | no_room | no_continent
 
-pub fn Planet.drop_continent(edit self, near: Position) -> Continent {
-  if @crust.tray.is_empty() { fail Refusal.empty_tray }
-  land = @crust.landing_near(near, continent_size) else fail Refusal.no_room
-  @crust.drop(land.west, land.blocks.size)
-  @take_grip()
-  land
+pub fn Planet.landing_near(self, position: Position) -> Continent? {
+  @crust.landing_near(position, continent_size)
 }
 
-pub fn Planet.lift_continent(edit self, at: Position) -> Continent {
-  index = @crust.continents.find_where(each => each.covers(at)) else fail Refusal.no_continent
-  land = @crust.continents[index]
+pub fn Planet.drop_continent(edit self, near: Position) {
+  if @crust.tray.is_empty() { fail Refusal.empty_tray }
+  land = @landing_near(near) else fail Refusal.no_room
+  @crust.drop(land.west, land.blocks.size)
+  @take_grip()
+}
+
+pub fn Planet.lift_continent(edit self, at: Position) {
+  index = @crust.continents.find_where(land => land.covers(at)) else fail Refusal.no_continent
   @crust.lift(index)
-  land
 }

@@ -1,0 +1,106 @@
+// The page's state, and the loop that runs the planet and draws it. The planet is a local of that
+// loop, since it changes too much and too often to be a var.
+import browser
+import gpu
+import graphics
+import shading { Camera2d, Vec2 }
+import widgets/toasts
+import ./hand { Aim, Tool }
+import ./picture/lens
+import ./picture/scene { Scene }
+import ./rules/planet { Planet, Refusal, Settings, steps_per_second }
+
+// This planet has a collision and a rift in its first twenty seconds.
+pub const first_seed = 4
+
+pub var has_gpu: Bool? = none
+pub var tool = Tool.heat
+
+var gpu_losses = 0
+var screen: HTMLCanvasElement? = none
+
+// Points run from (0, 0) to (1, 1) across the canvas. Presses wait here for the next frame.
+var pointer: Vec2? = none
+var is_held = false
+var presses: List<(Tool, Vec2)> = []
+
+pub fn show_on(canvas: HTMLCanvasElement) { @screen = canvas }
+pub fn choose(chosen: Tool) { @tool = chosen }
+pub fn point_at(at: Vec2?) { @pointer = at }
+pub fn release() { @is_held = false }
+
+pub fn press(at: Vec2) {
+  (@pointer, @is_held) = (at, true)
+  @presses.push((@tool, at))
+}
+
+// A browser may take its GPU away, as after a long sleep, and then have none for a while.
+task find_gpu {
+  loop {
+    @has_gpu = await gpu.start()
+    if @has_gpu == true {
+      await gpu.lost()
+      @has_gpu = none
+      @gpu_losses += 1
+    }
+
+    await sleep(2s)
+  }
+}
+
+task play {
+  run while @screen is some(canvas)
+
+  var planet = Planet.new(first_seed)
+  loop {
+    _ = await Window.next_frame()
+    if @has_gpu == true { await play_until_gpu_is_lost(edit planet, canvas) }
+  }
+}
+
+fn play_until_gpu_is_lost(edit planet: Planet, canvas: HTMLCanvasElement) {
+  losses = @gpu_losses
+  var scene = Scene.new(), steps_due = 0.25
+  var last_frame = await Window.next_frame()
+  loop {
+    now = await Window.next_frame()
+    if @gpu_losses != losses { return }
+
+    // A hidden tab gets no frames, so the gap is limited.
+    seconds = min((now - last_frame) / 1000.0, 0.1)
+    last_frame = now
+    graphics.resize_to_display(canvas)
+    camera = lens.camera(F32(canvas.width) / F32(canvas.height), F32(planet.million_years()))
+    use_tool(edit planet, camera, seconds)
+
+    steps_due += seconds * F64(steps_per_second)
+    while steps_due >= 1.0 {
+      _ = planet.step(Settings {})
+      steps_due -= 1.0
+    }
+
+    scene.draw(canvas, camera, planet, Settings {}, aim(planet, camera))
+  }
+}
+
+fn aim(planet: Planet, camera: Camera2d) -> Aim {
+  hand.aim(planet, @tool, lens.place_at(camera, @pointer else return :nothing))
+}
+
+fn use_tool(edit planet: Planet, camera: Camera2d, seconds: F64) {
+  for (used, at) in replace(edit @presses, []) {
+    hand.press(edit planet, used, lens.place_at(camera, at)) catch refusal {
+      toasts.show(explain(refusal))
+    }
+  }
+
+  if @is_held and @pointer is some(at) {
+    hand.hold(edit planet, @tool, lens.place_at(camera, at), seconds)
+  }
+}
+
+table explain(refusal: Refusal) -> Str {
+  :empty_tray   => "The tray is empty, and crust can't be made. Lift a continent first."
+  :no_room      => "No sea is wide enough just now."
+  :no_continent => "There's only sea there."
+}
