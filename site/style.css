@@ -37,6 +37,23 @@ h2 { margin: 0; font-size: 11px; font-weight: 600; letter-spacing: 0.1em; text-t
 .tools svg { width: 20px; height: 20px; }
 .hint { min-height: 2lh; font-size: 12.5px; color: #d5d9ea; }
 
+.note { font-size: 12px; color: var(--dim); }
+
+.readings dl { display: block; margin: 0; font-size: 13px; }
+.readings dl > div { display: flex; justify-content: space-between; }
+.readings dt { font-weight: 400; color: #c5cadf; white-space: nowrap; }
+.readings dd { display: flex; align-items: center; gap: 8px; margin: 0; }
+.readings .total { margin-top: 3px; padding-top: 3px; border-top: 1px dashed #39406a; }
+.warm dd { color: #ffb066; }
+.cool dd { color: #7cc8f2; }
+.total dd, .check dd { color: #fff4dc; }
+.stripes { display: flex; height: 9px; border-radius: 2px; overflow: hidden; }
+
+.continents > div { margin: 0; }
+.continents :is(th, td) { height: auto; padding: 3px 0 3px 8px; font-size: 12px; background: none; white-space: nowrap; }
+.continents :is(th, td):first-child { padding-left: 0; }
+.continents progress { width: 48px; }
+
 @media (max-width: 1000px) {
   main { grid-template: "title title" "slice slice" min(100vw, 75dvh) "controls readings" / 1fr 1fr; height: auto; }
   h1 span { display: inline; }

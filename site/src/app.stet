@@ -1,6 +1,8 @@
 // The page's layout. session.stet runs the planet, whose rules are in rules/.
 import widgets/toasts
+import ./session
 import ./views/controls { Tools }
+import ./views/readings { Continents, CrustAccount, HeatAccount }
 import ./views/slice { Slice }
 
 view Page() {
@@ -8,6 +10,13 @@ view Page() {
     <header><h1>"Continents " <span>"on a Slow Boil"</span></h1></header>
     <Slice/>
     <div class="panel controls"><Tools/></div>
+    if session.latest is some(now) {
+      <div class="panel readings">
+        <HeatAccount now={now}/>
+        <CrustAccount now={now}/>
+        <Continents landmasses={now.landmasses}/>
+      </div>
+    }
     <toasts.ToastList/>
   </main>
 }

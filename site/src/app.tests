@@ -2,7 +2,6 @@ import test_tabs { TestColor, css, open_tab, wait }
 import ./rules/history
 import ./rules/mesh
 import ./rules/planet { Planet, Settings }
-import ./session { first_seed }
 import ./tabs {
   brightness, click_at, color_at, colors_along, colors_around, open_planet, play_for, point_at,
 }
@@ -23,7 +22,7 @@ test "the core glows, and space is dark" {
 test "a plume is drawn orange and a slab blue, where the rules have them" {
   set_time_limit(120s)
   tab = open_planet()
-  ring = Planet.new(first_seed).heat.cells[mesh.cell(12, 0)..mesh.cell(13, 0)]
+  ring = Planet.new(session.first_seed).heat.cells[mesh.cell(12, 0)..mesh.cell(13, 0)]
   for (units, is_warm) in [(ring.max(), true), (ring.min(), false)] {
     sector = ring.find_where(each => each == units) else panic("no such cell")
     color = color_at(tab, mesh.middle_radius(12), (F64(sector) + 0.5) / 256.0)
@@ -54,7 +53,7 @@ test "the braid widens, and shows where a continent was at each age" {
   expect colors_around(tab, 1.2, 24).all(color => brightness(color) < 130)
 
   // Where Pilbara's west coast was in each of the first twenty seconds.
-  var planet = Planet.new(first_seed), coasts = List<F64>()
+  var planet = Planet.new(session.first_seed), coasts = List<F64>()
   for _ in 0..20 {
     coasts.push(F64(history.survey(planet.crust)[80]?.west else 0) / 40_960_000.0)
     for _ in 0..60 { _ = planet.step(Settings {}) }

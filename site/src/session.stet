@@ -8,13 +8,18 @@ import widgets/toasts
 import ./hand { Aim, Tool }
 import ./picture/lens
 import ./picture/scene { Scene }
+import ./report { Report }
 import ./rules/planet { Planet, Refusal, Settings, steps_per_second }
 
 // This planet has a collision and a rift in its first twenty seconds.
 pub const first_seed = 4
 
+// Figures that changed on every frame would be too quick to read.
+const report_milliseconds = 190.0
+
 pub var has_gpu: Bool? = none
 pub var tool = Tool.heat
+pub var latest: Report? = none
 
 var gpu_losses = 0
 var screen: HTMLCanvasElement? = none
@@ -60,7 +65,7 @@ task play {
 
 fn play_until_gpu_is_lost(edit planet: Planet, canvas: HTMLCanvasElement) {
   losses = @gpu_losses
-  var scene = Scene.new(), steps_due = 0.25
+  var scene = Scene.new(), steps_due = 0.25, next_report = 0.0
   var last_frame = await Window.next_frame()
   loop {
     now = await Window.next_frame()
@@ -80,6 +85,10 @@ fn play_until_gpu_is_lost(edit planet: Planet, canvas: HTMLCanvasElement) {
     }
 
     scene.draw(canvas, camera, planet, Settings {}, aim(planet, camera))
+    if now >= next_report {
+      @latest = Report.new(planet, Settings {})
+      next_report = now + report_milliseconds
+    }
   }
 }
 

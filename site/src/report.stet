@@ -1,0 +1,77 @@
+// The figures and words that the panels show, worked out from the planet.
+import fields
+import ./atlas { Homeland }
+import ./rules/block { BlockId }
+import ./rules/continent { Continent }
+import ./rules/heat { Ledger }
+import ./rules/planet { Planet, Settings, steps_per_million_years }
+
+// Some blocks in a row that come from the same homeland.
+pub data Stripe { homeland: Homeland, blocks: Int }
+
+pub fn stripes_of(ids: [BlockId]) -> List<Stripe> {
+  var stripes = List<Stripe>()
+  for id in ids {
+    homeland = atlas.homeland_of(id)
+    if stripes.last()?.homeland != homeland { stripes.push(Stripe { homeland, blocks: 0 }) }
+    stripes[stripes.size - 1].blocks += 1
+  }
+
+  stripes
+}
+
+// `strain` is the pull at its most loaded seam, as a percentage of that seam's strength.
+pub data Landmass { first_block: Int, name: Text, blocks: Int, thickest_km: Int, strain: Int }
+pub Landmass is fields.Fields
+
+pub data Report {
+  million_years: Int,
+  landmasses: List<Landmass>,
+  afloat: List<BlockId>,
+  tray: List<BlockId>,
+  ledger: Ledger,
+  in_mantle: Int,
+}
+
+pub fn Report.new(planet: Planet, settings: Settings) -> Report {
+  // The figures that the class sees add up exactly.
+  claim result.in_mantle + result.ledger.to_space
+    == result.ledger.at_start
+      + result.ledger.from_core
+      + result.ledger.from_decay
+      + result.ledger.from_pupils
+
+  continents = planet.crust.continents.sorted_by(land => (-land.blocks.size, land.blocks[0].id))
+  Report {
+    million_years: planet.steps / steps_per_million_years,
+    landmasses: continents.map(land => landmass(land, planet, settings)),
+    afloat: continents.flat_map(land => land.ids()),
+    tray: planet.crust.tray,
+    ledger: planet.heat.ledger,
+    in_mantle: planet.heat.in_mantle(),
+  }
+}
+
+fn landmass(land: Continent, planet: Planet, settings: Settings) -> Landmass {
+  percents = land.loads(planet.currents, settings.toughness)
+    .map(load => (load * 100.0).to_int_clamped(0, 100))
+  Landmass {
+    first_block: land.blocks[0].id,
+    name: atlas.name_of(land.ids()),
+    blocks: land.blocks.size,
+    thickest_km: (land.blocks.map(each => each.thickness()).max() else 0) / 1000,
+    strain: percents.max() else 0,
+  }
+}
+
+test "the first report lists the continents from the largest down" {
+  report = Report.new(Planet.new(4), Settings {})
+  expect report.landmasses.map(land => "{land.name} {land.blocks} {land.thickest_km}")
+    == ["Laurenzonia 48 35", "Siberia 16 35", "Kalahari 16 35", "Pilbara 16 35"]
+  expect report.afloat.size == 96 and report.tray.size == 64
+}
+
+test "stripes follow the order of the blocks" {
+  expect stripes_of([14, 15, 16, 0]).map(stripe => "{stripe.homeland.name} {stripe.blocks}")
+    == ["laurentia 2", "baltica 1", "laurentia 1"]
+}

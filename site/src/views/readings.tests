@@ -1,0 +1,36 @@
+import test_tabs { BrowserTab, css }
+import ../tabs { click_at, open_planet, play_for }
+
+with test_tabs
+
+fn heat_figures(tab: BrowserTab) -> List<Int> {
+  tab.texts(css(".heat dd")).map(text => text.replace(",", "").to_int() else panic("not a number"))
+}
+
+test "the heat account adds up, and shows the pupils' share" {
+  set_time_limit(120s)
+  tab = open_planet()
+  expect heat_figures(tab)[3] == 0
+  click_at(tab, 0.7, 0.5)
+  play_for(tab, 1s)
+
+  [start, core, decay, pupils, space, left, counted] =
+    heat_figures(tab) else panic("a line is missing")
+  expect start > 2_000_000_000 and core > 0 and pupils > 0 and space > 0
+  expect decay > 0 and decay % (8 * 10_240) == 0
+  expect start + core + decay + pupils - space == left and left == counted
+}
+
+test "the crust comes to 160 blocks, even once the tray is empty" {
+  set_time_limit(120s)
+  tab = open_planet()
+  expect tab.texts(css(".crust dd")) == ["96", "64", "160"]
+  expect tab.texts(css("tbody td"))[..3] == ["Laurenzonia", "48", "35 km"]
+
+  tab.click("Drop")
+  for turn in [0.18, 0.5, 0.6, 0.82, 0.5] { click_at(tab, 1.1, turn) }
+  play_for(tab, 300ms)
+  expect tab.texts(css(".crust dd")) == ["160", "0", "160"]
+  expect tab.count(css("tbody progress")) == 8 and tab.is_visible(css("td", text: "Yilgarn"))
+  expect tab.is_visible("The tray is empty, and crust can't be made. Lift a continent first.")
+}
