@@ -37,6 +37,13 @@ h2 { margin: 0; font-size: 11px; font-weight: 600; letter-spacing: 0.1em; text-t
 .tools svg { width: 20px; height: 20px; }
 .hint { min-height: 2lh; font-size: 12.5px; color: #d5d9ea; }
 
+.age { color: var(--dim); }
+.age b { font-size: 22px; font-weight: 500; line-height: 1; color: #fff4dc; }
+.pace .segmented { display: flex; width: 100%; }
+.pace button { flex: 1; }
+.experiments label { gap: 2px 8px; font-size: 13px; font-weight: 400; }
+.experiments label > span { display: flex; justify-content: space-between; }
+.experiments b { font-weight: 400; color: #ffb066; }
 .note { font-size: 12px; color: var(--dim); }
 
 .readings dl { display: block; margin: 0; font-size: 13px; }

@@ -1,7 +1,7 @@
 // The page's layout. session.stet runs the planet, whose rules are in rules/.
 import widgets/toasts
 import ./session
-import ./views/controls { Tools }
+import ./views/controls { Experiments, Extras, Pace, Tools }
 import ./views/readings { Continents, CrustAccount, HeatAccount }
 import ./views/slice { Slice }
 
@@ -9,7 +9,7 @@ view Page() {
   <main class="dark">
     <header><h1>"Continents " <span>"on a Slow Boil"</span></h1></header>
     <Slice/>
-    <div class="panel controls"><Tools/></div>
+    <div class="panel controls"><Tools/><Pace/><Experiments/><Extras/></div>
     if session.latest is some(now) {
       <div class="panel readings">
         <HeatAccount now={now}/>

@@ -17,10 +17,17 @@ pub const first_seed = 4
 // Figures that changed on every frame would be too quick to read.
 const report_milliseconds = 190.0
 
+// A slow computer runs the planet more slowly, rather than drawing it ever less often.
+const most_steps_per_frame = 12.5
+
 pub var has_gpu: Bool? = none
 pub var tool = Tool.heat
+pub var settings = Settings {}
+pub var speed = 1
+pub var is_paused = false
 pub var latest: Report? = none
 
+var seed = first_seed
 var gpu_losses = 0
 var screen: HTMLCanvasElement? = none
 
@@ -31,6 +38,10 @@ var presses: List<(Tool, Vec2)> = []
 
 pub fn show_on(canvas: HTMLCanvasElement) { @screen = canvas }
 pub fn choose(chosen: Tool) { @tool = chosen }
+pub fn adjust(adjusted: Settings) { @settings = adjusted }
+pub fn toggle_pause() { @is_paused = not @is_paused }
+pub fn play_at(times: Int) { (@speed, @is_paused) = (times, false) }
+pub fn start_over() { @seed += 1 }
 pub fn point_at(at: Vec2?) { @pointer = at }
 pub fn release() { @is_held = false }
 
@@ -55,8 +66,9 @@ task find_gpu {
 
 task play {
   run while @screen is some(canvas)
+  restart on @seed
 
-  var planet = Planet.new(first_seed)
+  var planet = Planet.new(@seed)
   loop {
     _ = await Window.next_frame()
     if @has_gpu == true { await play_until_gpu_is_lost(edit planet, canvas) }
@@ -77,18 +89,22 @@ fn play_until_gpu_is_lost(edit planet: Planet, canvas: HTMLCanvasElement) {
     graphics.resize_to_display(canvas)
     camera = lens.camera(F32(canvas.width) / F32(canvas.height), F32(planet.million_years()))
     use_tool(edit planet, camera, seconds)
+    if not @is_paused { advance(edit planet, edit steps_due, seconds) }
 
-    steps_due += seconds * F64(steps_per_second)
-    while steps_due >= 1.0 {
-      _ = planet.step(Settings {})
-      steps_due -= 1.0
-    }
-
-    scene.draw(canvas, camera, planet, Settings {}, aim(planet, camera))
+    scene.draw(canvas, camera, planet, @settings, aim(planet, camera))
     if now >= next_report {
-      @latest = Report.new(planet, Settings {})
+      @latest = Report.new(planet, @settings)
       next_report = now + report_milliseconds
     }
+  }
+}
+
+// Steps are all the same length, so part of one may be left over for the next frame.
+fn advance(edit planet: Planet, edit steps_due: F64, seconds: F64) {
+  steps_due = min(steps_due + seconds * F64(@speed * steps_per_second), most_steps_per_frame)
+  while steps_due >= 1.0 {
+    _ = planet.step(@settings)
+    steps_due -= 1.0
   }
 }
 

@@ -37,8 +37,10 @@ pub fn core_color(at: Vec2, degrees: F32, time: F32) -> Rgb {
   turned = at.rotate(direction(depth * 2.2 + time * 0.05))
   warp = vec2(noise(turned * 7 + time * 0.2), noise(turned * 7 - time * 0.17 + 9))
   swirl = noise(turned * 11 + warp * 2.5) * 0.65 + noise(turned * 27 + warp * 5) * 0.35
-  molten =
-    rock_color(degrees - 1020 + swirl * 650 + (0.8 - depth) * 800 + exp((depth - 1) * 30) * 700)
-  solid = rock_color(degrees + 300) + rgb(0, 0.06, 0.25) * saturate(1 - depth * 2.2)
+
+  // The core is shaded over a narrower range than the mantle, so that it always looks hot.
+  glow = 3000 + (degrees - 4000) * 0.4
+  molten = rock_color(glow + swirl * 650 + (0.8 - depth) * 800 + exp((depth - 1) * 30) * 700)
+  solid = rock_color(glow + 1300 - depth * 600) + rgb(0, 0.06, 0.25) * saturate(1 - depth * 2.2)
   molten.mix(solid, smoothstep(0.40, 0.37, depth))
 }

@@ -1,6 +1,7 @@
 // What pupils can change.
 import icons { Icon }
 import ../hand { Tool }
+import ../rules/planet { Settings }
 import ../session
 
 table icon_for(tool: Tool) -> icons.Drawing {
@@ -21,4 +22,72 @@ pub view Tools() {
     </div>
     <p class="hint">{session.tool.hint}</p>
   </section>
+}
+
+pub view Pace() {
+  <section class="pace" aria-label="Time">
+    <p class="age"><b>{(session.latest?.million_years else 0).with_commas()}</b>" million years"</p>
+    <div class="segmented">
+      <button aria-label="Pause" aria-pressed={session.is_paused} on.click={session.toggle_pause()}>
+        <Icon name={icons.pause}/>
+      </button>
+      for speed in [1, 2, 4] {
+        <button
+          aria-pressed={session.speed == speed and not session.is_paused}
+          on.click={session.play_at(speed)}
+        >
+          "{speed}×"
+        </button>
+      }
+    </div>
+  </section>
+}
+
+pub view Experiments() {
+  now = session.settings
+
+  <section class="experiments">
+    <h2>"What if…"</h2>
+    <label>
+      <span>"Core temperature" <b>"{now.core_degrees.with_commas()} °C"</b></span>
+      <input
+        type="range"
+        aria-label="Core temperature"
+        min="2500"
+        max="5500"
+        step="100"
+        value={now.core_degrees}
+        on.input={session.adjust(Settings { ..session.settings, core_degrees: value })}
+      />
+    </label>
+    <label>
+      <span>"Crust strength" <b>"{now.toughness}%"</b></span>
+      <input
+        type="range"
+        aria-label="Crust strength"
+        min="25"
+        max="300"
+        step="5"
+        value={now.toughness}
+        on.input={session.adjust(Settings { ..session.settings, toughness: value })}
+      />
+    </label>
+    <label>
+      <input
+        type="checkbox"
+        role="switch"
+        checked={now.blankets}
+        on.change={session.adjust(Settings { ..session.settings, blankets: checked })}
+      />
+      "Continents trap heat"
+    </label>
+  </section>
+}
+
+pub view Extras() {
+  <div class="row">
+    <button class="small" on.click={session.start_over()}>
+      <Icon name={icons.rotate_ccw}/>"New planet"
+    </button>
+  </div>
 }

@@ -1,0 +1,53 @@
+import test_tabs { BrowserTab, css }
+import ../tabs { color_at, colors_along, open_planet, play_for }
+
+with test_tabs
+
+fn age(tab: BrowserTab) -> Int {
+  tab.texts(css(".age b"))[0].to_int() else panic("not a number")
+}
+
+test "time runs at six million years a second, and can be doubled, paused and started over" {
+  set_time_limit(120s)
+  tab = open_planet()
+  play_for(tab, 800ms)  // Opening it took the rest of a second.
+  expect age(tab) == 6
+  tab.click("2×")
+  play_for(tab, 1s)
+  tab.click("Pause")
+  play_for(tab, 2s)
+  expect age(tab) == 18
+
+  tab.click("New planet")
+  play_for(tab, 400ms)
+  expect tab.texts(css(".age")) == ["0 million years"]
+}
+
+test "each experiment changes the planet" {
+  set_time_limit(120s)
+  tab = open_planet()
+  core = color_at(tab, 0.3, 0.0)
+  tab.type("Core temperature", "3000")
+  tab.type("Crust strength", "25")
+  tab.click("Continents trap heat")
+  play_for(tab, 300ms)
+
+  expect tab.texts(css(".experiments b")) == ["3,000 °C", "25%"]
+  expect color_at(tab, 0.3, 0.0).g < core.g - 40
+  expect colors_along(tab, 1.075, 0.05, 16).any(color => color.r > 80)
+  play_for(tab, 5s)
+  expect tab.count(css("tbody progress")) > 4
+}
+
+test "the planet carries on after the GPU is lost and comes back" {
+  set_time_limit(120s)
+  tab = open_planet()
+  play_for(tab, 4s)
+  tab.click("Pause")
+  play_for(tab, 400ms)
+  (years, braid) = (age(tab), color_at(tab, 1.165, 0.0))
+  tab.lose_gpu(missing_for: 1s)
+  play_for(tab, 3s)
+  expect age(tab) == years and years >= 24
+  expect color_at(tab, 1.165, 0.0) == braid and braid.g > 60
+}
