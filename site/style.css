@@ -31,6 +31,18 @@ h2 { margin: 0; font-size: 11px; font-weight: 600; letter-spacing: 0.1em; text-t
 .slice .tool-heat { cursor: crosshair; }
 .slice .alert { position: absolute; inset: 45% 10% auto; }
 
+.label-continent, .label-era {
+  position: absolute;
+  translate: -50% -50%;
+  font-size: 11px;
+  line-height: 1.2;
+  white-space: nowrap;
+  pointer-events: none;
+  user-select: none;
+}
+.label-continent { letter-spacing: 0.06em; color: #fff4dc; text-shadow: 0 0 3px black, 0 0 2px black, 0 0 1px black; }
+.label-era { padding: 1px 6px; border-radius: 8px; font-size: 10px; color: #c5cadf; background: #080a14b0; }
+
 .tools { display: flex; gap: 6px; }
 .tools button { flex: 1; flex-direction: column; gap: 3px; height: auto; padding: 8px 0 6px; }
 .tools button[aria-pressed="true"] { border-color: #f5761f; background: #3a1d14; color: #ffc48a; }
@@ -56,10 +68,13 @@ h2 { margin: 0; font-size: 11px; font-weight: 600; letter-spacing: 0.1em; text-t
 .total dd, .check dd { color: #fff4dc; }
 .stripes { display: flex; height: 9px; border-radius: 2px; overflow: hidden; }
 
-.continents > div { margin: 0; }
+.continents > div { margin: 0; padding: 0; }
 .continents :is(th, td) { height: auto; padding: 3px 0 3px 8px; font-size: 12px; background: none; white-space: nowrap; }
 .continents :is(th, td):first-child { padding-left: 0; }
 .continents progress { width: 48px; }
+
+.news p:not(.note) { display: grid; grid-template-columns: 62px 1fr; font-size: 12px; line-height: 1.25; }
+.news span:first-child { color: var(--dim); }
 
 @media (max-width: 1000px) {
   main { grid-template: "title title" "slice slice" min(100vw, 75dvh) "controls readings" / 1fr 1fr; height: auto; }

@@ -2,7 +2,7 @@
 import widgets/toasts
 import ./session
 import ./views/controls { Experiments, Extras, Pace, Tools }
-import ./views/readings { Continents, CrustAccount, HeatAccount }
+import ./views/readings { Continents, CrustAccount, HeatAccount, News }
 import ./views/slice { Slice }
 
 view Page() {
@@ -15,6 +15,7 @@ view Page() {
         <HeatAccount now={now}/>
         <CrustAccount now={now}/>
         <Continents landmasses={now.landmasses}/>
+        <News headlines={now.news}/>
       </div>
     }
     <toasts.ToastList/>

@@ -3,7 +3,8 @@ import ./rules/history
 import ./rules/mesh
 import ./rules/planet { Planet, Settings }
 import ./tabs {
-  brightness, click_at, color_at, colors_along, colors_around, open_planet, play_for, point_at,
+  brightness, click_at, color_at, colors_along, colors_around, open_planet, pixel_of, play_for,
+  point_at,
 }
 
 with test_tabs
@@ -105,6 +106,7 @@ test "a continent is previewed, dropped, picked out and lifted" {
   wait(100ms)
   ghost = color_at(tab, 1.02, 0.55)
   click_at(tab, 1.1, 0.55)
+  wait(100ms)
   land = color_at(tab, 1.02, 0.55)
   expect sea.r + 40 < ghost.r < land.r - 30 and land.g > land.b + 60
 
@@ -113,7 +115,36 @@ test "a continent is previewed, dropped, picked out and lifted" {
   wait(100ms)
   expect color_at(tab, 1.02, 0.55).r > land.r + 30
   click_at(tab, 1.02, 0.55)
+  wait(100ms)
   expect color_at(tab, 1.02, 0.55).r < sea.r + 40
   click_at(tab, 1.02, 0.55)
+  wait(100ms)
   expect tab.is_visible("There's only sea there.")
+}
+
+test "a continent's name is written above it" {
+  set_time_limit(120s)
+  tab = open_planet()
+  expect tab.texts(css(".label-continent")) == ["Laurenzonia", "Siberia", "Kalahari", "Pilbara"]
+  (label, canvas) =
+    (tab.bounding_box(css(".label-continent", text: "Pilbara")), tab.bounding_box(css("canvas")))
+
+  // Pilbara has been drifting for the twelve steps that it took to open the page.
+  var planet = Planet.new(session.first_seed)
+  for _ in 0..12 { _ = planet.step(Settings {}) }
+  (x, y) = pixel_of(tab, 1.115, F64(planet.crust.continents[3].middle()) / 40_960_000.0)
+  expect (label.x + label.width / 2.0 - canvas.x - x).abs() < 1.0
+  expect (label.y + label.height / 2.0 - canvas.y - y).abs() < 1.0
+}
+
+test "heat under a continent tears it, with a flash and a headline" {
+  set_time_limit(120s)
+  tab = open_planet()
+  expect tab.is_visible("Nothing has collided or torn yet.")
+  expect color_at(tab, 1.075, 0.0).r < 60
+  point_at(tab, 0.85, 0.0)
+  tab.pointer_down()
+  play_for(tab, 400ms)
+  expect tab.texts(css(".news span")).has("Laurenzonia tears in two.")
+  expect [0.99, 0.995, 0.0, 0.005, 0.01].any(turn => color_at(tab, 1.075, turn).r > 110)
 }

@@ -4,7 +4,7 @@ import ./atlas { Homeland }
 import ./rules/block { BlockId }
 import ./rules/continent { Continent }
 import ./rules/heat { Ledger }
-import ./rules/planet { Planet, Settings, steps_per_million_years }
+import ./rules/planet { Event, Planet, Settings, steps_per_million_years }
 
 // Some blocks in a row that come from the same homeland.
 pub data Stripe { homeland: Homeland, blocks: Int }
@@ -24,9 +24,22 @@ pub fn stripes_of(ids: [BlockId]) -> List<Stripe> {
 pub data Landmass { first_block: Int, name: Text, blocks: Int, thickest_km: Int, strain: Int }
 pub Landmass is fields.Fields
 
+pub data Headline { million_years: Int, text: Text }
+
+fn headline(event: Event) -> Headline {
+  (western, eastern) = (event.western.ids(), event.eastern.ids())
+  text = match event.kind {
+    :collision => "{atlas.name_of(western)} collides with {atlas.name_of(eastern)}."
+    :rift => "{atlas.name_of(western + eastern)} tears in two."
+  }
+
+  Headline { million_years: event.step / steps_per_million_years, text }
+}
+
 pub data Report {
   million_years: Int,
   landmasses: List<Landmass>,
+  news: List<Headline>,
   afloat: List<BlockId>,
   tray: List<BlockId>,
   ledger: Ledger,
@@ -45,6 +58,7 @@ pub fn Report.new(planet: Planet, settings: Settings) -> Report {
   Report {
     million_years: planet.steps / steps_per_million_years,
     landmasses: continents.map(land => landmass(land, planet, settings)),
+    news: planet.events.reversed().map(headline),
     afloat: continents.flat_map(land => land.ids()),
     tray: planet.crust.tray,
     ledger: planet.heat.ledger,

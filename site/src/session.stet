@@ -6,6 +6,7 @@ import graphics
 import shading { Camera2d, Vec2 }
 import widgets/toasts
 import ./hand { Aim, Tool }
+import ./picture/labels { Label }
 import ./picture/lens
 import ./picture/scene { Scene }
 import ./report { Report }
@@ -26,6 +27,7 @@ pub var settings = Settings {}
 pub var speed = 1
 pub var is_paused = false
 pub var latest: Report? = none
+pub var captions: List<Label> = []
 
 var seed = first_seed
 var gpu_losses = 0
@@ -92,6 +94,7 @@ fn play_until_gpu_is_lost(edit planet: Planet, canvas: HTMLCanvasElement) {
     if not @is_paused { advance(edit planet, edit steps_due, seconds) }
 
     scene.draw(canvas, camera, planet, @settings, aim(planet, camera))
+    @captions = labels.place_all(planet, camera)
     if now >= next_report {
       @latest = Report.new(planet, @settings)
       next_report = now + report_milliseconds

@@ -8,16 +8,16 @@ pub fn open_planet(width: Int = 1240, height: Int = 680) -> BrowserTab {
   tab.resize(width, height)
   tab.set_frame_rate(10)
   tab.visit("/")
-  wait(200ms)
+  play_for(tab, 200ms)
   tab
 }
 
-// The GPU is drawn in software, so only the last two frames are drawn.
+// The GPU is drawn in software, so only the last frame is drawn.
 pub fn play_for(tab: BrowserTab, time: Duration) {
   tab.set_gpu_drawing(false)
-  wait(time - 200ms)
+  wait(time - 100ms)
   tab.set_gpu_drawing(true)
-  wait(200ms)
+  wait(100ms)
 }
 
 // Where a place is on the canvas, which at first shows 1.4 planet radii from its center to its
@@ -56,5 +56,4 @@ pub fn click_at(tab: BrowserTab, radius: F64, turn: F64) {
   point_at(tab, radius, turn)
   tab.pointer_down()
   tab.pointer_up()
-  wait(100ms)
 }

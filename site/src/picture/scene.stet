@@ -6,6 +6,7 @@ import shading { Camera2d, Rgb, Vec2, smoothstep }
 import ../hand { Aim }
 import ../rules/planet { Planet, Settings, steps_per_second }
 import ./braid { Braid }
+import ./bursts
 import ./cursor
 import ./field { Field, core_radius }
 import ./interior
@@ -54,6 +55,7 @@ pub fn Scene.draw(
     @motes.draw(edit pass, @field, now.pixel_size)
     @braid.draw(edit pass, planet.steps)
     land.draw(edit pass, columns, now.pixel_size, shading.white.opaque())
+    bursts.draw(edit pass, planet)
     cursor.draw(edit pass, aim, now.pixel_size)
   })
 }

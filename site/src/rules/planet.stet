@@ -36,12 +36,16 @@ pub data Settings { core_degrees: Int = 4000, toughness: Toughness = 100, blanke
 pub type EventKind = collision | rift
 pub data Event { kind: EventKind, western: Continent, eastern: Continent, step: Int }
 
+const events_kept = 6
+
+// `events` has the latest few, oldest first.
 pub type Planet {
   pub readonly heat: Heat,
   pub readonly crust: Crust,
   pub readonly flow: Flow,
   pub readonly currents: Currents = List.filled(sectors, 0),
   pub readonly history: History = History.new(),
+  pub readonly events: List<Event> = [],
   pub readonly steps: Int = 0,
   braking: List<F64>,
 }
@@ -69,6 +73,7 @@ fn Planet.with_crust(seed: Int, take crust: Crust) -> Planet {
   planet
 }
 
+// Returns what happened in this step.
 pub fn Planet.step(edit self, settings: Settings) -> List<Event> {
   @steps += 1
   @update_flow()
@@ -77,9 +82,15 @@ pub fn Planet.step(edit self, settings: Settings) -> List<Event> {
 
   rifts = @open_rifts(settings.toughness)
   @crust.drift(@currents)
-  collisions = @weld_collisions()
+  happened = rifts + @weld_collisions()
+  @remember(happened)
+  happened
+}
+
+fn Planet.remember(edit self, happened: [Event]) {
   if @steps % history.steps_per_record == 0 { @history.add(@crust) }
-  rifts + collisions
+  @events.extend(happened)
+  @events.remove_range(0, max(@events.size - events_kept, 0))
 }
 
 pub fn Planet.million_years(self) -> F64 { F64(@steps) / F64(steps_per_million_years) }

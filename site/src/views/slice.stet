@@ -20,6 +20,16 @@ pub view Slice() {
       on.pointercancel={session.release()}
       on.pointerleave={session.point_at(none)}
     ></canvas>
+    for k, label in session.captions key k {
+      <span
+        class="label-{label.kind.name}"
+        style.left="{label.left}%"
+        style.top="{label.top}%"
+        style.rotate="{label.tilt}deg"
+      >
+        {label.text}
+      </span>
+    }
     if session.has_gpu == false { <p class="alert">"This page needs WebGPU."</p> }
   </div>
 }
