@@ -29,6 +29,8 @@ h2 { margin: 0; font-size: 11px; font-weight: 600; letter-spacing: 0.1em; text-t
 .slice { grid-area: slice; position: relative; overflow: hidden; }
 .slice canvas { position: absolute; inset: 0; width: 100%; height: 100%; touch-action: none; cursor: pointer; }
 .slice .tool-heat { cursor: crosshair; }
+.slice .tool-look { cursor: grab; }
+.slice canvas:focus-visible { outline: 1px solid var(--dim); outline-offset: -2px; }
 .slice .alert { position: absolute; inset: 45% 10% auto; }
 
 .label-continent, .label-era {

@@ -8,6 +8,7 @@ pub table Tool | label: Str | hint: Str {
   heat         | "Heat"     | "Hold on the mantle to warm it. Can you tear a continent from below?"
   drop         | "Drop"     | "Click on a sea to drop in a new continent from the tray."
   lift         | "Lift"     | "Click on a continent to put it back in the tray."
+  look | "Look" | "Scroll or pinch to zoom in, and drag to move around."
 }
 
 // What a press would act on.
@@ -16,6 +17,7 @@ pub type Aim = nothing | torch(Place) | landing(Continent) | lifting(Continent)
 pub fn aim(planet: Planet, tool: Tool, place: Place) -> Aim {
   position = position_of(place)
   match tool {
+    :look => :nothing
     :heat => :torch(in_mantle(place))
     :drop => :landing(planet.landing_near(position) else return :nothing)
     :lift => :lifting(
@@ -29,6 +31,7 @@ const click_seconds = 0.15
 
 pub fn press(edit planet: Planet, tool: Tool, place: Place) {
   match tool {
+    :look => {}
     :heat => planet.warm(in_mantle(place), click_seconds)
     :drop => planet.drop_continent(position_of(place))
     :lift => planet.lift_continent(position_of(place))

@@ -1,6 +1,8 @@
 // The page's state, and the loop that runs the planet and draws it. The planet is a local of that
 // loop, since it changes too much and too often to be a var.
 import browser
+import extra/gestures { Motion }
+import extra/zoomable/zoom as zooming { Extent, Zoom }
 import gpu
 import graphics
 import shading { Camera2d, Vec2 }
@@ -21,11 +23,14 @@ const report_milliseconds = 190.0
 // A slow computer runs the planet more slowly, rather than drawing it ever less often.
 const most_steps_per_frame = 12.5
 
+pub const closest_zoom = 8.0
+
 pub var has_gpu: Bool? = none
 pub var tool = Tool.heat
 pub var settings = Settings {}
 pub var speed = 1
 pub var is_paused = false
+pub var zoom = Zoom.new()
 pub var latest: Report? = none
 pub var captions: List<Label> = []
 
@@ -34,7 +39,7 @@ var gpu_losses = 0
 var screen: HTMLCanvasElement? = none
 
 // Points run from (0, 0) to (1, 1) across the canvas. Presses wait here for the next frame.
-var pointer: Vec2? = none
+pub var pointer: Vec2? = none
 var is_held = false
 var presses: List<(Tool, Vec2)> = []
 
@@ -51,6 +56,14 @@ pub fn press(at: Vec2) {
   (@pointer, @is_held) = (at, true)
   @presses.push((@tool, at))
 }
+
+pub fn pan(motion: Motion, width: F64, height: F64) {
+  @zoom.follow(motion, Extent.new(width, width), Extent.new(height, height), closest_zoom)
+}
+
+pub fn zoom_by(scale: F64) { pan(Motion { x: 0.5, y: 0.5, scale }, 1.0, 1.0) }
+
+pub fn slide(step: Vec2) { pan(Motion { x: 0.5, y: 0.5, dx: F64(-step.x), dy: F64(-step.y) }, 1.0, 1.0) }
 
 // A browser may take its GPU away, as after a long sleep, and then have none for a while.
 task find_gpu {
@@ -89,7 +102,7 @@ fn play_until_gpu_is_lost(edit planet: Planet, canvas: HTMLCanvasElement) {
     seconds = min((now - last_frame) / 1000.0, 0.1)
     last_frame = now
     graphics.resize_to_display(canvas)
-    camera = lens.camera(F32(canvas.width) / F32(canvas.height), F32(planet.million_years()))
+    camera = lens.camera(F32(canvas.width) / F32(canvas.height), F32(planet.million_years()), @zoom)
     use_tool(edit planet, camera, seconds)
     if not @is_paused { advance(edit planet, edit steps_due, seconds) }
 

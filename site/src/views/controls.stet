@@ -8,6 +8,7 @@ table icon_for(tool: Tool) -> icons.Drawing {
   :heat => icons.flame
   :drop => icons.mountain_snow
   :lift => icons.arrow_up_from_line
+  :look => icons.search
 }
 
 pub view Tools() {

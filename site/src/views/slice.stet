@@ -1,24 +1,76 @@
-// The canvas, which passes the pointer on to the session.
+// The canvas and what's laid over it. It passes the pointer and the keys on to the session.
 import browser
 import shading { Vec2, vec2 }
+import extra/gestures
+import extra/zoomable/buttons { Buttons }
 import ../session
+
+const description = "A slice through a planet, with its continents' paths braided around it. "
+  + "The arrow keys aim the tool, and Enter uses it."
+
+var pointers = gestures.Pointers.new()
 
 fn point_of(event: PointerEvent) -> Vec2 {
   vec2(F32(event.x / max(event.width, 1.0)), F32(event.y / max(event.height, 1.0)))
 }
 
+fn press(event: PointerEvent) {
+  if event.button != 0 { return }
+  if session.tool == :look { @pointers.press(event) } else { session.press(point_of(event)) }
+}
+
+fn move(event: PointerEvent) {
+  session.point_at(point_of(event))
+  if @pointers.move(event) is some(motion) { session.pan(motion, event.width, event.height) }
+}
+
+fn release(event: PointerEvent) {
+  @pointers.cancel(event)
+  session.release()
+}
+
+table step_for(key: Str) -> Vec2? {
+  "ArrowLeft"  => vec2(-0.02, 0)
+  "ArrowRight" => vec2(0.02, 0)
+  "ArrowUp"    => vec2(0, -0.02)
+  "ArrowDown"  => vec2(0, 0.02)
+  else         => none
+}
+
+fn use_key(event: KeyEvent) {
+  aimed_at = session.pointer else vec2(0.5, 0.3)
+  if event.key == "Enter" and not event.repeat { session.press(aimed_at) }
+
+  step = step_for(event.key) else return
+  event.prevent_default()
+  if session.tool == :look {
+    session.slide(step)
+  } else {
+    session.point_at((aimed_at + step).map(shading.saturate))
+  }
+}
+
 pub view Slice() {
   <div class="slice">
     <canvas
-      role="img"
-      aria-label="A slice through a planet. Hot rock rises and cold rock sinks between the core and the continents, whose paths make a braid around it."
+      role="application"
+      aria-label={description}
+      tabindex="0"
       class="tool-{session.tool.name}"
       on.mount={session.show_on(element)}
-      on.pointerdown={if event.button == 0 { session.press(point_of(event)) }}
-      on.pointermove={session.point_at(point_of(event))}
-      on.pointerup={session.release()}
-      on.pointercancel={session.release()}
+      on.pointerdown={press(event)}
+      on.pointermove={move(event)}
+      on.pointerup={release(event)}
+      on.pointercancel={release(event)}
       on.pointerleave={session.point_at(none)}
+      on.wheel.prevent={session.pan(
+        gestures.wheel(event, always_zooms: true),
+        event.width,
+        event.height,
+      )}
+      on.keydown={use_key(event)}
+      on.keyup={if event.key == "Enter" { session.release() }}
+      on.blur={session.release()}
     ></canvas>
     for k, label in session.captions key k {
       <span
@@ -30,6 +82,11 @@ pub view Slice() {
         {label.text}
       </span>
     }
+    <Buttons
+      can_zoom_in={session.zoom.scale < session.closest_zoom}
+      can_zoom_out={session.zoom.scale > 1.0}
+      on.zoom={session.zoom_by(value)}
+    />
     if session.has_gpu == false { <p class="alert">"This page needs WebGPU."</p> }
   </div>
 }
