@@ -78,6 +78,15 @@ h2 { margin: 0; font-size: 11px; font-weight: 600; letter-spacing: 0.1em; text-t
 .news p:not(.note) { display: grid; grid-template-columns: 62px 1fr; font-size: 12px; line-height: 1.25; }
 .news span:first-child { color: var(--dim); }
 
+.scale { display: flex; height: 10px; margin-bottom: 3px; border-radius: 3px; overflow: hidden; }
+.scale span { flex: 1; }
+.ends { display: flex; justify-content: space-between; }
+
+.guide { width: min(46rem, 92vw); max-width: none; background: #11152a; }
+.guide h2 { outline: none; }
+.guide :is(ul, ol, dl, p) { margin: 6px 0 14px; }
+.guide li b { color: #ffb066; }
+
 @media (max-width: 1000px) {
   main { grid-template: "title title" "slice slice" min(100vw, 75dvh) "controls readings" / 1fr 1fr; height: auto; }
   h1 span { display: inline; }
@@ -85,4 +94,5 @@ h2 { margin: 0; font-size: 11px; font-weight: 600; letter-spacing: 0.1em; text-t
 
 @media (max-width: 620px) {
   main { grid-template: "title" "slice" min(100vw, 75dvh) "controls" "readings" / minmax(0, 1fr); }
+  .label-continent, .label-era { font-size: 8px; }
 }

@@ -1,15 +1,16 @@
 // The page's layout. session.stet runs the planet, whose rules are in rules/.
 import widgets/toasts
 import ./session
-import ./views/controls { Experiments, Extras, Pace, Tools }
+import ./views/controls { Experiments, Pace, Tools }
+import ./views/guide { Guide, Key }
 import ./views/readings { Continents, CrustAccount, HeatAccount, News }
 import ./views/slice { Slice }
 
 view Page() {
-  <main class="dark">
+  <main class="dark" on.keydown={guide.run_shortcut(event)}>
     <header><h1>"Continents " <span>"on a Slow Boil"</span></h1></header>
     <Slice/>
-    <div class="panel controls"><Tools/><Pace/><Experiments/><Extras/></div>
+    <div class="panel controls"><Tools/><Pace/><Experiments/><Key/></div>
     if session.latest is some(now) {
       <div class="panel readings">
         <HeatAccount now={now}/>
@@ -18,6 +19,7 @@ view Page() {
         <News headlines={now.news}/>
       </div>
     }
+    <Guide/>
     <toasts.ToastList/>
   </main>
 }

@@ -84,11 +84,3 @@ pub view Experiments() {
     </label>
   </section>
 }
-
-pub view Extras() {
-  <div class="row">
-    <button class="small" on.click={session.start_over()}>
-      <Icon name={icons.rotate_ccw}/>"New planet"
-    </button>
-  </div>
-}

@@ -1,0 +1,101 @@
+// The key to the picture, the guide for a class, and the keyboard's shortcuts.
+import icons { Icon }
+import widgets/dialog
+import widgets/shortcuts { Command }
+import ../hand { Tool }
+import ../picture/interior
+import ../session
+
+type Action = choose(Tool) | pause | explain
+
+const commands: List<Command<Action>> = [
+  Command { id: :choose(:heat), label: "Add heat", keys: "1" },
+  Command { id: :choose(:drop), label: "Drop a continent", keys: "2" },
+  Command { id: :choose(:lift), label: "Lift a continent", keys: "3" },
+  Command { id: :choose(:look), label: "Look around", keys: "4" },
+  Command { id: :pause, label: "Pause or play", keys: "p" },
+  Command { id: :explain, label: "Open this guide", keys: "?" },
+]
+
+var listener = shortcuts.Listener()
+var is_open = false
+
+pub fn run_shortcut(event: KeyEvent) {
+  match @listener.press(event, commands) else return {
+    :choose(tool) => session.choose(tool)
+    :pause => session.toggle_pause()
+    :explain => @is_open = true
+  }
+}
+
+pub view Key() {
+  <section class="key">
+    <h2>"Key"</h2>
+    <div>
+      <div class="scale" role="img" aria-label="Cold rock is blue, and hot rock is red or yellow">
+        for degrees in 0..=4000 by 50 {
+          color = interior.rock_color(F32(degrees)).to_srgb() * 255
+          <span style.background-color="rgb({color.r} {color.g} {color.b})"></span>
+        }
+      </div>
+      <p class="note ends"><span>"0 °C, sinks"</span><span>"4,000 °C, rises"</span></p>
+    </div>
+    <p class="note">"The braid shows where each continent has been. Farther out is longer ago."</p>
+    <div class="row">
+      <button class="small" on.click={@is_open = true}>
+        <Icon name={icons.book_open}/>"Guide"
+      </button>
+      <button class="small" on.click={session.start_over()}>
+        <Icon name={icons.rotate_ccw}/>"New planet"
+      </button>
+    </div>
+  </section>
+}
+
+pub view Guide() {
+  if @is_open {
+    <dialog.Dialog class="guide" aria-label="Guide" on.close={@is_open = false}>
+      <h2 tabindex="-1" autofocus>"What you're looking at"</h2>
+      <ul>
+        <li>
+          <b>"Plumes"</b>
+          " of hot rock rise from the core, and cold "
+          <b>"slabs"</b>
+          " sink from the sea floor."
+        </li>
+        <li>
+          <b>"Continents"</b>
+          " are too light to sink. They ride the flow, and pile up where they collide."
+        </li>
+        <li>
+          <b>"Wavy rays"</b>" are heat escaping to space. Hardly any gets through a continent."
+        </li>
+        <li>
+          <b>"Red cracks"</b>
+          " grow as the flow pulls on the crust. It tears where the pull beats its strength."
+        </li>
+        <li>
+          <b>"The braid"</b>
+          " holds the last billion years. Strands join at a collision and fork at a rift."
+        </li>
+      </ul>
+      <h2>"Things to try"</h2>
+      <ol>
+        <li>
+          "Make the crust as strong as it goes, drop in every continent, and wait. Where do the plumes go?"
+        </li>
+        <li>"Stop the continents from trapping heat. Do they tear as often?"</li>
+        <li>
+          "Push two continents together, using only heat. How thick can you make the mountains?"
+        </li>
+        <li>"Cool the core right down. What keeps the mantle moving?"</li>
+      </ol>
+      <h2>"Keys"</h2>
+      <shortcuts.Sheet commands={commands}/>
+      <p class="note">
+        "When the planet has the focus, the arrows aim the tool and Enter uses it."
+      </p>
+      <button class="primary" on.click={@is_open = false}>"Back to the planet"</button>
+    </dialog.Dialog>
+  }
+}
