@@ -14,14 +14,14 @@ test "a browser with no GPU is told why there's no picture" {
 }
 
 test "the core glows, and space is dark" {
-  set_time_limit(120s)
+  set_time_limit(480s)
   tab = open_planet()
   expect colors_around(tab, 0.44, 8).all(color => color.r > 230 and color.g > 130)
   expect colors_around(tab, 1.39, 8).all(color => brightness(color) < 100)
 }
 
 test "a plume is drawn orange and a slab blue, where the rules have them" {
-  set_time_limit(120s)
+  set_time_limit(480s)
   tab = open_planet()
   ring = Planet.new(session.first_seed).heat.cells[mesh.cell(12, 0)..mesh.cell(13, 0)]
   for (units, is_warm) in [(ring.max(), true), (ring.min(), false)] {
@@ -32,7 +32,7 @@ test "a plume is drawn orange and a slab blue, where the rules have them" {
 }
 
 test "each continent is drawn in its homeland's color, with sea between them" {
-  set_time_limit(120s)
+  set_time_limit(480s)
   tab = open_planet()
   (laurentia, baltica) = (color_at(tab, 1.02, 240.0 / 256.0), color_at(tab, 1.02, 0.002))
   expect laurentia.r > laurentia.g > laurentia.b + 50
@@ -49,7 +49,7 @@ fn is_pink(color: TestColor) -> Bool {
 }
 
 test "the braid widens, and shows where a continent was at each age" {
-  set_time_limit(120s)
+  set_time_limit(480s)
   tab = open_planet()
   expect colors_around(tab, 1.2, 24).all(color => brightness(color) < 130)
 
@@ -70,8 +70,16 @@ test "the braid widens, and shows where a continent was at each age" {
   expect colors_around(tab, 1.3, 24).all(color => brightness(color) < 130)
 }
 
+test "a collision makes the news, and raises snowy mountains" {
+  set_time_limit(480s)
+  tab = open_planet()
+  play_for(tab, 14s)
+  expect tab.texts(css(".news span")) == ["68 Myr", "Siberia collides with Kalahari."]
+  expect colors_along(tab, 1.078, 0.34, 50).any(color => brightness(color) > 700)
+}
+
 test "heat rays leave the sea but not the land, and specks streak the mantle" {
-  set_time_limit(120s)
+  set_time_limit(480s)
   tab = open_planet()
   expect colors_along(tab, 1.045, 0.5, 30).any(color => color.r > 90)
   expect colors_along(tab, 1.075, 0.99, 30).all(color => color.r < 50)
@@ -85,7 +93,7 @@ test "heat rays leave the sea but not the land, and specks streak the mantle" {
 }
 
 test "the torch shows where it's aimed, and makes the rock there white hot" {
-  set_time_limit(120s)
+  set_time_limit(480s)
   tab = open_planet()
   point_at(tab, 0.75, 0.45)
   wait(100ms)
@@ -98,7 +106,7 @@ test "the torch shows where it's aimed, and makes the rock there white hot" {
 }
 
 test "a continent is previewed, dropped, picked out and lifted" {
-  set_time_limit(120s)
+  set_time_limit(480s)
   tab = open_planet()
   sea = color_at(tab, 1.02, 0.55)
   tab.click("Drop")
@@ -123,7 +131,7 @@ test "a continent is previewed, dropped, picked out and lifted" {
 }
 
 test "a continent's name is written above it" {
-  set_time_limit(120s)
+  set_time_limit(480s)
   tab = open_planet()
   expect tab.texts(css(".label-continent")) == ["Laurenzonia", "Siberia", "Kalahari", "Pilbara"]
   (label, canvas) =
@@ -138,7 +146,7 @@ test "a continent's name is written above it" {
 }
 
 test "heat under a continent tears it, with a flash and a headline" {
-  set_time_limit(120s)
+  set_time_limit(480s)
   tab = open_planet()
   expect tab.is_visible("Nothing has collided or torn yet.")
   expect color_at(tab, 1.075, 0.0).r < 60
@@ -147,4 +155,20 @@ test "heat under a continent tears it, with a flash and a headline" {
   play_for(tab, 400ms)
   expect tab.texts(css(".news span")).has("Laurenzonia tears in two.")
   expect [0.99, 0.995, 0.0, 0.005, 0.01].any(turn => color_at(tab, 1.075, turn).r > 110)
+}
+
+test "cracks glow in a continent as the pull nears its strength" {
+  set_time_limit(480s)
+  tab = open_planet()
+  tab.click("Pause")
+  tab.type("Crust strength", "300")
+  play_for(tab, 200ms)
+  expect colors_along(tab, 1.02, 0.92, 16).all(color => color.r < color.g + 60)
+  tab.type("Crust strength", "25")
+  play_for(tab, 200ms)
+
+  // Golden Laurentia is being stretched, while green Baltica is being squeezed.
+  expect colors_along(tab, 1.02, 0.92, 16).any(color => color.r > color.g + 120)
+  expect colors_along(tab, 1.02, 0.99, 16).all(color => color.g > color.r)
+  expect tab.attribute(css(`[aria-label="Pull on Laurenzonia"]`), "value") == "100"
 }

@@ -93,26 +93,36 @@ fn Column.color_at(self, place: Polar, pixel_size: F32) -> Rgba {
   side = if across < 0.5 { @western } else { @eastern }
   inland = saturate(1 - abs(across * 2 - 1))
   section = side.section + (@middle - side.section) * inland
-  inside = min(place.radius - section.root, section.top - place.radius)
   along = @grain + across
-  rock = @strata(along, section, place.radius).mix(magma, crack(side.load, inland, place.radius))
-  rock.opaque() * saturate(inside / pixel_size + 0.5)
+  height = (place.radius - section.root) / (section.top - section.root)
+  rock = @strata(along, height).mix(magma, crack(side.load, inland, height))
+  skyline = section.top + tree_height(along) * woodedness(section.top)
+  inside = min(place.radius - section.root, skyline - place.radius)
+  covered(rock, along, section.top, place.radius).opaque() * saturate(inside / pixel_size + 0.5)
 }
 
-// Beds of rock, which fold where the crust is piled up, under a skin of forest or snow.
-fn Column.strata(self, along: F32, section: Section, radius: F32) -> Rgb {
-  height = (radius - section.root) / (section.top - section.root)
+// Beds of rock, which fold where the crust is piled up. `height` goes from 0 at the root to 1.
+fn Column.strata(self, along: F32, height: F32) -> Rgb {
   beds = sin(height * 19 + noise(vec2(along * 0.5, height * 2)) * 5)
-  rock = @color * (0.42 + height * 0.55 + beds * 0.09)
-  snowline = 1.068 + noise(vec2(along * 4, 0)) * 0.007
-  rock
-    .mix(forest, smoothstep(0.007, 0.004, section.top - radius) * smoothstep(1.066, 1.058, radius))
-    .mix(snow, smoothstep(snowline - 0.002, snowline + 0.002, radius))
+  @color * (0.42 + height * 0.55 + beds * 0.09)
 }
 
 // Magma works its way up a seam as the pull on it nears its strength.
-fn crack(load: F32, inland: F32, radius: F32) -> F32 {
-  tip = mix(0.97, 1.06, saturate(load).powi(3))
-  opening = (tip - radius) * (7 + sin(radius * 520) * 2)
-  smoothstep(0, 0.2, opening - inland)
+fn crack(load: F32, inland: F32, height: F32) -> F32 {
+  tip = saturate(load) * 1.5 - 0.5
+  smoothstep(0, 0.12, (tip - height) * (0.6 + sin(height * 30) * 0.15) - inland)
+}
+
+// Lowlands have a skin of forest, and peaks have snow.
+fn covered(rock: Rgb, along: F32, top: F32, radius: F32) -> Rgb {
+  snowline = 1.068 + noise(vec2(along * 4, 0)) * 0.007
+  rock
+    .mix(forest, smoothstep(0.005, 0.003, top - radius) * woodedness(top))
+    .mix(snow, smoothstep(snowline - 0.002, snowline + 0.002, min(radius, top)))
+}
+
+fn woodedness(ground: F32) -> F32 { smoothstep(1.028, 1.034, ground) * smoothstep(1.066, 1.058, ground) }
+
+fn tree_height(along: F32) -> F32 {
+  (1 - abs(fract(along * 4) * 2 - 1)) * noise(vec2(along * 1.7, 3)) * 0.013
 }

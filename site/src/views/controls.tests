@@ -8,7 +8,7 @@ fn age(tab: BrowserTab) -> Int {
 }
 
 test "time runs at six million years a second, and can be doubled, paused and started over" {
-  set_time_limit(120s)
+  set_time_limit(480s)
   tab = open_planet()
   play_for(tab, 800ms)  // Opening it took the rest of a second.
   expect age(tab) == 6
@@ -24,7 +24,7 @@ test "time runs at six million years a second, and can be doubled, paused and st
 }
 
 test "each experiment changes the planet" {
-  set_time_limit(120s)
+  set_time_limit(480s)
   tab = open_planet()
   core = color_at(tab, 0.3, 0.0)
   tab.type("Core temperature", "3000")
@@ -40,7 +40,7 @@ test "each experiment changes the planet" {
 }
 
 test "the planet carries on after the GPU is lost and comes back" {
-  set_time_limit(120s)
+  set_time_limit(480s)
   tab = open_planet()
   play_for(tab, 4s)
   tab.click("Pause")

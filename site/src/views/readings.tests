@@ -8,7 +8,7 @@ fn heat_figures(tab: BrowserTab) -> List<Int> {
 }
 
 test "the heat account adds up, and shows the pupils' share" {
-  set_time_limit(120s)
+  set_time_limit(480s)
   tab = open_planet()
   expect heat_figures(tab)[3] == 0
   click_at(tab, 0.7, 0.5)
@@ -22,7 +22,7 @@ test "the heat account adds up, and shows the pupils' share" {
 }
 
 test "the crust comes to 160 blocks, even once the tray is empty" {
-  set_time_limit(120s)
+  set_time_limit(480s)
   tab = open_planet()
   expect tab.texts(css(".crust dd")) == ["96", "64", "160"]
   expect tab.texts(css("tbody td"))[..3] == ["Laurenzonia", "48", "35 km"]

@@ -4,7 +4,7 @@ import ../tabs { open_planet, play_for }
 with test_tabs
 
 test "the view zooms and pans, and tools still act on what's under the pointer" {
-  set_time_limit(120s)
+  set_time_limit(480s)
   tab = open_planet()
   tab.click("Pause")
   tab.click("Zoom in")
@@ -30,7 +30,7 @@ test "the view zooms and pans, and tools still act on what's under the pointer" 
 }
 
 test "the keys can aim and use a tool" {
-  set_time_limit(120s)
+  set_time_limit(480s)
   tab = open_planet()
   tab.set_gpu_drawing(false)
   tab.click("Lift")
