@@ -8,7 +8,7 @@ pub table Tool | label: Str | hint: Str {
   heat         | "Heat"     | "Hold on the mantle to warm it. Can you tear a continent from below?"
   drop         | "Drop"     | "Click on a sea to drop in a new continent from the tray."
   lift         | "Lift"     | "Click on a continent to put it back in the tray."
-  look | "Look" | "Scroll or pinch to zoom in, and drag to move around."
+  look         | "Look"     | "Scroll or pinch to zoom in, and drag to move around."
 }
 
 // What a press would act on.

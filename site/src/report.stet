@@ -38,6 +38,7 @@ fn headline(event: Event) -> Headline {
 
 pub data Report {
   million_years: Int,
+  mean_degrees: Int,
   landmasses: List<Landmass>,
   news: List<Headline>,
   afloat: List<BlockId>,
@@ -57,6 +58,7 @@ pub fn Report.new(planet: Planet, settings: Settings) -> Report {
   continents = planet.crust.continents.sorted_by(land => (-land.blocks.size, land.blocks[0].id))
   Report {
     million_years: planet.steps / steps_per_million_years,
+    mean_degrees: planet.mean_degrees(),
     landmasses: continents.map(land => landmass(land, planet, settings)),
     news: planet.events.reversed().map(headline),
     afloat: continents.flat_map(land => land.ids()),

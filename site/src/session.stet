@@ -1,11 +1,11 @@
 // The page's state, and the loop that runs the planet and draws it. The planet is a local of that
 // loop, since it changes too much and too often to be a var.
 import browser
-import extra/gestures { Motion }
-import extra/zoomable/zoom as zooming { Extent, Zoom }
 import gpu
 import graphics
 import shading { Camera2d, Vec2 }
+import extra/gestures { Motion }
+import extra/zoomable/zoom as zooming { Extent, Zoom }
 import widgets/toasts
 import ./hand { Aim, Tool }
 import ./picture/labels { Label }
@@ -63,7 +63,9 @@ pub fn pan(motion: Motion, width: F64, height: F64) {
 
 pub fn zoom_by(scale: F64) { pan(Motion { x: 0.5, y: 0.5, scale }, 1.0, 1.0) }
 
-pub fn slide(step: Vec2) { pan(Motion { x: 0.5, y: 0.5, dx: F64(-step.x), dy: F64(-step.y) }, 1.0, 1.0) }
+pub fn slide(step: Vec2) {
+  pan(Motion { x: 0.5, y: 0.5, dx: F64(-step.x), dy: F64(-step.y) }, 1.0, 1.0)
+}
 
 // A browser may take its GPU away, as after a long sleep, and then have none for a while.
 task find_gpu {

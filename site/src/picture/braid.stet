@@ -132,7 +132,7 @@ fn yarn(pixel: Fragment, color: Rgb, twist: F32) -> Rgba {
   }
 
   fade = mix(1, 0.7, age / greatest_age) * smoothstep(greatest_age, greatest_age * 0.9, age)
-  (color * rgb(0.12, 0.13, 0.24).mix(shading.white, light)).opaque() * fade
+  (color * rgb(0.12, 0.13, 0.24).mix(shading.gray(0.68), light)).opaque() * fade
 }
 
 // A faint band as wide as the history so far, with a circle at every 250 million years.

@@ -18,7 +18,18 @@ const shades: [Shade; _] = [
   Shade { degrees: 4200, color: srgb(0xfff4cc) },
 ]
 
-pub fn rock_color(degrees: F32) -> Rgb {
+// The scale follows most of any change in the mantle's mean temperature. A hotter planet still
+// looks hotter, but its plumes aren't lost in the glare.
+pub fn mantle_color(degrees: F32, mean_degrees: F32) -> Rgb {
+  rock_color(degrees - (mean_degrees - 2300) * 0.85 * saturate(degrees / max(mean_degrees, 1)))
+}
+
+test "a plume stands out from a mantle that has warmed by a thousand degrees" {
+  (ordinary, plume) = (mantle_color(3300, 3300), mantle_color(3900, 3300))
+  expect mantle_color(2300, 2300).r < ordinary.r < plume.r / 4
+}
+
+fn rock_color(degrees: F32) -> Rgb {
   var color = shades[0].color
   for k in 1..shades.size {
     (cooler, warmer) = (shades[k - 1], shades[k])

@@ -121,7 +121,9 @@ fn covered(rock: Rgb, along: F32, top: F32, radius: F32) -> Rgb {
     .mix(snow, smoothstep(snowline - 0.002, snowline + 0.002, min(radius, top)))
 }
 
-fn woodedness(ground: F32) -> F32 { smoothstep(1.028, 1.034, ground) * smoothstep(1.066, 1.058, ground) }
+fn woodedness(ground: F32) -> F32 {
+  smoothstep(1.028, 1.034, ground) * smoothstep(1.066, 1.058, ground)
+}
 
 fn tree_height(along: F32) -> F32 {
   (1 - abs(fract(along * 4) * 2 - 1)) * noise(vec2(along * 1.7, 3)) * 0.013

@@ -1,6 +1,6 @@
 // Which part of the picture the canvas shows.
-import extra/zoomable/zoom as zooming { Zoom }
 import shading { Camera2d, Vec2, vec2 }
+import extra/zoomable/zoom as zooming { Zoom }
 import ../rules/mesh { Place }
 import ./braid
 import ./polar { Polar }

@@ -36,7 +36,7 @@ pub fn Motes.drift(edit self, field: Field, seconds: F32) {
   })
 }
 
-pub fn Motes.draw(self, edit pass: RenderPass, field: Field, pixel_size: F32) {
+pub fn Motes.draw(self, edit pass: RenderPass, field: Field, mean_degrees: F32, pixel_size: F32) {
   half_width = max(pixel_size, 0.0022)
   pass.draw_quads(
     @all,
@@ -47,7 +47,7 @@ pub fn Motes.draw(self, edit pass: RenderPass, field: Field, pixel_size: F32) {
       if place.radius < core_radius or place.radius > 1 { return none }
 
       shape = pixel.uv.x * (1 - abs(pixel.uv.y * 2 - 1))
-      color = interior.rock_color(field.degrees_at(place)) + rgb(0.1, 0.07, 0.09)
+      color = interior.mantle_color(field.degrees_at(place), mean_degrees) + rgb(0.1, 0.07, 0.09)
       color.with_alpha(saturate(shape * sin(mote.life * tau / 2)))
     },
   )

@@ -24,7 +24,7 @@ pub fn Scene.new() -> Scene {
 
 // What the shaders need to know about this frame. The time is in seconds of the planet's steps, and
 // the age in millions of years.
-data Conditions { pixel_size: F32, core_degrees: F32, time: F32, age: F32 }
+data Conditions { pixel_size: F32, core_degrees: F32, mean_degrees: F32, time: F32, age: F32 }
 
 pub fn Scene.draw(
   edit self,
@@ -42,6 +42,7 @@ pub fn Scene.draw(
   now = Conditions {
     pixel_size: camera.size.y / F32(frame.height),
     core_degrees: F32(settings.core_degrees),
+    mean_degrees: F32(planet.mean_degrees()),
     time: F32(planet.steps) / steps_per_second,
     age: F32(planet.million_years()),
   }
@@ -52,7 +53,7 @@ pub fn Scene.draw(
   frame.render_to_screen(sky.space, (edit pass) => {
     pass.camera = camera
     pass.fill(pixel => slice_color(@field, pixel.position_2d(), now))
-    @motes.draw(edit pass, @field, now.pixel_size)
+    @motes.draw(edit pass, @field, now.mean_degrees, now.pixel_size)
     @braid.draw(edit pass, planet.steps)
     land.draw(edit pass, columns, now.pixel_size, shading.white.opaque())
     bursts.draw(edit pass, planet)
@@ -66,7 +67,7 @@ fn slice_color(field: Field, at: Vec2, now: Conditions) -> Rgb {
   if place.radius > 1.12 { return heavens }
 
   degrees = field.degrees_at(place)
-  mantle = interior.rock_color(degrees)
+  mantle = interior.mantle_color(degrees, now.mean_degrees)
   if place.radius < core_radius + edge {
     core = interior.core_color(at, now.core_degrees, now.time)
     return core.mix(mantle, smoothstep(-edge, edge, place.radius - core_radius))

@@ -5,7 +5,7 @@ import ./continent { Continent, Currents, Position, Toughness, circumference, se
 import ./convection
 import ./crust { Crust }
 import ./flow { Flow }
-import ./heat { Heat }
+import ./heat { Heat, units_per_degree }
 import ./history { History }
 import ./mesh { Place, sectors }
 
@@ -94,6 +94,8 @@ fn Planet.remember(edit self, happened: [Event]) {
 }
 
 pub fn Planet.million_years(self) -> F64 { F64(@steps) / F64(steps_per_million_years) }
+
+pub fn Planet.mean_degrees(self) -> Int { @heat.in_mantle() / mesh.cell_count / units_per_degree }
 
 fn Planet.update_flow(edit self) {
   @flow = Flow.new(@heat.cells, @braking)

@@ -29,16 +29,18 @@ pub fn run_shortcut(event: KeyEvent) {
 }
 
 pub view Key() {
+  mean_degrees = session.latest?.mean_degrees else 2300
+
   <section class="key">
     <h2>"Key"</h2>
     <div>
       <div class="scale" role="img" aria-label="Cold rock is blue, and hot rock is red or yellow">
-        for degrees in 0..=4000 by 50 {
-          color = interior.rock_color(F32(degrees)).to_srgb() * 255
+        for degrees in 0..=5000 by 100 {
+          color = interior.mantle_color(F32(degrees), F32(mean_degrees)).to_srgb() * 255
           <span style.background-color="rgb({color.r} {color.g} {color.b})"></span>
         }
       </div>
-      <p class="note ends"><span>"0 °C, sinks"</span><span>"4,000 °C, rises"</span></p>
+      <p class="note ends"><span>"0 °C, sinks"</span><span>"5,000 °C, rises"</span></p>
     </div>
     <p class="note">"The braid shows where each continent has been. Farther out is longer ago."</p>
     <div class="row">
