@@ -104,7 +104,8 @@ fn play_until_gpu_is_lost(edit planet: Planet, canvas: HTMLCanvasElement) {
     seconds = min((now - last_frame) / 1000.0, 0.1)
     last_frame = now
     graphics.resize_to_display(canvas)
-    camera = lens.camera(F32(canvas.width) / F32(canvas.height), F32(planet.million_years()), @zoom)
+    aspect = F32(max(canvas.width, 1)) / F32(max(canvas.height, 1))
+    camera = lens.camera(aspect, F32(planet.million_years()), @zoom)
     use_tool(edit planet, camera, seconds)
     if not @is_paused { advance(edit planet, edit steps_due, seconds) }
 

@@ -3,7 +3,7 @@
 import gpu
 import graphics { Fragment, Mesh, RenderPass, Texture }
 import shading {
-  Camera2d, Rgb, Rgba, Vec2, Vertex, abs, cos, fract, ln, mix, rgb, rgba, saturate, sin, smoothstep,
+  Camera2d, Rgb, Rgba, Vec2, Vertex, abs, fract, ln, mix, rgb, rgba, saturate, sin, smoothstep,
   vec2, vec4,
 }
 import ../rules/block { supply }

@@ -67,3 +67,9 @@ test "squeezed crust piles up, most of all at a scar, and slumps when it's let g
   for _ in 0..fresh_scar { scarred.creep(0) }
   expect usual_thickness <= scarred.thickness() < 35_200 and scarred.scar == 0
 }
+
+test "strength goes with thickness, and a fresh scar halves it" {
+  expect Block { id: 0 }.strength() == 14_000
+  expect Block { id: 0, width: narrowest }.strength() == 28_000
+  expect Block { id: 0, scar: fresh_scar }.strength() == 7000
+}

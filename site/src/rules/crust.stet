@@ -17,8 +17,6 @@ pub fn Crust.new() -> Crust {
   Crust { continents: [], tray: List.filled_by(supply, id => id) }
 }
 
-pub fn Crust.blocks_afloat(self) -> Int { @continents.sum(land => land.blocks.size) }
-
 fn Crust.from_tray(self, west: Position, size: Int) -> Continent {
   Continent { west, blocks: @tray[..size].map(id => Block { id }) }
 }

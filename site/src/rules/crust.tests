@@ -9,7 +9,7 @@ fn with_rafts(rafts: [(Int, Int)]) -> Crust {
 test "continents come out of the tray, and go back to it" {
   var crust = with_rafts([(8, 4), (50, 3)])
   expect crust.continents == [raft(8, 0, 4), raft(50, 4, 3)]
-  expect crust.blocks_afloat() == 7 and crust.tray.size == 153
+  expect crust.tray.size == 153
 
   crust.lift(0)
   expect crust.continents == [raft(50, 4, 3)] and crust.tray[153..] == [0, 1, 2, 3]

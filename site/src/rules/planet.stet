@@ -22,8 +22,7 @@ const decay = 8
 // A continent of the usual thickness lets out this share of the heat that the sea floor would.
 const blanket_leak = 0.03
 
-// The stress between a continent and the mantle, for each radian a second that one slips past the
-// other.
+// The stress between a continent and the mantle, for each radian a second of slip.
 const grip = 70.0
 
 // A new continent has this many blocks.
@@ -75,6 +74,10 @@ fn Planet.with_crust(seed: Int, take crust: Crust) -> Planet {
 
 // Returns what happened in this step.
 pub fn Planet.step(edit self, settings: Settings) -> List<Event> {
+  // Time never moves crust on or off the planet, and never opens a new ledger.
+  claim @crust.tray == old @crust.tray
+  claim @heat.ledger.at_start == old @heat.ledger.at_start
+
   @steps += 1
   @update_flow()
   @move_heat(settings, step_seconds)
@@ -122,8 +125,7 @@ fn Planet.move_heat(edit self, settings: Settings, seconds: F64) {
   convection.cool_to_space(edit @heat, exposure, seconds)
 }
 
-// How freely each sector loses heat, where bare sea floor is 1.0. Thicker crust is a better
-// blanket.
+// How freely each sector loses heat, where bare sea floor is 1.0. Thick crust loses the least.
 pub fn Planet.exposure(self, settings: Settings) -> List<F64> {
   var exposure = List.filled(sectors, 1.0)
   if not settings.blankets { return exposure }

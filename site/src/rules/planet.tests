@@ -26,7 +26,7 @@ test "left alone, continents collide and split, and never overlap" {
   }
 
   expect events.any(event => event.kind == :rift) and events.any(event => event.kind == :collision)
-  expect planet.crust.blocks_afloat() == 96
+  expect planet.crust.continents.sum(land => land.blocks.size) == 96
   expect planet.heat.ledger.from_core > 0 and planet.heat.ledger.to_space > 0
   expect planet.heat.ledger.from_decay == 2400 * 8 * 10_240 and planet.heat.ledger.from_pupils == 0
 }
