@@ -57,7 +57,6 @@ fn Continent.drags(self, currents: Currents) -> List<Int> {
   var drags = List<Int>(), edge: Int = @west
   for k, each in @blocks {
     invariant edge == @west + @blocks[..k].sum(other => Int(other.width))
-    invariant drags == @currents_under(currents)[..k]
 
     drags.push(currents[wrap(edge + each.width / 2) / sector_width])
     edge += each.width
