@@ -1,4 +1,4 @@
-import test_tabs { TestColor, css, open_tab, wait }
+import test_tabs { BrowserTab, TestColor, css, open_tab, wait }
 import ./rules/history
 import ./rules/mesh
 import ./rules/planet { Planet, Settings }
@@ -78,18 +78,26 @@ test "a collision makes the news, and raises snowy mountains" {
   expect colors_along(tab, 1.078, 0.34, 50).any(color => brightness(color) > 700)
 }
 
-test "heat rays leave the sea but not the land, and specks streak the mantle" {
+test "heat rays leave the sea but not the land" {
   set_time_limit(480s)
   tab = open_planet()
   expect colors_along(tab, 1.045, 0.5, 30).any(color => color.r > 90)
   expect colors_along(tab, 1.075, 0.99, 30).all(color => color.r < 50)
+}
 
-  // The rock's own color changes smoothly, so a speck is brighter than the rock on both sides.
+// The rock's own color changes smoothly, so a speck is brighter than the rock on both sides.
+fn find_specks(tab: BrowserTab) -> List<Int> {
   levels = colors_along(tab, 0.75, 0.2, 100).map(brightness)
-  expect List
-      .filled_by(96, k => levels[k + 2] - max(levels[k], levels[k + 4]))
-      .count(rise => rise > 30)
-    >= 3
+  List.filled_by(96, k => k + 2).filter(k => levels[k] > max(levels[k - 2], levels[k + 2]) + 30)
+}
+
+test "specks streak the mantle, and move on" {
+  set_time_limit(480s)
+  tab = open_planet()
+  before = find_specks(tab)
+  play_for(tab, 500ms)
+  after = find_specks(tab)
+  expect before.size >= 3 and after.count(speck => before.has(speck)) * 2 < before.size
 }
 
 test "the torch shows where it's aimed, and makes the rock there white hot" {

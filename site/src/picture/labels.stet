@@ -1,7 +1,7 @@
 // The words that are laid over the picture.
 import shading { Camera2d }
 import ../atlas
-import ../rules/planet { Planet }
+import ../rules/planet { Planet, Settings }
 import ./braid
 import ./polar { Polar, turn_of }
 
@@ -40,4 +40,16 @@ test "a label under the planet is turned the right way up" {
   camera = Camera2d { top_left: shading.vec2(-4, -2), size: shading.vec2(8, 4) }
   below = label(:era, "", Polar { radius: 1, turn: 0.5 }, camera)
   expect (below.left.round(), below.top.round(), below.tilt) == (50.0, 75.0, 0.0)
+}
+
+test "the braid is dated once it's old enough" {
+  set_time_limit(120s)
+  camera = Camera2d { top_left: shading.vec2(-2, -2), size: shading.vec2(4, 4) }
+  var planet = Planet.new(4)
+  for _ in 0..2499 { _ = planet.step(Settings {}) }
+  expect place_all(planet, camera).all(each => each.kind == :continent)
+
+  _ = planet.step(Settings {})
+  eras = place_all(planet, camera).filter(each => each.kind == :era)
+  expect eras.map(era => "{era.text} at {era.top.to_fixed(0)}%") == ["250 million years ago at 85%"]
 }
