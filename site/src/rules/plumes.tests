@@ -1,6 +1,7 @@
 // Where plumes rise, counted over a billion years. One planet may go either way, so each test adds
 // up several.
-import ./continent { Position }
+import random
+import ./continent { Position, circumference }
 import ./heat { units_per_degree }
 import ./mesh { Sector, sectors }
 import ./planet { Event, EventKind, Planet, Settings, steps_per_million_years, steps_per_second }
@@ -88,4 +89,23 @@ test "with four continents dropped at the top, plumes gather beneath the biggest
   set_time_limit(10m)
   total = shares(first_planets().map(planet => survey(with_drops(planet, [0, 0, 0, 0]))))
   expect total.biggest >= 1.25 * total.sea
+}
+
+// Any planet at all, with up to four continents dropped anywhere.
+fn draw_planet(edit rng: random.Rng) -> Planet {
+  places = List.filled_by(rng.below(5), _ => Position(rng.below(circumference)))
+  with_drops(Planet.new(rng.below(1_000_000)), places)
+}
+
+// Figures that only suit the first eight planets fail here. So does anything but trapped heat that
+// brings plumes and continents together.
+test "on planets drawn at random, plumes favor the biggest continent only if it traps heat" {
+  set_time_limit(20m)
+  var rng = random.new(1), planets = List<Planet>()
+  for _ in 0..12 { planets.push(draw_planet(edit rng)) }
+
+  total = shares(planets.map(planet => survey(planet)))
+  expect total.biggest >= 1.25 * total.sea
+  bare = shares(planets.map(planet => survey(planet, settings: Settings { blankets: false })))
+  expect bare.biggest < 1.25 * bare.sea and bare.biggest < total.biggest
 }
