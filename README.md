@@ -14,6 +14,21 @@ A slice through a planet, for an earth science class. Hot rock rises from the co
 
 A panel shows the heat ledger, the count of crust and the pull on each continent, so a class can check the rules as it plays.
 
+## Where the plumes gather
+With no slider touched, plumes gather beneath the biggest continent, because it traps heat.
+
+| Share of the rock that is plume | Under the biggest continent | Under the sea |
+|-|-|-|
+| Left alone | 28.1% | 9.5% |
+| Four continents dropped at the top, at the start | 10.2% | 7.5% |
+| Left alone, heat trapping off | 10.9% | 9.6% |
+
+A plume is where the mantle's middle layer is rising, and is over 150 °C hotter than that layer's median. The biggest continent has the most blocks at that moment. The shares are totals for the opening planet and the next seven, looked at every 5 million years for a billion years.
+
+**One planet may differ,** and so may one minute. Left alone, the biggest continent beat the sea on all eight, but by anything from 1.2 to 4.4 times. A crowded planet tears its continents more often and shows the effect less, so with four dropped, the sea won on one of the eight.
+
+Left alone, those planets average 4.4 collisions and 3.6 rifts. The opening one has a collision after 5 seconds, and a rift after 37.
+
 ## The rules, and what's proved
 **The amount of continental crust never changes.** The brief also lets pupils drop new continents, so those come from a tray of spare crust, and lifted ones go back to it. It's proved that:
 - Each of 160 equal blocks is always in exactly one place, in a continent or in the tray.
@@ -31,14 +46,15 @@ A panel shows the heat ledger, the count of crust and the pull on each continent
 - A current that's the same everywhere never tears one, however fast it is.
 
 ## What's only tested
-- The flow, and how much heat moves at each step. Those use floats. Warm rock rises, cool rock sinks, and a large continent that holds together warms the rock beneath it, which then rises on balance.
+- The flow, and how much heat moves at each step. Those use floats. Warm rock rises, cool rock sinks, and a large continent warms the rock beneath it.
+- That plumes gather beneath the biggest continent, on the eight planets above and on twelve that are drawn at random.
 - That each step checks every continent, against the flow's own currents and the strength that was chosen.
 - The formula for strength, which goes with thickness, and is halved by the fresh scar of a collision.
 - That continents don't overlap, that new ones land in open sea, and that collisions raise mountains.
 - The picture, the controls and the words. Tests open the page with a GPU, and look for the core, a plume, a slab, the specks, the sea, the rays, the continents, cracks, snow, a rift's flash and the braid. That GPU is drawn in software, and the page hasn't been tried on a real one.
 
 ## What's simplified
-The mantle is 256 by 40 cells of equally stiff rock. The core stays at the temperature that it's set to, and never runs out. The crust is drawn many times too thick, and its peaks and coasts are shaped for show, so its area in the picture isn't exact. The years and degrees are roughly Earth's, and aren't calibrated.
+The mantle is 256 by 40 cells of equally stiff rock. The core reaches 60% of the way to the surface, where Earth's reaches 55%. It stays at the temperature that it's set to, and never runs out. The crust is drawn many times too thick, and its peaks and coasts are shaped for show, so its area in the picture isn't exact. The years and degrees are roughly Earth's, and aren't calibrated.
 
 ## The code
 It's in site/src. rules/ has the planet, with no page or GPU in it, so start at rules/planet.stet. The proofs are in heat, block, continent and crust. picture/ has the shaders, views/ has the panels, and session.stet runs the loop.

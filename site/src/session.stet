@@ -14,7 +14,7 @@ import ./picture/scene { Scene }
 import ./report { Report }
 import ./rules/planet { Planet, Refusal, Settings, steps_per_second }
 
-// This planet has a collision and a rift in its first twenty seconds.
+// This planet has a collision and a rift in its first minute.
 pub const first_seed = 4
 
 // Figures that changed on every frame would be too quick to read.

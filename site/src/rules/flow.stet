@@ -9,7 +9,7 @@ import ./heat { Units }
 import ./mesh { Layer, Sector, layers, sector_angle, sectors }
 
 // How hard one unit of heat lifts a cell, over the rock's viscosity.
-const buoyancy = 7.0e-4
+const buoyancy = 1.8e-3
 
 const corner_count = (layers + 1) * sectors
 

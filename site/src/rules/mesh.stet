@@ -5,7 +5,10 @@ import math { tau }
 pub const sectors = 256
 pub const layers = 40
 pub const cell_count = sectors * layers
-pub const core_radius = 0.48
+
+// The shallower the mantle, the narrower its loops of flow. A large continent has to span more than
+// one, or it slides off a plume before it has trapped much heat.
+pub const core_radius = 0.6
 
 pub type Sector = Int where 0 <= it < sectors
 pub type Layer = Int where 0 <= it < layers

@@ -20,10 +20,15 @@ const current_scale = F64(circumference) / tau * step_seconds
 const decay = 8
 
 // A continent of the usual thickness lets out this share of the heat that the sea floor would.
-const blanket_leak = 0.03
+const blanket_leak = 0.01
 
-// The stress between a continent and the mantle, for each radian a second of slip.
-const grip = 70.0
+// The stress between a continent and the mantle, for each radian a second of slip. It's slip
+// that tears a continent, so a firm grip lets a large one last until plumes have gathered under it.
+const grip = 350.0
+
+// The share of the way that the stress moves at each step. The firmer the grip, the less that can
+// be without overshooting, which would shake a large continent apart.
+const grip_catch_up = 7.0 / grip
 
 // A new continent has this many blocks.
 pub const continent_size = 16
@@ -152,7 +157,7 @@ fn Planet.brake_mantle(edit self) {
   }
 
   for corner in 0..sectors {
-    @braking[corner] += (wanted[corner] - @braking[corner]) * 0.1
+    @braking[corner] += (wanted[corner] - @braking[corner]) * grip_catch_up
   }
 }
 

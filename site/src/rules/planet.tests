@@ -66,6 +66,17 @@ test "heat under a continent tears it there, when it would otherwise have held" 
   expect run(edit left_alone, 4, settings: settings).is_empty()
 }
 
+test "a continent of any size settles into its grip, and doesn't shake" {
+  var crust = Crust.new()
+  crust.drop(0, each(16, 64, 160))
+  var planet = Planet.with_crust(3, crust)
+  before = planet.crust.continents[0].loads(planet.currents, 100)
+  planet.update_flow()
+  for seam, load in planet.crust.continents[0].loads(planet.currents, 100) {
+    expect (load - before[seam]).abs() < 0.01
+  }
+}
+
 test "a rift doesn't close as soon as it has opened" {
   set_time_limit(120s)
   var planet = Planet.new(8)

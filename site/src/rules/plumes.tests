@@ -1,6 +1,7 @@
 // Where plumes rise, counted over a billion years. One planet may go either way, so each test adds
 // up several.
 import random
+import ../session { first_seed }
 import ./continent { Position, circumference }
 import ./heat { units_per_degree }
 import ./mesh { Sector, sectors }
@@ -59,7 +60,7 @@ fn percent(tallies: [Tally]) -> F64 {
 }
 
 // The opening planet, and the next seven from New planet.
-fn first_planets() -> List<Planet> { List.filled_by(8, k => Planet.new(4 + k)) }
+fn first_planets() -> List<Planet> { List.filled_by(8, k => Planet.new(first_seed + k)) }
 
 test "left alone, plumes gather beneath the biggest continent, and continents collide and tear" {
   set_time_limit(20m)

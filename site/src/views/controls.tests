@@ -1,5 +1,5 @@
 import test_tabs { BrowserTab, css }
-import ../tabs { color_at, colors_along, open_planet, play_for }
+import ../tabs { color_at, colors_along, colors_around, open_planet, play_for }
 
 with test_tabs
 
@@ -23,17 +23,20 @@ test "time runs at six million years a second, and can be doubled, paused and st
   expect tab.texts(css(".age")) == ["0 million years"]
 }
 
+// The core swirls, so this is the mean of a ring.
+fn core_green(tab: BrowserTab) -> Int { colors_around(tab, 0.375, 8).sum(color => color.g) / 8 }
+
 test "each experiment changes the planet" {
   set_time_limit(480s)
   tab = open_planet()
-  core = color_at(tab, 0.3, 0.0)
+  core = core_green(tab)
   tab.type("Core temperature", "3000")
   tab.type("Crust strength", "25")
   tab.click("Continents trap heat")
   play_for(tab, 300ms)
 
   expect tab.texts(css(".experiments b")) == ["3,000 °C", "25%"]
-  expect color_at(tab, 0.3, 0.0).g < core.g - 40
+  expect core_green(tab) < core - 40
   expect colors_along(tab, 1.075, 0.05, 16).any(color => color.r > 80)
   play_for(tab, 5s)
   expect tab.count(css("tbody progress")) > 4

@@ -83,9 +83,7 @@ pub view Guide() {
       </ul>
       <h2>"Things to try"</h2>
       <ol>
-        <li>
-          "Make the crust as strong as it goes, drop in every continent, and wait. Where do the plumes go?"
-        </li>
+        <li>"Keep an eye on the biggest continent, and wait. Where do the plumes go?"</li>
         <li>"Stop the continents from trapping heat. Do they tear as often?"</li>
         <li>
           "Push two continents together, using only heat. How thick can you make the mountains?"
