@@ -19,15 +19,15 @@ With no slider touched, plumes gather beneath the biggest continent, because it 
 
 | Share of the rock that is plume | Under the biggest continent | Under the sea |
 |-|-|-|
-| Left alone | 28.1% | 9.5% |
-| Four continents dropped at the top, at the start | 10.2% | 7.5% |
-| Left alone, heat trapping off | 10.9% | 9.6% |
+| Left alone | 24.8% | 9.6% |
+| Four continents dropped at the top, at the start | 12.3% | 7.8% |
+| Left alone, heat trapping off | 11.2% | 9.5% |
 
 A plume is where the mantle's middle layer is rising, and is over 150 °C hotter than that layer's median. The biggest continent has the most blocks at that moment. The shares are totals for the opening planet and the next seven, looked at every 5 million years for a billion years.
 
-**One planet may differ,** and so may one minute. Left alone, the biggest continent beat the sea on all eight, but by anything from 1.2 to 4.4 times. A crowded planet tears its continents more often and shows the effect less, so with four dropped, the sea won on one of the eight.
+**One planet may differ,** and so may one minute. Left alone, the biggest continent's share ran from 1.2 to 4 times the sea's. A crowded planet shows the effect less, and now and then the sea wins there. The next 24 planets came to 19% against 10% when left alone, and 12% against 8% with four dropped.
 
-Left alone, those planets average 4.4 collisions and 3.6 rifts. The opening one has a collision after 5 seconds, and a rift after 37.
+Left alone, the first eight average about five collisions and four rifts. The opening one has a collision after 5 seconds, and a rift after 37.
 
 ## The rules, and what's proved
 **The amount of continental crust never changes.** The brief also lets pupils drop new continents, so those come from a tray of spare crust, and lifted ones go back to it. It's proved that:

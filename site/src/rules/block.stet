@@ -48,7 +48,9 @@ pub fn Block.strength(self) -> Int {
 pub fn Block.creep(edit self, pull: Int) {
   claim @id == old @id
 
-  yielded = pull * (fresh_scar + 5 * @scar) / (fresh_scar * 250)
+  // A scar folds more readily than it stretches.
+  softening = if pull < 0 { 30 } else { 5 }
+  yielded = pull * (fresh_scar + softening * @scar) / (fresh_scar * 250)
   slumped = (usual_width - @width) / 700
   crumpled = @crumple.ceil_div(100)
   @width = (@width + yielded + slumped - crumpled).clamp(narrowest, widest)
@@ -66,6 +68,13 @@ test "squeezed crust piles up, most of all at a scar, and slumps when it's let g
   expect usual_thickness < sound.thickness() < scarred.thickness()
   for _ in 0..fresh_scar { scarred.creep(0) }
   expect usual_thickness <= scarred.thickness() < 35_200 and scarred.scar == 0
+}
+
+test "a scar folds about five times as readily as it stretches" {
+  var squeezed = Block { id: 0, scar: fresh_scar }, stretched = Block { id: 1, scar: fresh_scar }
+  squeezed.creep(-1000)
+  stretched.creep(1000)
+  expect squeezed.width == usual_width - 124 and stretched.width == usual_width + 24
 }
 
 test "strength goes with thickness, and a fresh scar halves it" {
