@@ -1,4 +1,5 @@
 import test_tabs { BrowserTab, TestColor, css, open_tab, wait }
+import vectors { vec2 }
 import ./rules/history
 import ./rules/mesh
 import ./rules/planet { Planet, Settings }
@@ -151,6 +152,32 @@ test "a continent's name is written above it" {
   (x, y) = pixel_of(tab, 1.115, F64(planet.crust.continents[3].middle()) / 40_960_000.0)
   expect (label.x + label.width / 2.0 - canvas.x - x).abs() < 1.0
   expect (label.y + label.height / 2.0 - canvas.y - y).abs() < 1.0
+}
+
+test "with the braid at its full width, a name is clear of the tallest mountains" {
+  set_time_limit(15m)
+  tab = open_planet(width: 1366, height: 768)
+  tab.click("2×")
+  play_for(tab, 83_300ms)
+
+  // These two collide at once, and make a continent that's 70 km thick at its middle.
+  tab.click("Drop")
+  for _ in 0..2 { click_at(tab, 1.1, 0.1) }
+  play_for(tab, 1500ms)
+  expect tab.texts(css("tbody td")).join(" ").contains("Avameria 32 70 km")
+
+  (name, canvas) =
+    (tab.bounding_box(css(".label-continent", text: "Avameria")), tab.bounding_box(css("canvas")))
+  center = vec2(canvas.width, canvas.height) / 2.0
+  middle = vec2(name.x + name.width / 2.0 - canvas.x, name.y + name.height / 2.0 - canvas.y)
+  down = (center - middle).normalize_or_zero()
+  colors = List.filled_by(14, pixels => {
+    at = middle + down * F64(pixels)
+    tab.color_at(css("canvas"), at.x, at.y)
+  })
+
+  // The name reaches 7 pixels below its middle, and the snow starts just under that.
+  expect (colors.find_where(color => brightness(color) > 700) else panic("there's no snow")) > 7
 }
 
 test "heat under a continent tears it, with a flash and a headline" {
