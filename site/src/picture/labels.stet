@@ -1,6 +1,7 @@
 // The words that are laid over the picture.
 import shading { Camera2d }
 import ../atlas
+import ../rules/continent { Continent }
 import ../rules/planet { Planet, Settings }
 import ./braid
 import ./polar { Polar, turn_of }
@@ -14,13 +15,7 @@ pub data Label { kind: Kind, text: Text, left: F64, top: F64, tilt: F64 }
 const fewest_blocks = 10
 
 pub fn place_all(planet: Planet, camera: Camera2d) -> List<Label> {
-  var labels = List<Label>()
-  for land in planet.crust.continents {
-    if land.blocks.size < fewest_blocks { continue }
-    place = Polar { radius: 1.115, turn: turn_of(land.middle()) }
-    labels.push(label(:continent, atlas.name_of(land.ids()), place, camera))
-  }
-
+  var labels = place_names(planet.crust.continents, camera)
   for age in [250, 500, 750] {
     if F64(age) > planet.million_years() { break }
     place = Polar { radius: braid.radius_at(F32(age)), turn: 0.5 }
@@ -28,6 +23,13 @@ pub fn place_all(planet: Planet, camera: Camera2d) -> List<Label> {
   }
 
   labels
+}
+
+fn place_names(continents: [Continent], camera: Camera2d) -> List<Label> {
+  continents.filter(land => land.blocks.size >= fewest_blocks).map(land => {
+    place = Polar { radius: 1.115, turn: turn_of(land.middle()) }
+    label(:continent, atlas.name_of(land.ids()), place, camera)
+  })
 }
 
 fn label(kind: Kind, take text: Text, place: Polar, camera: Camera2d) -> Label {

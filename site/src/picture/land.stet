@@ -86,7 +86,7 @@ fn Column.quad(self) -> Quad {
   Quad.rectangle(Polar { radius: 1.036, turn }.point(), vec2(@width * tau + 0.03, 0.22), turn * tau)
 }
 
-fn Column.color_at(self, place: Polar, pixel_size: F32) -> Rgba {
+pub fn Column.color_at(self, place: Polar, pixel_size: F32) -> Rgba {
   across = (fract(place.turn - @west + 0.5) - 0.5) / @width
   if across < -0.002 or across > 1.002 { return shading.transparent }
 

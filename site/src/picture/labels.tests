@@ -1,0 +1,77 @@
+import shading { Vec2, vec2 }
+import extra/zoomable/zoom { Zoom }
+import ../rules/block { Block, Width, supply }
+import ../rules/continent { Position }
+import ./land
+import ./lens
+
+type BlockCount = Int where 1 <= it <= 24
+type Strait = Int where 0 <= it <= 500_000
+
+// A continent whose blocks are all one width, and the sea to its east.
+data Raft { blocks: BlockCount, width: Width, strait: Strait }
+
+type Rafts = List<Raft> where it.size <= 8
+type CanvasSize = Int where 600 <= it <= 1400
+type Age = Int where 0 <= it <= 1000
+
+// The canvas is a square.
+data Sight { west: Position, rafts: Rafts, canvas_size: CanvasSize, age: Age }
+
+fn Sight.continents(self) -> List<Continent> {
+  var continents = List<Continent>(), west = @west, used = 0
+  for raft in @rafts {
+    if used + raft.blocks > supply { break }
+    blocks = List.filled_by(raft.blocks, k => Block { id: used + k, width: raft.width })
+    continents.push(Continent { west, blocks })
+    west = continent.wrap(west + raft.blocks * raft.width + raft.strait)
+    used += raft.blocks
+  }
+
+  continents
+}
+
+fn Sight.camera(self) -> Camera2d { lens.camera(1, F32(@age), Zoom.new()) }
+fn Sight.pixel_size(self) -> F32 { @camera().size.y / F32(@canvas_size) }
+
+// The rectangle of the picture that a name's letters take up.
+data Lettering { middle: Vec2, direction: Vec2, size: Vec2 }
+
+fn Sight.letterings(self) -> List<Lettering> {
+  camera = @camera()
+  place_names(@continents(), camera).map(name => Lettering {
+    middle: camera.top_left + vec2(F32(name.left), F32(name.top)) / 100 * camera.size,
+    direction: shading.direction(F32(name.tilt) / 360 * polar.tau),
+    size: vec2(F32(name.text.size) * 6.5, 13) * @pixel_size(),
+  })
+}
+
+// Points along its top, its middle and its bottom.
+fn Lettering.points(self) -> List<Vec2> {
+  List.filled_by(63, k => {
+    @middle + ((vec2(F32(k / 3) / 20, F32(k % 3) / 2) - 0.5) * @size).rotate(@direction)
+  })
+}
+
+fn Lettering.covers(self, point: Vec2) -> Bool {
+  offset = point - @middle
+  offset.dot(@direction).abs() < @size.x / 2 and offset.cross(@direction).abs() < @size.y / 2
+}
+
+test "every sizable continent is named, and no land is drawn behind a name" (sight: Sight) {
+  set_time_limit(120s)
+  expect sight.letterings().size == sight.continents().count(each => each.blocks.size >= 10)
+
+  columns = sight.continents().flat_map(land.unstressed_columns)
+  pixel_size = sight.pixel_size()
+  for place in sight.letterings().flat_map(name => name.points()).map(Polar.of) {
+    expect columns.all(column => column.color_at(place, pixel_size).a == 0)
+  }
+}
+
+test "no name is written over another" (sight: Sight) {
+  names = sight.letterings()
+  for k, name in names {
+    for other in names[..k] { expect not name.points().any(point => other.covers(point)) }
+  }
+}
