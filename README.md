@@ -12,6 +12,8 @@ A slice through a planet, for an earth science class. Hot rock rises from the co
 - Change the core's temperature or the crust's strength, or stop continents from trapping heat.
 - Pause, speed up, or start a new planet. The guide has experiments to try, and the keys.
 
+A continent of ten blocks or more has its name written above it. The name rises to clear any mountains, slides along the rim to clear other names, and has a dark backing where it lies over the braid.
+
 A panel shows the heat ledger, the count of crust and the pull on each continent, so a class can check the rules as it plays.
 
 ## Where the plumes gather
@@ -51,6 +53,7 @@ Left alone, the first eight average about five collisions and four rifts. The op
 - That each step checks every continent, against the flow's own currents and the strength that was chosen.
 - The formula for strength, which goes with thickness, and is halved by the fresh scar of a collision.
 - That continents don't overlap, that new ones land in open sea, and that collisions raise mountains.
+- That no land or other name is behind a name, for rows of up to eight continents on a canvas of 600 pixels or more. On a phone, a crowded rim may not have room for them all.
 - The picture, the controls and the words. Tests open the page with a GPU, and look for the core, a plume, a slab, the specks, the sea, the rays, the continents, cracks, snow, a rift's flash and the braid. That GPU is drawn in software, and the page hasn't been tried on a real one.
 
 ## What's simplified

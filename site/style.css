@@ -36,6 +36,9 @@ h2 { margin: 0; font-size: 11px; font-weight: 600; letter-spacing: 0.1em; text-t
 .label-continent, .label-era {
   position: absolute;
   translate: -50% -50%;
+  padding: 1px 6px;
+  border-radius: 8px;
+  background: #080a14b0;
   font-size: 11px;
   line-height: 1.2;
   white-space: nowrap;
@@ -43,7 +46,7 @@ h2 { margin: 0; font-size: 11px; font-weight: 600; letter-spacing: 0.1em; text-t
   user-select: none;
 }
 .label-continent { letter-spacing: 0.06em; color: #fff4dc; text-shadow: 0 0 3px black, 0 0 2px black, 0 0 1px black; }
-.label-era { padding: 1px 6px; border-radius: 8px; font-size: 10px; color: #c5cadf; background: #080a14b0; }
+.label-era { font-size: 10px; color: #c5cadf; }
 
 .tools { display: flex; gap: 6px; }
 .tools button { flex: 1; flex-direction: column; gap: 3px; height: auto; padding: 8px 0 6px; }

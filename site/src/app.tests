@@ -142,7 +142,7 @@ test "a continent is previewed, dropped, picked out and lifted" {
 test "a continent's name is written above it" {
   set_time_limit(480s)
   tab = open_planet()
-  expect tab.texts(css(".label-continent")) == ["Laurenzonia", "Siberia", "Kalahari", "Pilbara"]
+  expect tab.texts(css(".label-continent")) == ["Siberia", "Kalahari", "Pilbara", "Laurenzonia"]
   (label, canvas) =
     (tab.bounding_box(css(".label-continent", text: "Pilbara")), tab.bounding_box(css("canvas")))
 

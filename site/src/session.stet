@@ -110,7 +110,7 @@ fn play_until_gpu_is_lost(edit planet: Planet, canvas: HTMLCanvasElement) {
     if not @is_paused { advance(edit planet, edit steps_due, seconds) }
 
     scene.draw(canvas, camera, planet, @settings, aim(planet, camera))
-    @captions = labels.place_all(planet, camera)
+    @captions = labels.place_all(planet, camera, camera.size.y / F32(max(canvas.client_height, 1)))
     if now >= next_report {
       @latest = Report.new(planet, @settings)
       next_report = now + report_milliseconds

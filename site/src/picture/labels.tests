@@ -2,7 +2,6 @@ import shading { Vec2, vec2 }
 import extra/zoomable/zoom { Zoom }
 import ../rules/block { Block, Width, supply }
 import ../rules/continent { Position }
-import ./land
 import ./lens
 
 type BlockCount = Int where 1 <= it <= 24
@@ -39,9 +38,9 @@ data Lettering { middle: Vec2, direction: Vec2, size: Vec2 }
 
 fn Sight.letterings(self) -> List<Lettering> {
   camera = @camera()
-  place_names(@continents(), camera).map(name => Lettering {
+  place_names(@continents(), camera, @pixel_size()).map(name => Lettering {
     middle: camera.top_left + vec2(F32(name.left), F32(name.top)) / 100 * camera.size,
-    direction: shading.direction(F32(name.tilt) / 360 * polar.tau),
+    direction: shading.direction(F32(name.tilt) / 360 * tau),
     size: vec2(F32(name.text.size) * 6.5, 13) * @pixel_size(),
   })
 }

@@ -81,6 +81,11 @@ pub fn draw(edit pass: RenderPass, all: List<Column>, pixel_size: F32, tint: Rgb
   )
 }
 
+// Its highest point, with room for any trees.
+pub fn Column.summit(self) -> Polar {
+  Polar { radius: @middle.top + tallest_tree * woodedness(@middle.top), turn: @west + @width / 2 }
+}
+
 fn Column.quad(self) -> Quad {
   turn = @west + @width / 2
   Quad.rectangle(Polar { radius: 1.036, turn }.point(), vec2(@width * tau + 0.03, 0.22), turn * tau)
@@ -125,6 +130,8 @@ fn woodedness(ground: F32) -> F32 {
   smoothstep(1.028, 1.034, ground) * smoothstep(1.066, 1.058, ground)
 }
 
+const tallest_tree: F32 = 0.013
+
 fn tree_height(along: F32) -> F32 {
-  (1 - abs(fract(along * 4) * 2 - 1)) * noise(vec2(along * 1.7, 3)) * 0.013
+  (1 - abs(fract(along * 4) * 2 - 1)) * noise(vec2(along * 1.7, 3)) * tallest_tree
 }

@@ -38,5 +38,5 @@ test "the keys can aim and use a tool" {
   for _ in 0..13 { tab.press_in(css("canvas"), "down") }
   tab.press_in(css("canvas"), "enter")
   play_for(tab, 200ms)
-  expect tab.texts(css(".label-continent")) == ["Laurenzonia", "Siberia", "Kalahari"]
+  expect tab.texts(css(".label-continent")) == ["Siberia", "Kalahari", "Laurenzonia"]
 }
