@@ -30,6 +30,15 @@ pub fn aim(planet: Planet, tool: Tool, place: Place) -> Aim {
 const click_seconds = 0.15
 
 pub fn press(edit planet: Planet, tool: Tool, place: Place) {
+  // Only the torch changes the heat, and it changes nothing else.
+  claim if tool == :heat {
+    is_only_warmed(old planet, planet)
+  } else {
+    planet.heat == old planet.heat
+  }
+
+  claim if tool == :look or fails { identical(planet, old planet) }
+
   match tool {
     :look => {}
     :heat => planet.warm(in_mantle(place), click_seconds)
@@ -39,7 +48,17 @@ pub fn press(edit planet: Planet, tool: Tool, place: Place) {
 }
 
 pub fn hold(edit planet: Planet, tool: Tool, place: Place, seconds: F64) {
+  claim if tool == :heat {
+    is_only_warmed(old planet, planet)
+  } else {
+    identical(planet, old planet)
+  }
+
   if tool == :heat { planet.warm(in_mantle(place), seconds) }
+}
+
+spec fn is_only_warmed(before: Planet, after: Planet) -> Bool {
+  after.heat.is_warmed_by_hand_from(before.heat) and after.crust == before.crust
 }
 
 // Pointing at the core or the sky warms the nearest rock.

@@ -48,7 +48,8 @@ pub data Report {
 }
 
 pub fn Report.new(planet: Planet, settings: Settings) -> Report {
-  // The figures that the class sees add up exactly.
+  // The heat that the class sees is the planet's own, line for line, and adds up exactly.
+  claim result.ledger == planet.heat.ledger and result.in_mantle == planet.heat.cells.sum()
   claim result.in_mantle + result.ledger.to_space
     == result.ledger.at_start
       + result.ledger.from_core

@@ -1,7 +1,7 @@
 // How heat moves: the flow carries it, and it's conducted between cells, out of the core and away
 // to space. This module only chooses the amounts. Heat makes each transfer, and keeps the books.
 import ./flow { Flow }
-import ./heat { Heat, Units, units_per_degree }
+import ./heat { Heat, Ledger, Units, units_per_degree }
 import ./mesh { Layer, Place, Sector, cell, cell_area, layers, sector_angle, sectors }
 
 // The rock's thermal diffusivity, in square radii a second.
@@ -12,6 +12,8 @@ const largest_share = 0.6
 
 // Carries and conducts heat between neighboring cells.
 pub fn circulate(edit heat: Heat, flow: Flow, seconds: F64) {
+  claim heat.ledger == old heat.ledger
+
   parts = (fastest(flow) * seconds / cell_area / largest_share).ceil().to_int_clamped(1, 100)
   time_per_area = seconds / F64(parts) / cell_area
   for _ in 0..parts {
@@ -85,6 +87,10 @@ fn boundary_rate(radius: F64, layer: Layer) -> F64 {
 }
 
 pub fn warm_from_core(edit heat: Heat, core_degrees: Int, seconds: F64) {
+  // The core's line changes by just what the deepest layer gains, and nothing else changes.
+  claim heat.ledger == Ledger { ..old heat.ledger, from_core: heat.ledger.from_core }
+  claim every above in sectors..mesh.cell_count { heat.cells[above] == (old heat.cells)[above] }
+
   rate = boundary_rate(mesh.core_radius, 0) * seconds
   for sector in 0..sectors {
     difference = core_degrees * units_per_degree - heat.cells[cell(0, sector)]
@@ -94,6 +100,11 @@ pub fn warm_from_core(edit heat: Heat, core_degrees: Int, seconds: F64) {
 
 // `exposure` is 1.0 for each sector of bare sea floor, and less where something blankets it.
 pub fn cool_to_space(edit heat: Heat, exposure: [F64], seconds: F64) {
+  // Space's line grows by just what the top layer loses, and nothing else changes.
+  claim heat.ledger == Ledger { ..old heat.ledger, to_space: heat.ledger.to_space }
+  claim heat.ledger.to_space >= old heat.ledger.to_space
+  claim every below in 0..mesh.cell_count - sectors { heat.cells[below] == (old heat.cells)[below] }
+
   rate = boundary_rate(1.0, layers - 1) * seconds
   for sector in 0..sectors {
     warmth = F64(heat.cells[cell(layers - 1, sector)])
@@ -107,6 +118,8 @@ const torch_degrees = 4500
 // A pupil's torch warms the rock around a place toward its own temperature, so holding it still
 // can't make the flow run away.
 pub fn apply_torch(edit heat: Heat, place: Place, seconds: F64) {
+  claim heat.is_warmed_by_hand_from(old heat)
+
   for index in 0..mesh.cell_count {
     middle = mesh.middle_of(index)
     if (middle.radius - place.radius).abs() >= torch_radius { continue }

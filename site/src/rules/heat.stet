@@ -25,6 +25,8 @@ pub type Heat { pub readonly cells: List<Units>, pub readonly ledger: Ledger }
 
 pub fn Heat.new(take cells: List<Units>) -> Heat {
   require cells.size == cell_count
+  claim result.cells == old cells
+  claim result.ledger == Ledger { at_start: result.ledger.at_start }
 
   ledger = Ledger { at_start: cells.sum() }
   Heat { cells, ledger }
@@ -98,6 +100,13 @@ pub fn Heat.add_by_hand(edit self, cell: Cell, amount: Units) {
 
   @cells[cell] += amount
   @ledger.from_pupils += amount
+}
+
+// No cell is cooler than it was, and all that they've gained is on the pupils' line.
+pub spec fn Heat.is_warmed_by_hand_from(self, before: Heat) -> Bool {
+  @ledger == Ledger { ..before.ledger, from_pupils: @ledger.from_pupils }
+    and @ledger.from_pupils - before.ledger.from_pupils == @cells.sum() - before.cells.sum()
+    and every cell in 0..cell_count { @cells[cell] >= before.cells[cell] }
 }
 
 spec fn changes_only(before: [Units], after: [Units], changed: Int) -> Bool {

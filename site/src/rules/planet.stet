@@ -5,7 +5,7 @@ import ./continent { Continent, Currents, Position, Toughness, circumference, se
 import ./convection
 import ./crust { Crust }
 import ./flow { Flow }
-import ./heat { Heat, units_per_degree }
+import ./heat { Heat, Ledger, units_per_degree }
 import ./history { History }
 import ./mesh { Place, sectors }
 
@@ -56,6 +56,10 @@ pub type Planet {
 
 // It begins with one large continent and three small ones.
 pub fn Planet.new(seed: Int) -> Planet {
+  // The ledger opens with the heat that's in the mantle, and nothing on any other line.
+  claim result.heat.ledger == Ledger { at_start: result.heat.ledger.at_start }
+  claim result.heat.ledger.at_start == result.heat.cells.sum()
+
   var crust = Crust.new()
   crust.drop(232 * sector_width, 3 * continent_size)
   for sector in [70, 96, 176] { crust.drop(sector * sector_width, continent_size) }
@@ -82,6 +86,11 @@ pub fn Planet.step(edit self, settings: Settings) -> List<Event> {
   // Time never moves crust on or off the planet, and never opens a new ledger.
   claim @crust.tray == old @crust.tray
   claim @heat.ledger.at_start == old @heat.ledger.at_start
+
+  // It adds nothing from pupils, and takes nothing back from space.
+  claim @heat.ledger.from_pupils == old @heat.ledger.from_pupils
+  claim @heat.ledger.from_decay == old @heat.ledger.from_decay + decay * mesh.cell_count
+  claim @heat.ledger.to_space >= old @heat.ledger.to_space
 
   @steps += 1
   @update_flow()
@@ -186,6 +195,9 @@ fn Planet.weld_collisions(edit self) -> List<Event> {
 
 // Holds a pupil's torch to a place for a moment.
 pub fn Planet.warm(edit self, place: Place, seconds: F64) {
+  claim @heat.is_warmed_by_hand_from(old @heat)
+  claim identical(self, Planet { ..old self, heat: @heat })
+
   convection.apply_torch(edit @heat, place, seconds)
 }
 
@@ -196,6 +208,8 @@ pub fn Planet.landing_near(self, position: Position) -> Continent? {
 }
 
 pub fn Planet.drop_continent(edit self, near: Position) {
+  claim @heat == old @heat
+
   if @crust.tray.is_empty() { fail Refusal.empty_tray }
   land = @landing_near(near) else fail Refusal.no_room
   @crust.drop(land.west, land.blocks.size)
@@ -203,6 +217,8 @@ pub fn Planet.drop_continent(edit self, near: Position) {
 }
 
 pub fn Planet.lift_continent(edit self, at: Position) {
+  claim @heat == old @heat
+
   index = @crust.continents.find_where(land => land.covers(at)) else fail Refusal.no_continent
   @crust.lift(index)
 }

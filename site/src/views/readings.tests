@@ -1,4 +1,6 @@
 import test_tabs { BrowserTab, css }
+import ../rules/planet { Planet, Settings }
+import ../session { first_seed }
 import ../tabs { click_at, open_planet, play_for }
 
 with test_tabs
@@ -19,6 +21,36 @@ test "the heat account adds up, and shows the pupils' share" {
   expect start > 2_000_000_000 and core > 0 and pupils > 0 and space > 0
   expect decay > 0 and decay % (8 * 10_240) == 0
   expect start + core + decay + pupils - space == left and left == counted
+}
+
+test "each line of the heat account has the planet's own figure, at the settings that were chosen" {
+  set_time_limit(480s)
+  tab = open_planet()
+  tab.type("Core temperature", "5500")
+  tab.click("Continents trap heat")
+  play_for(tab, 1s)
+  tab.click("Pause")
+  play_for(tab, 300ms)
+
+  // Opening the page took twelve steps.
+  var planet = Planet.new(first_seed)
+  for _ in 0..12 { _ = planet.step(Settings {}) }
+  for _ in 0..60 {
+    _ = planet.step(Settings { core_degrees: 5500, blankets: false })
+  }
+
+  (books, left) = (planet.heat.ledger, planet.heat.cells.sum())
+  lines = [
+    ("At the start", books.at_start),
+    ("+ From the core", books.from_core),
+    ("+ From radioactivity", 72 * 8 * 10_240),
+    ("+ From you", 0),
+    ("− Lost to space", books.to_space),
+    ("= Should be left", left),
+    ("Counted in the mantle", left),
+  ]
+  expect tab.texts(css(".heat dt")) == lines.map(line => "{line.0}")
+  expect heat_figures(tab) == lines.map(line => line.1)
 }
 
 test "the crust comes to 160 blocks, even once the tray is empty" {
