@@ -23,6 +23,13 @@ pub fn Continent.middle(self) -> Position { wrap(@west + @width() / 2) }
 pub fn Continent.ids(self) -> List<BlockId> { @blocks.map(each => each.id) }
 pub fn Continent.covers(self, position: Position) -> Bool { wrap(position - @west) < @width() }
 
+// Whether it has these two blocks side by side, in this order.
+pub spec fn Continent.joins(self, western: BlockId, eastern: BlockId) -> Bool {
+  any seam in 1..@blocks.size {
+    @blocks[seam - 1].id == western and @blocks[seam].id == eastern
+  }
+}
+
 // Where each block's west side is.
 pub fn Continent.edges(self) -> List<Position> {
   var edges = List<Position>(), edge = @west
@@ -150,6 +157,10 @@ pub spec fn Continent.is_overloaded(
   0 < seam < @blocks.size and pull_at(@currents_under(currents), seam) > @strength(seam, toughness)
 }
 
+pub spec fn Continent.has_overloaded_seam(self, currents: Currents, toughness: Toughness) -> Bool {
+  any seam in 1..@blocks.size { @is_overloaded(seam, currents, toughness) }
+}
+
 // Each side of a tear springs back this far. Without that gap, crust that's still stretching would
 // close the rift as soon as it opened.
 const recoil = 30_000
@@ -158,6 +169,11 @@ const recoil = 30_000
 pub fn Continent.split_at(self, seam: Int) -> (Continent, Continent) {
   require 0 < seam < @blocks.size
   claim result.0.blocks + result.1.blocks == @blocks
+  claim result.0.blocks.size == seam
+  claim every other in 1..@blocks.size {
+    (west, east) = (@blocks[other - 1].id, @blocks[other].id)
+    other == seam or result.0.joins(west, east) or result.1.joins(west, east)
+  }
 
   (western, eastern) = (@blocks[..seam], @blocks[seam..])
   (

@@ -13,6 +13,37 @@ spec fn times_afloat(continents: [Continent], id: Int) -> Int {
   continents.sum(land => times_in(land.ids(), id))
 }
 
+// Whether some continent has these two blocks side by side, in this order.
+pub spec fn Crust.joins(self, western: BlockId, eastern: BlockId) -> Bool {
+  any land in @continents { land.joins(western, eastern) }
+}
+
+// Whether some continent has just the same blocks as this one, wherever it has drifted.
+pub spec fn Crust.has_continent_of(self, land: Continent) -> Bool {
+  any other in @continents { other.ids() == land.ids() }
+}
+
+pub spec fn Crust.keeps_seams_of(self, before: Crust) -> Bool {
+  every western: BlockId, eastern: BlockId {
+    if before.joins(western, eastern) { @joins(western, eastern) }
+  }
+}
+
+// Each seam of these continents is still joined, unless it was pulled harder than its strength.
+pub spec fn Crust.keeps_sound_seams(
+  self,
+  before: [Continent],
+  currents: Currents,
+  toughness: Toughness,
+) -> Bool {
+  every land in before {
+    every seam in 1..land.blocks.size {
+      land.is_overloaded(seam, currents, toughness)
+        or @joins(land.blocks[seam - 1].id, land.blocks[seam].id)
+    }
+  }
+}
+
 pub fn Crust.new() -> Crust {
   Crust { continents: [], tray: List.filled_by(supply, id => id) }
 }
@@ -62,6 +93,7 @@ pub fn Crust.drift(edit self, currents: Currents) {
   // Drifting and piling up never take a continent apart.
   claim @continents.size == old @continents.size and @tray == old @tray
   claim every k, land in old @continents { @continents[k].ids() == land.ids() }
+  claim @keeps_seams_of(old self)
 
   for k in 0..@continents.size { @continents[k].drift(currents) }
 }
@@ -108,6 +140,7 @@ pub fn Crust.weld(edit self, western: Int, eastern: Int) {
   claim @continents
     == before.with_item_at(western, before[western].joined_to(before[eastern])).without(eastern)
   claim @tray == old @tray
+  claim @keeps_seams_of(old self)
 
   @continents[western] = @continents[western].joined_to(@continents[eastern])
   @continents.remove(eastern)

@@ -92,6 +92,25 @@ pub fn Planet.step(edit self, settings: Settings) -> List<Event> {
   claim @heat.ledger.from_decay == old @heat.ledger.from_decay + decay * mesh.cell_count
   claim @heat.ledger.to_space >= old @heat.ledger.to_space
 
+  // The currents are those of the flow that the mantle's heat makes.
+  claim identical(@flow, Flow.new(old @heat.cells, old @braking))
+  claim @currents == currents_of(@flow)
+
+  // A seam parts only where those currents pull harder than the strength that was chosen.
+  claim @crust.keeps_sound_seams(old @crust.continents, @currents, settings.toughness)
+
+  // Every continent that has such a seam tears at one, and no other rift is announced.
+  claim announces_rifts(result, old @crust.continents, @currents, settings.toughness)
+  claim @crust.continents.size
+    == old @crust.continents.size + count_of(result, :rift) - count_of(result, :collision)
+
+  // Each side of a rift is then a continent of its own, unless a collision followed at once.
+  claim if count_of(result, :collision) == 0 {
+    every rift in result {
+      @crust.has_continent_of(rift.western) and @crust.has_continent_of(rift.eastern)
+    }
+  }
+
   @steps += 1
   @update_flow()
   @move_heat(settings, step_seconds)
@@ -102,6 +121,25 @@ pub fn Planet.step(edit self, settings: Settings) -> List<Event> {
   happened = rifts + @weld_collisions()
   @remember(happened)
   happened
+}
+
+spec fn count_of(events: [Event], kind: EventKind) -> Int {
+  events.count(event => event.kind == kind)
+}
+
+// The rifts among these events are those of the overloaded continents, one each and in order.
+spec fn announces_rifts(
+  events: [Event],
+  lands: [Continent],
+  currents: Currents,
+  toughness: Toughness,
+) -> Bool {
+  rifts = events.filter(event => event.kind == :rift)
+  torn = lands.filter(land => land.has_overloaded_seam(currents, toughness))
+  rifts.size == torn.size and every k, rift in rifts {
+    rift.western.blocks + rift.eastern.blocks == torn[k].blocks
+      and torn[k].is_overloaded(rift.western.blocks.size, currents, toughness)
+  }
 }
 
 fn Planet.remember(edit self, happened: [Event]) {
@@ -171,8 +209,35 @@ fn Planet.brake_mantle(edit self) {
 }
 
 fn Planet.open_rifts(edit self, toughness: Toughness) -> List<Event> {
+  spec before = old @crust.continents
+  claim @crust.keeps_sound_seams(before, @currents, toughness)
+  claim announces_rifts(result, before, @currents, toughness)
+  claim result.all(event => event.kind == :rift)
+  claim @crust.continents.size == before.size + result.size
+  claim every rift in result {
+    @crust.continents.has(rift.western) and @crust.continents.has(rift.eastern)
+  }
+
   var events = List<Event>()
   for index in 0..@crust.continents.size {
+    invariant @crust.continents.size == before.size + events.size
+    invariant every k in index..before.size { @crust.continents[k] == before[k] }
+    invariant every k in 0..index {
+      every seam in 1..before[k].blocks.size {
+        (west, east) = (before[k].blocks[seam - 1].id, before[k].blocks[seam].id)
+        before[k].is_overloaded(seam, @currents, toughness)
+          or @crust.continents[k].joins(west, east)
+          or any j in before.size..@crust.continents.size { @crust.continents[j].joins(west, east) }
+      }
+    }
+
+    invariant events.all(event => event.kind == :rift)
+    invariant announces_rifts(events, before[..index], @currents, toughness)
+    invariant every k, rift in events {
+      @crust.continents[..index].has(rift.western)
+        and @crust.continents[before.size + k] == rift.eastern
+    }
+
     if @crust.rift(index, @currents, toughness) is none { continue }
 
     (western, eastern) = (@crust.continents[index], @crust.continents[@crust.continents.size - 1])
@@ -183,8 +248,17 @@ fn Planet.open_rifts(edit self, toughness: Toughness) -> List<Event> {
 }
 
 fn Planet.weld_collisions(edit self) -> List<Event> {
+  claim @crust.keeps_seams_of(old @crust)
+  claim result.all(event => event.kind == :collision)
+  claim @crust.continents.size == old @crust.continents.size - result.size
+  claim if result.is_empty() { @crust == old @crust }
+
   var events = List<Event>()
   while @crust.find_collision() is some((west, east)) {
+    invariant @crust.keeps_seams_of(old @crust)
+    invariant events.all(event => event.kind == :collision)
+    invariant @crust.continents.size == old @crust.continents.size - events.size
+
     (western, eastern) = (@crust.continents[west], @crust.continents[east])
     events.push(Event { kind: :collision, western, eastern, step: @steps })
     @crust.weld(west, east)

@@ -66,6 +66,20 @@ test "heat under a continent tears it there, when it would otherwise have held" 
   expect run(edit left_alone, 4, settings: settings).is_empty()
 }
 
+// The claims about rifts take `currents_of` on trust, so this works a current out another way.
+test "a current is the distance that the top of the mantle moves east in one step" {
+  var planet = Planet.new(1)
+  _ = planet.step(Settings {})
+  expect planet.currents.any(meters => meters > 1000)
+    and planet.currents.any(meters => meters < -1000)
+  for sector, meters in planet.currents {
+    through_sides =
+      planet.flow.eastward(39, (sector + 255) % 256) + planet.flow.eastward(39, sector)
+    radians_a_second = through_sides / 2.0 / mesh.thickness(39)
+    expect (F64(meters) - radians_a_second / tau * 40_960_000.0 / 60.0).abs() < 0.51
+  }
+}
+
 test "a continent of any size settles into its grip, and doesn't shake" {
   var crust = Crust.new()
   crust.drop(0, each(16, 64, 160))
