@@ -40,6 +40,12 @@ pub fn Block.thickness(self) -> Int {
 pub fn Block.strength(self) -> Int {
   claim result >= 5000
 
+  // It goes with thickness. A fresh scar halves it, and an older one takes less than that.
+  spec sound = @thickness() * 2 / 5
+  claim sound / 2 <= result <= sound
+  claim if @scar == 0 { result == sound }
+  claim if @scar == fresh_scar { result == sound / 2 }
+
   @thickness() * (2 * fresh_scar - @scar) / (5 * fresh_scar)
 }
 

@@ -115,6 +115,10 @@ pub fn Continent.strength(self, seam: Int, toughness: Toughness) -> Int {
   require 0 < seam < @blocks.size
   claim result > 0
 
+  // It's the chosen percentage of the weaker side's strength, rounded down.
+  spec weaker = min(@blocks[seam - 1].strength(), @blocks[seam].strength())
+  claim result * 100 <= weaker * toughness < (result + 1) * 100
+
   min(@blocks[seam - 1].strength(), @blocks[seam].strength()) * toughness / 100
 }
 

@@ -19,6 +19,12 @@ test "parting currents pull hardest where they part" {
   expect raft(9, 0, 4).speed(parting_at(10, 100)) == 50
 }
 
+test "a seam's load is its pull as a share of the chosen strength" {
+  (land, currents) = (raft(8, 0, 4), parting_at(10, 3500))
+  expect land.loads(currents, 100) == [0.0, 0.25, 0.5, 0.25]
+  expect land.loads(currents, 50) == [0.0, 0.5, 1.0, 0.5]
+}
+
 test "meeting currents squeeze a continent where it stands" {
   var land = raft(8, 0, 4)
   land.drift(parting_at(10, -30_000))
