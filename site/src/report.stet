@@ -3,6 +3,7 @@ import fields
 import ./atlas { Homeland }
 import ./rules/block { BlockId }
 import ./rules/continent { Continent }
+import ./rules/crust { times_in }
 import ./rules/heat { Ledger }
 import ./rules/planet { Event, Planet, Settings, steps_per_million_years }
 
@@ -56,13 +57,25 @@ pub fn Report.new(planet: Planet, settings: Settings) -> Report {
       + result.ledger.from_decay
       + result.ledger.from_pupils
 
+  // The crust that it sees comes to 160 blocks, with each one shown once, in its true place.
+  claim result.afloat.size + result.tray.size == 160
+  claim every id in 0..160 { times_in(result.afloat, id) + times_in(result.tray, id) == 1 }
+  claim result.tray == planet.crust.tray
+  claim result.landmasses.size == planet.crust.continents.size
+  claim result.landmasses.sum(land => land.blocks) == result.afloat.size
+
   continents = planet.crust.continents.sorted_by(land => (-land.blocks.size, land.blocks[0].id))
+  afloat = continents.flat_map(land => land.ids())
+  proof crust.all_present(planet.crust, continents, afloat)
+  landmasses = continents.map(land => landmass(land, planet, settings))
+  prove afloat.size == continents.sum(land => land.blocks.size)
+  prove landmasses.map(land => land.blocks) == continents.map(land => land.blocks.size)
   Report {
     million_years: planet.steps / steps_per_million_years,
     mean_degrees: planet.mean_degrees(),
-    landmasses: continents.map(land => landmass(land, planet, settings)),
+    landmasses,
     news: planet.events.reversed().map(headline),
-    afloat: continents.flat_map(land => land.ids()),
+    afloat,
     tray: planet.crust.tray,
     ledger: planet.heat.ledger,
     in_mantle: planet.heat.in_mantle(),
@@ -70,6 +83,8 @@ pub fn Report.new(planet: Planet, settings: Settings) -> Report {
 }
 
 fn landmass(land: Continent, planet: Planet, settings: Settings) -> Landmass {
+  claim result.blocks == land.blocks.size
+
   percents = land.loads(planet.currents, settings.toughness)
     .map(load => (load * 100.0).to_int_clamped(0, 100))
   Landmass {

@@ -7,7 +7,7 @@ pub type Crust { pub readonly continents: List<Continent>, pub readonly tray: Li
   // Each block of the supply is in exactly one place, so no crust is ever made or lost.
   claim every id in 0..supply { times_afloat(@continents, id) + times_in(@tray, id) == 1 }
 
-spec fn times_in(ids: [BlockId], id: Int) -> Int { ids.count(each => each == id) }
+pub spec fn times_in(ids: [BlockId], id: Int) -> Int { ids.count(each => each == id) }
 
 spec fn times_afloat(continents: [Continent], id: Int) -> Int {
   continents.sum(land => times_in(land.ids(), id))
@@ -41,6 +41,37 @@ pub spec fn Crust.keeps_sound_seams(
       land.is_overloaded(seam, currents, toughness)
         or @joins(land.blocks[seam - 1].id, land.blocks[seam].id)
     }
+  }
+}
+
+// However the continents are ordered, their blocks and the tray's make up the supply.
+pub proof fn all_present(crust: Crust, lands: [Continent], afloat: [BlockId]) {
+  require is_permutation(lands, crust.continents)
+  require afloat == lands.flat_map(land => land.ids())
+  claim every id in 0..supply { times_in(afloat, id) + times_in(crust.tray, id) == 1 }
+  claim afloat.size + crust.tray.size == supply
+
+  prove every id in 0..supply { times_in(afloat, id) == times_afloat(crust.continents, id) } by {
+    permutation_sum(lands, crust.continents, land => times_in(land.ids(), id))
+    counted_by_continent(lands, id)
+  }
+
+  one_of_each_below(afloat + crust.tray, supply)
+}
+
+proof fn counted_by_continent(lands: [Continent], id: Int) {
+  claim times_in(lands.flat_map(land => land.ids()), id) == times_afloat(lands, id)
+
+  if lands.size > 0 { counted_by_continent(lands[..lands.size - 1], id) }
+}
+
+proof fn one_of_each_below(ids: [BlockId], end: Int) {
+  require 0 <= end and every id in 0..end { times_in(ids, id) == 1 }
+  claim ids.count(id => id < end) == end
+
+  if end > 0 {
+    one_of_each_below(ids, end - 1)
+    prove ids.count(id => id < end) == ids.count(id => id < end - 1) + times_in(ids, end - 1)
   }
 }
 
