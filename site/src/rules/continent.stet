@@ -21,7 +21,30 @@ pub fn span(blocks: [Block]) -> Int { blocks.sum(each => Int(each.width)) }
 pub fn Continent.width(self) -> Int { span(@blocks) }
 pub fn Continent.middle(self) -> Position { wrap(@west + @width() / 2) }
 pub fn Continent.ids(self) -> List<BlockId> { @blocks.map(each => each.id) }
-pub fn Continent.covers(self, position: Position) -> Bool { wrap(position - @west) < @width() }
+
+pub fn Continent.covers(self, position: Position) -> Bool {
+  claim result == @lies_over(position)
+
+  wrap(position - @west) < @width()
+}
+
+// A continent may reach past the top of the planet, where positions start again from 0.
+pub spec fn Continent.lies_over(self, position: Position) -> Bool {
+  east = @west + @blocks.sum(each => Int(each.width))
+  @west <= position < east or position + circumference < east
+}
+
+pub spec fn Continent.is_clear_of(self, other: Continent) -> Bool {
+  every position: Position { not (@lies_over(position) and other.lies_over(position)) }
+}
+
+// Two continents overlap just if one of them covers the other's west coast.
+pub proof fn overlap_starts_at_a_coast(one: Continent, other: Continent) {
+  about one.is_clear_of(other)
+  claim one.is_clear_of(other) == not (one.lies_over(other.west) or other.lies_over(one.west))
+
+  prove one.lies_over(one.west) and other.lies_over(other.west)
+}
 
 // Whether it has these two blocks side by side, in this order.
 pub spec fn Continent.joins(self, western: BlockId, eastern: BlockId) -> Bool {

@@ -44,6 +44,13 @@ pub spec fn Crust.keeps_sound_seams(
   }
 }
 
+// No place on the rim is under two continents.
+pub spec fn Crust.lies_apart(self) -> Bool {
+  every j, land in @continents {
+    every k, other in @continents { j == k or land.is_clear_of(other) }
+  }
+}
+
 // However the continents are ordered, their blocks and the tray's make up the supply.
 pub proof fn all_present(crust: Crust, lands: [Continent], afloat: [BlockId]) {
   require is_permutation(lands, crust.continents)
@@ -86,6 +93,11 @@ fn Crust.from_tray(self, west: Position, size: Int) -> Continent {
 // The continent of up to this many blocks that the tray could make, in the open sea nearest to a
 // position. It's none if the tray is empty or no sea is wide enough.
 pub fn Crust.landing_near(self, middle: Position, most_blocks: Size) -> Continent? {
+  claim if result is some(new) {
+    new == @from_tray(new.west, min(most_blocks, @tray.size))
+      and every land in @continents { land.is_clear_of(new) }
+  }
+
   size = min(most_blocks, @tray.size)
   if size == 0 { return none }
 
@@ -106,6 +118,7 @@ pub fn Crust.drop(edit self, west: Position, size: Int) {
   claim @tray == (old @tray)[size..]
   claim @continents.size == old @continents.size + 1
   claim every k, land in old @continents { @continents[k] == land }
+  claim @continents[@continents.size - 1] == (old self).from_tray(west, size)
 
   @continents.push(@from_tray(west, size))
   @tray.remove_range(0, size)
@@ -179,8 +192,16 @@ pub fn Crust.weld(edit self, western: Int, eastern: Int) {
 
 // A continent that has run into another, and that other, which lies to its east.
 pub fn Crust.find_collision(self) -> (Int, Int)? {
+  claim (result is none) == @lies_apart()
+
   for western, land in @continents {
+    invariant every j in 0..western {
+      every k, other in @continents { j == k or not @continents[j].lies_over(other.west) }
+    }
+
     for eastern, other in @continents {
+      invariant every k in 0..eastern { western == k or not land.lies_over(@continents[k].west) }
+
       if western != eastern and land.covers(other.west) { return (western, eastern) }
     }
   }

@@ -59,6 +59,7 @@ pub fn Planet.new(seed: Int) -> Planet {
   // The ledger opens with the heat that's in the mantle, and nothing on any other line.
   claim result.heat.ledger == Ledger { at_start: result.heat.ledger.at_start }
   claim result.heat.ledger.at_start == result.heat.cells.sum()
+  claim result.crust.lies_apart()
 
   var crust = Crust.new()
   crust.drop(232 * sector_width, 3 * continent_size)
@@ -110,6 +111,9 @@ pub fn Planet.step(edit self, settings: Settings) -> List<Event> {
       @crust.has_continent_of(rift.western) and @crust.has_continent_of(rift.eastern)
     }
   }
+
+  // Whatever has run together has been welded.
+  claim @crust.lies_apart()
 
   @steps += 1
   @update_flow()
@@ -251,7 +255,9 @@ fn Planet.weld_collisions(edit self) -> List<Event> {
   claim @crust.keeps_seams_of(old @crust)
   claim result.all(event => event.kind == :collision)
   claim @crust.continents.size == old @crust.continents.size - result.size
+  claim terminates
   claim if result.is_empty() { @crust == old @crust }
+  claim @crust.lies_apart()
 
   var events = List<Event>()
   while @crust.find_collision() is some((west, east)) {
@@ -283,6 +289,17 @@ pub fn Planet.landing_near(self, position: Position) -> Continent? {
 
 pub fn Planet.drop_continent(edit self, near: Position) {
   claim @heat == old @heat
+  claim if fails { identical(self, old self) }
+
+  // One new continent lands in open sea, and the others stay as they were.
+  spec before = old @crust
+  claim if succeeds {
+    @crust.continents.size == before.continents.size + 1
+      and @crust.continents[..before.continents.size] == before.continents
+      and @crust.tray == before.tray[min(continent_size, before.tray.size)..]
+  }
+
+  claim if before.lies_apart() { @crust.lies_apart() }
 
   if @crust.tray.is_empty() { fail Refusal.empty_tray }
   land = @landing_near(near) else fail Refusal.no_room
@@ -292,6 +309,18 @@ pub fn Planet.drop_continent(edit self, near: Position) {
 
 pub fn Planet.lift_continent(edit self, at: Position) {
   claim @heat == old @heat
+  claim if fails { identical(self, old self) }
+
+  // The continent that's there goes whole, and the others stay as they were.
+  spec before = old @crust
+  claim succeeds == any land in before.continents { land.lies_over(at) }
+  claim if succeeds {
+    any k, land in before.continents {
+      land.lies_over(at) and @crust.continents == before.continents.without(k)
+    }
+  }
+
+  claim if before.lies_apart() { @crust.lies_apart() }
 
   index = @crust.continents.find_where(land => land.covers(at)) else fail Refusal.no_continent
   @crust.lift(index)
