@@ -102,7 +102,14 @@ test "a rift doesn't close as soon as it has opened" {
   }
 }
 
-type Move = drop(Position) | lift(Position) | warm(cell: mesh.Cell) | wait(Toughness, Bool)
+type CoreDegrees = Int where 2500 <= it <= 5500
+
+type Move =
+  | drop(Position)
+  | lift(Position)
+  | warm(cell: mesh.Cell)
+  | wait(CoreDegrees, Toughness, Bool)
+
 type Moves = List<Move> where it.size <= 12
 
 test "whatever pupils do, the crust is all there, lies apart and the books balance" (moves: Moves) {
@@ -117,8 +124,8 @@ test "whatever pupils do, the crust is all there, lies apart and the books balan
         _ = planet.lift_continent(at) catch :no_continent { continue }
       }
       :warm(cell) => planet.warm(mesh.middle_of(cell), 1.0)
-      :wait(toughness, blankets) => for _ in 0..10 {
-        _ = planet.step(Settings { toughness, blankets })
+      :wait(core_degrees, toughness, blankets) => for _ in 0..10 {
+        _ = planet.step(Settings { core_degrees, toughness, blankets })
       }
     }
 

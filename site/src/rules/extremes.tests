@@ -1,0 +1,101 @@
+// Whole planets at the ends of the sliders. The claims say nothing of the floats, which could
+// overshoot or run away here.
+import math { tau }
+import ../report { Report }
+import ../session { first_seed }
+import ./continent { wrap }
+import ./heat { units_per_degree }
+import ./mesh { Place }
+import ./planet { Event, Planet, Settings, steps_per_million_years }
+
+const coldest_core = 2500
+const hottest_core = 5500
+const hot_and_weak = Settings { core_degrees: hottest_core, toughness: 25 }
+
+fn with_tray_emptied(seed: Int) -> Planet {
+  var planet = Planet.new(seed)
+  for _ in 0..4 { planet.drop_continent(0) }
+  expect planet.crust.tray.is_empty()
+  planet
+}
+
+fn hottest_degrees(planet: Planet) -> Int { (planet.heat.cells.max() else 0) / units_per_degree }
+
+// Checks the planet after each million years, and returns how many rifts there were.
+fn run_soundly(edit planet: Planet, million_years: Int, settings: Settings) -> Int {
+  ceiling = max(settings.core_degrees, hottest_degrees(planet))
+  var events = List<Event>()
+  for _ in 0..million_years {
+    for _ in 0..steps_per_million_years { events.append(planet.step(settings)) }
+
+    // A flow that overshot would leave some rock too hot, and drain other rock of all its heat.
+    expect hottest_degrees(planet) <= ceiling and not planet.heat.cells.has(0)
+    covered = planet.crust.continents.flat_map(land => land.sectors_under())
+    expect Set.of(covered).size == covered.size
+    expect Report.new(planet, settings).afloat.size == 160
+  }
+
+  // Continents meet coast to coast, and none jumps into or over another.
+  for met in events.filter(event => event.kind == :collision) {
+    expect met.western.width() - wrap(met.eastern.west - met.western.west) < 80_000
+  }
+
+  events.count(event => event.kind == :rift)
+}
+
+test "a crowded planet stays sound for a billion years, at each end of each control" {
+  set_time_limit(10m)
+  settings = Settings {
+    core_degrees: each(coldest_core, hottest_core),
+    toughness: each(25, 300),
+    blankets: each(true, false),
+  }
+
+  var planet = with_tray_emptied(first_seed)
+  before = planet.mean_degrees()
+  _ = run_soundly(edit planet, 1000, settings)
+  expect (planet.mean_degrees() > before) == (settings.core_degrees == hottest_core)
+
+  // The mantle is still on the move.
+  expect planet.currents.any(meters => meters > 1000)
+}
+
+fn rifts_at(settings: Settings) -> Int {
+  var planet = with_tray_emptied(first_seed)
+  run_soundly(edit planet, 1000, settings)
+}
+
+test "a hot core and weak crust tear a crowded planet over ten times as often" {
+  set_time_limit(10m)
+  (usual, hot) = (rifts_at(Settings {}), rifts_at(hot_and_weak))
+  expect usual > 0 and hot > 10 * usual
+
+  // Each of the two sliders plays a part.
+  expect usual < rifts_at(Settings { toughness: 25 }) < hot
+}
+
+test "a core that's turned right down takes heat back from a hot mantle" {
+  set_time_limit(10m)
+  var planet = with_tray_emptied(first_seed)
+  _ = run_soundly(edit planet, 500, hot_and_weak)
+  before = planet.heat.ledger.from_core
+  _ = run_soundly(edit planet, 10, Settings { ..hot_and_weak, core_degrees: coldest_core })
+  expect planet.heat.ledger.from_core < before
+}
+
+// The torch works while time is paused, and this drives currents several times as fast as any core.
+test "a planet stays sound after half of its mantle is torched at once" {
+  set_time_limit(10m)
+  settings = Settings { core_degrees: each(coldest_core, hottest_core), toughness: 25 }
+  var planet = with_tray_emptied(first_seed)
+  _ = run_soundly(edit planet, 200, settings)
+  for step in 0..50 {
+    for radius in [0.64, 0.73, 0.82, 0.91] {
+      planet.warm(Place { radius, angle: F64(step) / 100.0 * tau }, 0.3)
+    }
+  }
+
+  expect run_soundly(edit planet, 1, settings) > 0
+  expect planet.currents.any(meters => meters.abs() > 100_000)
+  _ = run_soundly(edit planet, 200, settings)
+}
