@@ -1,0 +1,245 @@
+// The braid is read from the picture, and compared with a twin of the page's planet.
+import math
+import shading { Vec3, srgb, vec3 }
+import test_tabs { BoundingBox, BrowserTab, TestColor, css }
+import ../atlas { Homeland }
+import ../rules/continent { Continent, Position, circumference, wrap }
+import ../rules/planet { Event, Settings }
+import ../session { first_seed }
+import ../tabs { brightness, click_at, open_planet, play_for }
+
+with test_tabs
+
+// It takes the same steps as the page's planet. `trail` has the continents after each one, so that
+// nothing here depends on the planet's own history.
+data Twin {
+  planet: Planet,
+  settings: Settings = Settings {},
+  trail: List<List<Continent>>,
+  events: List<Event> = [],
+}
+
+// Opening the page takes twelve steps.
+fn Twin.new() -> Twin {
+  planet = Planet.new(first_seed)
+  var twin = Twin { trail: [planet.crust.continents], planet }
+  twin.step(12)
+  twin
+}
+
+fn Twin.step(edit self, steps: Int) {
+  for _ in 0..steps {
+    @events.append(@planet.step(@settings))
+    @trail.push(@planet.crust.continents)
+  }
+}
+
+// Plays both planets, and checks that they're still alike.
+fn Twin.play(edit self, tab: BrowserTab, seconds: Int) {
+  tab.click("2×")
+  play_for(tab, 1s * seconds)
+  tab.click("Pause")
+  play_for(tab, 300ms)
+  @step(seconds * 120)
+  expect tab.texts(css(".heat .check dd")) == [@planet.heat.cells.sum().with_commas()]
+}
+
+fn Twin.homeland_at(self, step: Int, position: Position) -> Homeland? {
+  for each in @trail[step] {
+    var inland: Int = wrap(position - each.west)
+    for block in each.blocks {
+      inland -= block.width
+      if inland < 0 { return Homeland.all[block.id / 16] }
+    }
+  }
+
+  none
+}
+
+// An age is in steps here. The braid runs from 1.15 to 1.82 planet radii in 10,000 of them.
+fn ring_radius(age: Int) -> F64 { 1.15 + 0.67 * (1.0 + F64(age) / 5000.0).ln() / (3.0).ln() }
+
+// The homeland whose yarn is nearest in hue, or none for the dark sky. Yarn is bluer in the shade.
+fn homeland_shown(color: TestColor) -> Homeland? {
+  if brightness(color) < 130 { return none }
+  seen = hue(srgb(u32(color.r * 65_536 + color.g * 256 + color.b)), 1)
+  Homeland.all.min_by(home => {
+    misses = [F32(1), 1.2, 1.5, 1.85].map(blue => (hue(srgb(home.color), blue) - seen).length())
+    ((misses.min() else 0) * 1000).to_int_clamped(0, 2000)
+  })
+}
+
+fn hue(color: Rgb, blueness: F32) -> Vec3 {
+  vec3(color.r, color.g, color.b * blueness).normalize_or_zero()
+}
+
+// The circle of the braid that's one age. Its radius is in pixels.
+data Ring { canvas: BoundingBox, radius: F64, steps_per_pixel: Int, meters_per_pixel: Int }
+
+// The view draws back as the braid widens.
+fn Ring.new(tab: BrowserTab, age: Int, planet_age: Int) -> Ring {
+  canvas = tab.bounding_box(css("canvas"))
+  pixel = 2.0 * max(ring_radius(min(planet_age, 10_000)) + 0.04, 1.4) / canvas.height
+  radius = ring_radius(age) / pixel
+  Ring {
+    canvas,
+    radius,
+    steps_per_pixel: (pixel / (ring_radius(age + 1) - ring_radius(age))).to_int_clamped(1, 1000),
+    meters_per_pixel: (F64(circumference) / (radius * math.tau)).to_int_clamped(1, circumference),
+  }
+}
+
+fn Ring.point(self, position: Int) -> (F64, F64) {
+  angle = F64(position) / F64(circumference) * math.tau
+  (@canvas.width / 2.0 + @radius * angle.sin(), @canvas.height / 2.0 - @radius * angle.cos())
+}
+
+fn Ring.is_under(self, labels: [BoundingBox], position: Position) -> Bool {
+  (x, y) = @point(position)
+  near = BoundingBox { x: @canvas.x + x - 6.0, y: @canvas.y + y - 6.0, width: 12.0, height: 12.0 }
+  labels.any(label => label.overlaps(near))
+}
+
+// A star may be at one of two points that are four pixels apart, but not at both.
+fn Ring.read(self, tab: BrowserTab, position: Position) -> Homeland? {
+  colors = [0, 4].map(pixels => {
+    (x, y) = @point(position + pixels * @meters_per_pixel)
+    tab.color_at(css("canvas"), x, y)
+  })
+
+  homeland_shown(try colors.min_by(brightness))
+}
+
+// Whether the braid is the same for a pixel or two around both of the points that are read. A fast
+// strand can be thinner than a pixel, so this looks at many steps.
+fn Twin.is_uniform(self, ring: Ring, step: Int, position: Position) -> Bool {
+  here = @homeland_at(step, position)
+  for other in step - ring.steps_per_pixel..=step + ring.steps_per_pixel by 4 {
+    for pixels in -2..=6 by 2 {
+      if @homeland_at(other, wrap(position + pixels * ring.meters_per_pixel)) != here {
+        return false
+      }
+    }
+  }
+
+  true
+}
+
+// Checks that the braid has the continents where they were at a step, at 200 places around the
+// planet, less those under a label or at a strand's edge. Returns the strands that it crossed.
+fn Twin.check_ring(self, tab: BrowserTab, step: Int) -> List<Homeland> {
+  ring = Ring.new(tab, @planet.steps - step, @planet.steps)
+  labels = tab.bounding_boxes(css(".slice > span"))
+  var strands = List<Homeland>(), previous: Homeland? = none, checked = 0
+  for position in 0..circumference by circumference / 200 {
+    if ring.is_under(labels, position) or not @is_uniform(ring, step, position) { continue }
+
+    shown = ring.read(tab, position)
+    expect (step, position, shown) == (step, position, @homeland_at(step, position))
+    if shown is some(home) and shown != previous { strands.push(home) }
+    previous = shown
+    checked += 1
+  }
+
+  expect checked >= 100
+  strands
+}
+
+test "a strand forks at a rift, and every strand is in its place" {
+  set_time_limit(15m)
+  tab = open_planet()
+  var twin = Twin.new()
+  twin.play(tab, 3)
+  tab.type("Crust strength", "25")
+  twin.settings.toughness = 25
+  twin.play(tab, 12)
+
+  // Laurentia is the first to tear, once the crust has been weakened at step 372.
+  rifts = twin.events.filter(event => event.kind == :rift)
+  expect 372 < rifts[0].step < 600 and rifts[0].eastern.blocks[0].id < 16 and rifts.size > 5
+  rings = [100, 300, 600, 900, 1200, 1400].map(step => twin.check_ring(tab, step))
+  expect rings[..3].map(strands => strands.count(home => home == :laurentia)) == [1, 1, 2]
+}
+
+fn Twin.drop_at_bottom(edit self, tab: BrowserTab) {
+  tab.click("Drop")
+  click_at(tab, 1.1, 0.5)
+  @planet.drop_continent(circumference / 2)
+}
+
+fn Twin.lift(edit self, tab: BrowserTab, home: Homeland) {
+  lifted = @planet.crust.continents.first_where(each => each.ids().has(Int(home) * 16))
+    else panic("it isn't afloat")
+  tab.click("Lift")
+  click_at(tab, 1.1, F64(lifted.middle()) / F64(circumference))
+  @planet.lift_continent(lifted.middle())
+}
+
+test "a strand starts at a drop, ends at a lift, and starts again where its crust next lands" {
+  set_time_limit(15m)
+  tab = open_planet()
+  var twin = Twin.new()
+  twin.play(tab, 3)
+  twin.drop_at_bottom(tab)
+  twin.lift(tab, :pilbara)
+  twin.play(tab, 4)
+
+  // Pilbara went to the back of the tray, so it's the last of these.
+  for _ in 0..4 { twin.drop_at_bottom(tab) }
+  twin.play(tab, 6)
+
+  // The two moments were at steps 372 and 852.
+  rings = [100, 300, 450, 780, 930, 1250].map(step => twin.check_ring(tab, step))
+  expect rings.map(strands => strands.has(:avalonia)) == [false, false, true, true, true, true]
+  expect rings.map(strands => strands.has(:pilbara)) == [true, true, false, false, true, true]
+  expect Set.of(rings[5]).size == 10
+}
+
+// At the usual scale, one record is thinner than a pixel.
+test "seen up close, a strand ends at the last record before its lift" {
+  set_time_limit(15m)
+  tab = open_planet()
+  var twin = Twin.new()
+  twin.play(tab, 3)
+  twin.lift(tab, :baltica)
+  twin.play(tab, 6)
+
+  // Eight times as close, at the top of the picture.
+  tab.set_gpu_drawing(false)
+  for _ in 0..3 { tab.click("Zoom in") }
+  tab.click("Look")
+  for _ in 0..5 {
+    tab.point_at(css("canvas"), 340.0, 20.0)
+    tab.pointer_down()
+    tab.point_at(css("canvas"), 340.0, 600.0)
+    tab.pointer_up()
+  }
+
+  play_for(tab, 200ms)
+
+  // It was lifted at step 372, and there's a record at every 25th.
+  shown = [340, 360].map(step => {
+    y = (1.4 - ring_radius(twin.planet.steps - step)) / 0.35 * 680.0
+    homeland_shown(tab.color_at(css("canvas"), 340.0, y))
+  })
+
+  expect shown == [some(Homeland.baltica), none]
+}
+
+test "after a billion years the oldest records have gone, and the rest are in their places" {
+  set_time_limit(20m)
+  tab = open_planet(width: 1560, height: 1000)
+  var twin = Twin.new()
+  twin.play(tab, 105)
+  expect twin.planet.history.oldest() > 100
+
+  // The records after step 10,050 have been written over those that were forgotten.
+  steps = [3900, 4600, 6000, 7000, 8200, 9400, 9950, 10_300, 11_000, 11_800]
+  rings = steps.map(step => twin.check_ring(tab, step))
+  expect rings.all(strands => Set.of(strands).size >= 5)
+
+  // A new GPU is sent just the records that are left.
+  tab.lose_gpu(missing_for: 1s)
+  play_for(tab, 3s)
+  for k in [0, 6, 7, 9] { expect twin.check_ring(tab, steps[k]) == rings[k] }
+}
