@@ -7,7 +7,7 @@ import shading {
   vec2, vec4,
 }
 import ../rules/block { supply }
-import ../rules/history { Record, records_kept, steps_per_record }
+import ../rules/history { Record, Spot, records_kept, steps_per_record }
 import ../rules/planet { Planet, steps_per_million_years }
 import ./land
 import ./polar { Polar, tau, turn_of }
@@ -70,10 +70,22 @@ pub fn Braid.update(edit self, planet: Planet) {
 }
 
 fn Braid.send(self, number: Int, record: Record) {
-  spots = gpu.Buffer.of(
-    record.map(spot => rgba(turn_of(spot?.west else 0), turn_of(spot?.width else 0), 0, 0))
-  )
+  spots = gpu.Buffer.of(record.map(texel_of))
   @spots.fill_part(0, number % rows, supply, 1, (id, _) => spots.items()[id])
+}
+
+// A block's west side and width, in turns. One that's in the tray has no width.
+fn texel_of(spot: Spot?) -> Rgba {
+  rgba(turn_of(spot?.west else 0), turn_of(spot?.width else 0), 0, 0)
+}
+
+// How much of a turn a thread moves between two records, or none where it's broken. That's where
+// the block was in the tray, or has leapt so far that it must have been lifted and dropped again.
+// Only a great deal of torching drives a continent that fast, and then just for a record or two.
+fn shift_between(newer: Vec2, older: Vec2) -> F32? {
+  moved = fract(older.x - newer.x + 0.5) - 0.5
+  if newer.y == 0 or older.y == 0 or abs(moved) > 0.04 { return none }
+  moved
 }
 
 pub fn Braid.draw(self, edit pass: RenderPass, steps: Int) {
@@ -100,13 +112,7 @@ fn Stitch.vertex(
 ) -> Vertex {
   newer = spots.load(@id, (present_row + rows - @depth) % rows).rg()
   older = spots.load(@id, (present_row + rows - @depth - 1) % rows).rg()
-  moved = fract(older.x - newer.x + 0.5) - 0.5
-
-  // The thread is broken where a pupil lifted the block off the planet.
-  if newer.y == 0 or older.y == 0 or abs(moved) > 0.04 {
-    return Vertex { clip_position: vec4(2, 2, 0, 1) }
-  }
-
+  moved = shift_between(newer, older) else return Vertex { clip_position: vec4(2, 2, 0, 1) }
   age = max(F32(@depth) + corner.y - 1 + since_record, 0) * record_age
   turn = newer.x + moved * corner.y + mix(newer.y, older.y, corner.y) * corner.x
   Vertex {

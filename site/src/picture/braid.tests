@@ -8,8 +8,6 @@ import ../rules/planet { Event, Settings }
 import ../session { first_seed }
 import ../tabs { brightness, click_at, open_planet, play_for }
 
-with test_tabs
-
 // It takes the same steps as the page's planet. `trail` has the continents after each one, so that
 // nothing here depends on the planet's own history.
 data Twin {
@@ -145,7 +143,7 @@ fn Twin.check_ring(self, tab: BrowserTab, step: Int) -> List<Homeland> {
   strands
 }
 
-test "a strand forks at a rift, and every strand is in its place" {
+test "a strand forks at a rift, and every strand is in its place" with test_tabs {
   set_time_limit(15m)
   tab = open_planet()
   var twin = Twin.new()
@@ -175,7 +173,8 @@ fn Twin.lift(edit self, tab: BrowserTab, home: Homeland) {
   @planet.lift_continent(lifted.middle())
 }
 
-test "a strand starts at a drop, ends at a lift, and starts again where its crust next lands" {
+test "a strand starts at a drop, ends at a lift, and starts again where its crust next lands"
+    with test_tabs {
   set_time_limit(15m)
   tab = open_planet()
   var twin = Twin.new()
@@ -196,7 +195,7 @@ test "a strand starts at a drop, ends at a lift, and starts again where its crus
 }
 
 // At the usual scale, one record is thinner than a pixel.
-test "seen up close, a strand ends at the last record before its lift" {
+test "seen up close, a strand ends at the last record before its lift" with test_tabs {
   set_time_limit(15m)
   tab = open_planet()
   var twin = Twin.new()
@@ -226,7 +225,8 @@ test "seen up close, a strand ends at the last record before its lift" {
   expect shown == [some(Homeland.baltica), none]
 }
 
-test "after a billion years the oldest records have gone, and the rest are in their places" {
+test "after a billion years the oldest records have gone, and the rest are in their places"
+    with test_tabs {
   set_time_limit(20m)
   tab = open_planet(width: 1560, height: 1000)
   var twin = Twin.new()
@@ -242,4 +242,37 @@ test "after a billion years the oldest records have gone, and the rest are in th
   tab.lose_gpu(missing_for: 1s)
   play_for(tab, 3s)
   for k in [0, 6, 7, 9] { expect twin.check_ring(tab, steps[k]) == rings[k] }
+}
+
+// One broken stitch is too thin to find in the picture, so these tests ask the shader's own rule.
+fn shift_of(newer: Spot?, older: Spot?) -> F32? {
+  shift_between(texel_of(newer).rg(), texel_of(older).rg())
+}
+
+fn spot_at(west: Position) -> Spot { Spot { west, width: 160_000 } }
+
+test "a thread crosses the top of the planet, and is broken by the tray or by a leap" {
+  over_top = shift_of(spot_at(204_800), spot_at(circumference - 204_800)) else panic("it broke")
+  expect (over_top + 0.01).abs() < 1e-5
+  expect shift_of(none, spot_at(0)) is none and shift_of(spot_at(0), none) is none
+  expect shift_of(spot_at(0), spot_at(circumference / 20)) is none
+  expect shift_of(spot_at(circumference / 20), spot_at(0)) is none
+}
+
+test "the hottest core never moves a block fast enough to break its thread" {
+  set_time_limit(10m)
+  var planet = Planet.new(first_seed)
+  for _ in 0..each(0, 4) { planet.drop_continent(0) }
+  for _ in 0..10_000 {
+    _ = planet.step(Settings { core_degrees: 5500, toughness: 25 })
+  }
+
+  // The first record was made before the drops.
+  expect planet.history.count == 401
+  for number in 2..401 {
+    (newer, older) = (planet.history.record(number), planet.history.record(number - 1))
+    for id in 0..supply {
+      expect (shift_of(newer[id], older[id]) is none) == planet.crust.tray.has(id)
+    }
+  }
 }
