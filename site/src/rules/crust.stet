@@ -193,6 +193,9 @@ pub fn Crust.weld(edit self, western: Int, eastern: Int) {
 // A continent that has run into another, and that other, which lies to its east.
 pub fn Crust.find_collision(self) -> (Int, Int)? {
   claim (result is none) == @lies_apart()
+  claim if result is some((west, east)) {
+    west != east and @continents[west].lies_over(@continents[east].west)
+  }
 
   for western, land in @continents {
     invariant every j in 0..western {

@@ -112,8 +112,15 @@ pub fn Planet.step(edit self, settings: Settings) -> List<Event> {
     }
   }
 
-  // Whatever has run together has been welded.
+  // Whatever has run together has been welded, and no other collision is announced.
   claim @crust.lies_apart()
+  claim every event in result {
+    event.kind == :rift or event.western.lies_over(event.eastern.west)
+  }
+
+  // The news that the page shows is the latest of these events.
+  spec news = old @events + result
+  claim @events == news[max(news.size - events_kept, 0)..]
 
   @steps += 1
   @update_flow()
@@ -255,6 +262,7 @@ fn Planet.weld_collisions(edit self) -> List<Event> {
   claim @crust.keeps_seams_of(old @crust)
   claim result.all(event => event.kind == :collision)
   claim @crust.continents.size == old @crust.continents.size - result.size
+  claim every event in result { event.western.lies_over(event.eastern.west) }
   claim terminates
   claim if result.is_empty() { @crust == old @crust }
   claim @crust.lies_apart()
@@ -263,6 +271,7 @@ fn Planet.weld_collisions(edit self) -> List<Event> {
   while @crust.find_collision() is some((west, east)) {
     invariant @crust.keeps_seams_of(old @crust)
     invariant events.all(event => event.kind == :collision)
+    invariant every event in events { event.western.lies_over(event.eastern.west) }
     invariant @crust.continents.size == old @crust.continents.size - events.size
 
     (western, eastern) = (@crust.continents[west], @crust.continents[east])
