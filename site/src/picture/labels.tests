@@ -14,10 +14,9 @@ type Rafts = List<Raft> where it.size <= 8
 type CanvasSize = Int where 600 <= it <= 1400
 type Age = Int where 0 <= it <= 1000
 
-// The canvas is a square.
-data Sight { west: Position, rafts: Rafts, canvas_size: CanvasSize, age: Age }
+data Row { west: Position, rafts: Rafts }
 
-fn Sight.continents(self) -> List<Continent> {
+fn Row.continents(self) -> List<Continent> {
   var continents = List<Continent>(), west = @west, used = 0
   for raft in @rafts {
     if used + raft.blocks > supply { break }
@@ -30,6 +29,9 @@ fn Sight.continents(self) -> List<Continent> {
   continents
 }
 
+// The canvas is a square.
+data Sight { continents: List<Continent>, canvas_size: CanvasSize, age: Age }
+
 fn Sight.camera(self) -> Camera2d { lens.camera(1, F32(@age), Zoom.new()) }
 fn Sight.pixel_size(self) -> F32 { @camera().size.y / F32(@canvas_size) }
 
@@ -38,7 +40,7 @@ data Lettering { middle: Vec2, direction: Vec2, size: Vec2 }
 
 fn Sight.letterings(self) -> List<Lettering> {
   camera = @camera()
-  place_names(@continents(), camera, @pixel_size()).map(name => Lettering {
+  place_names(@continents, camera, @pixel_size()).map(name => Lettering {
     middle: camera.top_left + vec2(F32(name.left), F32(name.top)) / 100 * camera.size,
     direction: shading.direction(F32(name.tilt) / 360 * tau),
     size: vec2(F32(name.text.size) * 6.5, 13) * @pixel_size(),
@@ -57,20 +59,50 @@ fn Lettering.covers(self, point: Vec2) -> Bool {
   offset.dot(@direction).abs() < @size.x / 2 and offset.cross(@direction).abs() < @size.y / 2
 }
 
-test "every sizable continent is named, and no land is drawn behind a name" (sight: Sight) {
-  set_time_limit(120s)
-  expect sight.letterings().size == sight.continents().count(each => each.blocks.size >= 10)
+fn Sight.expect_names_clear_of_land(self) {
+  expect @letterings().size == @continents.count(each => each.blocks.size >= 10)
 
-  columns = sight.continents().flat_map(land.unstressed_columns)
-  pixel_size = sight.pixel_size()
-  for place in sight.letterings().flat_map(name => name.points()).map(Polar.of) {
+  columns = @continents.flat_map(land.unstressed_columns)
+  pixel_size = @pixel_size()
+  for place in @letterings().flat_map(name => name.points()).map(Polar.of) {
     expect columns.all(column => column.color_at(place, pixel_size).a == 0)
   }
 }
 
-test "no name is written over another" (sight: Sight) {
-  names = sight.letterings()
+fn Sight.expect_names_apart(self) {
+  names = @letterings()
   for k, name in names {
     for other in names[..k] { expect not name.points().any(point => other.covers(point)) }
   }
+}
+
+test "every sizable continent is named, and no land is drawn behind a name" (
+  row: Row,
+  canvas_size: CanvasSize,
+  age: Age,
+) {
+  set_time_limit(120s)
+  Sight { continents: row.continents(), canvas_size, age }.expect_names_clear_of_land()
+}
+
+test "no name is written over another" (row: Row, canvas_size: CanvasSize, age: Age) {
+  Sight { continents: row.continents(), canvas_size, age }.expect_names_apart()
+}
+
+test "names stay readable as a hot core breaks a crowded planet into many continents" {
+  set_time_limit(10m)
+  var planet = Planet.new(4), most = 0
+  for _ in 0..4 { planet.drop_continent(0) }
+  for age in 10..=1000 by 10 {
+    for _ in 0..100 {
+      _ = planet.step(Settings { core_degrees: 5500, toughness: 25 })
+    }
+
+    sight = Sight { continents: planet.crust.continents, canvas_size: 600, age }
+    sight.expect_names_clear_of_land()
+    sight.expect_names_apart()
+    most = max(most, sight.continents.size)
+  }
+
+  expect most > 12
 }
