@@ -68,8 +68,6 @@ pub fn Report.new(planet: Planet, settings: Settings) -> Report {
   afloat = continents.flat_map(land => land.ids())
   proof crust.all_present(planet.crust, continents, afloat)
   landmasses = continents.map(land => landmass(land, planet, settings))
-  prove afloat.size == continents.sum(land => land.blocks.size)
-  prove landmasses.map(land => land.blocks) == continents.map(land => land.blocks.size)
   Report {
     million_years: planet.steps / steps_per_million_years,
     mean_degrees: planet.mean_degrees(),

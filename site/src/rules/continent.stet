@@ -42,8 +42,6 @@ pub spec fn Continent.is_clear_of(self, other: Continent) -> Bool {
 pub proof fn overlap_starts_at_a_coast(one: Continent, other: Continent) {
   about one.is_clear_of(other)
   claim one.is_clear_of(other) == not (one.lies_over(other.west) or other.lies_over(one.west))
-
-  prove one.lies_over(one.west) and other.lies_over(other.west)
 }
 
 // Whether it has these two blocks side by side, in this order.

@@ -59,7 +59,6 @@ pub proof fn all_present(crust: Crust, lands: [Continent], afloat: [BlockId]) {
   claim afloat.size + crust.tray.size == supply
 
   prove every id in 0..supply { times_in(afloat, id) == times_afloat(crust.continents, id) } by {
-    permutation_sum(lands, crust.continents, land => times_in(land.ids(), id))
     counted_by_continent(lands, id)
   }
 

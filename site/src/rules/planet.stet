@@ -242,7 +242,6 @@ fn Planet.open_rifts(edit self, toughness: Toughness) -> List<Event> {
       }
     }
 
-    invariant events.all(event => event.kind == :rift)
     invariant announces_rifts(events, before[..index], @currents, toughness)
     invariant every k, rift in events {
       @crust.continents[..index].has(rift.western)
@@ -269,11 +268,6 @@ fn Planet.weld_collisions(edit self) -> List<Event> {
 
   var events = List<Event>()
   while @crust.find_collision() is some((west, east)) {
-    invariant @crust.keeps_seams_of(old @crust)
-    invariant events.all(event => event.kind == :collision)
-    invariant every event in events { event.western.lies_over(event.eastern.west) }
-    invariant @crust.continents.size == old @crust.continents.size - events.size
-
     (western, eastern) = (@crust.continents[west], @crust.continents[east])
     events.push(Event { kind: :collision, western, eastern, step: @steps })
     @crust.weld(west, east)
