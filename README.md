@@ -34,32 +34,47 @@ Left alone, the first eight average about five collisions and four rifts. The op
 ## The rules, and what's proved
 **The amount of continental crust never changes.** The brief also lets pupils drop new continents, so those come from a tray of spare crust, and lifted ones go back to it. It's proved that:
 - Each of 160 equal blocks is always in exactly one place, in a continent or in the tray.
+- The crust that the panel is given comes to 160 blocks too, each of them once, and its continents' sizes add up to what's afloat.
 - The passing of time never moves a block to or from the tray.
+- A drop makes one continent in open sea, from the first 16 blocks in the tray or all that are left. A lift takes the whole continent that's there. Neither changes another continent, and one that's refused changes nothing. Finding the nearest sea that fits is only tested.
+- No two continents overlap, on a new planet or after any step, drop or lift.
 - However a block is squeezed or stretched, its thickness is its rock divided by its width, to the meter.
 
 **Heat is accounted for exactly, from core to space.** It's kept in whole units. It's proved that:
-- The heat in the mantle, plus what has gone to space, equals what it started with, plus what came from the core, from radioactivity and from pupils. That's also true of the figures that the panel is given.
-- What one cell passes, the other gets, and no cell gives more than it has.
-- The core trades heat only with the deepest layer. Space only takes heat, and only from the top layer.
+- The heat in the mantle, plus what has gone to space, equals what it started with, plus what came from the core, from radioactivity and from pupils. The panel is given those same figures, line for line.
+- A new planet's ledger has only its starting heat. A step leaves that line and "From you" alone, adds the same radioactivity each time, and takes nothing back from space.
+- The torch cools no rock, moves no crust, and changes only "From you", by just what the rock gains. Dropping, lifting and looking leave the heat and its ledger as they were.
+- What one cell passes, the other gets, and no cell gives more than it has. Moving heat between cells changes no line.
+- The core trades heat only with the deepest layer, and on its own line. Space only takes heat, only from the top layer, and on its own line.
 
-**A continent splits only where the flow pulls harder than its strength.** For any currents, it's proved that:
-- When a continent is checked for a rift, it tears only at a seam whose pull is greater than its strength. If it has such a seam, it does tear.
-- Drifting, colliding, and dropping or lifting another continent never take one apart.
-- A current that's the same everywhere never tears one, however fast it is.
+Those proofs would also hold if no heat moved, apart from radioactivity. How much does is only tested.
+
+**A continent splits only where the flow pulls harder than its strength.** It's proved of each step of the whole planet that:
+- Its currents are worked out from its flow, and its flow from the mantle's heat and the continents' braking. Those two formulas are only tested.
+- Two neighboring blocks stay joined, unless those currents pull on their seam harder than its strength, at the setting that the step is given.
+- Every continent that has such a seam tears, at one of them. Its two parts are then continents of their own, unless there's a collision in the same step.
+- The news has the latest six events. Each rift in it is such a tear, and each collision is between continents that had run into each other.
+
+It's also proved that a current that's the same everywhere never tears a continent, however fast it is. A seam's strength is the chosen percentage of its weaker side's, which goes with thickness, and is halved by the fresh scar of a collision.
+
+**Where the proofs stop.** They cover the planet's rules, the tools, and the figures that the panel is given. They don't cover the loop that passes on the sliders and the pointer, or anything that's drawn. They also say nothing of a call that panics. Overflow, a bad index and a flow that isn't finite are checked as the page runs, wherever they aren't ruled out, and would stop the planet.
 
 ## What's only tested
-- The flow, and how much heat moves at each step. Those use floats. Warm rock rises, cool rock sinks, and a large continent warms the rock beneath it.
+- The flow, its currents, and how much heat moves at each step. Those use floats. Warm rock rises, cool rock sinks, and a large continent warms the rock beneath it.
 - That plumes gather beneath the biggest continent, on the eight planets above and on twelve that are drawn at random.
-- That each step checks every continent, against the flow's own currents and the strength that was chosen.
-- The formula for strength, which goes with thickness, and is halved by the fresh scar of a collision.
-- That continents don't overlap, that new ones land in open sea, and that collisions raise mountains.
-- That no land or other name is behind a name, for rows of up to eight continents on a canvas of 600 pixels or more. On a phone, a crowded rim may not have room for them all.
-- The picture, the controls and the words. Tests open the page with a GPU, and look for the core, a plume, a slab, the specks, the sea, the rays, the continents, cracks, snow, a rift's flash and the braid. That GPU is drawn in software, and the page hasn't been tried on a real one.
+- That the opening planet stays sound at the ends of the controls. It runs for a billion years with the tray emptied, the core at 2,500 or 5,500 °C, the crust at 25% or 300%, and heat trapping on or off. No rock overheats or is drained of heat, and no continent jumps into another. The same holds after half the mantle is torched at once. With the hottest core and the weakest crust, it tears over ten times as often as at the opening settings.
+- That each step gets the settings that were chosen, and that each figure is shown on its own line. Tests compare the page with a twin of its planet.
+- How fast continents drift and stretch, and that collisions raise mountains.
+- That the braid has each homeland's strands where its crust was. Tests read rings of the picture at many ages: across rifts, drops and lifts, and after 1,260 million years, when the oldest records have gone, with the GPU lost and found too. They skip what's under a label, within a few pixels of a strand's edge, or in the last 40 million years or the fading outer rim.
+- That no land or other name is behind a name, on a canvas of 600 pixels or more. That's for rows of up to eight continents, and for one hot planet that breaks into over a dozen. On a phone, a crowded rim may not have room for them all.
+- The rest of the picture, the controls and the words. Tests open the page with a GPU, and look for the core, a plume, a slab, the specks, the sea, the rays, the continents, cracks, snow and a rift's flash. That GPU is drawn in software, and the page hasn't been tried on a real one.
 
 ## What's simplified
 The mantle is 256 by 40 cells of equally stiff rock. The core reaches 60% of the way to the surface, where Earth's reaches 55%. It stays at the temperature that it's set to, and never runs out. The crust is drawn many times too thick, and its peaks and coasts are shaped for show, so its area in the picture isn't exact. The years and degrees are roughly Earth's, and aren't calibrated.
 
+The braid has a record for every 2.5 million years, and breaks a strand that leaps more than a 25th of the way around between two of them. So crust that's lifted and at once dropped nearby keeps its strand, and a continent that heavy torching drives that fast loses a hairline of its own.
+
 ## The code
-It's in site/src. rules/ has the planet, with no page or GPU in it, so start at rules/planet.stet. The proofs are in heat, block, continent and crust. picture/ has the shaders, views/ has the panels, and session.stet runs the loop.
+It's in site/src. rules/ has the planet, with no page or GPU in it, so start at rules/planet.stet. The claims are in planet, heat, convection, crust, continent and block, and outside rules/ in hand and report. proofs/ at the top has the longer proofs that `stet prove` has saved. picture/ has the shaders, views/ has the panels, and session.stet runs the loop.
 
 The page uses Stet's look, icons, data table, dialog, toasts, shortcuts and gestures, and zoomable's rules and buttons. It leaves out the `Zoomable` view, since a drag has to hold the torch, and the GPU redraws the picture sharply at each scale. The heat and crust accounts are sums rather than tables, so they're plain lists. There are no tooltips, since the chosen tool's hint is always shown.
