@@ -65,7 +65,7 @@ It's also proved that a current that's the same everywhere never tears a contine
 - That the opening planet stays sound at the ends of the controls. It runs for a billion years with the tray emptied, the core at 2,500 or 5,500 °C, the crust at 25% or 300%, and heat trapping on or off. No rock overheats or is drained of heat, and no continent jumps into another. The same holds after half the mantle is torched at once. With the hottest core and the weakest crust, it tears over ten times as often as at the opening settings.
 - That each step gets the settings that were chosen, and that each figure is shown on its own line. Tests compare the page with a twin of its planet.
 - How fast continents drift and stretch, and that collisions raise mountains.
-- That the braid has each homeland's strands where its crust was. Tests read rings of the picture at many ages: across rifts, drops and lifts, and after 1,260 million years, when the oldest records have gone, with the GPU lost and found too. They skip what's under a label, within a few pixels of a strand's edge, or in the last 40 million years or the fading outer rim.
+- That the braid has each homeland's strands where its crust was. Tests read rings of the picture at many ages: across rifts, drops and lifts, and after 1,260 million years, when the oldest records have gone, with the GPU lost and found too. They skip what's under a label, within a few pixels of a strand's edge, or in the last 30 million years or the fading outer rim.
 - That no land or other name is behind a name, on a canvas of 600 pixels or more. That's for rows of up to eight continents, and for one hot planet that breaks into over a dozen. On a phone, a crowded rim may not have room for them all.
 - The rest of the picture, the controls and the words. Tests open the page with a GPU, and look for the core, a plume, a slab, the specks, the sea, the rays, the continents, cracks, snow and a rift's flash. That GPU is drawn in software, and the page hasn't been tried on a real one.
 
