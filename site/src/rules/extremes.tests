@@ -1,12 +1,11 @@
 // Whole planets at the ends of the sliders. The claims say nothing of the floats, which could
 // overshoot or run away here.
-import math { tau }
 import ../report { Report }
 import ../session { first_seed }
 import ./continent { wrap }
 import ./heat { units_per_degree }
-import ./mesh { Place }
 import ./planet { Event, Planet, Settings, steps_per_million_years }
+import ./torching { sweep_torch }
 
 const coldest_core = 2500
 const hottest_core = 5500
@@ -83,19 +82,37 @@ test "a core that's turned right down takes heat back from a hot mantle" {
   expect planet.heat.ledger.from_core < before
 }
 
-// The torch works while time is paused, and this drives currents several times as fast as any core.
 test "a planet stays sound after half of its mantle is torched at once" {
   set_time_limit(10m)
   settings = Settings { core_degrees: each(coldest_core, hottest_core), toughness: 25 }
   var planet = with_tray_emptied(first_seed)
   _ = run_soundly(edit planet, 200, settings)
-  for step in 0..50 {
-    for radius in [0.64, 0.73, 0.82, 0.91] {
-      planet.warm(Place { radius, angle: F64(step) / 100.0 * tau }, 0.3)
-    }
-  }
-
+  sweep_torch(edit planet, 0, 50)
   expect run_soundly(edit planet, 1, settings) > 0
   expect planet.currents.any(meters => meters.abs() > 100_000)
   _ = run_soundly(edit planet, 200, settings)
+}
+
+// The rifts that closed again within a million years of opening, each as its eastern side's first
+// block.
+fn fleeting_rifts(events: [Event]) -> List<Int> {
+  var seams = List<Int>()
+  for k, rift in events {
+    seam = rift.eastern.blocks[0].id
+    closing = events[k + 1..].first_where(later => later.eastern.blocks[0].id == seam) else continue
+    if rift.kind == :rift and closing.step - rift.step < steps_per_million_years {
+      seams.push(seam)
+    }
+  }
+
+  seams
+}
+
+test "as weak crust shatters, one tear doesn't slam another shut" {
+  set_time_limit(120s)
+  var planet = Planet.new(first_seed), events = List<Event>()
+  sweep_torch(edit planet, -10, 15)
+  for _ in 0..steps_per_million_years { events.append(planet.step(Settings { toughness: 25 })) }
+  expect events.count(event => event.kind == :rift) > 10
+  expect fleeting_rifts(events) == []
 }
