@@ -159,6 +159,9 @@ pub fn Crust.rift(edit self, index: Int, currents: Currents, toughness: Toughnes
 
   claim @tray == old @tray
 
+  // A tear never pushes either of its sides into another continent.
+  claim if (old self).lies_apart() { @lies_apart() }
+
   // A continent that's only being carried along never tears, however fast it goes.
   claim if currents.all(speed => speed == currents[0]) { result is none }
 

@@ -224,6 +224,7 @@ fn Planet.open_rifts(edit self, toughness: Toughness) -> List<Event> {
   claim @crust.keeps_sound_seams(before, @currents, toughness)
   claim announces_rifts(result, before, @currents, toughness)
   claim result.all(event => event.kind == :rift)
+  claim if (old @crust).lies_apart() { @crust.lies_apart() }
   claim @crust.continents.size == before.size + result.size
   claim every rift in result {
     @crust.continents.has(rift.western) and @crust.continents.has(rift.eastern)
@@ -232,6 +233,7 @@ fn Planet.open_rifts(edit self, toughness: Toughness) -> List<Event> {
   var events = List<Event>()
   for index in 0..@crust.continents.size {
     invariant @crust.continents.size == before.size + events.size
+    invariant if (old @crust).lies_apart() { @crust.lies_apart() }
     invariant every k in index..before.size { @crust.continents[k] == before[k] }
     invariant every k in 0..index {
       every seam in 1..before[k].blocks.size {
