@@ -28,10 +28,11 @@ pub fn Continent.covers(self, position: Position) -> Bool {
   wrap(position - @west) < @width()
 }
 
-// A continent may reach past the top of the planet, where positions start again from 0.
+// Its east coast may be past the top of the planet, where positions start again from 0.
+pub spec fn Continent.east(self) -> Int { @west + @blocks.sum(each => Int(each.width)) }
+
 pub spec fn Continent.lies_over(self, position: Position) -> Bool {
-  east = @west + @blocks.sum(each => Int(each.width))
-  @west <= position < east or position + circumference < east
+  @west <= position < @east() or position + circumference < @east()
 }
 
 pub spec fn Continent.is_clear_of(self, other: Continent) -> Bool {
@@ -190,8 +191,18 @@ pub spec fn Continent.has_overloaded_seam(self, currents: Currents, toughness: T
 // close the rift as soon as it opened.
 const recoil = 30_000
 
-// The two continents on either side of a seam.
-pub fn Continent.split_at(self, seam: Int) -> (Continent, Continent) {
+// The meters of open sea on each side of a continent.
+pub data Seas { to_west: Int, to_east: Int }
+
+// Whether these seas around a continent stop short of another's coasts.
+pub spec fn Seas.end_by(self, land: Continent, other: Continent) -> Bool {
+  0 <= @to_west <= (land.west - other.east()).floor_mod(circumference)
+    and 0 <= @to_east <= (other.west - land.east()).floor_mod(circumference)
+}
+
+// The two continents on either side of a seam. Neither springs back over more than half of the sea
+// behind it, which may be a rift that has only just opened.
+pub fn Continent.split_at(self, seam: Int, seas: Seas) -> (Continent, Continent) {
   require 0 < seam < @blocks.size
   claim result.0.blocks + result.1.blocks == @blocks
   claim result.0.blocks.size == seam
@@ -200,10 +211,25 @@ pub fn Continent.split_at(self, seam: Int) -> (Continent, Continent) {
     other == seam or result.0.joins(west, east) or result.1.joins(west, east)
   }
 
+  // The two sides stay clear of each other, and of any continent beyond those seas.
+  claim if seas.end_by(self, self) and @east() < @west + circumference {
+    result.0.is_clear_of(result.1)
+  }
+
+  claim every other: Continent {
+    if seas.end_by(self, other) and @is_clear_of(other) {
+      result.0.is_clear_of(other) and result.1.is_clear_of(other)
+    }
+  }
+
   (western, eastern) = (@blocks[..seam], @blocks[seam..])
+  prove span(western) + span(eastern) == @width() and span(western) > 0 and span(eastern) > 0
   (
-    Continent { west: wrap(@west - recoil), blocks: western },
-    Continent { west: wrap(@west + span(western) + recoil), blocks: eastern },
+    Continent { west: wrap(@west - min(recoil, seas.to_west / 2)), blocks: western },
+    Continent {
+      west: wrap(@west + span(western) + min(recoil, seas.to_east / 2)),
+      blocks: eastern,
+    },
   )
 }
 

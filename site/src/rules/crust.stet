@@ -1,7 +1,9 @@
 // All the continental crust: the continents on the planet, and the tray of spare blocks that pupils
 // make new ones from. Other modules can only change it through these methods.
 import ./block { Block, BlockId, supply }
-import ./continent { Continent, Currents, Position, Toughness, circumference, sector_width, wrap }
+import ./continent {
+  Continent, Currents, Position, Seas, Toughness, circumference, sector_width, wrap,
+}
 
 pub type Crust { pub readonly continents: List<Continent>, pub readonly tray: List<BlockId> }
   // Each block of the supply is in exactly one place, so no crust is ever made or lost.
@@ -81,6 +83,22 @@ proof fn one_of_each_below(ids: [BlockId], end: Int) {
   }
 }
 
+// Even the whole supply, stretched as far as it goes, can't reach around the planet.
+proof fn leaves_some_sea(crust: Crust, index: Int) {
+  require 0 <= index < crust.continents.size
+  claim crust.continents[index].east() < crust.continents[index].west + circumference
+
+  all_present(crust, crust.continents, crust.continents.flat_map(land => land.ids()))
+  none_outnumbers_all(crust.continents)
+  prove crust.continents[index].blocks.size <= supply
+}
+
+proof fn none_outnumbers_all(lands: [Continent]) {
+  claim every one in lands { one.blocks.size <= lands.flat_map(land => land.ids()).size }
+
+  if lands.size > 0 { none_outnumbers_all(lands[..lands.size - 1]) }
+}
+
 pub fn Crust.new() -> Crust {
   Crust { continents: [], tray: List.filled_by(supply, id => id) }
 }
@@ -141,6 +159,21 @@ pub fn Crust.drift(edit self, currents: Currents) {
   for k in 0..@continents.size { @continents[k].drift(currents) }
 }
 
+fn Crust.seas_beside(self, land: Continent) -> Seas {
+  claim every other in @continents { result.end_by(land, other) }
+
+  var seas = Seas { to_west: circumference, to_east: circumference }
+  for k, other in @continents {
+    invariant seas.to_west >= 0 and seas.to_east >= 0
+    invariant every earlier in @continents[..k] { seas.end_by(land, earlier) }
+
+    seas.to_west = min(seas.to_west, wrap(land.west - other.west - other.width()))
+    seas.to_east = min(seas.to_east, wrap(other.west - land.west - land.width()))
+  }
+
+  seas
+}
+
 // Splits a continent if the currents pull harder than its strength, and returns the seam that tore.
 // The western part keeps its place in the list, and the eastern part goes at the end.
 pub fn Crust.rift(edit self, index: Int, currents: Currents, toughness: Toughness) -> Int? {
@@ -148,8 +181,8 @@ pub fn Crust.rift(edit self, index: Int, currents: Currents, toughness: Toughnes
   spec whole = (old @continents)[index]
   claim if result is some(seam) { whole.is_overloaded(seam, currents, toughness) }
   claim if result is some(seam) {
-    @continents
-      == (old @continents).with_item_at(index, whole.split_at(seam).0) + [whole.split_at(seam).1]
+    sides = whole.split_at(seam, (old self).seas_beside(whole))
+    @continents == (old @continents).with_item_at(index, sides.0) + [sides.1]
   }
 
   claim if result is none {
@@ -172,7 +205,8 @@ pub fn Crust.rift(edit self, index: Int, currents: Currents, toughness: Toughnes
     continent.even_drags_pull_nothing(whole.currents_under(currents), currents[0], torn)
   }
 
-  (western, eastern) = @continents[index].split_at(torn)
+  proof leaves_some_sea(self, index)
+  (western, eastern) = @continents[index].split_at(torn, @seas_beside(@continents[index]))
   @continents[index] = western
   @continents.push(eastern)
   torn

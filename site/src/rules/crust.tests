@@ -27,6 +27,14 @@ test "a continent bears a pull that equals its strength, and tears at a greater 
   ]
 }
 
+test "each side of a tear springs back over at most half of the sea behind it" {
+  var crust = with_rafts([(8, 4), (12, 1)])
+  crust.drop(7 * sector_width - 20_000, 1)
+  expect crust.rift(0, parting_at(10, 100_000), 100) == 2
+  expect crust.continents[0].west == 8 * sector_width - 10_000
+  expect crust.continents[3].west == 10 * sector_width
+}
+
 test "squeezing never tears a continent" {
   var crust = with_rafts([(8, 4)])
   expect crust.rift(0, parting_at(10, -1_000_000), 25) is none
