@@ -5,6 +5,7 @@ import ../session { first_seed }
 import ./continent { wrap }
 import ./heat { units_per_degree }
 import ./planet { Event, Planet, Settings, steps_per_million_years }
+import ./rafts { around_the_rim }
 import ./torching { sweep_torch }
 
 const coldest_core = 2500
@@ -115,4 +116,30 @@ test "as weak crust shatters, one tear doesn't slam another shut" {
   for _ in 0..steps_per_million_years { events.append(planet.step(Settings { toughness: 25 })) }
   expect events.count(event => event.kind == :rift) > 10
   expect fleeting_rifts(events) == []
+}
+
+// The torch breaks up one side of the planet, and its pieces gather on the other, with a few
+// islands off their coasts. Then the torch goes under that supercontinent.
+fn with_supercontinent_torched() -> Planet {
+  var planet = with_tray_emptied(first_seed)
+  sweep_torch(edit planet, 50, 75)
+  for _ in 0..200 { _ = planet.step(Settings { toughness: 25 }) }
+  expect planet.crust.continents.any(land => land.blocks.size > 100)
+  sweep_torch(edit planet, -4, 26)
+  planet
+}
+
+test "a torched supercontinent stays torn" {
+  set_time_limit(120s)
+  var planet = with_supercontinent_torched()
+  events = planet.step(Settings {})
+  expect events.any(event => event.kind == :rift) and fleeting_rifts(events) == []
+}
+
+test "no island hops over a torched supercontinent" {
+  set_time_limit(120s)
+  var planet = with_supercontinent_torched()
+  before = around_the_rim(planet.crust.continents)
+  _ = planet.step(Settings {})
+  expect around_the_rim(planet.crust.continents) == before
 }
