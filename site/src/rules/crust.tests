@@ -1,4 +1,7 @@
-import ./rafts { parting_at, raft, steady }
+import random
+import ./block { Width }
+import ./mesh
+import ./rafts { around_the_rim, parting_at, raft, steady }
 
 fn with_rafts(rafts: [(Int, Int)]) -> Crust {
   var crust = Crust.new()
@@ -64,4 +67,60 @@ test "nothing lands if the tray is empty or every sea is too narrow" {
   expect with_rafts([(0, 160)]).landing_near(0, 16) is none
   expect with_rafts([(0, 157)]).landing_near(0, 16) == raft(253, 157, 3)
   expect with_rafts(List.filled_by(16, k => (k * 16, 1))).landing_near(0, 16) is none
+}
+
+type BlockCount = Int where 2 <= it <= supply
+type Spread = Int where 0 <= it <= 4000
+
+// Each current is faster than the one to its west, so both sides of the rift are still stretched.
+test "however hard a continent is pulled apart, its rift stays open" (
+  size: BlockCount,
+  spread: Spread,
+  toughness: Toughness,
+) {
+  currents: Currents = List.filled_by(mesh.sectors, sector => sector * spread)
+  var crust = with_rafts([(8, size)])
+  _ = crust.rift(0, currents, toughness)
+  crust.drift(currents)
+  expect crust.find_collision() is none
+}
+
+// The torch can drive currents of over 200 km a step.
+type Speed = Int where -300_000 <= it <= 300_000
+type FewBlocks = Int where 1 <= it <= 12
+type Strait = Int where 0 <= it <= 100_000
+
+// A continent whose blocks are all one width, the sea to its east, and the current under it.
+data Raft { blocks: FewBlocks, width: Width, strait: Strait, speed: Speed }
+
+type Rafts = List<Raft> where it.size <= 12
+
+// The list of continents is shuffled, since its order shouldn't matter.
+fn in_a_row(start: Position, rafts: Rafts, seed: Int) -> (Crust, Currents) {
+  var continents = List<Continent>(), currents = steady(0), west = start, used = 0
+  for each in rafts {
+    blocks = List.filled_by(each.blocks, k => Block { id: used + k, width: each.width })
+    land = Continent { west, blocks }
+    for sector in land.sectors_under() { currents[sector] = each.speed }
+    west = wrap(west + land.width() + each.strait)
+    used += each.blocks
+    continents.push(land)
+  }
+
+  var rng = random.new(seed)
+  rng.shuffle(edit continents)
+  (Crust { continents, tray: List.filled_by(supply - used, k => used + k) }, currents)
+}
+
+test "whatever the currents, no crust passes through other crust" (
+  start: Position,
+  rafts: Rafts,
+  seed: Int,
+) {
+  (row, currents) = in_a_row(start, rafts, seed)
+  var crust = copy row
+  for index in 0..row.continents.size { _ = crust.rift(index, currents, 100) }
+  crust.drift(currents)
+  while crust.find_collision() is some((western, eastern)) { crust.weld(western, eastern) }
+  expect around_the_rim(crust.continents) == around_the_rim(row.continents)
 }
