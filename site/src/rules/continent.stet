@@ -129,8 +129,10 @@ pub fn Continent.pulls(self, currents: Currents) -> List<Int> {
   pulls
 }
 
+const toughest = 300
+
 // How strong the crust is, as a percentage of its usual strength.
-pub type Toughness = Int where 25 <= it <= 300
+pub type Toughness = Int where 25 <= it <= toughest
 
 // The tension that a seam can bear. Crust that's thin or scarred is weaker.
 pub fn Continent.strength(self, seam: Int, toughness: Toughness) -> Int {
@@ -240,7 +242,11 @@ pub fn Continent.drift(edit self, currents: Currents) {
   (speed, pulls, width_before) = (@speed(currents), @pulls(currents), @width())
   for k in 0..@blocks.size {
     // The east coast is free, so nothing pulls there.
-    @blocks[k].creep((pulls[k] + (pulls.get(k + 1) else 0)) / 2)
+    pull = (pulls[k] + (pulls.get(k + 1) else 0)) / 2
+
+    // A continent tears once a step, so its sides may be pulled far harder than any crust can
+    // bear. That will tear them again, and mustn't stretch them back over the rift.
+    @blocks[k].creep(min(pull, @blocks[k].strength() * toughest / 100))
   }
 
   @west = wrap(@west + speed - (@width() - width_before) / 2)
