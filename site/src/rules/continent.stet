@@ -10,6 +10,11 @@ pub type Position = Int where 0 <= it < circumference
 
 pub fn wrap(meters: Int) -> Position { meters.floor_mod(circumference) }
 
+// How far east it is from one position to another by the shorter way, or negative if that's west.
+pub fn offset(from: Position, to: Position) -> Int {
+  wrap(to - from + circumference / 2) - circumference / 2
+}
+
 // How far the top of the mantle moves east in one step, in each sector.
 pub type Currents = List<Int> where it.size == sectors
 

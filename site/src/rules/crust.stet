@@ -156,7 +156,27 @@ pub fn Crust.drift(edit self, currents: Currents) {
   claim every k, land in old @continents { @continents[k].ids() == land.ids() }
   claim @keeps_seams_of(old self)
 
-  for k in 0..@continents.size { @continents[k].drift(currents) }
+  for k in 0..@continents.size {
+    var moved = @continents[k]
+    moved.drift(currents)
+    @continents[k] = @held_in_line(k, moved)
+  }
+}
+
+// Continents can't pass through each other, so one that moves stops short of the west coasts on
+// either side of its own. That matters only for an island in a very fast current.
+fn Crust.held_in_line(self, index: Int, take moved: Continent) -> Continent {
+  require 0 <= index < @continents.size
+  claim result.blocks == old moved.blocks
+
+  from = @continents[index].west
+  var shift = continent.offset(from, moved.west)
+  for k, other in @continents {
+    ahead = wrap(other.west - from)
+    if k != index { shift = shift.clamp(ahead - circumference + 1, ahead - 1) }
+  }
+
+  Continent { ..moved, west: wrap(from + shift) }
 }
 
 fn Crust.seas_beside(self, land: Continent) -> Seas {
@@ -217,16 +237,17 @@ pub fn Crust.weld(edit self, western: Int, eastern: Int) {
   require 0 <= western < @continents.size and 0 <= eastern < @continents.size
   require western != eastern
   spec before = old @continents
-  claim @continents
-    == before.with_item_at(western, before[western].joined_to(before[eastern])).without(eastern)
+  spec joined = (old self).held_in_line(western, before[western].joined_to(before[eastern]))
+  claim @continents == before.with_item_at(western, joined).without(eastern)
   claim @tray == old @tray
   claim @keeps_seams_of(old self)
 
-  @continents[western] = @continents[western].joined_to(@continents[eastern])
+  @continents[western] =
+    @held_in_line(western, @continents[western].joined_to(@continents[eastern]))
   @continents.remove(eastern)
 }
 
-// A continent that has run into another, and that other, which lies to its east.
+// A continent that has run into another, and that other, which is the next to its east.
 pub fn Crust.find_collision(self) -> (Int, Int)? {
   claim (result is none) == @lies_apart()
   claim if result is some((west, east)) {
@@ -238,12 +259,37 @@ pub fn Crust.find_collision(self) -> (Int, Int)? {
       every k, other in @continents { j == k or not @continents[j].lies_over(other.west) }
     }
 
-    for eastern, other in @continents {
-      invariant every k in 0..eastern { western == k or not land.lies_over(@continents[k].west) }
-
-      if western != eastern and land.covers(other.west) { return (western, eastern) }
-    }
+    eastern = @next_to_east(western) else continue
+    if land.covers(@continents[eastern].west) { return (western, eastern) }
   }
 
   none
+}
+
+// The continent whose west coast comes next after this one's, unless it's alone.
+fn Crust.next_to_east(self, index: Int) -> Int? {
+  require 0 <= index < @continents.size
+  spec from = @continents[index].west
+  claim (result is none) == (@continents.size == 1)
+  claim if result is some(next) {
+    next != index and every k, other in @continents {
+      k == index or wrap(@continents[next].west - from) <= wrap(other.west - from)
+    }
+  }
+
+  var nearest: Int? = none, least = circumference
+  for k, other in @continents {
+    invariant if nearest is some(found) {
+      0 <= found < k and found != index and least == wrap(@continents[found].west - from)
+    } else {
+      least == circumference
+    }
+
+    invariant every j in 0..k { j == index or least <= wrap(@continents[j].west - from) }
+
+    ahead = wrap(other.west - @continents[index].west)
+    if k != index and ahead < least { (nearest, least) = (k, ahead) }
+  }
+
+  nearest
 }
