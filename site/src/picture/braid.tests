@@ -5,6 +5,7 @@ import test_tabs { BoundingBox, BrowserTab, TestColor, css }
 import ../atlas { Homeland }
 import ../rules/continent { Continent, Position, circumference, wrap }
 import ../rules/planet { Event, Settings }
+import ../rules/torching { sweep_torch }
 import ../session { first_seed }
 import ../tabs { brightness, click_at, open_planet, play_for }
 
@@ -275,4 +276,34 @@ test "the hottest core never moves a block fast enough to break its thread" {
       expect (shift_of(newer[id], older[id]) is none) == planet.crust.tray.has(id)
     }
   }
+}
+
+fn run(edit planet: Planet, steps: Int) {
+  for _ in 0..steps { _ = planet.step(Settings {}) }
+}
+
+// The blocks that have no thread between the two latest records.
+fn latest_breaks(planet: Planet) -> List<Int> {
+  newest = planet.history.count - 1
+  (newer, older) = (planet.history.record(newest), planet.history.record(newest - 1))
+  List.filled_by(supply, id => id).filter(id => shift_of(newer[id], older[id]) is none)
+}
+
+test "a continent keeps its strand, however fast the torch drives it" {
+  var planet = Planet.new(first_seed)
+  sweep_torch(edit planet, 50, 68)
+  run(edit planet, steps_per_record)
+  expect latest_breaks(planet) == List.filled_by(64, k => 96 + k)
+}
+
+test "crust that's lifted and at once dropped nearby starts a new strand" {
+  var planet = Planet.new(first_seed)
+  for _ in 0..4 { planet.drop_continent(circumference / 2) }
+  run(edit planet, steps_per_record)
+
+  // Pilbara is moved a little way east.
+  planet.lift_continent(184 * 160_000)
+  planet.drop_continent(190 * 160_000)
+  run(edit planet, steps_per_record)
+  expect latest_breaks(planet) == List.filled_by(16, k => 80 + k)
 }
