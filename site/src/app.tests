@@ -1,6 +1,5 @@
 import test_tabs { BrowserTab, TestColor, css, open_tab, wait }
 import vectors { vec2 }
-import ./rules/history
 import ./rules/mesh
 import ./rules/planet { Planet, Settings }
 import ./tabs {
@@ -57,7 +56,7 @@ test "the braid widens, and shows where a continent was at each age" {
   // Where Pilbara's west coast was in each of the first twenty seconds.
   var planet = Planet.new(session.first_seed), coasts = List<F64>()
   for _ in 0..20 {
-    coasts.push(F64(history.survey(planet.crust)[80]?.west else 0) / 40_960_000.0)
+    coasts.push(F64(planet.history.survey(planet.crust)[80]?.west else 0) / 40_960_000.0)
     for _ in 0..60 { _ = planet.step(Settings {}) }
   }
 

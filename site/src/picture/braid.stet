@@ -28,10 +28,11 @@ pub fn radius_at(age: F32) -> F32 {
 data Stitch { id: i32, depth: i32 }
 
 // `spots` has a column for each block and a row for each record, and its rows are reused in turn.
-// The row after the newest record has the present.
+// The row after the newest record has the present. Each stitch is a `strip` of three straight
+// pieces, which follows the ring even where the torch drives a block a tenth of the way around.
 pub type Braid {
   spots: Texture,
-  square: Mesh<Vec2>,
+  strip: Mesh<Vec2>,
   stitches: gpu.Buffer<Stitch>,
   colors: gpu.Buffer<Rgb>,
   records_sent: Int = 0,
@@ -41,10 +42,10 @@ const rows = records_kept + 1
 
 pub fn Braid.new() -> Braid {
   Braid {
-    spots: graphics.create_writable_texture(supply, rows, format: :rg32_float),
-    square: Mesh {
-      vertices: gpu.Buffer.of([vec2(0, 0), vec2(1, 0), vec2(0, 1), vec2(1, 1)]),
-      indices: gpu.Buffer.of([0, 1, 2, 2, 1, 3]),
+    spots: graphics.create_writable_texture(supply, rows, format: :rgba32_float),
+    strip: Mesh {
+      vertices: gpu.Buffer.of(List.filled_by(8, k => vec2(F32(k % 2), F32(k / 2) / 3))),
+      indices: gpu.Buffer.of([0, 1, 2, 2, 1, 3, 2, 3, 4, 4, 3, 5, 4, 5, 6, 6, 5, 7]),
     },
     stitches: stitches_for(1),
     colors: gpu.Buffer.of(List.filled_by(supply, id => land.color_of(id))),
@@ -66,7 +67,7 @@ pub fn Braid.update(edit self, planet: Planet) {
   @records_sent = planet.history.count
   shown = min(@records_sent, records_kept)
   if @stitches.size != supply * shown { @stitches = stitches_for(shown) }
-  @send(@records_sent, history.survey(planet.crust))
+  @send(@records_sent, planet.history.survey(planet.crust))
 }
 
 fn Braid.send(self, number: Int, record: Record) {
@@ -74,18 +75,17 @@ fn Braid.send(self, number: Int, record: Record) {
   @spots.fill_part(0, number % rows, supply, 1, (id, _) => spots.items()[id])
 }
 
-// A block's west side and width, in turns. One that's in the tray has no width.
+// A block's west side and width in turns, and 1 if its thread goes back to the record before.
 fn texel_of(spot: Spot?) -> Rgba {
-  rgba(turn_of(spot?.west else 0), turn_of(spot?.width else 0), 0, 0)
+  afloat = spot else return shading.transparent
+  rgba(turn_of(afloat.west), turn_of(afloat.width), if afloat.is_new { 0 } else { 1 }, 0)
 }
 
 // How much of a turn a thread moves between two records, or none where it's broken. That's where
-// the block was in the tray, or has leapt so far that it must have been lifted and dropped again.
-// Only a great deal of torching drives a continent that fast, and then just for a record or two.
-fn shift_between(newer: Vec2, older: Vec2) -> F32? {
-  moved = fract(older.x - newer.x + 0.5) - 0.5
-  if newer.y == 0 or older.y == 0 or abs(moved) > 0.04 { return none }
-  moved
+// the block has been in the tray.
+fn shift_between(newer: Rgba, older: Rgba) -> F32? {
+  if newer.b == 0 { return none }
+  fract(older.r - newer.r + 0.5) - 0.5
 }
 
 pub fn Braid.draw(self, edit pass: RenderPass, steps: Int) {
@@ -93,7 +93,7 @@ pub fn Braid.draw(self, edit pass: RenderPass, steps: Int) {
   since_record = F32(steps % steps_per_record) / steps_per_record
   twist = F32(steps % 2700) / 2700
   pass.draw_triangles(
-    @square,
+    @strip,
     @stitches,
     graphics.PipelineOptions { blend: :premultiplied, depth: :ignore, cull: :neither },
     (corner, stitch) => stitch.vertex(corner, @spots, present_row, since_record, camera),
@@ -110,11 +110,11 @@ fn Stitch.vertex(
   since_record: F32,
   camera: Camera2d,
 ) -> Vertex {
-  newer = spots.load(@id, (present_row + rows - @depth) % rows).rg()
-  older = spots.load(@id, (present_row + rows - @depth - 1) % rows).rg()
+  newer = spots.load(@id, (present_row + rows - @depth) % rows)
+  older = spots.load(@id, (present_row + rows - @depth - 1) % rows)
   moved = shift_between(newer, older) else return Vertex { clip_position: vec4(2, 2, 0, 1) }
   age = max(F32(@depth) + corner.y - 1 + since_record, 0) * record_age
-  turn = newer.x + moved * corner.y + mix(newer.y, older.y, corner.y) * corner.x
+  turn = newer.r + moved * corner.y + mix(newer.g, older.g, corner.y) * corner.x
   Vertex {
     clip_position: camera.project(Polar { radius: radius_at(age), turn }.point()),
     uv: vec2(F32(@id) + corner.x, age),

@@ -195,16 +195,8 @@ test "a strand starts at a drop, ends at a lift, and starts again where its crus
   expect Set.of(rings[5]).size == 10
 }
 
-// At the usual scale, one record is thinner than a pixel.
-test "seen up close, a strand ends at the last record before its lift" with test_tabs {
-  set_time_limit(15m)
-  tab = open_planet()
-  var twin = Twin.new()
-  twin.play(tab, 3)
-  twin.lift(tab, :baltica)
-  twin.play(tab, 6)
-
-  // Eight times as close, at the top of the picture.
+// At the usual scale, one record is thinner than a pixel. This goes eight times as close.
+fn zoom_to_top(tab: BrowserTab) {
   tab.set_gpu_drawing(false)
   for _ in 0..3 { tab.click("Zoom in") }
   tab.click("Look")
@@ -216,14 +208,42 @@ test "seen up close, a strand ends at the last record before its lift" with test
   }
 
   play_for(tab, 200ms)
+}
+
+fn Twin.shown_at_top(self, tab: BrowserTab, step: Int) -> Homeland? {
+  y = (1.4 - ring_radius(@planet.steps - step)) / 0.35 * 680.0
+  homeland_shown(tab.color_at(css("canvas"), 340.0, y))
+}
+
+test "seen up close, a strand ends at the last record before its lift" with test_tabs {
+  set_time_limit(15m)
+  tab = open_planet()
+  var twin = Twin.new()
+  twin.play(tab, 3)
+  twin.lift(tab, :baltica)
+  twin.play(tab, 6)
+  zoom_to_top(tab)
 
   // It was lifted at step 372, and there's a record at every 25th.
-  shown = [340, 360].map(step => {
-    y = (1.4 - ring_radius(twin.planet.steps - step)) / 0.35 * 680.0
-    homeland_shown(tab.color_at(css("canvas"), 340.0, y))
-  })
+  expect [340, 360].map(step => twin.shown_at_top(tab, step)) == [some(Homeland.baltica), none]
+}
 
-  expect shown == [some(Homeland.baltica), none]
+test "seen up close, no thread follows crust that's lifted and at once dropped" with test_tabs {
+  set_time_limit(15m)
+  tab = open_planet()
+  var twin = Twin.new()
+  twin.play(tab, 3)
+  for _ in 0..4 { twin.drop_at_bottom(tab) }
+
+  // Laurentia goes from west of the top to east of it, at step 372.
+  twin.lift(tab, :laurentia)
+  tab.click("Drop")
+  click_at(tab, 1.1, 0.25)
+  twin.planet.drop_continent(circumference / 4)
+  twin.play(tab, 6)
+  zoom_to_top(tab)
+  expect twin.shown_at_top(tab, 340) == Homeland.baltica
+  for step in 356..600 by 2 { expect (step, twin.shown_at_top(tab, step)) == (step, none) }
 }
 
 test "after a billion years the oldest records have gone, and the rest are in their places"
@@ -246,18 +266,18 @@ test "after a billion years the oldest records have gone, and the rest are in th
 }
 
 // One broken stitch is too thin to find in the picture, so these tests ask the shader's own rule.
-fn shift_of(newer: Spot?, older: Spot?) -> F32? {
-  shift_between(texel_of(newer).rg(), texel_of(older).rg())
-}
+fn shift_of(newer: Spot?, older: Spot?) -> F32? { shift_between(texel_of(newer), texel_of(older)) }
 
 fn spot_at(west: Position) -> Spot { Spot { west, width: 160_000 } }
 
-test "a thread crosses the top of the planet, and is broken by the tray or by a leap" {
+test "a thread crosses the top of the planet, and is broken only by the tray" {
   over_top = shift_of(spot_at(204_800), spot_at(circumference - 204_800)) else panic("it broke")
   expect (over_top + 0.01).abs() < 1e-5
-  expect shift_of(none, spot_at(0)) is none and shift_of(spot_at(0), none) is none
-  expect shift_of(spot_at(0), spot_at(circumference / 20)) is none
-  expect shift_of(spot_at(circumference / 20), spot_at(0)) is none
+  dropped = Spot { ..spot_at(0), is_new: true }
+  expect shift_of(none, spot_at(0)) is none and shift_of(dropped, none) is none
+  expect shift_of(dropped, spot_at(0)) is none and shift_of(spot_at(0), dropped) == 0
+  expect shift_of(spot_at(0), spot_at(circumference / 8)) == 0.125
+  expect shift_of(spot_at(circumference / 8), spot_at(0)) == -0.125
 }
 
 test "the hottest core never moves a block fast enough to break its thread" {

@@ -1,5 +1,5 @@
 // Where every block of crust has been, for the last billion years.
-import ./block { Width, supply }
+import ./block { BlockId, Width, supply }
 import ./continent { Position }
 import ./crust { Crust }
 
@@ -8,29 +8,41 @@ pub const steps_per_record = 25
 // This many records span 10,000 steps.
 pub const records_kept = 401
 
-pub data Spot { west: Position, width: Width }
+// A block is new if it has come from the tray since the record before.
+pub data Spot { west: Position, width: Width, is_new: Bool = false }
 
 // Each block's spot, by its id. A block in the tray has none.
 pub type Record = List<Spot?>
 
-pub fn survey(crust: Crust) -> Record {
+// Records are numbered from 0, and `count` includes those that have been forgotten.
+pub type History {
+  kept: List<Record> = [],
+  pub readonly count: Int = 0,
+  dropped_since_record: Set<BlockId> = Set(),
+}
+
+pub fn History.new() -> History { History {} }
+
+pub fn History.note_drop(edit self, ids: [BlockId]) {
+  for id in ids { @dropped_since_record.add(id) }
+}
+
+// The record that would be added now.
+pub fn History.survey(self, crust: Crust) -> Record {
   var record: Record = List.filled(supply, none)
   for land in crust.continents {
     for k, west in land.edges() {
-      record[land.blocks[k].id] = Spot { west, width: land.blocks[k].width }
+      each = land.blocks[k]
+      record[each.id] = Spot { west, width: each.width, is_new: @dropped_since_record.has(each.id) }
     }
   }
 
   record
 }
 
-// Records are numbered from 0, and `count` includes those that have been forgotten.
-pub type History { kept: List<Record> = [], pub readonly count: Int = 0 }
-
-pub fn History.new() -> History { History {} }
-
 pub fn History.add(edit self, crust: Crust) {
-  @kept.push(survey(crust))
+  @kept.push(@survey(crust))
+  @dropped_since_record = Set()
   @count += 1
   if @kept.size > records_kept { @kept.remove(0) }
 }

@@ -309,6 +309,7 @@ pub fn Planet.drop_continent(edit self, near: Position) {
   if @crust.tray.is_empty() { fail Refusal.empty_tray }
   land = @landing_near(near) else fail Refusal.no_room
   @crust.drop(land.west, land.blocks.size)
+  @history.note_drop(land.ids())
   @take_grip()
 }
 
