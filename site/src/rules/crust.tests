@@ -63,6 +63,13 @@ test "a new continent lands where it's asked to, or else in the nearest sea that
   expect crust.landing_near(22 * sector_width, 3) == raft(20, 20, 3)
 }
 
+test "a continent lands in the sea that's pointed at, even if it only just fits" {
+  var crust = with_rafts([(10, 10)])
+  crust.drop(36 * sector_width + 10_000, 10)
+  landed = crust.landing_near(28 * sector_width + 20_000, 16) else panic("there's room")
+  expect landed.west == 20 * sector_width + 10_000
+}
+
 test "nothing lands if the tray is empty or every sea is too narrow" {
   expect with_rafts([(0, 160)]).landing_near(0, 16) is none
   expect with_rafts([(0, 157)]).landing_near(0, 16) == raft(253, 157, 3)
