@@ -1,6 +1,6 @@
 // All the continental crust: the continents on the planet, and the tray of spare blocks that pupils
 // make new ones from. Other modules can only change it through these methods.
-import ./block { Block, BlockId, supply }
+import ./block { Block, BlockId, supply, usual_width }
 import ./continent {
   Continent, Currents, Position, Seas, Toughness, circumference, sector_width, wrap,
 }
@@ -51,6 +51,17 @@ pub spec fn Crust.lies_apart(self) -> Bool {
   every j, land in @continents {
     every k, other in @continents { j == k or land.is_clear_of(other) }
   }
+}
+
+// Whether there's open sea for this many meters, going east from a position.
+pub spec fn Crust.has_room(self, west: Position, meters: Int) -> Bool {
+  every land in @continents {
+    not land.lies_over(west) and (land.west - west).floor_mod(circumference) >= meters
+  }
+}
+
+spec fn distance(one: Int, other: Int) -> Int {
+  min((one - other).floor_mod(circumference), (other - one).floor_mod(circumference))
 }
 
 // However the continents are ordered, their blocks and the tray's make up the supply.
@@ -115,12 +126,21 @@ pub fn Crust.landing_near(self, middle: Position, most_blocks: Size) -> Continen
       and every land in @continents { land.is_clear_of(new) }
   }
 
+  // If there's room anywhere, it lands, and there's no room that's nearer.
+  spec meters = min(most_blocks, @tray.size) * usual_width
+  claim every west: Position {
+    if meters > 0 and @has_room(west, meters) {
+      result is some(new)
+        and distance(new.west + meters / 2, middle) <= distance(west + meters / 2, middle)
+    }
+  }
+
   size = min(most_blocks, @tray.size)
   if size == 0 { return none }
 
   var new = @from_tray(0, size)
-  for distance in 0..=circumference / 2 by sector_width / 4 {
-    for offset in [distance, -distance] {
+  for away in 0..=circumference / 2 by sector_width / 4 {
+    for offset in [away, -away] {
       new.west = wrap(middle + offset - new.width() / 2)
       if not @continents.any(land => land.covers(new.west) or new.covers(land.west)) { return new }
     }

@@ -1,6 +1,7 @@
 // The whole planet. The mantle drags the crust, and the crust blankets and brakes the mantle.
 import math { tau }
 import ./birth
+import ./block
 import ./continent { Continent, Currents, Position, Toughness, circumference, sector_width }
 import ./convection
 import ./crust { Crust }
@@ -296,8 +297,14 @@ pub fn Planet.drop_continent(edit self, near: Position) {
   claim @heat == old @heat
   claim if fails { identical(self, old self) }
 
-  // One new continent lands in open sea, and the others stay as they were.
+  // It's refused only if the tray is empty, or no sea is wide enough.
   spec before = old @crust
+  spec meters = min(continent_size, before.tray.size) * block.usual_width
+  claim if fails {
+    meters == 0 or every west: Position { not before.has_room(west, meters) }
+  }
+
+  // One new continent lands in open sea, and the others stay as they were.
   claim if succeeds {
     @crust.continents.size == before.continents.size + 1
       and @crust.continents[..before.continents.size] == before.continents
