@@ -138,15 +138,64 @@ pub fn Crust.landing_near(self, middle: Position, most_blocks: Size) -> Continen
   size = min(most_blocks, @tray.size)
   if size == 0 { return none }
 
-  var new = @from_tray(0, size)
-  for away in 0..=circumference / 2 by sector_width / 4 {
-    for offset in [away, -away] {
-      new.west = wrap(middle + offset - new.width() / 2)
-      if not @continents.any(land => land.covers(new.west) or new.covers(land.west)) { return new }
+  width = size * usual_width
+  west = try @room_near(wrap(middle - width / 2), width)
+  new = @from_tray(west, size)
+  prove new.east() == west + width
+  new
+}
+
+// The nearest room is where it's wanted, or else right against a coast.
+fn Crust.room_near(self, wanted: Position, width: Int) -> Position? {
+  require 0 < width <= circumference
+  claim if result is some(found) { @has_room(found, width) }
+  claim every west: Position {
+    if @has_room(west, width) {
+      result is some(found) and distance(found, wanted) <= distance(west, wanted)
     }
   }
 
-  none
+  places = [wanted]
+    + @continents.map(land => wrap(land.west + land.width()))
+    + @continents.map(land => wrap(land.west - width))
+  free = places.filter(west => {
+    not @continents.any(land => land.covers(west) or wrap(land.west - west) < width)
+  })
+
+  prove every west: Position {
+    if @has_room(west, width) {
+      any place in free { distance(place, wanted) <= distance(west, wanted) }
+    }
+  } by {
+    if @has_room(west, width) { slides_to_a_place(self, places, wanted, width, west) }
+  }
+
+  free.min_by(west => continent.offset(wanted, west).abs())
+}
+
+// From any room, a continent can slide nearer until it's where it's wanted, or against a coast.
+proof fn slides_to_a_place(
+  crust: Crust,
+  places: [Position],
+  wanted: Position,
+  width: Int,
+  west: Position,
+) {
+  require 0 < width <= circumference and crust.has_room(west, width) and places.has(wanted)
+  require every land in crust.continents {
+    places.has(land.east() % circumference) and places.has(wrap(land.west - width))
+  }
+
+  claim any place in places {
+    crust.has_room(place, width) and distance(place, wanted) <= distance(west, wanted)
+  }
+
+  decreases distance(west, wanted)
+
+  if not places.has(west) {
+    nearer = wrap(if continent.offset(west, wanted) > 0 { west + 1 } else { west - 1 })
+    slides_to_a_place(crust, places, wanted, width, nearer)
+  }
 }
 
 // Makes a continent from the first blocks in the tray.
