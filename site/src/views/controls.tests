@@ -1,5 +1,5 @@
 import test_tabs { BrowserTab, css }
-import ../tabs { color_at, colors_along, colors_around, open_planet, play_for }
+import ../tabs { click_at, color_at, colors_along, colors_around, open_planet, play_for }
 
 with test_tabs
 
@@ -53,4 +53,16 @@ test "the planet carries on after the GPU is lost and comes back" {
   play_for(tab, 3s)
   expect age(tab) == years and years >= 24
   expect color_at(tab, 1.165, 0.0) == braid and braid.g > 60
+}
+
+test "a click while the GPU is lost doesn't lift a continent once it's back" {
+  set_time_limit(480s)
+  tab = open_planet()
+  tab.click("Lift")
+  tab.lose_gpu(missing_for: 3s)
+  play_for(tab, 2500ms)
+  expect tab.is_visible("This page needs WebGPU.")
+  click_at(tab, 1.02, 0.0)
+  play_for(tab, 2s)
+  expect age(tab) > 1 and tab.texts(css(".crust dd")) == ["96", "64", "160"]
 }
