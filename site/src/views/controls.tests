@@ -1,4 +1,5 @@
 import test_tabs { BrowserTab, css }
+import ../hand { Tool }
 import ../tabs { click_at, color_at, colors_along, colors_around, open_planet, play_for }
 
 with test_tabs
@@ -65,4 +66,31 @@ test "a click while the GPU is lost doesn't lift a continent once it's back" {
   click_at(tab, 1.02, 0.0)
   play_for(tab, 2s)
   expect age(tab) > 1 and tab.texts(css(".crust dd")) == ["96", "64", "160"]
+}
+
+test "no tool changes a planet that can't be seen, by pointer or by key" {
+  set_time_limit(480s)
+  tab = open_planet()
+  tab.click("Pause")
+  play_for(tab, 300ms)
+  before = tab.texts(css(".readings"))
+  tab.lose_gpu(missing_for: 3s)
+
+  // That's both before and after the page has said why there's no picture.
+  for delay in [200ms, 2300ms] {
+    play_for(tab, delay)
+    for tool in Tool.all {
+      tab.click(tool.label)
+      click_at(tab, 0.9, 0.3)
+      tab.press_in(css("canvas"), "enter")
+    }
+  }
+
+  play_for(tab, 2s)
+  expect not tab.is_visible("This page needs WebGPU.") and tab.texts(css(".readings")) == before
+
+  tab.click("Lift")
+  click_at(tab, 1.02, 0.0)
+  play_for(tab, 300ms)
+  expect tab.texts(css(".crust dd")) == ["48", "112", "160"]
 }
