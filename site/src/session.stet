@@ -53,6 +53,9 @@ pub fn point_at(at: Vec2?) { @pointer = at }
 pub fn release() { @is_held = false }
 
 pub fn press(at: Vec2) {
+  // Without a GPU there's no picture to aim at, and there may be no next frame for a long while.
+  if @has_gpu != true { return }
+
   (@pointer, @is_held) = (at, true)
   @presses.push((@tool, at))
 }
