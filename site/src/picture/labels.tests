@@ -30,7 +30,7 @@ fn Row.continents(self) -> List<Continent> {
 }
 
 // The canvas is a square.
-data Sight { continents: List<Continent>, canvas_size: CanvasSize, age: Age }
+data Sight { continents: List<Continent>, canvas_size: Int, age: Age }
 
 fn Sight.camera(self) -> Camera2d { lens.camera(1, F32(@age), Zoom.new()) }
 fn Sight.pixel_size(self) -> F32 { @camera().size.y / F32(@canvas_size) }
@@ -98,10 +98,14 @@ test "names stay readable as a hot core breaks a crowded planet into many contin
       _ = planet.step(Settings { core_degrees: 5500, toughness: 25 })
     }
 
-    sight = Sight { continents: planet.crust.continents, canvas_size: 600, age }
-    sight.expect_names_clear_of_land()
-    sight.expect_names_apart()
-    most = max(most, sight.continents.size)
+    // The smaller canvas is a phone's.
+    for canvas_size in [360, 600] {
+      sight = Sight { continents: planet.crust.continents, canvas_size, age }
+      sight.expect_names_clear_of_land()
+      sight.expect_names_apart()
+    }
+
+    most = max(most, planet.crust.continents.size)
   }
 
   expect most > 12
