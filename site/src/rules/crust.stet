@@ -1,9 +1,7 @@
 // All the continental crust: the continents on the planet, and the tray of spare blocks that pupils
 // make new ones from. Other modules can only change it through these methods.
 import ./block { Block, BlockId, supply, usual_width }
-import ./continent {
-  Continent, Currents, Position, Seas, Toughness, circumference, sector_width, wrap,
-}
+import ./continent { Continent, Currents, Position, Seas, Toughness, circumference, wrap }
 
 pub type Crust { pub readonly continents: List<Continent>, pub readonly tray: List<BlockId> }
   // Each block of the supply is in exactly one place, so no crust is ever made or lost.
@@ -101,7 +99,6 @@ proof fn leaves_some_sea(crust: Crust, index: Int) {
 
   all_present(crust, crust.continents, crust.continents.flat_map(land => land.ids()))
   none_outnumbers_all(crust.continents)
-  prove crust.continents[index].blocks.size <= supply
 }
 
 proof fn none_outnumbers_all(lands: [Continent]) {
@@ -140,9 +137,7 @@ pub fn Crust.landing_near(self, middle: Position, most_blocks: Size) -> Continen
 
   width = size * usual_width
   west = try @room_near(wrap(middle - width / 2), width)
-  new = @from_tray(west, size)
-  prove new.east() == west + width
-  new
+  @from_tray(west, size)
 }
 
 // The nearest room is where it's wanted, or else right against a coast.

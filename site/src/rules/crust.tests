@@ -1,5 +1,6 @@
 import random
 import ./block { Width }
+import ./continent { sector_width }
 import ./mesh
 import ./rafts { around_the_rim, parting_at, raft, steady }
 

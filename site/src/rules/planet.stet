@@ -65,6 +65,13 @@ pub fn Planet.new(seed: Int) -> Planet {
   var crust = Crust.new()
   crust.drop(232 * sector_width, 3 * continent_size)
   for sector in [70, 96, 176] { crust.drop(sector * sector_width, continent_size) }
+
+  // Giving the prover the coasts saves it a long search.
+  prove every land in crust.continents {
+    land.east() == land.west + land.blocks.size * sector_width
+  }
+
+  prove crust.lies_apart()
   Planet.with_crust(seed, crust)
 }
 
