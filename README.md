@@ -5,12 +5,21 @@ A slice through a planet, for an earth science class. Hot rock rises from the co
     stet run    # serves it at http://127.0.0.1:8080, for a browser that has WebGPU
     stet prove --thorough && stet test --thorough --scripts
 
+## Open questions for the owner
+1. **Does spare crust count as crust?** The brief says that the amount never changes, and also that pupils drop new continents. Here the total of what's afloat and what's in a tray never changes, so what's afloat does. The alternative is to make a new continent from the others' crust.
+2. **Should a planet be kept?** A reload loses it, and so does New planet, which doesn't ask first.
+3. **Should the torch get hotter with the planet?** It warms rock toward 4,500 °C. With the hottest core, the strongest crust and the tray emptied, much of the mantle nears that after a billion years, and the torch adds little there. A hotter one would drive faster currents.
+4. **Should several fingers work at once,** as on a class's whiteboard? Each finger is a press, so a pinch with Drop chosen drops two continents. There's one torch, which goes out when any finger lifts.
+5. **Should every continent have a name of its own?** Two pieces of one homeland can share one. With the hottest core and the weakest crust, a crowded planet has such a pair nearly half of the time.
+
 ## What you can do
 - **Heat** the mantle, to start a plume, push a continent along or tear one from below.
 - **Drop** a new continent into a sea, or **lift** one off the planet.
 - **Look** closer, at the mountains and at the cracks that grow before a rift.
 - Change the core's temperature or the crust's strength, or stop continents from trapping heat.
 - Pause, speed up, or start a new planet. The guide has experiments to try, and the keys.
+
+A press on the planet does nothing while the browser has no GPU.
 
 A continent of ten blocks or more has its name written above it. The name rises to clear any mountains, slides along the rim to clear other names, and has a dark backing where it lies over the braid.
 
@@ -36,7 +45,8 @@ Left alone, the first eight average about five collisions and four rifts. The op
 - Each of 160 equal blocks is always in exactly one place, in a continent or in the tray.
 - The crust that the panel is given comes to 160 blocks too, each of them once, and its continents' sizes add up to what's afloat.
 - The passing of time never moves a block to or from the tray.
-- A drop makes one continent in open sea, from the first 16 blocks in the tray or all that are left. A lift takes the whole continent that's there. Neither changes another continent, and one that's refused changes nothing. Finding the nearest sea that fits is only tested.
+- A drop makes one continent in open sea, from the first 16 blocks in the tray or all that are left. It's refused only if the tray is empty or no sea is wide enough, and the search for a place finds the nearest room there is.
+- A lift takes the whole continent that's there. Neither a drop nor a lift changes another continent, and one that's refused changes nothing.
 - No two continents overlap, on a new planet or after any step, drop or lift.
 - However a block is squeezed or stretched, its thickness is its rock divided by its width, to the meter.
 
@@ -53,11 +63,12 @@ Those proofs would also hold if no heat moved, apart from radioactivity. How muc
 - Its currents are worked out from its flow, and its flow from the mantle's heat and the continents' braking. Those two formulas are only tested.
 - Two neighboring blocks stay joined, unless those currents pull on their seam harder than its strength, at the setting that the step is given.
 - Every continent that has such a seam tears, at one of them. Its two parts are then continents of their own, unless there's a collision in the same step.
-- The news has the latest six events. Each rift in it is such a tear, and each collision is between continents that had run into each other.
+- If the continents lay apart before the step, its tears push none of them into another.
+- The planet keeps its latest six events for the news. Each rift is such a tear, and each collision is between continents that overlapped.
 
 It's also proved that a current that's the same everywhere never tears a continent, however fast it is. A seam's strength is the chosen percentage of its weaker side's, which goes with thickness, and is halved by the fresh scar of a collision.
 
-**Where the proofs stop.** They cover the planet's rules, the tools, and the figures that the panel is given. They don't cover the loop that passes on the sliders and the pointer, or anything that's drawn. They also say nothing of a call that panics. Overflow, a bad index and a flow that isn't finite are checked as the page runs, wherever they aren't ruled out, and would stop the planet.
+**Where the proofs stop.** They cover the rules above, and the panel's figures for heat and for blocks. They don't cover its names, dates, thicknesses or pulls, the loop that passes on the sliders and the pointer, where a tool acts, or anything that's drawn. They also say nothing of a call that panics. Overflow, a bad index and a flow that isn't finite are checked as the page runs, wherever they aren't ruled out, and would stop the planet.
 
 ## What's only tested
 - The flow, its currents, and how much heat moves at each step. Those use floats. Warm rock rises, cool rock sinks, and a large continent warms the rock beneath it.
@@ -65,14 +76,17 @@ It's also proved that a current that's the same everywhere never tears a contine
 - That the opening planet stays sound at the ends of the controls. It runs for a billion years with the tray emptied, the core at 2,500 or 5,500 °C, the crust at 25% or 300%, and heat trapping on or off. No rock overheats or is drained of heat, and no continent jumps into another. The same holds after half the mantle is torched at once. With the hottest core and the weakest crust, it tears over ten times as often as at the opening settings.
 - That each step gets the settings that were chosen, and that each figure is shown on its own line. Tests compare the page with a twin of its planet.
 - How fast continents drift and stretch, and that collisions raise mountains.
+- That no crust passes through other crust, in rows of continents with any currents of up to 300 km a step.
+- That a rift isn't closed by the next tear, or by the stretching of its own sides. The flow can close it later, and a neighbor that runs into one side can close it at once.
 - That the braid has each homeland's strands where its crust was. Tests read rings of the picture at many ages: across rifts, drops and lifts, and after 1,260 million years, when the oldest records have gone, with the GPU lost and found too. They skip what's under a label, within a few pixels of a strand's edge, or in the last 30 million years or the fading outer rim.
-- That no land or other name is behind a name, on a canvas of 600 pixels or more. That's for rows of up to eight continents, and for one hot planet that breaks into over a dozen. On a phone, a crowded rim may not have room for them all.
+- That a thread of the braid is broken just where its block has been in the tray, after any drops, lifts and torching.
+- That no land or other name is behind a name, for rows of up to eight continents on a canvas of 600 pixels or more. The same goes for one hot planet that breaks into over a dozen, on a phone's canvas too. A rim that's more crowded than that may not have room for them all.
 - The rest of the picture, the controls and the words. Tests open the page with a GPU, and look for the core, a plume, a slab, the specks, the sea, the rays, the continents, cracks, snow and a rift's flash. That GPU is drawn in software, and the page hasn't been tried on a real one.
 
 ## What's simplified
 The mantle is 256 by 40 cells of equally stiff rock. The core reaches 60% of the way to the surface, where Earth's reaches 55%. It stays at the temperature that it's set to, and never runs out. The crust is drawn many times too thick, and its peaks and coasts are shaped for show, so its area in the picture isn't exact. The years and degrees are roughly Earth's, and aren't calibrated.
 
-The braid has a record for every 2.5 million years, and breaks a strand that leaps more than a 25th of the way around between two of them. So crust that's lifted and at once dropped nearby keeps its strand, and a continent that heavy torching drives that fast loses a hairline of its own.
+The braid has a record for every 2.5 million years, so a strand starts at the first record after its drop, and ends at the last before its lift.
 
 ## The code
 It's in site/src. rules/ has the planet, with no page or GPU in it, so start at rules/planet.stet. The claims are in planet, heat, convection, crust, continent and block, and outside rules/ in hand and report. proofs/ at the top has the longer proofs that `stet prove` has saved. picture/ has the shaders, views/ has the panels, and session.stet runs the loop.
