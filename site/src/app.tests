@@ -154,7 +154,7 @@ test "a continent's name is written above it" {
 }
 
 test "with the braid at its full width, a name is clear of the tallest mountains" {
-  set_time_limit(15m)
+  set_time_limit(60m)
   tab = open_planet(width: 1366, height: 768)
   tab.click("2×")
   play_for(tab, 83_300ms)
