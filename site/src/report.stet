@@ -64,6 +64,11 @@ pub fn Report.new(planet: Planet, settings: Settings) -> Report {
   claim result.landmasses.size == planet.crust.continents.size
   claim result.landmasses.sum(land => land.blocks) == result.afloat.size
 
+  // No two rows of the table have the same name.
+  claim every j, one in result.landmasses {
+    every k, other in result.landmasses { j == k or one.name != other.name }
+  }
+
   continents = planet.crust.continents.sorted_by(land => (-land.blocks.size, land.blocks[0].id))
   afloat = continents.flat_map(land => land.ids())
   proof crust.all_present(planet.crust, continents, afloat)

@@ -1,3 +1,5 @@
+import ./rules/continent { Position, Toughness }
+import ./rules/torching { sweep_torch }
 import ./session { first_seed }
 
 const weak = Settings { toughness: 25 }
@@ -79,4 +81,75 @@ test "left alone, the opening planet needs no number in any name for a billion y
     "614: Sibebara tears in two.",
     "775: Siberia collides with Kalabara.",
   ])
+}
+
+// A slow model of the rules for names. It knows a continent by its blocks, and its news is oldest
+// first.
+type Register { names: Map<List<BlockId>, Text> = Map(), news: List<Text> = [] }
+
+fn Register.enter(edit self, ids: List<BlockId>) {
+  plain = atlas.name_of(ids)
+  choices = [plain] + List.filled_by(block.supply, k => "{plain} {k + 2}")
+  @names[ids] =
+    choices.first_where(name => not @names.values().has(name)) else panic("none is free")
+}
+
+fn Register.strike(edit self, ids: List<BlockId>) -> Text {
+  @names.swap_remove(ids) else panic("it was never entered")
+}
+
+fn Register.follow(edit self, event: Event) {
+  (western, eastern) = (event.western.ids(), event.eastern.ids())
+  if event.kind == :rift {
+    @news.push("{@strike(western + eastern)} tears in two.")
+    @enter(western)
+    @enter(eastern)
+  } else {
+    @news.push("{@strike(western)} collides with {@strike(eastern)}.")
+    @enter(western + eastern)
+  }
+}
+
+fn Register.expect_shown(self, planet: Planet) {
+  report = Report.new(planet, weak)
+  expect Set.of(report.landmasses.map(land => land.name)).size == report.landmasses.size
+  expect report.landmasses.map(land => (land.first_block, land.name)).sorted()
+    == @names.map((ids, name) => (Int(ids[0]), name)).sorted()
+  expect report.news.map(line => line.text) == @news[max(@news.size - 6, 0)..].reversed()
+}
+
+type Hundredths = Int where 0 <= it < 100
+type Move = drop(Position) | lift(which: u8) | torch(Hundredths) | wait(Toughness)
+type Moves = List<Move> where it.size <= 12
+
+// Torching the weakest crust shatters it, with many rifts and collisions in a step.
+test "whatever pupils do, each continent has a name of its own, and keeps it" (
+  torched: Hundredths,
+  moves: Moves,
+) {
+  set_time_limit(10m)
+  var planet = Planet.new(first_seed), register = Register {}
+  for land in planet.crust.continents { register.enter(land.ids()) }
+
+  for move in [Move.torch(torched), Move.wait(25)] + moves {
+    match move {
+      :drop(near) => {
+        planet.drop_continent(near) catch :empty_tray | :no_room { continue }
+        register.enter(planet.crust.continents[planet.crust.continents.size - 1].ids())
+      }
+      :lift(which) => {
+        if planet.crust.continents.is_empty() { continue }
+        land = planet.crust.continents[which % planet.crust.continents.size]
+        _ = register.strike(land.ids())
+        planet.lift_continent(land.middle())
+      }
+      :torch(from) => sweep_torch(edit planet, from, from + 25)
+      :wait(toughness) => for _ in 0..10 {
+        for event in planet.step(Settings { toughness }) { register.follow(event) }
+        register.expect_shown(planet)
+      }
+    }
+
+    register.expect_shown(planet)
+  }
 }
