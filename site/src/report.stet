@@ -1,6 +1,6 @@
 // The figures and words that the panels show, worked out from the planet.
 import fields
-import ./atlas { Homeland }
+import ./rules/atlas { Homeland }
 import ./rules/block { BlockId }
 import ./rules/continent { Continent }
 import ./rules/crust { times_in }

@@ -2,7 +2,7 @@
 import math
 import shading { Vec3, srgb, vec3 }
 import test_tabs { BoundingBox, BrowserTab, TestColor, css }
-import ../atlas { Homeland }
+import ../rules/atlas { Homeland }
 import ../rules/continent { Continent, Position, circumference, wrap }
 import ../rules/planet { Event, Settings }
 import ../rules/torching { sweep_torch }

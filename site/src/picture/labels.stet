@@ -1,6 +1,6 @@
 // The words that are laid over the picture.
 import shading { Camera2d, fract }
-import ../atlas
+import ../rules/atlas
 import ../rules/continent { Continent }
 import ../rules/planet { Planet, Settings }
 import ./braid

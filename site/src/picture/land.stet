@@ -4,7 +4,7 @@ import graphics { RenderPass }
 import shading {
   Quad, Rgb, Rgba, abs, exp, fract, mix, noise, random, saturate, sin, smoothstep, srgb, vec2,
 }
-import ../atlas { Homeland }
+import ../rules/atlas { Homeland }
 import ../rules/block { Block, BlockId, usual_thickness }
 import ../rules/continent { Continent }
 import ./polar { Polar, tau, turn_of }

@@ -1,7 +1,7 @@
 // Names and colors. Each block keeps its homeland's color for good, so it can be followed through
 // every collision and rift.
-import ./rules/block { BlockId }
-import ./rules/planet { continent_size }
+import ./block { BlockId }
+import ./planet { continent_size }
 
 pub table Homeland | head: Str | tail: Str | color: u32 {
   laurentia        | "Lauren"  | "rentia"  | 0xf2c14e
