@@ -28,10 +28,9 @@ pub Landmass is fields.Fields
 pub data Headline { million_years: Int, text: Text }
 
 fn headline(event: Event) -> Headline {
-  (western, eastern) = (event.western.ids(), event.eastern.ids())
   text = match event.kind {
-    :collision => "{atlas.name_of(western)} collides with {atlas.name_of(eastern)}."
-    :rift => "{atlas.name_of(western + eastern)} tears in two."
+    :collision => "{event.subject} collides with {event.eastern.name}."
+    :rift => "{event.subject} tears in two."
   }
 
   Headline { million_years: event.step / steps_per_million_years, text }
@@ -86,13 +85,13 @@ pub fn Report.new(planet: Planet, settings: Settings) -> Report {
 }
 
 fn landmass(land: Continent, planet: Planet, settings: Settings) -> Landmass {
-  claim result.blocks == land.blocks.size
+  claim result.blocks == land.blocks.size and result.name == land.name
 
   percents = land.loads(planet.currents, settings.toughness)
     .map(load => (load * 100.0).to_int_clamped(0, 100))
   Landmass {
     first_block: land.blocks[0].id,
-    name: atlas.name_of(land.ids()),
+    name: land.name,
     blocks: land.blocks.size,
     thickest_km: (land.blocks.map(each => each.thickness()).max() else 0) / 1000,
     strain: percents.max() else 0,

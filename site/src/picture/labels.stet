@@ -1,6 +1,5 @@
 // The words that are laid over the picture.
 import shading { Camera2d, fract }
-import ../rules/atlas
 import ../rules/continent { Continent }
 import ../rules/planet { Planet, Settings }
 import ./braid
@@ -54,9 +53,8 @@ fn place_names(continents: [Continent], camera: Camera2d, pixel_size: F32) -> Li
 }
 
 fn Name.new(named: Continent, pixel_size: F32) -> Name {
-  text = atlas.name_of(named.ids())
-  length = (F32(text.size) * letter_pixels + padding_pixels) * pixel_size
-  Name { text, turn: turn_of(named.middle()), reach: length / 2 / (usual_radius * tau) }
+  length = (F32(named.name.size) * letter_pixels + padding_pixels) * pixel_size
+  Name { text: named.name, turn: turn_of(named.middle()), reach: length / 2 / (usual_radius * tau) }
 }
 
 // Slides names apart along the rim, given them in clockwise order. Parting two can crowd a third,

@@ -21,7 +21,7 @@ fn Row.continents(self) -> List<Continent> {
   for raft in @rafts {
     if used + raft.blocks > supply { break }
     blocks = List.filled_by(raft.blocks, k => Block { id: used + k, width: raft.width })
-    continents.push(Continent { west, blocks })
+    continents.push(Continent.new(west, blocks, continents.map(each => each.name)))
     west = continent.wrap(west + raft.blocks * raft.width + raft.strait)
     used += raft.blocks
   }

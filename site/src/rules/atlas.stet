@@ -40,6 +40,38 @@ fn part_name(ids: [BlockId]) -> Str {
   if middle < continent_size / 2 { "West " } else { "East " }
 }
 
+// A name that's taken gets the lowest free number after it, from 2.
+pub fn first_free(plain: Str, taken: [Text]) -> Text {
+  claim terminates
+  claim not taken.has(result)
+  claim if not taken.has(plain) { result == plain }
+  claim if taken.has(plain) {
+    any number: Int {
+      number >= 2
+        and result == "{plain} {number}"
+        and every lower in 2..number { taken.has("{plain} {lower}") }
+    }
+  }
+
+  if not taken.has(plain) { return plain }
+
+  var number = 2
+  while taken.has("{plain} {number}") {
+    // Each try passes one of the names that are taken.
+    decreases taken.count(name => any later: Int { later >= number and name == "{plain} {later}" })
+
+    number += 1
+  }
+
+  "{plain} {number}"
+}
+
+test "a name that's taken gets the lowest number that's free" {
+  expect first_free("Baltica", ["Baltica 2", "West Baltica"]) == "Baltica"
+  expect first_free("Baltica", ["Baltica 3", "Baltica"]) == "Baltica 2"
+  expect first_free("Baltica", ["Baltica 3", "Baltica 5", "Baltica", "Baltica 2"]) == "Baltica 4"
+}
+
 test "a continent is named for the homelands that it's made of" {
   ids = List.filled_by(block.supply, id => BlockId(id))
   expect name_of(ids[16..32]) == "Baltica"

@@ -1,5 +1,6 @@
 // A continent is a raft of blocks that the mantle drags around the rim. Positions are in meters
 // east of the top of the planet.
+import ./atlas
 import ./block { Block, BlockId }
 import ./mesh { Sector, sectors }
 
@@ -19,7 +20,16 @@ pub fn offset(from: Position, to: Position) -> Int {
 pub type Currents = List<Int> where it.size == sectors
 
 // Its blocks run from west to east.
-pub data Continent { west: Position, blocks: List<Block> } where blocks.size > 0
+pub data Continent { name: Text, west: Position, blocks: List<Block> } where blocks.size > 0
+
+// A continent is named once, when it comes to be. `taken` has the names of the others afloat.
+pub fn Continent.new(west: Position, take blocks: List<Block>, taken: [Text]) -> Continent {
+  require blocks.size > 0
+  claim not taken.has(result.name)
+
+  name = atlas.first_free(atlas.name_of(blocks.map(each => each.id)), taken)
+  Continent { name, west, blocks }
+}
 
 pub fn span(blocks: [Block]) -> Int { blocks.sum(each => Int(each.width)) }
 
@@ -208,11 +218,13 @@ pub spec fn Seas.end_by(self, land: Continent, other: Continent) -> Bool {
 }
 
 // The two continents on either side of a seam. Neither springs back over more than half of the sea
-// behind it, which may be a rift that has only just opened.
-pub fn Continent.split_at(self, seam: Int, seas: Seas) -> (Continent, Continent) {
+// behind it, which may be a rift that has only just opened. The western one is named first.
+pub fn Continent.split_at(self, seam: Int, seas: Seas, taken: [Text]) -> (Continent, Continent) {
   require 0 < seam < @blocks.size
   claim result.0.blocks + result.1.blocks == @blocks
   claim result.0.blocks.size == seam
+  claim not taken.has(result.0.name) and not taken.has(result.1.name)
+  claim result.0.name != result.1.name
   claim every other in 1..@blocks.size {
     (west, east) = (@blocks[other - 1].id, @blocks[other].id)
     other == seam or result.0.joins(west, east) or result.1.joins(west, east)
@@ -231,18 +243,14 @@ pub fn Continent.split_at(self, seam: Int, seas: Seas) -> (Continent, Continent)
 
   (western, eastern) = (@blocks[..seam], @blocks[seam..])
   prove span(western) + span(eastern) == @width() and span(western) > 0 and span(eastern) > 0
-  (
-    Continent { west: wrap(@west - min(recoil, seas.to_west / 2)), blocks: western },
-    Continent {
-      west: wrap(@west + span(western) + min(recoil, seas.to_east / 2)),
-      blocks: eastern,
-    },
-  )
+  first = Continent.new(wrap(@west - min(recoil, seas.to_west / 2)), western, taken)
+  rift_coast = wrap(@west + span(western) + min(recoil, seas.to_east / 2))
+  (first, Continent.new(rift_coast, eastern, taken + [first.name]))
 }
 
 // Carries the continent for one step, and stretches or squeezes it about its middle.
 pub fn Continent.drift(edit self, currents: Currents) {
-  claim @ids() == old @ids()
+  claim @ids() == old @ids() and @name == old @name
 
   (speed, pulls, width_before) = (@speed(currents), @pulls(currents), @width())
   for k in 0..@blocks.size {
@@ -261,8 +269,9 @@ pub fn Continent.drift(edit self, currents: Currents) {
 const scar_reach = 5
 
 // The continent that's made when this one runs into its neighbor to the east.
-pub fn Continent.joined_to(self, neighbor: Continent) -> Continent {
+pub fn Continent.joined_to(self, neighbor: Continent, taken: [Text]) -> Continent {
   claim result.ids() == @ids() + neighbor.ids()
+  claim not taken.has(result.name)
 
   var blocks = @blocks + neighbor.blocks
   for k in 0..blocks.size {
@@ -273,5 +282,5 @@ pub fn Continent.joined_to(self, neighbor: Continent) -> Continent {
 
   // The smaller of the two gives way more.
   overlap = @width() - wrap(neighbor.west - @west)
-  Continent { west: wrap(@west - overlap * neighbor.blocks.size / blocks.size), blocks }
+  Continent.new(wrap(@west - overlap * neighbor.blocks.size / blocks.size), blocks, taken)
 }

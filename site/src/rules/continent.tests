@@ -32,13 +32,13 @@ test "meeting currents squeeze a continent where it stands" {
 }
 
 test "a collision shares out the overlap, and scars the blocks near it" {
-  joined = raft(10, 0, 6).joined_to(raft(15, 6, 6))
+  joined = raft(10, 0, 6).joined_to(raft(15, 6, 6), [])
   expect joined.west == 1_520_000
   expect joined.blocks.map(each => each.scar / 1200) == [0, 1, 2, 3, 4, 5, 5, 4, 3, 2, 1, 0]
 }
 
 test "a collision piles up mountains where the two continents met" {
-  var land = raft(10, 0, 6).joined_to(raft(16, 6, 6))
+  var land = raft(10, 0, 6).joined_to(raft(16, 6, 6), [])
   for _ in 0..200 { land.drift(steady(0)) }
   expect land.blocks[5].thickness() > 50_000 and land.blocks[6].thickness() > 50_000
   expect land.blocks[0].thickness() == 35_000

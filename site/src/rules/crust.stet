@@ -6,6 +6,10 @@ import ./continent { Continent, Currents, Position, Seas, Toughness, circumferen
 pub type Crust { pub readonly continents: List<Continent>, pub readonly tray: List<BlockId> }
   // Each block of the supply is in exactly one place, so no crust is ever made or lost.
   claim every id in 0..supply { times_afloat(@continents, id) + times_in(@tray, id) == 1 }
+  // No two continents have the same name.
+  claim every j, land in @continents {
+    every k, other in @continents { j == k or land.name != other.name }
+  }
 
 pub spec fn times_in(ids: [BlockId], id: Int) -> Int { ids.count(each => each == id) }
 
@@ -21,6 +25,11 @@ pub spec fn Crust.joins(self, western: BlockId, eastern: BlockId) -> Bool {
 // Whether some continent has just the same blocks as this one, wherever it has drifted.
 pub spec fn Crust.has_continent_of(self, land: Continent) -> Bool {
   any other in @continents { other.ids() == land.ids() }
+}
+
+// Whether this continent is still afloat, with the same blocks and the same name.
+pub spec fn Crust.keeps_name_of(self, land: Continent) -> Bool {
+  any other in @continents { other.ids() == land.ids() and other.name == land.name }
 }
 
 pub spec fn Crust.keeps_seams_of(self, before: Crust) -> Bool {
@@ -111,8 +120,15 @@ pub fn Crust.new() -> Crust {
   Crust { continents: [], tray: List.filled_by(supply, id => id) }
 }
 
+// The names that are still taken once these have been freed.
+fn Crust.names_except(self, freed: [Text]) -> List<Text> {
+  claim every land in @continents { result.has(land.name) == not freed.has(land.name) }
+
+  @continents.map(land => land.name).filter(name => not freed.has(name))
+}
+
 fn Crust.from_tray(self, west: Position, size: Int) -> Continent {
-  Continent { west, blocks: @tray[..size].map(id => Block { id }) }
+  Continent.new(west, @tray[..size].map(id => Block { id }), @names_except([]))
 }
 
 // The continent of up to this many blocks that the tray could make, in the open sea nearest to a
@@ -215,9 +231,10 @@ pub fn Crust.lift(edit self, index: Int) {
 }
 
 pub fn Crust.drift(edit self, currents: Currents) {
-  // Drifting and piling up never take a continent apart.
+  // Drifting and piling up never take a continent apart, or rename it.
   claim @continents.size == old @continents.size and @tray == old @tray
   claim every k, land in old @continents { @continents[k].ids() == land.ids() }
+  claim every k, land in old @continents { @continents[k].name == land.name }
   claim @keeps_seams_of(old self)
 
   for k in 0..@continents.size {
@@ -231,7 +248,7 @@ pub fn Crust.drift(edit self, currents: Currents) {
 // either side of its own. That matters only for an island in a very fast current.
 fn Crust.held_in_line(self, index: Int, take moved: Continent) -> Continent {
   require 0 <= index < @continents.size
-  claim result.blocks == old moved.blocks
+  claim result.blocks == old moved.blocks and result.name == old moved.name
 
   from = @continents[index].west
   var shift = continent.offset(from, moved.west)
@@ -265,7 +282,8 @@ pub fn Crust.rift(edit self, index: Int, currents: Currents, toughness: Toughnes
   spec whole = (old @continents)[index]
   claim if result is some(seam) { whole.is_overloaded(seam, currents, toughness) }
   claim if result is some(seam) {
-    sides = whole.split_at(seam, (old self).seas_beside(whole))
+    sides =
+      whole.split_at(seam, (old self).seas_beside(whole), (old self).names_except([whole.name]))
     @continents == (old @continents).with_item_at(index, sides.0) + [sides.1]
   }
 
@@ -290,7 +308,8 @@ pub fn Crust.rift(edit self, index: Int, currents: Currents, toughness: Toughnes
   }
 
   proof leaves_some_sea(self, index)
-  (western, eastern) = @continents[index].split_at(torn, @seas_beside(@continents[index]))
+  taken = @names_except([@continents[index].name])
+  (western, eastern) = @continents[index].split_at(torn, @seas_beside(@continents[index]), taken)
   @continents[index] = western
   @continents.push(eastern)
   torn
@@ -301,13 +320,15 @@ pub fn Crust.weld(edit self, western: Int, eastern: Int) {
   require 0 <= western < @continents.size and 0 <= eastern < @continents.size
   require western != eastern
   spec before = old @continents
-  spec joined = (old self).held_in_line(western, before[western].joined_to(before[eastern]))
+  spec others = (old self).names_except([before[western].name, before[eastern].name])
+  spec joined = (old self).held_in_line(western, before[western].joined_to(before[eastern], others))
   claim @continents == before.with_item_at(western, joined).without(eastern)
   claim @tray == old @tray
   claim @keeps_seams_of(old self)
 
+  taken = @names_except([@continents[western].name, @continents[eastern].name])
   @continents[western] =
-    @held_in_line(western, @continents[western].joined_to(@continents[eastern]))
+    @held_in_line(western, @continents[western].joined_to(@continents[eastern], taken))
   @continents.remove(eastern)
 }
 

@@ -12,11 +12,12 @@ fn with_rafts(rafts: [(Int, Int)]) -> Crust {
 
 test "continents come out of the tray, and go back to it" {
   var crust = with_rafts([(8, 4), (50, 3)])
-  expect crust.continents == [raft(8, 0, 4), raft(50, 4, 3)]
+  second = Continent { ..raft(50, 4, 3), name: "West Laurentia 2" }
+  expect crust.continents == [raft(8, 0, 4), second]
   expect crust.tray.size == 153
 
   crust.lift(0)
-  expect crust.continents == [raft(50, 4, 3)] and crust.tray[153..] == [0, 1, 2, 3]
+  expect crust.continents == [second] and crust.tray[153..] == [0, 1, 2, 3]
 }
 
 test "a continent bears a pull that equals its strength, and tears at a greater one" {
@@ -26,8 +27,8 @@ test "a continent bears a pull that equals its strength, and tears at a greater 
   expect crust.rift(0, parting_at(10, just_borne + 1), 101) is none
   expect crust.rift(0, parting_at(10, just_borne + 1), 100) == 2
   expect crust.continents == [
-    Continent { ..raft(8, 0, 2), west: 1_250_000 },
-    Continent { ..raft(10, 2, 2), west: 1_630_000 },
+    Continent { ..raft(8, 0, 2), name: "West Laurentia", west: 1_250_000 },
+    Continent { ..raft(10, 2, 2), name: "West Laurentia 2", west: 1_630_000 },
   ]
 }
 
@@ -108,7 +109,7 @@ fn in_a_row(start: Position, rafts: Rafts, seed: Int) -> (Crust, Currents) {
   var continents = List<Continent>(), currents = steady(0), west = start, used = 0
   for each in rafts {
     blocks = List.filled_by(each.blocks, k => Block { id: used + k, width: each.width })
-    land = Continent { west, blocks }
+    land = Continent.new(west, blocks, continents.map(other => other.name))
     for sector in land.sectors_under() { currents[sector] = each.speed }
     west = wrap(west + land.width() + each.strait)
     used += each.blocks

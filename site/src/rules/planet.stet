@@ -37,9 +37,10 @@ pub const continent_size = 16
 // What a class can experiment with.
 pub data Settings { core_degrees: Int = 4000, toughness: Toughness = 100, blankets: Bool = true }
 
-// Both kinds of event have the two continents as they were while they were apart.
+// Both kinds of event have the two continents as they were while they were apart. `subject` is the
+// name of the one that tore, or of the western one in a collision.
 pub type EventKind = collision | rift
-pub data Event { kind: EventKind, western: Continent, eastern: Continent, step: Int }
+pub data Event { kind: EventKind, subject: Text, western: Continent, eastern: Continent, step: Int }
 
 const events_kept = 6
 
@@ -126,6 +127,13 @@ pub fn Planet.step(edit self, settings: Settings) -> List<Event> {
     event.kind == :rift or event.western.lies_over(event.eastern.west)
   }
 
+  // A continent keeps its name, unless it tears or collides.
+  claim every land in old @crust.continents {
+    @crust.keeps_name_of(land)
+      or land.has_overloaded_seam(@currents, settings.toughness)
+      or collides_in(result, land)
+  }
+
   // The news that the page shows is the latest of these events.
   spec news = old @events + result
   claim @events == news[max(news.size - events_kept, 0)..]
@@ -146,6 +154,15 @@ spec fn count_of(events: [Event], kind: EventKind) -> Int {
   events.count(event => event.kind == kind)
 }
 
+// Whether these events have a collision of this continent, under this name.
+spec fn collides_in(events: [Event], land: Continent) -> Bool {
+  any event in events {
+    event.kind == :collision
+      and (event.western.ids() == land.ids() and event.subject == land.name
+        or event.eastern.ids() == land.ids() and event.eastern.name == land.name)
+  }
+}
+
 // The rifts among these events are those of the overloaded continents, one each and in order.
 spec fn announces_rifts(
   events: [Event],
@@ -157,6 +174,7 @@ spec fn announces_rifts(
   torn = lands.filter(land => land.has_overloaded_seam(currents, toughness))
   rifts.size == torn.size and every k, rift in rifts {
     rift.western.blocks + rift.eastern.blocks == torn[k].blocks
+      and rift.subject == torn[k].name
       and torn[k].is_overloaded(rift.western.blocks.size, currents, toughness)
   }
 }
@@ -234,6 +252,10 @@ fn Planet.open_rifts(edit self, toughness: Toughness) -> List<Event> {
   claim result.all(event => event.kind == :rift)
   claim if (old @crust).lies_apart() { @crust.lies_apart() }
   claim @crust.continents.size == before.size + result.size
+  claim every k, land in before {
+    @crust.continents[k] == land or land.has_overloaded_seam(@currents, toughness)
+  }
+
   claim every rift in result {
     @crust.continents.has(rift.western) and @crust.continents.has(rift.eastern)
   }
@@ -243,6 +265,10 @@ fn Planet.open_rifts(edit self, toughness: Toughness) -> List<Event> {
     invariant @crust.continents.size == before.size + events.size
     invariant if (old @crust).lies_apart() { @crust.lies_apart() }
     invariant every k in index..before.size { @crust.continents[k] == before[k] }
+    invariant every k in 0..index {
+      @crust.continents[k] == before[k] or before[k].has_overloaded_seam(@currents, toughness)
+    }
+
     invariant every k in 0..index {
       every seam in 1..before[k].blocks.size {
         (west, east) = (before[k].blocks[seam - 1].id, before[k].blocks[seam].id)
@@ -258,10 +284,11 @@ fn Planet.open_rifts(edit self, toughness: Toughness) -> List<Event> {
         and @crust.continents[before.size + k] == rift.eastern
     }
 
+    subject = @crust.continents[index].name
     if @crust.rift(index, @currents, toughness) is none { continue }
 
     (western, eastern) = (@crust.continents[index], @crust.continents[@crust.continents.size - 1])
-    events.push(Event { kind: :rift, western, eastern, step: @steps })
+    events.push(Event { kind: :rift, subject, western, eastern, step: @steps })
   }
 
   events
@@ -272,14 +299,22 @@ fn Planet.weld_collisions(edit self) -> List<Event> {
   claim result.all(event => event.kind == :collision)
   claim @crust.continents.size == old @crust.continents.size - result.size
   claim every event in result { event.western.lies_over(event.eastern.west) }
+  claim every land in old @crust.continents {
+    @crust.continents.has(land) or collides_in(result, land)
+  }
+
   claim terminates
   claim if result.is_empty() { @crust == old @crust }
   claim @crust.lies_apart()
 
   var events = List<Event>()
   while @crust.find_collision() is some((west, east)) {
+    invariant every land in old @crust.continents {
+      @crust.continents.has(land) or collides_in(events, land)
+    }
+
     (western, eastern) = (@crust.continents[west], @crust.continents[east])
-    events.push(Event { kind: :collision, western, eastern, step: @steps })
+    events.push(Event { kind: :collision, subject: western.name, western, eastern, step: @steps })
     @crust.weld(west, east)
   }
 

@@ -5,10 +5,7 @@ import ./mesh { Sector, sectors }
 
 // Each of its blocks covers one sector.
 pub fn raft(west: Sector, first_id: Int, size: Size) -> Continent {
-  Continent {
-    west: west * sector_width,
-    blocks: List.filled_by(size, k => Block { id: first_id + k }),
-  }
+  Continent.new(west * sector_width, List.filled_by(size, k => Block { id: first_id + k }), [])
 }
 
 pub fn steady(speed: Int) -> Currents { List.filled(sectors, speed) }
