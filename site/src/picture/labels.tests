@@ -110,3 +110,11 @@ test "names stay readable as a hot core breaks a crowded planet into many contin
 
   expect most > 12
 }
+
+test "the name over a continent is its own, number and all" {
+  blocks = List.filled_by(10, id => Block { id })
+  second = Continent.new(0, blocks, ["West Laurentia"])
+  sight = Sight { continents: [second], canvas_size: 600, age: 0 }
+  expect place_names(sight.continents, sight.camera(), sight.pixel_size()).map(name => name.text)
+    == ["West Laurentia 2"]
+}

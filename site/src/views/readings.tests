@@ -66,3 +66,31 @@ test "the crust comes to 160 blocks, even once the tray is empty" {
   expect tab.count(css("tbody progress")) == 8 and tab.is_visible(css("td", text: "Yilgarn"))
   expect tab.is_visible("The tray is empty, and crust can't be made. Lift a continent first.")
 }
+
+test "the table, its bars and the news tell the pieces of a homeland apart" {
+  set_time_limit(480s)
+  tab = open_planet()
+  tab.type("Crust strength", "25")
+  tab.click("2×")
+  play_for(tab, 10_400ms)
+  tab.click("Pause")
+  play_for(tab, 300ms)
+
+  names = tab.texts(css("tbody td:first-child"))
+  expect tab.texts(css(".age b")) == ["126"]
+    and names == [
+      "Laurentica", "Amazonia", "Pilbara", "Siberia", "West Laurentia", "East Kalahari",
+      "West Kalahari", "West Laurentia 2", "West Kalahari 2", "West Kalahari 3", "East Kalahari 2",
+    ]
+  for name in names {
+    expect tab.count(css("progress[aria-label='Pull on {name}']")) == 1
+  }
+
+  expect tab.texts(css(".news span"))[2..4] == ["115 Myr", "West Kalahari 2 tears in two."]
+
+  // No name is cut short, on a wide screen or on a phone's.
+  for width in [1240, 320] {
+    tab.resize(width, 680)
+    expect not tab.overflows_horizontally(css("tbody td:first-child"))
+  }
+}
