@@ -57,3 +57,13 @@ pub fn click_at(tab: BrowserTab, radius: F64, turn: F64) {
   tab.pointer_down()
   tab.pointer_up()
 }
+
+pub fn touch(tab: BrowserTab, finger: Int, radius: F64, turn: F64) {
+  (x, y) = pixel_of(tab, radius, turn)
+  tab.finger_down(css("canvas"), x, y, finger: finger)
+}
+
+pub fn slide(tab: BrowserTab, finger: Int, radius: F64, turn: F64) {
+  (x, y) = pixel_of(tab, radius, turn)
+  tab.finger_move(css("canvas"), x, y, finger: finger)
+}
