@@ -1,6 +1,7 @@
 // Several fingers on the picture at once, as on a class's whiteboard.
+import random
 import test_tabs { BrowserTab, css, wait }
-import ../tabs { color_at, open_planet, play_for, slide, touch }
+import ../tabs { color_at, open_planet, play_for, point_at, slide, touch }
 
 with test_tabs
 
@@ -85,4 +86,89 @@ test "a second finger can't move the torch, put it out or keep it lit" {
   play_for(tab, 200ms)
   expect color_at(tab, 0.8, 0.25).g > 180
   for k, turn in [0.7, 0.75] { expect color_at(tab, 0.8, turn).g <= left[k].g + 5 }
+}
+
+// Pointer 0 is the mouse, and the others are fingers. A place is a turn around the planet.
+const mouse = 0
+
+type Act =
+  | down(pointer: Int, turn: F64)
+  | move(pointer: Int, turn: F64)
+  | up(pointer: Int)
+  | tap_beside_picture
+  | key(Text)
+
+// Each act comes with whether it should count. Those of a pointer that lands while another holds
+// the tool shouldn't.
+fn draw_scramble(seed: Int, count: Int) -> List<(Act, Bool)> {
+  var rng = random.new(seed), acts = List<(Act, Bool)>()
+  var holder: Int? = none, down = Set<Int>()
+  while acts.size < count {
+    (pointer, turn, chance) = (rng.below(4), rng.float(), rng.below(10))
+    if chance == 0 {
+      acts.push((:key(["1", "1", "2", "3"][rng.below(4)]), true))
+    } else if chance == 1 {
+      // Enter shows where the tool is aimed.
+      acts.push((:key("enter"), true))
+    } else if chance == 2 {
+      if holder is not none { acts.push((:tap_beside_picture, false)) }
+    } else if down.has(pointer) and chance < 6 {
+      acts.push((:move(pointer, turn), holder == pointer))
+    } else if down.has(pointer) {
+      acts.push((:up(pointer), holder == pointer))
+      down.swap_remove(pointer)
+      if holder == pointer { holder = none }
+    } else if pointer == mouse and chance < 6 {
+      acts.push((:move(mouse, turn), holder is none))
+    } else {
+      acts.push((:down(pointer, turn), holder is none))
+      down.add(pointer)
+      if holder is none { holder = pointer }
+    }
+  }
+
+  acts
+}
+
+fn Act.perform(self, tab: BrowserTab) {
+  match self {
+    :down(pointer, turn) if pointer == mouse => {
+      point_at(tab, 0.8, turn)
+      tab.pointer_down()
+    }
+    :down(finger, turn) => touch(tab, finger, 0.8, turn)
+    :move(pointer, turn) if pointer == mouse => point_at(tab, 0.8, turn)
+    :move(finger, turn) => slide(tab, finger, 0.8, turn)
+    :up(pointer) if pointer == mouse => tab.pointer_up()
+    :up(finger) => tab.finger_up(finger: finger)
+    :tap_beside_picture => {
+      tab.finger_down(css("h1"), 5.0, 5.0, finger: 4)
+      tab.finger_up(finger: 4)
+    }
+    :key(key) => tab.press_in(css("canvas"), key)
+  }
+}
+
+// The heat that's been added depends on just where the torch has been, and for how long.
+test "in any scramble, the page is just as if only those who held the tool had touched it" {
+  set_time_limit(20m)
+  acts = draw_scramble(each(1, 2), 80)
+  var screens = List<Text>()
+
+  orderly = open_paused("Heat")
+  for (act, counts) in acts {
+    if counts { act.perform(orderly) }
+    settle()
+    screens.push(orderly.screen())
+  }
+
+  orderly.close()
+  expect Set.of(screens).size > 20
+
+  crowded = open_paused("Heat")
+  for k, (act, _) in acts {
+    act.perform(crowded)
+    settle()
+    expect crowded.screen() == screens[k]
+  }
 }
