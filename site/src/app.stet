@@ -7,7 +7,11 @@ import ./views/readings { Continents, CrustAccount, HeatAccount, News }
 import ./views/slice { Slice }
 
 view Page() {
-  <main class="dark" on.keydown={guide.run_shortcut(event)}>
+  <main
+    class="dark"
+    on.keydown={guide.run_shortcut(event)}
+    on.pointerdown={slice.notice_landing(event)}
+  >
     <header><h1>"Continents " <span>"on a Slow Boil"</span></h1></header>
     <Slice/>
     <div class="panel controls"><Tools/><Pace/><Experiments/><Key/></div>

@@ -88,6 +88,51 @@ test "a second finger can't move the torch, put it out or keep it lit" {
   for k, turn in [0.7, 0.75] { expect color_at(tab, 0.8, turn).g <= left[k].g + 5 }
 }
 
+test "a finger that landed late doesn't put out the keyboard's torch as it lifts" {
+  set_time_limit(480s)
+  tab = open_paused("Heat")
+  touch(tab, 1, 0.8, 0.25)
+  touch(tab, 2, 0.8, 0.75)
+  tab.finger_up(finger: 1)
+  tab.focus(css("canvas"))
+  tab.key_down("enter")
+  tab.finger_up(finger: 2)
+  expect is_torch_lit(tab)
+  tab.key_up("enter")
+  expect not is_torch_lit(tab)
+}
+
+test "the mouse's torch outlasts a tap that takes the focus, but not a key that does" {
+  set_time_limit(480s)
+  tab = open_paused("Heat")
+  point_at(tab, 0.8, 0.25)
+  tab.pointer_down()
+  tab.tap(css("h1"))
+  expect is_torch_lit(tab) and not tab.is_focused(css("canvas"))
+  tab.pointer_up()
+
+  point_at(tab, 0.8, 0.25)
+  tab.pointer_down()
+  tab.press("?")
+  expect not is_torch_lit(tab)
+
+  // The button came up over the guide, and the tool is free again.
+  tab.pointer_up()
+  tab.press("escape")
+  touch(tab, 1, 0.8, 0.25)
+  expect is_torch_lit(tab)
+}
+
+test "with Look, two fingers pinch" {
+  set_time_limit(480s)
+  tab = open_paused("Look")
+  touch(tab, 1, 0.2, 0.25)
+  touch(tab, 2, 0.2, 0.75)
+  expect tab.is_disabled("Zoom out")
+  slide(tab, 2, 0.8, 0.75)
+  expect tab.is_enabled("Zoom out")
+}
+
 // Pointer 0 is the mouse, and the others are fingers. A place is a turn around the planet.
 const mouse = 0
 

@@ -3,30 +3,51 @@ import browser
 import shading { Vec2, vec2 }
 import extra/gestures
 import extra/zoomable/buttons { Buttons }
+import ../grip { Grip }
 import ../session
 
 const description = "A slice through a planet, with its continents' paths braided around it. "
   + "The arrow keys aim the tool, and Enter uses it."
 
 var pointers = gestures.Pointers.new()
+var grip = Grip.new()
+
+// Whether the latest pointer to land anywhere on the page found the tool in another's hand.
+var is_crowded = false
 
 fn point_of(event: PointerEvent) -> Vec2 {
   vec2(F32(event.x / max(event.width, 1.0)), F32(event.y / max(event.height, 1.0)))
 }
 
 fn press(event: PointerEvent) {
-  if event.button != 0 { return }
-  if session.tool == :look { @pointers.press(event) } else { session.press(point_of(event)) }
+  is_main = event.button == 0
+  if is_main and session.tool == :look { @pointers.press(event) }
+
+  uses_tool = is_main and session.tool != :look
+  if @grip.land(event.id, uses_tool) and uses_tool { session.press(point_of(event)) }
 }
 
 fn move(event: PointerEvent) {
-  session.point_at(point_of(event))
+  if @grip.move(event.id) { session.point_at(point_of(event)) }
   if @pointers.move(event) is some(motion) { session.pan(motion, event.width, event.height) }
 }
 
 fn release(event: PointerEvent) {
   @pointers.cancel(event)
-  session.release()
+  if @grip.lift(event.id) { session.release() }
+}
+
+fn leave(event: PointerEvent) {
+  // A pointer that's down only leaves if the picture has lost it, and won't hear it lift.
+  if @grip.holder == event.id { release(event) }
+  if @grip.is_aimed_by(event.id) { session.point_at(none) }
+}
+
+pub fn notice_landing(event: PointerEvent) { @is_crowded = @grip.is_held_by_another(event.id) }
+
+// A tap beside the picture takes the focus from it, and that mustn't put out another's torch.
+fn lose_focus() {
+  if @grip.holder is none or not @is_crowded { session.release() }
 }
 
 table step_for(key: Str) -> Vec2? {
@@ -62,7 +83,7 @@ pub view Slice() {
       on.pointermove={move(event)}
       on.pointerup={release(event)}
       on.pointercancel={release(event)}
-      on.pointerleave={session.point_at(none)}
+      on.pointerleave={leave(event)}
       on.wheel.prevent={session.pan(
         gestures.wheel(event, always_zooms: true),
         event.width,
@@ -70,7 +91,7 @@ pub view Slice() {
       )}
       on.keydown={use_key(event)}
       on.keyup={if event.key == "Enter" { session.release() }}
-      on.blur={session.release()}
+      on.blur={lose_focus()}
     ></canvas>
     for k, label in session.captions key k {
       <span
