@@ -5,13 +5,6 @@ A slice through a planet, for an earth science class. Hot rock rises from the co
     stet run    # serves it at http://127.0.0.1:8080, for a browser that has WebGPU
     stet prove --thorough && stet test --thorough --scripts
 
-## Open questions for the owner
-1. **Does spare crust count as crust?** The brief says that the amount never changes, and also that pupils drop new continents. Here the total of what's afloat and what's in a tray never changes, so what's afloat does. The alternative is to make a new continent from the others' crust.
-2. **Should a planet be kept?** A reload loses it, and so does New planet, which doesn't ask first.
-3. **Should the torch get hotter with the planet?** It warms rock toward 4,500 °C. With the hottest core, the strongest crust and the tray emptied, much of the mantle nears that after a billion years, and the torch adds little there. A hotter one would drive faster currents.
-4. **Should several fingers work at once,** as on a class's whiteboard? Each finger is a press, so a pinch with Drop chosen drops two continents. There's one torch, which goes out when any finger lifts.
-5. **Should every continent have a name of its own?** Two pieces of one homeland can share one. With the hottest core and the weakest crust, a crowded planet has such a pair nearly half of the time.
-
 ## What you can do
 - **Heat** the mantle, to start a plume, push a continent along or tear one from below.
 - **Drop** a new continent into a sea, or **lift** one off the planet.
@@ -19,7 +12,13 @@ A slice through a planet, for an earth science class. Hot rock rises from the co
 - Change the core's temperature or the crust's strength, or stop continents from trapping heat.
 - Pause, speed up, or start a new planet. The guide has experiments to try, and the keys.
 
-A press on the planet does nothing while the browser has no GPU.
+A planet isn't kept across a reload, and New planet doesn't ask first. A press on the planet does nothing while the browser has no GPU.
+
+The torch warms rock toward 4,500 °C, whatever the settings. So it adds little where the mantle is nearly that hot, as it gets with the hottest core, the strongest crust and the tray emptied.
+
+**One finger holds the tool.** With Heat, Drop or Lift, that's the first finger, pen or main mouse button to go down on the picture, until it lifts or is cancelled. Any other that lands there meanwhile does nothing for as long as it's down, even after the first has gone, and a mouse that's only hovering doesn't aim. The keys and the controls still work, and a tap beside the picture doesn't put the torch out. With Look, any fingers can pinch and drag.
+
+**Each continent has a name of its own.** It's named when it comes to be, on a new planet or by a drop, a rift or a collision, for the homelands that it's made of. If a continent afloat has that name, it takes the lowest free number from 2, as in "West Kalahari 2". It keeps the name until it tears, collides or is lifted, and the name is then free at once, even for its own parts. After a rift the western side is named first, and the events of one step are taken one at a time, in the order of the news. A headline has the names from just before its event, and never changes. The table, its pull bars and the picture all use the same name, and the table wraps one that's too wide.
 
 A continent of ten blocks or more has its name written above it. The name rises to clear any mountains, slides along the rim to clear other names, and has a dark backing where it lies over the braid.
 
@@ -41,7 +40,7 @@ A plume is where the mantle's middle layer is rising, and is over 150 °C hotter
 Left alone, the first eight average about five collisions and four rifts. The opening one has a collision after 5 seconds, and a rift after 37.
 
 ## The rules, and what's proved
-**The amount of continental crust never changes.** The brief also lets pupils drop new continents, so those come from a tray of spare crust, and lifted ones go back to it. It's proved that:
+**The amount of continental crust never changes.** The brief also lets pupils drop new continents, so those come from a tray of spare crust, and lifted ones go back to it. The tray counts as crust. It's proved that:
 - Each of 160 equal blocks is always in exactly one place, in a continent or in the tray.
 - The crust that the panel is given comes to 160 blocks too, each of them once, and its continents' sizes add up to what's afloat.
 - The passing of time never moves a block to or from the tray.
@@ -68,7 +67,17 @@ Those proofs would also hold if no heat moved, apart from radioactivity. How muc
 
 It's also proved that a current that's the same everywhere never tears a continent, however fast it is. A seam's strength is the chosen percentage of its weaker side's, which goes with thickness, and is halved by the fresh scar of a collision.
 
-**Where the proofs stop.** They cover the rules above, and the panel's figures for heat and for blocks. They don't cover its names, dates, thicknesses or pulls, the loop that passes on the sliders and the pointer, where a tool acts, or anything that's drawn. They also say nothing of a call that panics. Overflow, a bad index and a flow that isn't finite are checked as the page runs, wherever they aren't ruled out, and would stop the planet.
+Rifts aren't held open, so the flow or a neighbor may close one.
+
+**No two continents afloat have the same name, and a name lasts.** It's proved that:
+- No two continents ever share a name, and nor do two of the rows that the table is given.
+- A step leaves each continent its name, unless it tears or collides. The torch, a drop and a lift rename none.
+- The search for a free name keeps the plain one if it can, and otherwise finds the lowest free number from 2.
+- Each rift in the news has the name that its continent had before it tore.
+
+**A finger that lands while another holds the tool changes nothing.** It's proved of the part that picks which pointer to follow that the first to press takes the tool, and keeps it until it lifts. A later one's press, moves and lift are all refused, even after the first has gone. That the page asks that part about every event is only tested.
+
+**Where the proofs stop.** They cover the rules above, and the panel's figures for heat and for blocks. They don't cover its headlines, dates, thicknesses or pulls, the loop that passes on the sliders and the pointer, where a tool acts, or anything that's drawn. They also say nothing of a call that panics. Overflow, a bad index and a flow that isn't finite are checked as the page runs, wherever they aren't ruled out, and would stop the planet.
 
 ## What's only tested
 - The flow, its currents, and how much heat moves at each step. Those use floats. Warm rock rises, cool rock sinks, and a large continent warms the rock beneath it.
@@ -78,6 +87,8 @@ It's also proved that a current that's the same everywhere never tears a contine
 - How fast continents drift and stretch, and that collisions raise mountains.
 - That no crust passes through other crust, in rows of continents with any currents of up to 300 km a step.
 - That a rift isn't closed by the next tear, or by the stretching of its own sides. The flow can close it later, and a neighbor that runs into one side can close it at once.
+- Which name a new continent gets, and the words of each headline. Tests compare the table's rows and the news with a slow model, after any drops, lifts, torching and steps, and read the names back from the page.
+- That the page ignores a stray finger. Tests play scrambles of three fingers, a mouse and the keys, and compare the page with one that only the tool's holders touched. No test uses a pen.
 - That the braid has each homeland's strands where its crust was. Tests read rings of the picture at many ages: across rifts, drops and lifts, and after 1,260 million years, when the oldest records have gone, with the GPU lost and found too. They skip what's under a label, within a few pixels of a strand's edge, or in the last 30 million years or the fading outer rim.
 - That a thread of the braid is broken just where its block has been in the tray, after any drops, lifts and torching.
 - That no land or other name is behind a name, for rows of up to eight continents on a canvas of 600 pixels or more. The same goes for one hot planet that breaks into over a dozen, on a phone's canvas too. A rim that's more crowded than that may not have room for them all.
@@ -89,6 +100,6 @@ The mantle is 256 by 40 cells of equally stiff rock. The core reaches 60% of the
 The braid has a record for every 2.5 million years, so a strand starts at the first record after its drop, and ends at the last before its lift.
 
 ## The code
-It's in site/src. rules/ has the planet, with no page or GPU in it, so start at rules/planet.stet. The claims are in planet, heat, convection, crust, continent and block, and outside rules/ in hand and report. proofs/ at the top has the longer proofs that `stet prove` has saved. picture/ has the shaders, views/ has the panels, and session.stet runs the loop.
+It's in site/src. rules/ has the planet, with no page or GPU in it, so start at rules/planet.stet. The claims are in planet, heat, convection, crust, continent, block and atlas, and outside rules/ in hand, grip and report. proofs/ at the top has the longer proofs that `stet prove` has saved. picture/ has the shaders, views/ has the panels, and session.stet runs the loop.
 
 The page uses Stet's look, icons, data table, dialog, toasts, shortcuts and gestures, and zoomable's rules and buttons. It leaves out the `Zoomable` view, since a drag has to hold the torch, and the GPU redraws the picture sharply at each scale. The heat and crust accounts are sums rather than tables, so they're plain lists. There are no tooltips, since the chosen tool's hint is always shown.
