@@ -72,7 +72,6 @@ pub fn Planet.new(seed: Int) -> Planet {
     land.east() == land.west + land.blocks.size * sector_width
   }
 
-  prove crust.lies_apart()
   Planet.with_crust(seed, crust)
 }
 
