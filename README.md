@@ -18,7 +18,7 @@ The torch warms rock toward 4,500 °C, whatever the settings. So it adds little 
 
 **One finger holds the tool.** With Heat, Drop or Lift, that's the first finger, pen or main mouse button to go down on the picture, until it lifts or is cancelled. Any other that lands there meanwhile does nothing for as long as it's down, even after the first has gone, and a mouse that's only hovering doesn't aim. The keys and the controls still work, and a tap beside the picture doesn't put the torch out. With Look, any fingers can pinch and drag.
 
-**Each continent has a name of its own.** It's named when it comes to be, on a new planet or by a drop, a rift or a collision, for the homelands that it's made of. If a continent afloat has that name, it takes the lowest free number from 2, as in "West Kalahari 2". It keeps the name until it tears, collides or is lifted, and the name is then free at once, even for its own parts. After a rift the western side is named first, and the events of one step are taken one at a time, in the order of the news. A headline has the names from just before its event, and never changes. The table, its pull bars and the picture all use the same name, and the table wraps one that's too wide.
+**Each continent has a name of its own.** It's named when it comes to be, on a new planet or by a drop, a rift or a collision, for the homelands that it's made of. If a continent afloat has that name, it takes the lowest free number from 2, as in "West Kalahari 2". It keeps the name until it tears, collides or is lifted, and the name is then free at once, even for its own parts. After a rift the western side is named first, and the events of one step are taken one at a time, rifts first. A headline has the names from just before its event, and never changes. The table, its pull bars and the picture all use the same name, and the table wraps one that's too wide.
 
 A continent of ten blocks or more has its name written above it. The name rises to clear any mountains, slides along the rim to clear other names, and has a dark backing where it lies over the braid.
 
