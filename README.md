@@ -11,8 +11,9 @@ A slice through a planet, for an earth science class. Hot rock rises from the co
 - **Look** closer, at the mountains and at the cracks that grow before a rift.
 - Change the core's temperature or the crust's strength, or stop continents from trapping heat.
 - Pause, speed up, or start a new planet. The guide has experiments to try, and the keys.
+- Go back in time, watch it again, or try it another way and compare the counts.
 
-A planet isn't kept across a reload, and New planet doesn't ask first. A press on the planet does nothing while the browser has no GPU.
+Neither a planet nor its past is kept across a reload, and New planet doesn't ask first. A press on the planet does nothing while the browser has no GPU.
 
 The torch warms rock toward 4,500 °C, whatever the settings. So it adds little where the mantle is nearly that hot, as it gets with the hottest core, the strongest crust and the tray emptied.
 
@@ -23,6 +24,17 @@ The torch warms rock toward 4,500 °C, whatever the settings. So it adds little 
 A continent of ten blocks or more has its name written above it. The name rises to clear any mountains, slides along the rim to clear other names, and has a dark backing where it lies over the braid.
 
 A panel shows the heat ledger, the count of crust and the pull on each continent, so a class can check the rules as it plays.
+
+## Going back in time
+**Look back.** The timeline has a stop at each multiple of 10 million years in the last billion, and one for now. Choosing a past stop pauses, and shows the planet and its settings as it first reached that age, before anything was done there. In the past the settings are locked, and Heat, Drop and Lift only raise a message. "Back to now" returns to the present, paused.
+
+**Watch it again.** Playing from the past replays every step, torching, drop, lift and change of setting, and pauses on reaching now.
+
+**Try it another way.** "Go on from here" makes the moment that's showing the present, paused, and what came after is forgotten. "Start again" does that from the planet's birth, and keeps the settings that are showing. The run that was left becomes the last try, unless no time had passed in it. New planet keeps the settings that are showing, and forgets the timeline and the last try.
+
+**The tally** counts rifts and collisions from birth to now. With a last try it counts both tries, from the age where they parted to the latest that both have reached. Looking back doesn't change it.
+
+**The news** has every headline since the oldest stop, and always the latest six. Those later than the moment that's showing are dimmed. Pressing one goes to the last stop before its event, unless that stop has gone. Each rift and collision is marked on the timeline, and on the braid unless it's still to come.
 
 ## Where the plumes gather
 With no slider touched, plumes gather beneath the biggest continent, because it traps heat.
