@@ -14,9 +14,10 @@ pub data Spot { west: Position, width: Width, is_new: Bool = false }
 // Each block's spot, by its id. A block in the tray has none.
 pub type Record = List<Spot?>
 
-// Records are numbered from 0, and `count` includes those that have been forgotten.
+// Records are numbered from 0, and `count` includes those that have been forgotten. A record never
+// changes, so the copies of a planet that the timeline keeps can share it.
 pub type History {
-  kept: List<Record> = [],
+  kept: List<Frozen<Record>> = [],
   pub readonly count: Int = 0,
   dropped_since_record: Set<BlockId> = Set(),
 }
@@ -41,7 +42,7 @@ pub fn History.survey(self, crust: Crust) -> Record {
 }
 
 pub fn History.add(edit self, crust: Crust) {
-  @kept.push(@survey(crust))
+  @kept.push(Frozen.of(@survey(crust)))
   @dropped_since_record = Set()
   @count += 1
   if @kept.size > records_kept { @kept.remove(0) }

@@ -1,0 +1,164 @@
+import math { tau }
+import ./hand { Tool }
+import ./rules/continent { Toughness }
+import ./rules/mesh { Place }
+import ./session { first_seed }
+
+fn opening() -> Timeline { Timeline.new(Planet.new(first_seed), Settings {}) }
+
+fn Timeline.run_to(edit self, million_years: Int) {
+  while @present.planet.steps < million_years * 10 { @make(:step) }
+}
+
+fn Timeline.replay_to_now(edit self) {
+  while @past is not none { @replay_move() }
+}
+
+const bottom = Place { radius: 0.8, angle: tau / 2.0 }
+
+test "a stop has the planet as it first reached that age, before anything was done there" {
+  set_time_limit(120s)
+  var timeline = opening()
+  expect timeline.past_stops() == []
+  timeline.run_to(10)
+  arrived = copy timeline.present
+  expect timeline.past_stops() == [0]
+
+  timeline.make(:press(:drop, bottom))
+  timeline.make(:adjust(Settings { toughness: 25 }))
+  expect timeline.past_stops() == [0, 100]
+  timeline.look_at(100)
+  expect timeline.past == arrived
+  timeline.replay_to_now()
+  expect timeline.showing().planet.crust.tray.size == 48
+}
+
+test "nothing can be done in the past, and a press that's refused isn't kept" {
+  set_time_limit(120s)
+  var timeline = opening()
+  expect timeline.make(:press(:lift, bottom)) fails planet.Refusal.no_continent
+  expect timeline.past_stops() == []
+
+  timeline.run_to(1)
+  present = copy timeline.present
+  timeline.look_at(0)
+  for move in [Move.step, :adjust(Settings { blankets: false }), :press(:drop, bottom)] {
+    expect timeline.make(move) fails InThePast {}
+  }
+
+  timeline.back_to_now()
+  expect timeline.showing() == present
+}
+
+test "a stop goes once it's over a billion years old, and the oldest still replays to now" {
+  set_time_limit(10m)
+  var timeline = opening()
+  timeline.run_to(15)
+  timeline.make(:press(:heat, bottom))
+  timeline.run_to(1000)
+  expect timeline.past_stops() == List.filled_by(100, k => k * 100)
+  timeline.make(:step)
+  expect timeline.past_stops() == List.filled_by(100, k => k * 100 + 100)
+
+  timeline.look_at(0)
+  expect timeline.showing().planet.steps == 100
+  while timeline.showing().planet.steps < 10_000 { timeline.replay_move() }
+  expect timeline.showing().after(:step) == timeline.present
+}
+
+type Hundredths = Int where 0 <= it < 100
+type Steps = Int where 0 <= it <= 120
+
+type Act =
+  | wait(Steps)
+  | adjust(Toughness, blankets: Bool)
+  | press(Tool, Hundredths)
+  | hold(Hundredths)
+  | look_at(stop: u8)
+  | replay(Steps)
+  | back_to_now
+
+type Acts = List<Act> where it.size <= 12
+
+fn place_at(hundredths: Hundredths) -> Place {
+  Place { radius: 0.8, angle: F64(hundredths) / 100.0 * tau }
+}
+
+// A slow model, which keeps every moment whole and never replays. `shown` is the one that's
+// showing.
+type Album { moments: List<(Planet, Settings)>, shown: Int = 0 }
+
+fn Album.is_past(self) -> Bool { @shown < @moments.size - 1 }
+
+fn Album.make(edit self, move: Move) {
+  if @is_past() { return }
+
+  var planet = @moments[@shown].0, settings = @moments[@shown].1
+  match move {
+    :step => _ = planet.step(settings)
+    :adjust(chosen) => settings = chosen
+    :press(tool, place) => hand.press(edit planet, tool, place) catch _ { return }
+    :hold(tool, place, seconds) => hand.hold(edit planet, tool, place, seconds)
+  }
+
+  @moments.push((planet, settings))
+  @shown += 1
+}
+
+fn Album.stops(self) -> List<Int> {
+  List.filled_by(@moments[@moments.size - 1].0.steps / 100 + 1, k => k * 100)
+}
+
+fn Album.first_at(self, steps: Int) -> Int {
+  @moments.find_where(moment => moment.0.steps == steps) else panic("it never got there")
+}
+
+fn Album.expect_same(self, timeline: Timeline) {
+  expect (timeline.showing().planet, timeline.showing().settings) == @moments[@shown]
+  expect (timeline.present.planet, timeline.present.settings) == @moments[@moments.size - 1]
+  expect (timeline.past is not none) == @is_past()
+  expect timeline.past_stops() == @stops().filter(steps => @first_at(steps) < @moments.size - 1)
+}
+
+fn make_both(edit timeline: Timeline, edit album: Album, move: Move) {
+  _ = timeline.make(move) catch _ {}
+  album.make(move)
+}
+
+fn Act.perform(self, edit timeline: Timeline, edit album: Album) {
+  match self {
+    :wait(steps) => for _ in 0..steps { make_both(edit timeline, edit album, :step) }
+    :adjust(toughness, blankets) =>
+      make_both(edit timeline, edit album, :adjust(Settings { toughness, blankets }))
+    :press(tool, at) => make_both(edit timeline, edit album, :press(tool, place_at(at)))
+    :hold(at) => make_both(edit timeline, edit album, :hold(:heat, place_at(at), 0.1))
+    :look_at(stop) => {
+      steps = album.stops()[stop % album.stops().size]
+      timeline.look_at(steps)
+      album.shown = album.first_at(steps)
+    }
+    :replay(moves) => for _ in 0..moves {
+      if not album.is_past() { break }
+      timeline.replay_move()
+      album.shown += 1
+      album.expect_same(timeline)
+    }
+    :back_to_now => {
+      timeline.back_to_now()
+      album.shown = album.moments.size - 1
+    }
+  }
+}
+
+test "whatever pupils do, each moment that's shown is the one that was" (
+  before: Acts,
+  after: Acts,
+) {
+  set_time_limit(20m)
+  var timeline = opening()
+  var album = Album { moments: [(timeline.present.planet, Settings {})] }
+  for act in before + [Act.back_to_now, :wait(105), :look_at(0), :replay(60)] + after {
+    act.perform(edit timeline, edit album)
+    album.expect_same(timeline)
+  }
+}
