@@ -12,6 +12,7 @@ pub type InThePast {}
 // `stops` are oldest first, and `moves` has all that were made since the oldest. Only the proofs
 // have `worlds`, which is every world that has been the present in this run.
 pub type Timeline {
+  birth: Planet,
   pub readonly present: World,
   pub readonly past: World? = none,
   stops: List<World>,
@@ -20,6 +21,7 @@ pub type Timeline {
 }
   claim @stops.size > 0 and @stops[0].moves_made + @moves.size == @present.moves_made
   claim @worlds.size == @present.moves_made + 1 and is_among(@present, @worlds)
+  claim @birth.steps == 0 and identical(@birth, @worlds[0].planet)
   // A past moment, chosen or replayed, is exactly the world that was.
   claim if @past is some(world) {
     is_among(world, @worlds) and @stops[0].moves_made <= world.moves_made < @present.moves_made
@@ -53,7 +55,7 @@ pub fn Timeline.new(take planet: Planet, settings: Settings) -> Timeline {
   require planet.steps == 0
 
   present = World { planet, settings }
-  Timeline { stops: [present], worlds: proof_only([present]), present }
+  Timeline { birth: planet, stops: [present], worlds: proof_only([present]), present }
 }
 
 pub fn Timeline.showing(self) -> read World {
@@ -123,4 +125,24 @@ pub fn Timeline.replay_move(edit self) {
     _ = world.make(move) catch _ { panic("it was allowed the first time") }
     if world.moves_made == @present.moves_made { @past = none }
   }
+}
+
+// Makes the moment that's showing the present, and forgets what came after it.
+pub fn Timeline.go_on(edit self) {
+  claim identical(@present, old @showing()) and @past is none
+  claim identical(@worlds, (old @worlds)[..=@present.moves_made])
+  claim @stops[0].planet.steps == old @stops[0].planet.steps
+
+  @present = @past.take() else return
+  @moves.truncate(@present.moves_made - @stops[0].moves_made)
+  @stops.truncate((@present.planet.steps - @stops[0].planet.steps) / steps_per_stop + 1)
+  @worlds = proof_only(@worlds[..=@present.moves_made])
+}
+
+// Goes on from the planet's birth, with the settings that are showing.
+pub fn Timeline.start_again(edit self) {
+  claim identical(@present.planet, (old @worlds)[0].planet) and @past is none
+  claim @present.settings == old @showing().settings and @worlds.size == 1
+
+  self = Timeline.new(copy @birth, @showing().settings)
 }

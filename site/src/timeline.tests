@@ -64,6 +64,36 @@ test "a stop goes once it's over a billion years old, and the oldest still repla
   expect timeline.showing().planet.steps == 100
   while timeline.showing().planet.steps < 10_000 { timeline.replay_move() }
   expect timeline.showing().after(:step) == timeline.present
+
+  // A stop that has gone doesn't come back, but the planet can always start again.
+  timeline.look_at(200)
+  timeline.go_on()
+  expect timeline.past_stops() == [100]
+  timeline.start_again()
+  expect timeline.present == opening().present and timeline.past_stops() == []
+}
+
+fn Timeline.meddle(edit self) {
+  @run_to(14)
+  @make(:press(:drop, bottom))
+  @make(:adjust(Settings { core_degrees: 5000 }))
+  @run_to(17)
+  @make(:hold(:heat, bottom, 0.5))
+  @run_to(25)
+}
+
+test "going on from a stop or from part way through a replay gives the same future" {
+  set_time_limit(120s)
+  var timeline = opening()
+  timeline.meddle()
+  first = copy timeline.present
+
+  timeline.look_at(100)
+  for _ in 0..each(0, 17) { timeline.replay_move() }
+  timeline.go_on()
+  expect timeline.past is none and timeline.present.planet.crust.tray.size == 64
+  timeline.meddle()
+  expect timeline.present == first
 }
 
 type Hundredths = Int where 0 <= it < 100
@@ -77,6 +107,8 @@ type Act =
   | look_at(stop: u8)
   | replay(Steps)
   | back_to_now
+  | go_on
+  | start_again
 
 type Acts = List<Act> where it.size <= 12
 
@@ -146,6 +178,15 @@ fn Act.perform(self, edit timeline: Timeline, edit album: Album) {
     :back_to_now => {
       timeline.back_to_now()
       album.shown = album.moments.size - 1
+    }
+    :go_on => {
+      timeline.go_on()
+      album.moments.truncate(album.shown + 1)
+    }
+    :start_again => {
+      timeline.start_again()
+      album.moments = [(album.moments[0].0, album.moments[album.shown].1)]
+      album.shown = 0
     }
   }
 }
