@@ -1,5 +1,6 @@
 // The present, and the billion years that led to it. A whole world is kept only at each stop. Those
 // between are found by making the same moves again.
+import ./chronicle { Chronicle }
 import ./rules/planet { Planet, Settings, steps_per_million_years }
 import ./world { Move, World }
 
@@ -15,6 +16,7 @@ pub type Timeline {
   birth: Planet,
   pub readonly present: World,
   pub readonly past: World? = none,
+  pub readonly chronicle: Chronicle = Chronicle.new(),
   stops: List<World>,
   moves: List<Move> = [],
   worlds: ProofOnly<List<World>>,
@@ -70,7 +72,7 @@ pub fn Timeline.make(edit self, move: Move) {
   claim if fails { identical(self, old self) }
 
   if @past is not none { fail InThePast {} }
-  _ = @present.make(move)
+  @chronicle.add(@present.make(move))
   @moves.push(move)
   @worlds = proof_only(@worlds + [@present])
   if move is not :step { return }
@@ -133,7 +135,9 @@ pub fn Timeline.go_on(edit self) {
   claim identical(@worlds, (old @worlds)[..=@present.moves_made])
   claim @stops[0].planet.steps == old @stops[0].planet.steps
 
-  @present = @past.take() else return
+  chosen = @past.take() else return
+  @chronicle.go_back(@present.planet.steps, chosen.planet.steps)
+  @present = chosen
   @moves.truncate(@present.moves_made - @stops[0].moves_made)
   @stops.truncate((@present.planet.steps - @stops[0].planet.steps) / steps_per_stop + 1)
   @worlds = proof_only(@worlds[..=@present.moves_made])
@@ -144,5 +148,6 @@ pub fn Timeline.start_again(edit self) {
   claim identical(@present.planet, (old @worlds)[0].planet) and @past is none
   claim @present.settings == old @showing().settings and @worlds.size == 1
 
-  self = Timeline.new(copy @birth, @showing().settings)
+  @chronicle.go_back(@present.planet.steps, 0)
+  self = Timeline { ..Timeline.new(copy @birth, @showing().settings), chronicle: @chronicle }
 }

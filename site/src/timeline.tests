@@ -1,4 +1,5 @@
 import math { tau }
+import ./chronicle { Headline }
 import ./hand { Tool }
 import ./rules/continent { Toughness }
 import ./rules/mesh { Place }
@@ -118,7 +119,8 @@ fn place_at(hundredths: Hundredths) -> Place {
 
 // A slow model, which keeps every moment whole and never replays. `shown` is the one that's
 // showing.
-type Album { moments: List<(Planet, Settings)>, shown: Int = 0 }
+// Each piece of `news` comes with the first moment that had it.
+type Album { moments: List<(Planet, Settings)>, shown: Int = 0, news: List<(Int, Headline)> = [] }
 
 fn Album.is_past(self) -> Bool { @shown < @moments.size - 1 }
 
@@ -127,7 +129,7 @@ fn Album.make(edit self, move: Move) {
 
   var planet = @moments[@shown].0, settings = @moments[@shown].1
   match move {
-    :step => _ = planet.step(settings)
+    :step => for event in planet.step(settings) { @news.push((@moments.size, Headline.of(event))) }
     :adjust(chosen) => settings = chosen
     :press(tool, place) => hand.press(edit planet, tool, place) catch _ { return }
     :hold(tool, place, seconds) => hand.hold(edit planet, tool, place, seconds)
@@ -149,6 +151,7 @@ fn Album.expect_same(self, timeline: Timeline) {
   expect (timeline.showing().planet, timeline.showing().settings) == @moments[@shown]
   expect (timeline.present.planet, timeline.present.settings) == @moments[@moments.size - 1]
   expect (timeline.past is not none) == @is_past()
+  expect timeline.chronicle.headlines == @news.map(each => each.1)
   expect timeline.past_stops() == @stops().filter(steps => @first_at(steps) < @moments.size - 1)
 }
 
@@ -182,11 +185,11 @@ fn Act.perform(self, edit timeline: Timeline, edit album: Album) {
     :go_on => {
       timeline.go_on()
       album.moments.truncate(album.shown + 1)
+      album.news = album.news.filter(each => each.0 <= album.shown)
     }
     :start_again => {
       timeline.start_again()
-      album.moments = [(album.moments[0].0, album.moments[album.shown].1)]
-      album.shown = 0
+      album = Album { moments: [(album.moments[0].0, album.moments[album.shown].1)] }
     }
   }
 }
@@ -198,7 +201,10 @@ test "whatever pupils do, each moment that's shown is the one that was" (
   set_time_limit(20m)
   var timeline = opening()
   var album = Album { moments: [(timeline.present.planet, Settings {})] }
-  for act in before + [Act.back_to_now, :wait(105), :look_at(0), :replay(60)] + after {
+
+  // Weak crust gives it some news.
+  middle = [Act.back_to_now, :adjust(25, true), :wait(105), :look_at(0), :replay(60)]
+  for act in before + middle + after {
     act.perform(edit timeline, edit album)
     album.expect_same(timeline)
   }
