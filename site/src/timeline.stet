@@ -84,6 +84,8 @@ pub fn Timeline.make(edit self, move: Move) {
   }
 }
 
+pub fn Timeline.oldest_stop(self) -> Int { @stops[0].planet.steps }
+
 // The ages of the stops, in steps. One that the present has only just reached isn't past until
 // something more has happened.
 pub fn Timeline.past_stops(self) -> List<Int> {
@@ -100,6 +102,21 @@ pub fn Timeline.look_at(edit self, steps: Int) {
 
   @past =
     @stops.first_where(stop => stop.planet.steps >= steps and stop.moves_made < @present.moves_made)
+}
+
+// These two go to the next stop in each direction, even from part way through a replay.
+pub fn Timeline.look_earlier(edit self) {
+  claim @only_looked(old self)
+
+  made = @showing().moves_made
+  @past = @stops.last_where(stop => stop.moves_made < made) else return
+}
+
+pub fn Timeline.look_later(edit self) {
+  claim @only_looked(old self)
+
+  made = @showing().moves_made
+  @past = @stops.first_where(stop => made < stop.moves_made < @present.moves_made)
 }
 
 pub fn Timeline.back_to_now(edit self) {

@@ -34,6 +34,27 @@ test "a stop has the planet as it first reached that age, before anything was do
   expect timeline.showing().planet.crust.tray.size == 48
 }
 
+test "the stops can be taken one at a time, from now or from part way through a replay" {
+  set_time_limit(120s)
+  var timeline = opening(), ages = List<Int>()
+  timeline.run_to(25)
+  for _ in 0..4 {
+    timeline.look_earlier()
+    ages.push(timeline.showing().planet.steps)
+  }
+
+  for _ in 0..4 {
+    timeline.look_later()
+    ages.push(timeline.showing().planet.steps)
+  }
+
+  expect ages == [200, 100, 0, 0, 100, 200, 250, 250] and timeline.past is none
+  timeline.look_at(100)
+  timeline.replay_move()
+  timeline.look_earlier()
+  expect timeline.showing().planet.steps == 100
+}
+
 test "nothing can be done in the past, and a press that's refused isn't kept" {
   set_time_limit(120s)
   var timeline = opening()
