@@ -2,13 +2,16 @@
 
 @palette { color: #f5761f; gray: cool }
 
-:root { --font-size: 14px; --spacing: 3.5px; --space: #080a14; --rule: #232842; --dim: #9aa3c0; }
+:root { --font-size: 14px; --spacing: 3.5px; --space: #080a14; --rule: #232842; --dim: #9aa3c0; --past: #b9a8ff; }
 html, body { margin: 0; background: var(--space); }
 
 /* On a wide screen the planet sits between two panels. */
 main {
   display: grid;
-  grid-template: "title slice readings" auto "controls slice readings" minmax(0, 1fr) / 260px minmax(0, 1fr) 300px;
+  grid-template:
+    "title slice readings" auto
+    "controls slice readings" minmax(0, 1fr)
+    "controls time readings" auto / 260px minmax(0, 1fr) 300px;
   height: 100dvh;
   background: var(--space);
   font-variant-numeric: tabular-nums;
@@ -33,6 +36,10 @@ h2 { margin: 0; font-size: 11px; font-weight: 600; letter-spacing: 0.1em; text-t
 .slice canvas:focus-visible { outline: 1px solid var(--dim); outline-offset: -2px; }
 .slice .alert { position: absolute; inset: 45% 10% auto; }
 
+.slice.past::after { content: ""; position: absolute; inset: 0; border: 2px solid var(--past); pointer-events: none; }
+.past-notice { position: absolute; top: 0; left: 0; margin: 0; padding: 5px 10px; border-bottom-right-radius: 8px; background: var(--past); color: var(--space); font-size: 12px; pointer-events: none; }
+.past-notice b { display: block; font-size: 15px; }
+
 .label-continent, .label-era {
   position: absolute;
   translate: -50% -50%;
@@ -54,12 +61,23 @@ h2 { margin: 0; font-size: 11px; font-weight: 600; letter-spacing: 0.1em; text-t
 .tools svg { width: 20px; height: 20px; }
 .hint { min-height: 2lh; font-size: 12.5px; color: #d5d9ea; }
 
-.age { color: var(--dim); }
+.time { grid-area: time; display: grid; gap: 4px; padding: 8px 12px; }
+.pace, .trips, .timeline { display: flex; align-items: center; gap: 6px; }
+.pace { flex-wrap: wrap; }
+.trips { flex-wrap: wrap; margin-left: auto; }
+.age { width: 150px; margin: 0; color: var(--dim); white-space: nowrap; }
+.time.past .age b { color: var(--past); }
 .age b { font-size: 22px; font-weight: 500; line-height: 1; color: #fff4dc; }
-.pace .segmented { display: flex; width: 100%; }
-.pace button { flex: 1; }
+
+/* The ruler runs between the middles of the slider's 16px thumb at its two ends. */
+.track { flex: 1; display: grid; grid-template-rows: 24px 16px; min-width: 0; }
+.track input { width: 100%; height: 24px; min-height: 0; margin: 0; }
+.time.past .track input { --primary: var(--past); }
+.track .ends { margin: 0; line-height: 16px; }
+
 .experiments label { gap: 2px 8px; font-size: 13px; font-weight: 400; }
 .experiments label > span { display: flex; justify-content: space-between; }
+.experiments label:has(:disabled) { opacity: 0.75; }
 .experiments b { font-weight: 400; color: #ffb066; }
 .note { font-size: 12px; color: var(--dim); }
 
@@ -92,11 +110,11 @@ h2 { margin: 0; font-size: 11px; font-weight: 600; letter-spacing: 0.1em; text-t
 .guide li b { color: #ffb066; }
 
 @media (max-width: 1000px) {
-  main { grid-template: "title title" "slice slice" min(100vw, 75dvh) "controls readings" / 1fr 1fr; height: auto; }
+  main { grid-template: "title title" "slice slice" min(100vw, 75dvh) "time time" "controls readings" / 1fr 1fr; height: auto; }
   h1 span { display: inline; }
 }
 
 @media (max-width: 620px) {
-  main { grid-template: "title" "slice" min(100vw, 75dvh) "controls" "readings" / minmax(0, 1fr); }
+  main { grid-template: "title" "slice" min(100vw, 75dvh) "time" "controls" "readings" / minmax(0, 1fr); }
   .label-continent, .label-era { font-size: 8px; }
 }

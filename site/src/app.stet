@@ -1,10 +1,11 @@
 // The page's layout. session.stet runs the planet, whose rules are in rules/.
 import widgets/toasts
 import ./session
-import ./views/controls { Experiments, Pace, Tools }
+import ./views/controls { Experiments, Tools }
 import ./views/guide { Guide, Key }
 import ./views/readings { Continents, CrustAccount, HeatAccount, News }
 import ./views/slice { Slice }
+import ./views/time_bar { TimeBar }
 
 view Page() {
   <main
@@ -14,7 +15,8 @@ view Page() {
   >
     <header><h1>"Continents " <span>"on a Slow Boil"</span></h1></header>
     <Slice/>
-    <div class="panel controls"><Tools/><Pace/><Experiments/><Key/></div>
+    <TimeBar/>
+    <div class="panel controls"><Tools/><Experiments/><Key/></div>
     if session.latest is some(now) {
       <div class="panel readings">
         <HeatAccount now={now}/>

@@ -10,13 +10,13 @@ const always_listed = 6
 pub data Story { key number: Int, headline: Headline, is_to_come: Bool, stop: Int? }
 
 pub data Overview {
-  is_past: Bool,
-  showing: Int,
-  now: Int,
-  oldest_stop: Int,
-  past_stops: Int,
-  tally: Tally,
-  news: List<Story>,
+  is_past: Bool = false,
+  showing: Int = 0,
+  now: Int = 0,
+  oldest_stop: Int = 0,
+  past_stops: Int = 0,
+  tally: Tally = Tally {},
+  news: List<Story> = [],
 }
 
 pub fn Overview.new(timeline: Timeline) -> Overview {

@@ -1,4 +1,4 @@
-// The page's state, and the loop that runs the planet and draws it. The planet is a local of that
+// The page's state, and the loop that runs the planet and draws it. The timeline is a local of that
 // loop, since it changes too much and too often to be a var.
 import browser
 import gpu
@@ -8,11 +8,14 @@ import extra/gestures { Motion }
 import extra/zoomable/zoom as zooming { Extent, Zoom }
 import widgets/toasts
 import ./hand { Aim, Tool }
+import ./overview { Overview }
 import ./picture/labels { Label }
 import ./picture/lens
 import ./picture/scene { Scene }
 import ./report { Report }
 import ./rules/planet { Planet, Refusal, Settings, steps_per_second }
+import ./timeline { InThePast, Timeline }
+import ./world { Move }
 
 // This planet has a collision and a rift in its first minute.
 pub const first_seed = 4
@@ -25,6 +28,11 @@ const most_steps_per_frame = 12.5
 
 pub const closest_zoom = 8.0
 
+// A way to go through time. A stop is known by its age in steps.
+pub type Trip = to_stop(Int) | earlier | later | back_to_now
+
+type Request = press(Tool, Vec2) | adjust(Settings) | travel(Trip)
+
 pub var has_gpu: Bool? = none
 pub var tool = Tool.heat
 pub var settings = Settings {}
@@ -32,32 +40,49 @@ pub var speed = 1
 pub var is_paused = false
 pub var zoom = Zoom.new()
 pub var latest: Report? = none
+pub var times = Overview {}
 pub var captions: List<Label> = []
 
 var seed = first_seed
 var gpu_losses = 0
 var screen: HTMLCanvasElement? = none
 
-// Points run from (0, 0) to (1, 1) across the canvas. Presses wait here for the next frame.
+// Points run from (0, 0) to (1, 1) across the canvas.
 pub var pointer: Vec2? = none
 var is_held = false
-var presses: List<(Tool, Vec2)> = []
+
+// These wait for the next frame.
+var requests: List<Request> = []
+pub live next_trip: Trip? = if @requests.last() is :travel(trip) { trip } else { none }
 
 pub fn show_on(canvas: HTMLCanvasElement) { @screen = canvas }
 pub fn choose(chosen: Tool) { @tool = chosen }
-pub fn adjust(adjusted: Settings) { @settings = adjusted }
 pub fn toggle_pause() { @is_paused = not @is_paused }
 pub fn play_at(times: Int) { (@speed, @is_paused) = (times, false) }
-pub fn start_over() { @seed += 1 }
 pub fn point_at(at: Vec2?) { @pointer = at }
 pub fn release() { @is_held = false }
+
+pub fn start_over() {
+  @seed += 1
+  (@requests, @times) = ([], Overview {})
+}
+
+pub fn adjust(adjusted: Settings) {
+  @settings = adjusted
+  @requests.push(:adjust(adjusted))
+}
+
+pub fn travel(trip: Trip) {
+  @is_paused = true
+  @requests.push(:travel(trip))
+}
 
 pub fn press(at: Vec2) {
   // Without a GPU there's no picture to aim at, and there may be no next frame for a long while.
   if @has_gpu != true { return }
 
   (@pointer, @is_held) = (at, true)
-  @presses.push((@tool, at))
+  if @tool != :look { @requests.push(:press(@tool, at)) }
 }
 
 pub fn pan(motion: Motion, width: F64, height: F64) {
@@ -88,14 +113,18 @@ task play {
   run while @screen is some(canvas)
   restart on @seed
 
-  var planet = Planet.new(@seed)
+  var timeline = Timeline.new(Planet.new(@seed), @settings)
   loop {
     _ = await Window.next_frame()
-    if @has_gpu == true { await play_until_gpu_is_lost(edit planet, canvas) }
+    if @has_gpu == true {
+      await play_until_gpu_is_lost(edit timeline, canvas)
+    } else if meet_requests(edit timeline, canvas) {
+      show_figures(timeline)
+    }
   }
 }
 
-fn play_until_gpu_is_lost(edit planet: Planet, canvas: HTMLCanvasElement) {
+fn play_until_gpu_is_lost(edit timeline: Timeline, canvas: HTMLCanvasElement) {
   losses = @gpu_losses
   var scene = Scene.new(), steps_due = 0.25, next_report = 0.0
   var last_frame = await Window.next_frame()
@@ -107,43 +136,87 @@ fn play_until_gpu_is_lost(edit planet: Planet, canvas: HTMLCanvasElement) {
     seconds = min((now - last_frame) / 1000.0, 0.1)
     last_frame = now
     graphics.resize_to_display(canvas)
-    aspect = F32(max(canvas.width, 1)) / F32(max(canvas.height, 1))
-    camera = lens.camera(aspect, F32(planet.million_years()), @zoom)
-    use_tool(edit planet, camera, seconds)
-    if not @is_paused { advance(edit planet, edit steps_due, seconds) }
+    has_jumped = meet_requests(edit timeline, canvas)
+    if has_jumped { scene.jump_to(timeline.showing().planet) }
 
-    scene.draw(canvas, camera, planet, @settings, aim(planet, camera))
-    @captions = labels.place_all(planet, camera, camera.size.y / F32(max(canvas.client_height, 1)))
-    if now >= next_report {
-      @latest = Report.new(planet, @settings)
+    camera = camera_for(timeline, canvas)
+    hold_torch(edit timeline, camera, seconds)
+    if not @is_paused { advance(edit timeline, edit steps_due, seconds) }
+
+    shown = timeline.showing()
+    scene.draw(canvas, camera, shown.planet, shown.settings, aim(timeline, camera))
+    pixel_size = camera.size.y / F32(max(canvas.client_height, 1))
+    @captions = labels.place_all(shown.planet, camera, pixel_size)
+    if has_jumped or now >= next_report {
+      show_figures(timeline)
       next_report = now + report_milliseconds
     }
   }
 }
 
+fn camera_for(timeline: Timeline, canvas: HTMLCanvasElement) -> Camera2d {
+  aspect = F32(max(canvas.width, 1)) / F32(max(canvas.height, 1))
+  lens.camera(aspect, F32(timeline.showing().planet.million_years()), @zoom)
+}
+
+fn show_figures(timeline: Timeline) {
+  shown = timeline.showing()
+  @latest = Report.new(shown.planet, shown.settings)
+  @settings = shown.settings
+  @times = Overview.new(timeline)
+}
+
+// Returns whether any of them was a trip through time.
+fn meet_requests(edit timeline: Timeline, canvas: HTMLCanvasElement) -> Bool {
+  waiting = replace(edit @requests, [])
+  for request in waiting {
+    match request {
+      :press(tool, at) =>
+        make(edit timeline, :press(tool, lens.place_at(camera_for(timeline, canvas), at)))
+      :adjust(settings) => make(edit timeline, :adjust(settings))
+      :travel(:to_stop(steps)) => timeline.look_at(steps)
+      :travel(:earlier) => timeline.look_earlier()
+      :travel(:later) => timeline.look_later()
+      :travel(:back_to_now) => timeline.back_to_now()
+    }
+  }
+
+  waiting.any(request => request is :travel(_))
+}
+
+fn make(edit timeline: Timeline, move: Move) {
+  timeline.make(move) catch failure {
+    match failure {
+      Refusal(refusal) => toasts.show(explain(refusal))
+      InThePast(_) => {
+        // A torch that stayed lit would warm the present as soon as that was showing.
+        @is_held = false
+        toasts.show("This is the past. Press “Go on from here” to change it, or “Back to now”.")
+      }
+    }
+  }
+}
+
+fn hold_torch(edit timeline: Timeline, camera: Camera2d, seconds: F64) {
+  if @is_held and @tool == :heat and @pointer is some(at) {
+    make(edit timeline, :hold(@tool, lens.place_at(camera, at), seconds))
+  }
+}
+
 // Steps are all the same length, so part of one may be left over for the next frame.
-fn advance(edit planet: Planet, edit steps_due: F64, seconds: F64) {
+fn advance(edit timeline: Timeline, edit steps_due: F64, seconds: F64) {
+  if timeline.past is not none { return }
+
   steps_due = min(steps_due + seconds * F64(@speed * steps_per_second), most_steps_per_frame)
   while steps_due >= 1.0 {
-    _ = planet.step(@settings)
+    make(edit timeline, :step)
     steps_due -= 1.0
   }
 }
 
-fn aim(planet: Planet, camera: Camera2d) -> Aim {
-  hand.aim(planet, @tool, lens.place_at(camera, @pointer else return :nothing))
-}
-
-fn use_tool(edit planet: Planet, camera: Camera2d, seconds: F64) {
-  for (used, at) in replace(edit @presses, []) {
-    hand.press(edit planet, used, lens.place_at(camera, at)) catch refusal {
-      toasts.show(explain(refusal))
-    }
-  }
-
-  if @is_held and @pointer is some(at) {
-    hand.hold(edit planet, @tool, lens.place_at(camera, at), seconds)
-  }
+fn aim(timeline: Timeline, camera: Camera2d) -> Aim {
+  if timeline.past is not none { return :nothing }
+  hand.aim(timeline.present.planet, @tool, lens.place_at(camera, @pointer else return :nothing))
 }
 
 table explain(refusal: Refusal) -> Str {

@@ -2,12 +2,14 @@
 import math { tau }
 import test_tabs { BrowserTab, TestColor, css, open_blank_tab, wait }
 
+// `height` is the picture's. The window has the time bar too.
 pub fn open_planet(width: Int = 1240, height: Int = 680) -> BrowserTab {
   tab = open_blank_tab()
   tab.add_gpu()
   tab.resize(width, height)
   tab.set_frame_rate(10)
   tab.visit("/")
+  tab.resize(width, height + tab.bounding_box(css(".time")).height.to_int_clamped(0, 1000))
   play_for(tab, 200ms)
   tab
 }
@@ -66,4 +68,50 @@ pub fn touch(tab: BrowserTab, finger: Int, radius: F64, turn: F64) {
 pub fn slide(tab: BrowserTab, finger: Int, radius: F64, turn: F64) {
   (x, y) = pixel_of(tab, radius, turn)
   tab.finger_move(css("canvas"), x, y, finger: finger)
+}
+
+// The page's clock, in millions of years.
+pub fn age(tab: BrowserTab) -> Int {
+  tab.texts(css(".age b"))[0].replace(",", "").to_int() else panic("not a number")
+}
+
+// The panels are brought up to date every other frame.
+pub fn settle() { wait(200ms) }
+
+pub fn heat_figures(tab: BrowserTab) -> List<Int> {
+  tab.texts(css(".heat dd")).map(text => text.replace(",", "").to_int() else panic("not a number"))
+}
+
+// Radioactivity adds the same at each step, so it's a finer clock than the page's.
+pub fn steps_taken(tab: BrowserTab) -> Int { heat_figures(tab)[2] / (8 * 10_240) }
+
+// Plays at double speed, which is twelve steps a frame, and pauses as soon as it has reached an age.
+pub fn run_to(tab: BrowserTab, million_years: Int) {
+  tab.set_gpu_drawing(false)
+  if not is_paused(tab) { tab.click("Pause") }
+  settle()
+  frames = (million_years * 10 - steps_taken(tab)).ceil_div(12)
+  tab.click("2×")
+  wait(100ms * frames)
+  tab.click("Pause")
+  settle()
+}
+
+pub fn choose_stop(tab: BrowserTab, million_years: Int) {
+  tab.type("Timeline", "{million_years}")
+  settle()
+}
+
+pub fn click_and_settle(tab: BrowserTab, target: Str) {
+  tab.click(target)
+  settle()
+}
+
+pub fn is_paused(tab: BrowserTab) -> Bool { tab.attribute("Pause", "aria-pressed") == "true" }
+pub fn is_past(tab: BrowserTab) -> Bool { tab.is_visible("This is the past.") }
+
+// All that the page says of the moment that's showing.
+pub fn figures(tab: BrowserTab) -> List<Text> {
+  tab.texts(css(".age, .experiments b, .heat dd, .crust dd, .continents td, .slice > span"))
+    + ["{tab.is_checked("Continents trap heat")}"]
 }

@@ -59,6 +59,8 @@ fn stitches_for(records: Size) -> gpu.Buffer<Stitch> {
   })
 }
 
+pub fn Braid.forget(edit self) { @records_sent = 0 }
+
 pub fn Braid.update(edit self, planet: Planet) {
   for number in max(@records_sent, planet.history.oldest())..planet.history.count {
     @send(number, planet.history.record(number))

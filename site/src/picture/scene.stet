@@ -22,6 +22,12 @@ pub fn Scene.new() -> Scene {
   Scene { field: Field.new(), braid: Braid.new(), motes: Motes.new() }
 }
 
+// For when the next planet to be drawn doesn't follow from the last, as after a trip through time.
+pub fn Scene.jump_to(edit self, planet: Planet) {
+  @steps_drawn = planet.steps
+  @braid.forget()
+}
+
 // What the shaders need to know about this frame. The time is in seconds of the planet's steps, and
 // the age in millions of years.
 data Conditions { pixel_size: F32, core_degrees: F32, mean_degrees: F32, time: F32, age: F32 }

@@ -25,27 +25,8 @@ pub view Tools() {
   </section>
 }
 
-pub view Pace() {
-  <section class="pace" aria-label="Time">
-    <p class="age"><b>{(session.latest?.million_years else 0).with_commas()}</b>" million years"</p>
-    <div class="segmented">
-      <button aria-label="Pause" aria-pressed={session.is_paused} on.click={session.toggle_pause()}>
-        <Icon name={icons.pause}/>
-      </button>
-      for speed in [1, 2, 4] {
-        <button
-          aria-pressed={session.speed == speed and not session.is_paused}
-          on.click={session.play_at(speed)}
-        >
-          "{speed}×"
-        </button>
-      }
-    </div>
-  </section>
-}
-
 pub view Experiments() {
-  now = session.settings
+  (now, is_locked) = (session.settings, session.times.is_past)
 
   <section class="experiments">
     <h2>"What if…"</h2>
@@ -58,6 +39,7 @@ pub view Experiments() {
         max="5500"
         step="100"
         value={now.core_degrees}
+        disabled={is_locked}
         on.input={session.adjust(Settings { ..session.settings, core_degrees: value })}
       />
     </label>
@@ -70,6 +52,7 @@ pub view Experiments() {
         max="300"
         step="5"
         value={now.toughness}
+        disabled={is_locked}
         on.input={session.adjust(Settings { ..session.settings, toughness: value })}
       />
     </label>
@@ -78,6 +61,7 @@ pub view Experiments() {
         type="checkbox"
         role="switch"
         checked={now.blankets}
+        disabled={is_locked}
         on.change={session.adjust(Settings { ..session.settings, blankets: checked })}
       />
       "Continents trap heat"

@@ -1,12 +1,8 @@
 import test_tabs { BrowserTab, css }
 import ../hand { Tool }
-import ../tabs { click_at, color_at, colors_along, colors_around, open_planet, play_for }
+import ../tabs { age, click_at, color_at, colors_along, colors_around, open_planet, play_for }
 
 with test_tabs
-
-fn age(tab: BrowserTab) -> Int {
-  tab.texts(css(".age b"))[0].to_int() else panic("not a number")
-}
 
 test "time runs at six million years a second, and can be doubled, paused and started over" {
   set_time_limit(480s)

@@ -1,7 +1,7 @@
 // Several fingers on the picture at once, as on a class's whiteboard.
 import random
-import test_tabs { BrowserTab, css, wait }
-import ../tabs { color_at, open_planet, play_for, point_at, slide, touch }
+import test_tabs { BrowserTab, css }
+import ../tabs { color_at, open_planet, play_for, point_at, settle, slide, touch }
 
 with test_tabs
 
@@ -12,9 +12,6 @@ fn open_paused(tool: Str) -> BrowserTab {
   tab.click(tool)
   tab
 }
-
-// The panel is brought up to date every other frame.
-fn settle() { wait(200ms) }
 
 fn blocks(tab: BrowserTab) -> List<Text> {
   settle()

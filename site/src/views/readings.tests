@@ -1,13 +1,9 @@
-import test_tabs { BrowserTab, css }
+import test_tabs { css }
 import ../rules/planet { Planet, Settings }
 import ../session { first_seed }
-import ../tabs { click_at, open_planet, play_for }
+import ../tabs { click_at, heat_figures, open_planet, play_for }
 
 with test_tabs
-
-fn heat_figures(tab: BrowserTab) -> List<Int> {
-  tab.texts(css(".heat dd")).map(text => text.replace(",", "").to_int() else panic("not a number"))
-}
 
 test "the heat account adds up, and shows the pupils' share" {
   set_time_limit(480s)

@@ -5,6 +5,7 @@ import extra/gestures
 import extra/zoomable/buttons { Buttons }
 import ../grip { Grip }
 import ../session
+import ./time_bar
 
 const description = "A slice through a planet, with its continents' paths braided around it. "
   + "The arrow keys aim the tool, and Enter uses it."
@@ -72,7 +73,7 @@ fn use_key(event: KeyEvent) {
 }
 
 pub view Slice() {
-  <div class="slice">
+  <div class="slice" class.past={session.times.is_past}>
     <canvas
       role="application"
       aria-label={description}
@@ -108,6 +109,13 @@ pub view Slice() {
       can_zoom_out={session.zoom.scale > 1.0}
       on.zoom={session.zoom_by(value)}
     />
+    <div role="status">
+      if session.times.is_past {
+        <p class="past-notice">
+          <b>"This is the past."</b>" Now is {time_bar.age_of(session.times.now)} million years."
+        </p>
+      }
+    </div>
     if session.has_gpu == false { <p class="alert">"This page needs WebGPU."</p> }
   </div>
 }

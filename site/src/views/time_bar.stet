@@ -1,0 +1,104 @@
+// The clock, its speeds and the timeline, which lie beneath the picture.
+import icons { Icon }
+import ../overview { Overview }
+import ../rules/planet { steps_per_million_years }
+import ../session
+import ../timeline { steps_per_stop }
+
+pub fn age_of(steps: Int) -> Text { (steps / steps_per_million_years).with_commas() }
+
+pub view TimeBar() {
+  times = session.times
+
+  <section class="time" class.past={times.is_past} aria-label="Time">
+    <div class="pace">
+      <p class="age">
+        <b>{(session.latest?.million_years else 0).with_commas()}</b>" million years"
+      </p>
+      <Speeds/>
+      <div class="trips">
+        <button class="small" disabled={not times.is_past} on.click={session.travel(:back_to_now)}>
+          "Back to now"
+        </button>
+      </div>
+    </div>
+    <Stops times={times}/>
+  </section>
+}
+
+view Speeds() {
+  <div class="segmented">
+    <button aria-label="Pause" aria-pressed={session.is_paused} on.click={session.toggle_pause()}>
+      <Icon name={icons.pause}/>
+    </button>
+    for speed in [1, 2, 4] {
+      <button
+        aria-pressed={session.speed == speed and not session.is_paused}
+        on.click={session.play_at(speed)}
+      >
+        "{speed}×"
+      </button>
+    }
+  </div>
+}
+
+// The slider counts in millions of years, and now is one notch after the latest past stop.
+const notch = steps_per_stop / steps_per_million_years
+
+view Stops(times: Overview) {
+  first = times.oldest_stop / steps_per_million_years
+  last = first + times.past_stops * notch
+
+  // A thumb that waited for the next frame would spring back from under the finger.
+  thumb = match session.next_trip {
+    :to_stop(steps) => steps / steps_per_million_years
+    :back_to_now => last
+    else => if times.is_past { times.showing / steps_per_stop * notch } else { last }
+  }
+
+  <div class="timeline">
+    <button class="small icon" aria-label="Earlier stop" on.click={session.travel(:earlier)}>
+      <Icon name={icons.chevron_left}/>
+    </button>
+    <div class="track">
+      <input
+        type="range"
+        aria-label="Timeline"
+        aria-valuetext="{if times.is_past { "" } else { "Now, " }}{age_of(times.showing)} million years"
+        min={first}
+        max={last}
+        step={notch}
+        value={thumb}
+        on.input={choose(value, last)}
+        on.pointerdown={if times.is_past { choose(thumb, last) }}
+        on.keydown={use_key(event)}
+      />
+      <p class="note ends"><span>"{age_of(times.oldest_stop)} Myr"</span><span>"Now"</span></p>
+    </div>
+    <button class="small icon" aria-label="Later stop" on.click={session.travel(:later)}>
+      <Icon name={icons.chevron_right}/>
+    </button>
+  </div>
+}
+
+fn choose(million_years: Int, now: Int) {
+  session.travel(
+    if million_years == now {
+      :back_to_now
+    } else {
+      :to_stop(million_years * steps_per_million_years)
+    }
+  )
+}
+
+// During a replay the thumb is on the stop that was last passed. The slider's own arrow would skip
+// that one, and it sends no input when its thumb is pressed.
+fn use_key(event: KeyEvent) {
+  match event.key {
+    "ArrowLeft" | "ArrowDown" => session.travel(:earlier)
+    "ArrowRight" | "ArrowUp" => session.travel(:later)
+    else => return
+  }
+
+  event.prevent_default()
+}

@@ -1,0 +1,105 @@
+import test_tabs { BrowserTab, css }
+import ../tabs {
+  age, choose_stop, click_and_settle, click_at, colors_around, figures, is_past, is_paused,
+  open_planet, play_for, run_to, settle,
+}
+
+with test_tabs
+
+const message = "This is the past. Press “Go on from here” to change it, or “Back to now”."
+
+// The point on the slider that's this share of the way along.
+fn along(tab: BrowserTab, share: F64) -> F64 {
+  8.0 + (tab.bounding_box("Timeline").width - 16.0) * share
+}
+
+test "the timeline works by mouse, finger and keys, and choosing a stop pauses" {
+  set_time_limit(480s)
+  tab = open_planet()
+  run_to(tab, 44)
+  now = age(tab)
+  tab.click("1×")
+  tab.point_at("Timeline", along(tab, 0.4), 12.0)
+  tab.pointer_down()
+  settle()
+  expect age(tab) == 20 and is_past(tab) and is_paused(tab) and tab.value("Timeline") == "20"
+  tab.point_at("Timeline", along(tab, 1.0), 12.0)
+  tab.pointer_up()
+  settle()
+  expect age(tab) == now and not is_past(tab) and tab.is_disabled("Back to now")
+
+  tab.finger_down("Timeline", along(tab, 0.6), 12.0)
+  tab.finger_move("Timeline", along(tab, 0.2), 12.0)
+  tab.finger_up()
+  settle()
+  expect age(tab) == 10 and tab.attribute("Timeline", "aria-valuetext") == "10 million years"
+
+  for (keys, expected) in [("right right", 30), ("home left", 0), ("end", now), ("left", 40)] {
+    for key in keys.split(' ') { tab.press_in("Timeline", key) }
+    settle()
+    expect age(tab) == expected
+    expect tab.value("Timeline") == if expected == now { "50" } else { "{expected}" }
+  }
+
+  click_and_settle(tab, "Earlier stop")
+  expect age(tab) == 30
+  for _ in 0..2 { click_and_settle(tab, "Later stop") }
+  expect age(tab) == now and not is_past(tab)
+}
+
+test "in the past the settings are locked, the tools only raise a message, and Look still works" {
+  set_time_limit(480s)
+  tab = open_planet()
+  run_to(tab, 15)
+  present = figures(tab)
+  controls = ["Core temperature", "Crust strength", "Continents trap heat"]
+  choose_stop(tab, 10)
+  past = figures(tab)
+  expect controls.all(control => tab.is_disabled(control))
+
+  for (tool, turn) in [("Heat", 0.55), ("Drop", 0.55), ("Lift", 0.0)] {
+    tab.click(tool)
+    click_at(tab, 0.9, turn)
+    settle()
+    expect tab.is_visible(message) and figures(tab) == past
+    tab.click("Dismiss")
+  }
+
+  tab.click("Look")
+  tab.press_in(css("canvas"), "enter")
+  click_and_settle(tab, "Zoom in")
+  expect not tab.is_visible(message) and tab.is_enabled("Zoom out") and age(tab) == 10
+
+  tab.click("Zoom out")
+  click_and_settle(tab, "Back to now")
+  expect figures(tab) == present and controls.all(control => tab.is_enabled(control))
+}
+
+// The specks only show which way the rock is going, so this leaves out the mantle.
+fn outer_picture(tab: BrowserTab) -> List<test_tabs.TestColor> {
+  play_for(tab, 200ms)
+  colors = [0.4, 1.02, 1.16, 1.18].flat_map(radius => colors_around(tab, radius, 30))
+  tab.set_gpu_drawing(false)
+  colors
+}
+
+test "a stop has the picture that there was, even if it's chosen while the GPU is lost" {
+  set_time_limit(480s)
+  tab = open_planet()
+  run_to(tab, 30)
+  (then, picture) = (figures(tab), outer_picture(tab))
+  tab.type("Core temperature", "3000")
+  run_to(tab, 45)
+  later = outer_picture(tab)
+  choose_stop(tab, 30)
+  expect figures(tab) == then and outer_picture(tab) == picture and picture != later
+  click_and_settle(tab, "Back to now")
+  expect outer_picture(tab) == later
+
+  tab.lose_gpu(missing_for: 1s)
+  settle()
+  choose_stop(tab, 30)
+  expect age(tab) == 30
+  play_for(tab, 3s)
+  expect figures(tab) == then and outer_picture(tab) == picture
+}
