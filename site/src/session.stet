@@ -26,6 +26,9 @@ const report_milliseconds = 190.0
 // A slow computer runs the planet more slowly, rather than drawing it ever less often.
 const most_steps_per_frame = 12.5
 
+// Pupils can do any amount while the clock is stopped, so a replay spreads that over frames.
+const most_deeds_per_frame = 16
+
 pub const closest_zoom = 8.0
 
 // A way to go through time. A stop is known by its age in steps.
@@ -141,13 +144,15 @@ fn play_until_gpu_is_lost(edit timeline: Timeline, canvas: HTMLCanvasElement) {
 
     camera = camera_for(timeline, canvas)
     hold_torch(edit timeline, camera, seconds)
-    if not @is_paused { advance(edit timeline, edit steps_due, seconds) }
+    was_playing = not @is_paused
+    if was_playing { advance(edit timeline, edit steps_due, seconds) }
 
     shown = timeline.showing()
     scene.draw(canvas, camera, shown.planet, shown.settings, aim(timeline, camera))
     pixel_size = camera.size.y / F32(max(canvas.client_height, 1))
     @captions = labels.place_all(shown.planet, camera, pixel_size)
-    if has_jumped or now >= next_report {
+    has_caught_up = was_playing and @is_paused
+    if has_jumped or has_caught_up or now >= next_report {
       show_figures(timeline)
       next_report = now + report_milliseconds
     }
@@ -205,13 +210,32 @@ fn hold_torch(edit timeline: Timeline, camera: Camera2d, seconds: F64) {
 
 // Steps are all the same length, so part of one may be left over for the next frame.
 fn advance(edit timeline: Timeline, edit steps_due: F64, seconds: F64) {
-  if timeline.past is not none { return }
-
   steps_due = min(steps_due + seconds * F64(@speed * steps_per_second), most_steps_per_frame)
+  if timeline.past is not none { return replay(edit timeline, edit steps_due) }
+
   while steps_due >= 1.0 {
     make(edit timeline, :step)
     steps_due -= 1.0
   }
+}
+
+fn replay(edit timeline: Timeline, edit steps_due: F64) {
+  var deeds = 0
+  while timeline.next_move() is some(move) {
+    if deeds >= most_deeds_per_frame or (move is :step and steps_due < 1.0) { return }
+
+    timeline.replay_move()
+    match move {
+      :step => steps_due -= 1.0
+      // A drop is as much work as many steps.
+      :press(..) => deeds += most_deeds_per_frame
+      :hold(..) | :adjust(_) => deeds += 1
+    }
+  }
+
+  // It has reached now, and the steps that were left over aren't owed to the present.
+  steps_due -= steps_due.floor()
+  @is_paused = true
 }
 
 fn aim(timeline: Timeline, camera: Camera2d) -> Aim {

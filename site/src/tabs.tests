@@ -108,7 +108,7 @@ pub fn click_and_settle(tab: BrowserTab, target: Str) {
 }
 
 pub fn is_paused(tab: BrowserTab) -> Bool { tab.attribute("Pause", "aria-pressed") == "true" }
-pub fn is_past(tab: BrowserTab) -> Bool { tab.is_visible("This is the past.") }
+pub fn is_past(tab: BrowserTab) -> Bool { tab.is_visible(css(".past-notice")) }
 
 // All that the page says of the moment that's showing.
 pub fn figures(tab: BrowserTab) -> List<Text> {

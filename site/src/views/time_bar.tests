@@ -1,7 +1,7 @@
-import test_tabs { BrowserTab, css }
+import test_tabs { BrowserTab, css, wait }
 import ../tabs {
-  age, choose_stop, click_and_settle, click_at, colors_around, figures, is_past, is_paused,
-  open_planet, play_for, run_to, settle,
+  age, choose_stop, click_and_settle, click_at, colors_around, figures, heat_figures, is_past,
+  is_paused, open_planet, play_for, point_at, run_to, settle,
 }
 
 with test_tabs
@@ -22,6 +22,7 @@ test "the timeline works by mouse, finger and keys, and choosing a stop pauses" 
   tab.point_at("Timeline", along(tab, 0.4), 12.0)
   tab.pointer_down()
   settle()
+  expect tab.texts(css(".past-notice")) == ["This is the past. Now is 44 million years."]
   expect age(tab) == 20 and is_past(tab) and is_paused(tab) and tab.value("Timeline") == "20"
   tab.point_at("Timeline", along(tab, 1.0), 12.0)
   tab.pointer_up()
@@ -102,4 +103,70 @@ test "a stop has the picture that there was, even if it's chosen while the GPU i
   expect age(tab) == 30
   play_for(tab, 3s)
   expect figures(tab) == then and outer_picture(tab) == picture
+}
+
+test "a replay goes at the chosen speed, can be paused anywhere, and pauses on reaching now" {
+  set_time_limit(480s)
+  tab = open_planet()
+  run_to(tab, 18)
+  between = figures(tab)
+  run_to(tab, 40)
+  present = figures(tab)
+
+  choose_stop(tab, 0)
+  tab.click("1×")
+  wait(1s)
+  tab.click("2×")
+  wait(1s)
+  click_and_settle(tab, "Pause")
+  expect figures(tab) == between and is_past(tab) and tab.value("Timeline") == "10"
+
+  // The thumb is on the stop that was last passed, and that can still be chosen.
+  tab.point_at("Timeline", along(tab, 0.2), 12.0)
+  tab.pointer_down()
+  tab.pointer_up()
+  settle()
+  expect age(tab) == 10
+
+  // The slider follows, though it has the focus.
+  tab.press("p")
+  wait(1s)
+  expect tab.value("Timeline") == "20"
+  tab.click("4×")
+  wait(3s)
+  expect figures(tab) == present and is_paused(tab) and not is_past(tab)
+}
+
+test "a torch that's held through the end of a replay doesn't warm the present" {
+  set_time_limit(480s)
+  tab = open_planet()
+  run_to(tab, 15)
+  present = figures(tab)
+  choose_stop(tab, 10)
+  tab.click("1×")
+  point_at(tab, 0.8, 0.25)
+  tab.pointer_down()
+  wait(2s)
+  expect not is_past(tab) and figures(tab) == present and tab.count(css(".toast")) == 1
+}
+
+test "a long torching while paused is replayed over several frames" {
+  set_time_limit(480s)
+  tab = open_planet()
+  run_to(tab, 12)
+  point_at(tab, 0.8, 0.25)
+  tab.pointer_down()
+  wait(8s)
+  tab.pointer_up()
+  settle()
+  (present, from_pupils) = (figures(tab), heat_figures(tab)[3])
+
+  choose_stop(tab, 10)
+  tab.click("2×")
+  wait(400ms)
+  click_and_settle(tab, "Pause")
+  expect age(tab) == 12 and is_past(tab) and 0 < heat_figures(tab)[3] < from_pupils
+  tab.click("2×")
+  wait(400ms)
+  expect figures(tab) == present and not is_past(tab)
 }
