@@ -91,9 +91,9 @@ h2 { margin: 0; font-size: 11px; font-weight: 600; letter-spacing: 0.1em; text-t
 .total dd, .check dd { color: #fff4dc; }
 .stripes { display: flex; height: 9px; border-radius: 2px; overflow: hidden; }
 
-.continents > div { margin: 0; padding: 0; }
-.continents :is(th, td) { height: auto; padding: 3px 0 3px 8px; font-size: 12px; background: none; white-space: nowrap; }
-.continents :is(th, td):first-child { padding-left: 0; }
+:is(.continents, .tally) > div { margin: 0; padding: 0; }
+:is(.continents, .tally) :is(th, td) { height: auto; padding: 3px 0 3px 8px; font-size: 12px; background: none; white-space: nowrap; }
+:is(.continents, .tally) :is(th, td):first-child { padding-left: 0; }
 .continents td:first-child { white-space: normal; } /* In a wide font, a name wraps and keeps its number. */
 .continents progress { width: 48px; }
 

@@ -5,6 +5,7 @@ import ./views/controls { Experiments, Tools }
 import ./views/guide { Guide, Key }
 import ./views/readings { Continents, CrustAccount, HeatAccount, News }
 import ./views/slice { Slice }
+import ./views/tries { Tries }
 import ./views/time_bar { TimeBar }
 
 view Page() {
@@ -16,7 +17,7 @@ view Page() {
     <header><h1>"Continents " <span>"on a Slow Boil"</span></h1></header>
     <Slice/>
     <TimeBar/>
-    <div class="panel controls"><Tools/><Experiments/><Key/></div>
+    <div class="panel controls"><Tools/><Experiments/><Tries tally={session.times.tally}/><Key/></div>
     if session.latest is some(now) {
       <div class="panel readings">
         <HeatAccount now={now}/>

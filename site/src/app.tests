@@ -163,7 +163,7 @@ test "with the braid at its full width, a name is clear of the tallest mountains
   tab.click("Drop")
   for _ in 0..2 { click_at(tab, 1.1, 0.1) }
   play_for(tab, 1500ms)
-  expect tab.texts(css("tbody td")).join(" ").contains("Avameria 32 70 km")
+  expect tab.texts(css(".continents td")).join(" ").contains("Avameria 32 70 km")
 
   (name, canvas) =
     (tab.bounding_box(css(".label-continent", text: "Avameria")), tab.bounding_box(css("canvas")))

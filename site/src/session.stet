@@ -32,7 +32,7 @@ const most_deeds_per_frame = 16
 pub const closest_zoom = 8.0
 
 // A way to go through time. A stop is known by its age in steps.
-pub type Trip = to_stop(Int) | earlier | later | back_to_now
+pub type Trip = to_stop(Int) | earlier | later | back_to_now | go_on | start_again
 
 type Request = press(Tool, Vec2) | adjust(Settings) | travel(Trip)
 
@@ -183,6 +183,8 @@ fn meet_requests(edit timeline: Timeline, canvas: HTMLCanvasElement) -> Bool {
       :travel(:earlier) => timeline.look_earlier()
       :travel(:later) => timeline.look_later()
       :travel(:back_to_now) => timeline.back_to_now()
+      :travel(:go_on) => timeline.go_on()
+      :travel(:start_again) => timeline.start_again()
     }
   }
 

@@ -115,3 +115,8 @@ pub fn figures(tab: BrowserTab) -> List<Text> {
   tab.texts(css(".age, .experiments b, .heat dd, .crust dd, .continents td, .slice > span"))
     + ["{tab.is_checked("Continents trap heat")}"]
 }
+
+// Where there are two counts, this try's comes first.
+pub fn tally(tab: BrowserTab) -> Text {
+  "{tab.texts(css(".tally .note"))[0]}: {tab.texts(css(".tally td")).join(" ")}"
+}

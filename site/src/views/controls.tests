@@ -36,7 +36,7 @@ test "each experiment changes the planet" {
   expect core_green(tab) < core - 40
   expect colors_along(tab, 1.075, 0.05, 16).any(color => color.r > 80)
   play_for(tab, 5s)
-  expect tab.count(css("tbody progress")) > 4
+  expect tab.count(css(".continents progress")) > 4
 }
 
 test "the planet carries on after the GPU is lost and comes back" {

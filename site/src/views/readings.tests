@@ -53,13 +53,13 @@ test "the crust comes to 160 blocks, even once the tray is empty" {
   set_time_limit(480s)
   tab = open_planet()
   expect tab.texts(css(".crust dd")) == ["96", "64", "160"]
-  expect tab.texts(css("tbody td"))[..3] == ["Laurenzonia", "48", "35 km"]
+  expect tab.texts(css(".continents td"))[..3] == ["Laurenzonia", "48", "35 km"]
 
   tab.click("Drop")
   for turn in [0.18, 0.5, 0.6, 0.82, 0.5] { click_at(tab, 1.1, turn) }
   play_for(tab, 300ms)
   expect tab.texts(css(".crust dd")) == ["160", "0", "160"]
-  expect tab.count(css("tbody progress")) == 8 and tab.is_visible(css("td", text: "Yilgarn"))
+  expect tab.count(css(".continents progress")) == 8 and tab.is_visible(css("td", text: "Yilgarn"))
   expect tab.is_visible("The tray is empty, and crust can't be made. Lift a continent first.")
 }
 
@@ -72,7 +72,7 @@ test "the table, its bars and the news tell the pieces of a homeland apart" {
   tab.click("Pause")
   play_for(tab, 300ms)
 
-  names = tab.texts(css("tbody td:first-child"))
+  names = tab.texts(css(".continents td:first-child"))
   expect tab.texts(css(".age b")) == ["126"]
     and names == [
       "Laurentica", "Amazonia", "Pilbara", "Siberia", "West Laurentia", "East Kalahari",
@@ -87,6 +87,6 @@ test "the table, its bars and the news tell the pieces of a homeland apart" {
   // No name is cut short, on a wide screen or on a phone's.
   for width in [1240, 320] {
     tab.resize(width, 680)
-    expect not tab.overflows_horizontally(css("tbody td:first-child"))
+    expect not tab.overflows_horizontally(css(".continents td:first-child"))
   }
 }

@@ -20,6 +20,10 @@ pub view TimeBar() {
         <button class="small" disabled={not times.is_past} on.click={session.travel(:back_to_now)}>
           "Back to now"
         </button>
+        <button class="small" disabled={not times.is_past} on.click={session.travel(:go_on)}>
+          "Go on from here"
+        </button>
+        <button class="small" on.click={session.travel(:start_again)}>"Start again"</button>
       </div>
     </div>
     <Stops times={times}/>
