@@ -24,6 +24,7 @@ h2 { margin: 0; font-size: 11px; font-weight: 600; letter-spacing: 0.1em; text-t
 
 .panel { display: flex; flex-direction: column; gap: 14px; padding: 18px; overflow-y: auto; scrollbar-width: thin; }
 .panel section { display: flex; flex-direction: column; gap: 8px; }
+.panel > * { flex: none; }
 .panel section + section { padding-top: 14px; border-top: 1px solid var(--rule); }
 .panel p { margin: 0; }
 .controls { grid-area: controls; }
@@ -72,12 +73,12 @@ h2 { margin: 0; font-size: 11px; font-weight: 600; letter-spacing: 0.1em; text-t
 /* The ruler runs between the middles of the slider's 16px thumb at its two ends. */
 .track { flex: 1; display: grid; grid-template-rows: 24px 16px; min-width: 0; }
 .track input { width: 100%; height: 24px; min-height: 0; margin: 0; }
-.time.past .track input { --primary: var(--past); }
 .track .ends { margin: 0; line-height: 16px; }
 
 .experiments label { gap: 2px 8px; font-size: 13px; font-weight: 400; }
 .experiments label > span { display: flex; justify-content: space-between; }
-.experiments label:has(:disabled) { opacity: 0.75; }
+.experiments label:has(:disabled) { color: inherit; opacity: 1; } /* A locked setting still has to be read. */
+.experiments h2 small { float: right; font-size: inherit; color: var(--past); }
 .experiments b { font-weight: 400; color: #ffb066; }
 .note { font-size: 12px; color: var(--dim); }
 
@@ -97,8 +98,18 @@ h2 { margin: 0; font-size: 11px; font-weight: 600; letter-spacing: 0.1em; text-t
 .continents td:first-child { white-space: normal; } /* In a wide font, a name wraps and keeps its number. */
 .continents progress { width: 48px; }
 
-.news p:not(.note) { display: grid; grid-template-columns: 62px 1fr; font-size: 12px; line-height: 1.25; }
-.news span:first-child { color: var(--dim); }
+/* The table and the news share what the accounts leave, and each scrolls by itself. The news always
+   has room for three headlines of two lines. */
+.readings .continents { flex: 0 1 auto; min-height: 110px; }
+.readings .news { flex: 1 0 0; min-height: 160px; }
+.continents > div, .news ol { min-height: 0; overflow-y: auto; scrollbar-width: thin; }
+.news ol { margin: 0 -4px; padding: 0; list-style: none; }
+.news li { margin: 0; }
+.news button { display: grid; grid-template-columns: 58px 1fr; align-items: start; gap: 4px; width: 100%; min-height: 24px; padding: 4px; border-radius: 4px; outline-offset: -2px; font-size: 12px; line-height: 1.25; text-align: left; opacity: 1; }
+.news button:enabled:hover { background: var(--rule); }
+.news button:enabled span:last-child { text-decoration: underline dotted var(--dim); text-underline-offset: 3px; }
+.news button.to-come { opacity: 0.5; }
+.news span:first-child { color: var(--dim); white-space: nowrap; }
 
 .scale { display: flex; height: 10px; margin-bottom: 3px; border-radius: 3px; overflow: hidden; }
 .scale span { flex: 1; }
@@ -109,12 +120,18 @@ h2 { margin: 0; font-size: 11px; font-weight: 600; letter-spacing: 0.1em; text-t
 .guide :is(ul, ol, dl, p) { margin: 6px 0 14px; }
 .guide li b { color: #ffb066; }
 
+/* Their usual corner has the news. */
+@media (min-width: 1001px) { .toasts { --toasts-inset: 8px 8px auto auto; } }
+
 @media (max-width: 1000px) {
   main { grid-template: "title title" "slice slice" min(100vw, 75dvh) "time time" "controls readings" / 1fr 1fr; height: auto; }
   h1 span { display: inline; }
+  .readings .news { flex: none; min-height: 0; max-height: 60dvh; }
 }
 
 @media (max-width: 620px) {
   main { grid-template: "title" "slice" min(100vw, 75dvh) "time" "controls" "readings" / minmax(0, 1fr); }
   .label-continent, .label-era { font-size: 8px; }
+  .past-notice { padding: 2px 6px; font-size: 9px; }
+  .past-notice b { font-size: 12px; }
 }

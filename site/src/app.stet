@@ -3,7 +3,8 @@ import widgets/toasts
 import ./session
 import ./views/controls { Experiments, Tools }
 import ./views/guide { Guide, Key }
-import ./views/readings { Continents, CrustAccount, HeatAccount, News }
+import ./views/news { News }
+import ./views/readings { Continents, CrustAccount, HeatAccount }
 import ./views/slice { Slice }
 import ./views/tries { Tries }
 import ./views/time_bar { TimeBar }
@@ -17,13 +18,15 @@ view Page() {
     <header><h1>"Continents " <span>"on a Slow Boil"</span></h1></header>
     <Slice/>
     <TimeBar/>
-    <div class="panel controls"><Tools/><Experiments/><Tries tally={session.times.tally}/><Key/></div>
+    <div class="panel controls">
+      <Tools/><Experiments/><Tries tally={session.times.tally}/><Key/>
+    </div>
     if session.latest is some(now) {
       <div class="panel readings">
         <HeatAccount now={now}/>
         <CrustAccount now={now}/>
         <Continents landmasses={now.landmasses}/>
-        <News headlines={now.news}/>
+        <News stories={session.times.news}/>
       </div>
     }
     <Guide/>

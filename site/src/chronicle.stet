@@ -53,7 +53,12 @@ pub fn Chronicle.go_back(edit self, now: Int, age: Int) {
 pub data Counts { rifts: Int = 0, collisions: Int = 0 }
 
 // It covers the events after the age `from`, up to and including `to`.
-pub data Tally { from: Int = 0, to: Int = 0, this_try: Counts = Counts {}, last_try: Counts? = none }
+pub data Tally {
+  from: Int = 0,
+  to: Int = 0,
+  this_try: Counts = Counts {},
+  last_try: Counts? = none,
+}
 
 pub fn Chronicle.tally(self, now: Int) -> Tally {
   claim result.this_try == counts_between(@headlines, result.from, result.to)

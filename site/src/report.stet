@@ -5,7 +5,7 @@ import ./rules/block { BlockId }
 import ./rules/continent { Continent }
 import ./rules/crust { times_in }
 import ./rules/heat { Ledger }
-import ./rules/planet { Event, Planet, Settings, steps_per_million_years }
+import ./rules/planet { Planet, Settings, steps_per_million_years }
 
 // Some blocks in a row that come from the same homeland.
 pub data Stripe { homeland: Homeland, blocks: Int }
@@ -25,22 +25,10 @@ pub fn stripes_of(ids: [BlockId]) -> List<Stripe> {
 pub data Landmass { first_block: Int, name: Text, blocks: Int, thickest_km: Int, strain: Int }
 pub Landmass is fields.Fields
 
-pub data Headline { million_years: Int, text: Text }
-
-fn headline(event: Event) -> Headline {
-  text = match event.kind {
-    :collision => "{event.subject} collides with {event.eastern.name}."
-    :rift => "{event.subject} tears in two."
-  }
-
-  Headline { million_years: event.step / steps_per_million_years, text }
-}
-
 pub data Report {
   million_years: Int,
   mean_degrees: Int,
   landmasses: List<Landmass>,
-  news: List<Headline>,
   afloat: List<BlockId>,
   tray: List<BlockId>,
   ledger: Ledger,
@@ -76,7 +64,6 @@ pub fn Report.new(planet: Planet, settings: Settings) -> Report {
     million_years: planet.steps / steps_per_million_years,
     mean_degrees: planet.mean_degrees(),
     landmasses,
-    news: planet.events.reversed().map(headline),
     afloat,
     tray: planet.crust.tray,
     ledger: planet.heat.ledger,

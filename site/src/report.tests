@@ -1,4 +1,6 @@
+import ./chronicle { Headline }
 import ./rules/continent { Position, Toughness }
+import ./rules/planet { Event }
 import ./rules/torching { sweep_torch }
 import ./session { first_seed }
 
@@ -21,7 +23,7 @@ fn rows(planet: Planet) -> List<Text> {
 }
 
 fn news(planet: Planet) -> List<Text> {
-  Report.new(planet, weak).news.map(line => "{line.million_years}: {line.text}")
+  planet.events.reversed().map(event => "{event.step / 10}: {Headline.of(event).text}")
 }
 
 test "pieces of one homeland are told apart by their numbers" {
@@ -115,7 +117,7 @@ fn Register.expect_shown(self, planet: Planet) {
   expect Set.of(report.landmasses.map(land => land.name)).size == report.landmasses.size
   expect report.landmasses.map(land => (land.first_block, land.name)).sorted()
     == @names.map((ids, name) => (Int(ids[0]), name)).sorted()
-  expect report.news.map(line => line.text) == @news[max(@news.size - 6, 0)..].reversed()
+  expect planet.events.map(event => Headline.of(event).text) == @news[max(@news.size - 6, 0)..]
 }
 
 type Hundredths = Int where 0 <= it < 100

@@ -85,7 +85,8 @@ pub fn heat_figures(tab: BrowserTab) -> List<Int> {
 // Radioactivity adds the same at each step, so it's a finer clock than the page's.
 pub fn steps_taken(tab: BrowserTab) -> Int { heat_figures(tab)[2] / (8 * 10_240) }
 
-// Plays at double speed, which is twelve steps a frame, and pauses as soon as it has reached an age.
+// Plays at double speed, which is twelve steps a frame, and pauses as soon as it has reached an
+// age.
 pub fn run_to(tab: BrowserTab, million_years: Int) {
   tab.set_gpu_drawing(false)
   if not is_paused(tab) { tab.click("Pause") }
@@ -119,4 +120,12 @@ pub fn figures(tab: BrowserTab) -> List<Text> {
 // Where there are two counts, this try's comes first.
 pub fn tally(tab: BrowserTab) -> Text {
   "{tab.texts(css(".tally .note"))[0]}: {tab.texts(css(".tally td")).join(" ")}"
+}
+
+pub fn headlines(tab: BrowserTab, selector: Str = "button") -> List<Text> {
+  tab.texts(css(".news {selector} span:first-child")).map(text => text.replace(" Myr", ""))
+}
+
+pub fn press_headline(tab: BrowserTab, text: Str) {
+  click_and_settle(tab, css(".news span", text: text))
 }

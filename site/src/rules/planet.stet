@@ -133,7 +133,7 @@ pub fn Planet.step(edit self, settings: Settings) -> List<Event> {
       or collides_in(result, land)
   }
 
-  // The news that the page shows is the latest of these events.
+  // It keeps the latest of these events, which the picture shows as bursts.
   spec news = old @events + result
   claim @events == news[max(news.size - events_kept, 0)..]
 

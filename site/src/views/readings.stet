@@ -1,6 +1,6 @@
 // The panel that lets a class check the world's three rules.
 import extra/data_table { column }
-import ../report { Headline, Landmass, Report }
+import ../report { Landmass, Report }
 import ../rules/block { BlockId }
 
 pub view Continents(landmasses: List<Landmass>) {
@@ -79,14 +79,4 @@ pub view HeatAccount(now: Report) {
 
 view Entry(label: Str, units: Int, ...div) {
   <div ...><dt>{label}</dt><dd>{units.with_commas()}</dd></div>
-}
-
-pub view News(headlines: [Headline]) {
-  <section class="news">
-    <h2>"Latest events"</h2>
-    if headlines.is_empty() { <p class="note">"Nothing has collided or torn yet."</p> }
-    for k, headline in headlines key k {
-      <p><span>"{headline.million_years.with_commas()} Myr"</span><span>{headline.text}</span></p>
-    }
-  </section>
 }

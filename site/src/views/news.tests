@@ -1,0 +1,57 @@
+import test_tabs { BoundingBox, BrowserTab, css }
+import ../tabs {
+  age, choose_stop, click_and_settle, click_at, headlines, is_past, open_planet, press_headline,
+  run_to, settle,
+}
+
+with test_tabs
+
+fn lies_in(inner: BoundingBox, outer: BoundingBox) -> Bool {
+  outer.x <= inner.x
+    and inner.x + inner.width <= outer.x + outer.width + 0.5
+    and outer.y <= inner.y
+    and inner.y + inner.height <= outer.y + outer.height + 0.5
+}
+
+fn expect_in_view(tab: BrowserTab) {
+  window = BoundingBox { x: 0.0, y: 0.0, width: 1366.0, height: 768.0 }
+  newest = tab.bounding_boxes(css(".news button"))[..3].list()
+  expect newest.all(box => lies_in(box, tab.bounding_box(css(".news ol"))))
+  for box in newest + [tab.bounding_box(css(".time")), tab.bounding_box(css(".tally"))] {
+    expect lies_in(box, window)
+    if tab.count(css(".toast")) > 0 {
+      expect not tab.bounding_boxes(css(".toast")).any(toast => toast.overlaps(box))
+    }
+  }
+}
+
+test "with eleven continents the timeline, the tally and the newest headlines are in view" {
+  set_time_limit(15m)
+  tab = open_planet()
+  tab.resize(1366, 768)
+  tab.type("Crust strength", "25")
+  tab.click("Start again")
+  run_to(tab, 126)
+  expect tab.count(css(".continents progress")) == 11 and headlines(tab).size == 17
+  expect tab.texts(css(".news span")).count(text => text.ends_with("tears in two.")) == 12
+  expect headlines(tab)[..3] == ["116", "115", "112"]
+  expect_in_view(tab)
+
+  press_headline(tab, "Amazonia collides with West Siberia.")
+  expect age(tab) == 110 and is_past(tab)
+  expect headlines(tab, selector: ".to-come")[..4] == ["116", "115", "112", "111"]
+  for _ in 0..3 { click_at(tab, 0.8, 0.5) }
+  settle()
+  expect tab.count(css(".toast")) > 0
+  expect_in_view(tab)
+
+  // On a phone nothing is off to the side, and the oldest headline can be reached.
+  tab.resize(320, 640)
+  expect not tab.overflows_horizontally(css("html"))
+  click_and_settle(tab, "Back to now")
+  press_headline(tab, "5 Myr")
+  expect age(tab) == 0 and headlines(tab, selector: ".to-come").size == 17
+  choose_stop(tab, 30)
+  click_and_settle(tab, "Go on from here")
+  expect headlines(tab) == ["28", "24", "21", "5"] and headlines(tab, selector: ".to-come") == []
+}
