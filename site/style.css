@@ -66,14 +66,26 @@ h2 { margin: 0; font-size: 11px; font-weight: 600; letter-spacing: 0.1em; text-t
 .pace, .trips, .timeline { display: flex; align-items: center; gap: 6px; }
 .pace { flex-wrap: wrap; }
 .trips { flex-wrap: wrap; margin-left: auto; }
-.age { width: 150px; margin: 0; color: var(--dim); white-space: nowrap; }
+.age { min-width: 150px; margin: 0; color: var(--dim); white-space: nowrap; }
 .time.past .age b { color: var(--past); }
 .age b { font-size: 22px; font-weight: 500; line-height: 1; color: #fff4dc; }
 
-/* The ruler runs between the middles of the slider's 16px thumb at its two ends. */
-.track { flex: 1; display: grid; grid-template-rows: 24px 16px; min-width: 0; }
-.track input { width: 100%; height: 24px; min-height: 0; margin: 0; }
-.track .ends { margin: 0; line-height: 16px; }
+.timeline { align-items: start; }
+.timeline button { margin-top: 3px; }
+.track { position: relative; flex: 1; display: grid; grid-template-rows: 30px 14px; min-width: 0; }
+.track input { position: relative; width: 100%; height: 30px; min-height: 0; margin: 0; }
+.track .ends { margin: 0; line-height: 14px; }
+
+.mark-rift, .mark-collision { display: block; box-sizing: border-box; border: 1.5px solid; }
+.mark-rift { width: 8px; height: 8px; rotate: 45deg; color: #ff8a3d; }
+.mark-collision { width: 9px; height: 9px; border-radius: 50%; color: #e8f4ff; }
+.legend, .legend span { display: flex; align-items: center; gap: 8px; }
+.legend { gap: 18px; }
+
+/* They span what the middle of the slider's 16px thumb does, with rifts above it and collisions below. */
+.marks { position: absolute; inset: 0 8px auto; }
+.marks i { position: absolute; top: 1px; translate: -50%; }
+.marks .mark-collision { top: 21px; }
 
 .experiments label { gap: 2px 8px; font-size: 13px; font-weight: 400; }
 .experiments label > span { display: flex; justify-content: space-between; }
@@ -105,7 +117,7 @@ h2 { margin: 0; font-size: 11px; font-weight: 600; letter-spacing: 0.1em; text-t
 .continents > div, .news ol { min-height: 0; overflow-y: auto; scrollbar-width: thin; }
 .news ol { margin: 0 -4px; padding: 0; list-style: none; }
 .news li { margin: 0; }
-.news button { display: grid; grid-template-columns: 58px 1fr; align-items: start; gap: 4px; width: 100%; min-height: 24px; padding: 4px; border-radius: 4px; outline-offset: -2px; font-size: 12px; line-height: 1.25; text-align: left; opacity: 1; }
+.news button { display: grid; grid-template-columns: minmax(58px, max-content) 1fr; align-items: start; gap: 4px; width: 100%; min-height: 24px; padding: 4px; border-radius: 4px; outline-offset: -2px; font-size: 12px; line-height: 1.25; text-align: left; opacity: 1; }
 .news button:enabled:hover { background: var(--rule); }
 .news button:enabled span:last-child { text-decoration: underline dotted var(--dim); text-underline-offset: 3px; }
 .news button.to-come { opacity: 0.5; }

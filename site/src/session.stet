@@ -148,7 +148,8 @@ fn play_until_gpu_is_lost(edit timeline: Timeline, canvas: HTMLCanvasElement) {
     if was_playing { advance(edit timeline, edit steps_due, seconds) }
 
     shown = timeline.showing()
-    scene.draw(canvas, camera, shown.planet, shown.settings, aim(timeline, camera))
+    headlines = timeline.chronicle.headlines
+    scene.draw(canvas, camera, shown.planet, shown.settings, headlines, aim(timeline, camera))
     pixel_size = camera.size.y / F32(max(canvas.client_height, 1))
     @captions = labels.place_all(shown.planet, camera, pixel_size)
     has_caught_up = was_playing and @is_paused

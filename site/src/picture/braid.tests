@@ -4,10 +4,10 @@ import shading { Vec3, srgb, vec3 }
 import test_tabs { BoundingBox, BrowserTab, TestColor, css }
 import ../rules/atlas { Homeland }
 import ../rules/continent { Continent, Position, circumference, wrap }
-import ../rules/planet { Event, Settings }
+import ../rules/planet { Event, EventKind, Settings }
 import ../rules/torching { sweep_torch }
 import ../session { first_seed }
-import ../tabs { brightness, click_at, open_planet, play_for }
+import ../tabs { brightness, choose_stop, click_at, open_planet, play_for }
 
 // It takes the same steps as the page's planet. `trail` has the continents after each one, so that
 // nothing here depends on the planet's own history.
@@ -124,11 +124,39 @@ fn Twin.is_uniform(self, ring: Ring, step: Int, position: Position) -> Bool {
   true
 }
 
+// Where an event belongs on the canvas.
+fn Twin.point_of(self, tab: BrowserTab, event: Event) -> (F64, F64) {
+  Ring.new(tab, @planet.steps - event.step, @planet.steps).point(event.eastern.west)
+}
+
+fn Twin.mark_boxes(self, tab: BrowserTab) -> List<BoundingBox> {
+  canvas = tab.bounding_box(css("canvas"))
+  @events.map(event => {
+    (x, y) = @point_of(tab, event)
+    BoundingBox { x: canvas.x + x - 7.5, y: canvas.y + y - 7.5, width: 15.0, height: 15.0 }
+  })
+}
+
+// The kind of mark that's at an event's place. No yarn is as bright as a mark's line, and a mark is
+// hollow.
+fn Twin.mark_at(self, tab: BrowserTab, event: Event) -> EventKind? {
+  (x, y) = @point_of(tab, event)
+  kinds = List.filled_by(7, pixels => {
+    color = tab.color_at(css("canvas"), x, y - F64(pixels))
+    if color.r < 222 { return none }
+    some(if color.b > 200 { EventKind.collision } else { EventKind.rift })
+  })
+
+  expect kinds[0] is none
+  try kinds.first_where(kind => kind is not none)
+}
+
 // Checks that the braid has the continents where they were at a step, at 200 places around the
-// planet, less those under a label or at a strand's edge. Returns the strands that it crossed.
+// planet, less those under a label or a mark, or at a strand's edge. Returns the strands that it
+// crossed.
 fn Twin.check_ring(self, tab: BrowserTab, step: Int) -> List<Homeland> {
   ring = Ring.new(tab, @planet.steps - step, @planet.steps)
-  labels = tab.bounding_boxes(css(".slice > span"))
+  labels = tab.bounding_boxes(css(".slice > span")) + @mark_boxes(tab)
   var strands = List<Homeland>(), previous: Homeland? = none, checked = 0
   for position in 0..circumference by circumference / 200 {
     if ring.is_under(labels, position) or not @is_uniform(ring, step, position) { continue }
@@ -158,6 +186,31 @@ test "a strand forks at a rift, and every strand is in its place" with test_tabs
   expect 372 < rifts[0].step < 600 and rifts[0].eastern.blocks[0].id < 16 and rifts.size > 5
   rings = [100, 300, 600, 900, 1200, 1400].map(step => twin.check_ring(tab, step))
   expect rings[..3].map(strands => strands.count(home => home == :laurentia)) == [1, 1, 2]
+}
+
+test "each event is marked where it happened, and on the timeline, but not on an earlier braid"
+    with test_tabs {
+  set_time_limit(15m)
+  tab = open_planet()
+  var twin = Twin.new()
+  twin.play(tab, 24)
+  expect twin.events.map(event => event.step / 10) == [28, 224]
+  expect twin.events.map(event => twin.mark_at(tab, event)) == [some(EventKind.collision), :rift]
+  expect tab.texts(css(".legend span")) == ["Rift", "Collision"]
+
+  // The slider has 29 past stops, so now is 2,900 steps along it.
+  slider = tab.bounding_box("Timeline")
+  for event in twin.events {
+    mark = tab.bounding_box(css(".marks .mark-{event.kind.name}"))
+    share = (mark.x + mark.width / 2.0 - slider.x - 8.0) / (slider.width - 16.0)
+    expect (share * 2900.0 - F64(event.step)).abs() < 5.0
+  }
+
+  var earlier = Twin.new()
+  earlier.step(2200 - 12)
+  choose_stop(tab, 220)
+  expect twin.events.map(event => earlier.mark_at(tab, event)) == [some(EventKind.collision), none]
+  expect tab.count(css(".marks i")) == 2
 }
 
 fn Twin.drop_at_bottom(edit self, tab: BrowserTab) {

@@ -3,6 +3,7 @@
 import browser
 import graphics { Frame }
 import shading { Camera2d, Rgb, Vec2, smoothstep }
+import ../chronicle { Headline }
 import ../hand { Aim }
 import ../rules/planet { Planet, Settings, steps_per_second }
 import ./braid { Braid }
@@ -11,6 +12,7 @@ import ./cursor
 import ./field { Field, core_radius }
 import ./interior
 import ./land
+import ./marks
 import ./motes { Motes }
 import ./polar { Polar }
 import ./sea
@@ -38,6 +40,7 @@ pub fn Scene.draw(
   camera: Camera2d,
   planet: Planet,
   settings: Settings,
+  headlines: [Headline],
   aim: Aim,
 ) {
   @field.update(planet, settings)
@@ -56,12 +59,16 @@ pub fn Scene.draw(
   columns = planet.crust.continents.flat_map(
     each => land.columns(each, each.loads(planet.currents, settings.toughness))
   )
+  marked = marks.place_all(headlines, planet.steps)
+  css_pixel = camera.size.y / F32(max(canvas.client_height, 1))
+  mark_radius = marks.radius_for(marked.size, planet.steps, css_pixel)
   frame.render_to_screen(sky.space, (edit pass) => {
     pass.camera = camera
     pass.fill(pixel => slice_color(@field, pixel.position_2d(), now))
     @motes.draw(edit pass, @field, now.mean_degrees, now.pixel_size)
     @braid.draw(edit pass, planet.steps)
     land.draw(edit pass, columns, now.pixel_size, shading.white.opaque())
+    marks.draw(edit pass, marked, mark_radius, now.pixel_size)
     bursts.draw(edit pass, planet)
     cursor.draw(edit pass, aim, now.pixel_size)
   })

@@ -29,7 +29,9 @@ pub view Experiments() {
   (now, is_locked) = (session.settings, session.times.is_past)
 
   <section class="experiments">
-    <h2>"What if…" if is_locked { <small>"Locked"</small> }</h2>
+    <h2>
+      "What if…" if is_locked { <small>"Locked"</small> }
+    </h2>
     <label>
       <span>"Core temperature" <b>"{now.core_degrees.with_commas()} °C"</b></span>
       <input

@@ -43,6 +43,10 @@ pub view Key() {
       <p class="note ends"><span>"0 °C, sinks"</span><span>"5,000 °C, rises"</span></p>
     </div>
     <p class="note">"The braid shows where each continent has been. Farther out is longer ago."</p>
+    <p class="note legend">
+      <span><i class="mark-rift" role="img" aria-label="Diamond"></i>"Rift"</span>
+      <span><i class="mark-collision" role="img" aria-label="Circle"></i>"Collision"</span>
+    </p>
     <div class="row">
       <button class="small" on.click={@is_open = true}>
         <Icon name={icons.book_open}/>"Guide"

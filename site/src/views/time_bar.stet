@@ -65,6 +65,7 @@ view Stops(times: Overview) {
       <Icon name={icons.chevron_left}/>
     </button>
     <div class="track">
+      <Marks times={times}/>
       <input
         type="range"
         aria-label="Timeline"
@@ -82,6 +83,22 @@ view Stops(times: Overview) {
     <button class="small icon" aria-label="Later stop" on.click={session.travel(:later)}>
       <Icon name={icons.chevron_right}/>
     </button>
+  </div>
+}
+
+view Marks(times: Overview) {
+  span = max(times.past_stops, 1) * steps_per_stop
+
+  <div class="marks" aria-hidden="true">
+    for story in times.news {
+      since_oldest = story.headline.step - times.oldest_stop
+      if since_oldest >= 0 {
+        <i
+          class="mark-{story.headline.kind.name}"
+          style.left="{F64(since_oldest) / F64(span) * 100.0}%"
+        ></i>
+      }
+    }
   </div>
 }
 
