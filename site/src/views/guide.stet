@@ -82,22 +82,38 @@ pub view Guide() {
         </li>
         <li>
           <b>"The braid"</b>
-          " holds the last billion years. Strands join at a collision and fork at a rift."
+          " holds the last billion years. Strands join at a collision (○) and fork at a rift (◇)."
+        </li>
+        <li>
+          <b>"The timeline"</b>
+          " goes back as far. Choose a stop or press a headline, and play to watch it again."
         </li>
       </ul>
       <h2>"Things to try"</h2>
       <ol>
         <li>"Keep an eye on the biggest continent, and wait. Where do the plumes go?"</li>
-        <li>"Stop the continents from trapping heat. Do they tear as often?"</li>
+        <li>"Press a rift's headline, and play it again. What was the rock beneath it doing?"</li>
         <li>
-          "Push two continents together, using only heat. How thick can you make the mountains?"
+          "Go back to just before that rift, press “Go on from here”, and make the crust stronger. "
+          "How strong does it have to be to hold?"
         </li>
-        <li>"Cool the core right down. What keeps the mantle moving?"</li>
+        <li>
+          "Run for a billion years. Then stop the continents from trapping heat, press “Start again”, "
+          "and run as far. Do they tear as often? The tally counts both tries."
+        </li>
+        <li>
+          "Push two continents together, using only heat. How thick can you make the mountains? "
+          "Go back and try to beat it."
+        </li>
+        <li>
+          "Cool the core right down, and compare a stop from before. What keeps the mantle moving?"
+        </li>
       </ol>
       <h2>"Keys"</h2>
       <shortcuts.Sheet commands={commands}/>
       <p class="note">
-        "When the planet has the focus, the arrows aim the tool and Enter uses it."
+        "When the planet has the focus, the arrows aim the tool and Enter uses it. "
+        "On the timeline they go from stop to stop, Home goes to the oldest, and End comes back to now."
       </p>
       <button class="primary" on.click={@is_open = false}>"Back to the planet"</button>
     </dialog.Dialog>
