@@ -82,6 +82,8 @@ pub fn heat_figures(tab: BrowserTab) -> List<Int> {
   tab.texts(css(".heat dd")).map(text => text.replace(",", "").to_int() else panic("not a number"))
 }
 
+pub fn in_mantle(tab: BrowserTab) -> Int { heat_figures(tab)[6] }
+
 // Radioactivity adds the same at each step, so it's a finer clock than the page's.
 pub fn steps_taken(tab: BrowserTab) -> Int { heat_figures(tab)[2] / (8 * 10_240) }
 

@@ -7,7 +7,10 @@ import ../rules/continent { Continent, Position, circumference, wrap }
 import ../rules/planet { Event, EventKind, Settings }
 import ../rules/torching { sweep_torch }
 import ../session { first_seed }
-import ../tabs { brightness, choose_stop, click_at, open_planet, play_for }
+import ../tabs {
+  age, brightness, choose_stop, click_and_settle, click_at, headlines, in_mantle, open_planet,
+  play_for, tally,
+}
 
 // It takes the same steps as the page's planet. `trail` has the continents after each one, so that
 // nothing here depends on the planet's own history.
@@ -301,11 +304,13 @@ test "seen up close, no thread follows crust that's lifted and at once dropped" 
 
 test "after a billion years the oldest records have gone, and the rest are in their places"
     with test_tabs {
-  set_time_limit(20m)
+  set_time_limit(40m)
   tab = open_planet(width: 1560, height: 1000)
   var twin = Twin.new()
+  at_first = tab.memory()
   twin.play(tab, 105)
   expect twin.planet.history.oldest() > 100
+  expect tab.memory() - at_first < 30_000_000
 
   // The records after step 10,050 have been written over those that were forgotten.
   steps = [3900, 4600, 6000, 7000, 8200, 9400, 9950, 10_300, 11_000, 11_800]
@@ -316,6 +321,26 @@ test "after a billion years the oldest records have gone, and the rest are in th
   tab.lose_gpu(missing_for: 1s)
   play_for(tab, 3s)
   for k in [0, 6, 7, 9] { expect twin.check_ring(tab, steps[k]) == rings[k] }
+
+  // The oldest stops have gone too. The tally hasn't forgotten their events.
+  expect age(tab) == 1261 and tab.attribute("Timeline", "min") == "270"
+  expect headlines(tab) == ["1,112", "775", "614", "516", "435", "424", "349"]
+  expect tally(tab) == "From birth to now: Rifts 4 Collisions 5"
+
+  // The oldest that's left has its own braid, which goes back to birth.
+  var earlier = Twin.new()
+  earlier.step(2700 - 12)
+  choose_stop(tab, 270)
+  expect in_mantle(tab) == 2_389_385_451
+  for step in [150, 1500] { expect Set.of(earlier.check_ring(tab, step)).size == 6 }
+  expect twin.events[..3].map(event => earlier.mark_at(tab, event))
+    == [some(EventKind.collision), :rift, none]
+
+  // Going on from there brings back two headlines, but not their stops.
+  click_and_settle(tab, "Go on from here")
+  expect headlines(tab, selector: "button:disabled") == ["224", "28"]
+  click_and_settle(tab, "Start again")
+  expect age(tab) == 0 and in_mantle(tab) == 2_308_297_386
 }
 
 // One broken stitch is too thin to find in the picture, so these tests ask the shader's own rule.
