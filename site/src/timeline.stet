@@ -71,6 +71,10 @@ pub fn Timeline.make(edit self, move: Move) {
   claim fails == (old @past is not none or (old @present).after(move) is none)
   claim if fails { identical(self, old self) }
 
+  // A stop goes only once it's over a billion years old.
+  claim @oldest_stop() == old @oldest_stop()
+    or @oldest_stop() - steps_per_stop < @present.planet.steps - 1000 * steps_per_million_years
+
   if @past is not none { fail InThePast {} }
   @chronicle.add(@present.make(move))
   @moves.push(move)
@@ -99,6 +103,14 @@ pub fn Timeline.past_stops(self) -> List<Int> {
 // Shows the first past stop that's this many steps old or more, or else the present.
 pub fn Timeline.look_at(edit self, steps: Int) {
   claim @only_looked(old self)
+
+  // Any multiple of 10 million years since the oldest stop can be chosen, and is shown as it was
+  // first reached.
+  claim if steps % steps_per_stop == 0 and @oldest_stop() <= steps < @present.planet.steps {
+    @past is some(world)
+      and world.planet.steps == steps
+      and every made in 0..world.moves_made { @worlds[made].planet.steps < steps }
+  }
 
   @past =
     @stops.first_where(stop => stop.planet.steps >= steps and stop.moves_made < @present.moves_made)
@@ -150,7 +162,7 @@ pub fn Timeline.replay_move(edit self) {
 pub fn Timeline.go_on(edit self) {
   claim identical(@present, old @showing()) and @past is none
   claim identical(@worlds, (old @worlds)[..=@present.moves_made])
-  claim @stops[0].planet.steps == old @stops[0].planet.steps
+  claim @oldest_stop() == old @oldest_stop()
 
   chosen = @past.take() else return
   @chronicle.go_back(@present.planet.steps, chosen.planet.steps)
