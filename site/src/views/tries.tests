@@ -1,7 +1,7 @@
 import test_tabs { css, wait }
 import ../tabs {
-  age, choose_stop, click_and_settle, figures, is_past, is_paused, open_planet, run_to, settle,
-  tally,
+  age, choose_stop, click_and_settle, figures, heat_figures, is_past, is_paused, open_planet,
+  run_to, settle, tally, touch,
 }
 
 with test_tabs
@@ -42,4 +42,27 @@ test "starting again or a new planet keeps the settings that are showing, even i
   run_to(tab, 5)
   choose_stop(tab, 0)
   expect is_past(tab) and figures(tab) == born
+}
+
+test "the torch goes out when another finger goes back in time" {
+  set_time_limit(480s)
+  tab = open_planet()
+  run_to(tab, 24)
+  touch(tab, 1, 0.8, 0.25)
+  tab.finger_down("Timeline", 8.0, 12.0, finger: 2)
+  tab.finger_up(finger: 2)
+  settle()
+  expect age(tab) == 0 and heat_figures(tab)[3] == 0
+  click_and_settle(tab, "Back to now")
+  clicked = figures(tab)
+  settle()
+  expect figures(tab) == clicked and heat_figures(tab)[3] > 0
+  tab.finger_up()
+
+  // The keys still work once the button that had the focus is disabled.
+  choose_stop(tab, 10)
+  click_and_settle(tab, "Go on from here")
+  tab.press("p")
+  wait(1s)
+  expect age(tab) > 10 and not is_past(tab)
 }
