@@ -123,6 +123,9 @@ h2 { margin: 0; font-size: 11px; font-weight: 600; letter-spacing: 0.1em; text-t
 .news button.to-come { opacity: 0.5; }
 .news span:first-child { color: var(--dim); white-space: nowrap; }
 
+/* There can be hundreds of each, which needn't be painted again whenever a name moves. */
+.marks, .news ol { will-change: transform; }
+
 .scale { display: flex; height: 10px; margin-bottom: 3px; border-radius: 3px; overflow: hidden; }
 .scale span { flex: 1; }
 .ends { display: flex; justify-content: space-between; }
