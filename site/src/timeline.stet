@@ -37,11 +37,11 @@ pub type Timeline {
   claim every made in @stops[0].moves_made..@present.moves_made {
     identical(@worlds[made].after(@moves[made - @stops[0].moves_made]), some(@worlds[made + 1]))
   }
-  // Its age never goes down.
+  // In one run, the planet never gets younger.
   claim every j, earlier in @worlds {
     every k, later in @worlds { j > k or earlier.planet.steps <= later.planet.steps }
   }
-  // There's one at each multiple of 10 million years, from the oldest until now.
+  // There's a stop at each multiple of 10 million years, from the oldest until now.
   claim 0 <= @stops[0].planet.steps and @stops[0].planet.steps % steps_per_stop == 0
   claim every k, stop in @stops {
     stop.planet.steps == @stops[0].planet.steps + k * steps_per_stop

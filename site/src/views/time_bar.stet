@@ -112,12 +112,13 @@ fn choose(million_years: Int, now: Int) {
   )
 }
 
-// During a replay the thumb is on the stop that was last passed. The slider's own arrow would skip
-// that one, and it sends no input when its thumb is pressed.
+// During a replay the thumb is on the stop that was last passed. The slider alone could never
+// choose that one, so its keys and a press on it are handled here.
 fn use_key(event: KeyEvent) {
   match event.key {
     "ArrowLeft" | "ArrowDown" => session.travel(:earlier)
     "ArrowRight" | "ArrowUp" => session.travel(:later)
+    "Home" => session.travel(:to_stop(session.times.oldest_stop))
     else => return
   }
 

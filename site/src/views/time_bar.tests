@@ -115,6 +115,12 @@ test "a replay goes at the chosen speed, can be paused anywhere, and pauses on r
 
   choose_stop(tab, 0)
   tab.click("1×")
+  wait(500ms)
+  tab.press_in("Timeline", "home")
+  settle()
+  expect age(tab) == 0 and is_paused(tab)
+
+  tab.click("1×")
   wait(1s)
   tab.click("2×")
   wait(1s)
