@@ -5,6 +5,10 @@ A slice through a planet, for an earth science class. Hot rock rises from the co
     stet run    # serves it at http://127.0.0.1:8080, for a browser that has WebGPU
     stet prove --thorough && stet test --thorough --scripts
 
+## Questions for the owner
+- **Should a stop that has gone come back?** It doesn't. After going on from 270 on a planet that had reached 1,265, the timeline begins at 270, and only "Start again" goes further back. To bring them back, the page would have to keep every stop or work them out again.
+- **Is a run in which no time has passed a try?** It isn't, even on a new planet. So "Start again" at age 0 leaves one tally, and not a comparison from 0 to 0.
+
 ## What you can do
 - **Heat** the mantle, to start a plume, push a continent along or tear one from below.
 - **Drop** a new continent into a sea, or **lift** one off the planet.
@@ -34,7 +38,17 @@ A panel shows the heat ledger, the count of crust and the pull on each continent
 
 **The tally** counts rifts and collisions from birth to now. With a last try it counts both tries, from the age where they parted to the latest that both have reached. Looking back doesn't change it.
 
-**The news** has every headline since the oldest stop, and always the latest six. Those later than the moment that's showing are dimmed. Pressing one goes to the last stop before its event, unless that stop has gone. Each rift and collision is marked on the timeline, and on the braid unless it's still to come.
+**The news** has every headline since the oldest stop, and always the latest six. Those later than the moment that's showing are dimmed. Pressing one goes to the last stop before its event, unless that stop has gone. Each rift and collision is marked on the timeline, and on the braid unless it's still to come. A rift is a diamond and a collision is a circle. On the braid they're hollow, and on a busy planet they shrink until together they reach over no more than 8% of it. Zooming in brings them back to full size.
+
+The smaller rules:
+- When now is exactly on a stop and nothing has been done there, they're one stop, and it isn't the past. After "Start again" or New planet, the stop at 0 has the settings that were kept.
+- An event on the very step of a stop has already happened there. So its headline goes to the stop before, and if two tries part there it counts for neither.
+- What was done while the clock was stopped is replayed quickly, at up to 16 frames' worth of torching, or one click, in each frame.
+- A torch that's held in the past goes out, so it can't warm the present when a replay ends.
+- The specks in the mantle only show the flow, and aren't put back where they were.
+- The timeline lies beneath the picture, with the clock. On a wide screen the table and the news scroll by themselves, and messages appear at the top, clear of the news.
+
+**The past takes about 20 MB of memory** once the planet is a billion years old, and about 22 MB from two billion on, as measured in Chromium. Nearly all of it is 101 copies of the planet, one for each stop, which share the braid's records. A replay works out the moments between them again. Each second of torching adds about 6 KB until its stop goes, and every headline is kept for the tally, at a few hundred in a billion years on the busiest planet. Keeping a stop takes about a millisecond, which is less than a step.
 
 ## Where the plumes gather
 With no slider touched, plumes gather beneath the biggest continent, because it traps heat.
@@ -75,7 +89,7 @@ Those proofs would also hold if no heat moved, apart from radioactivity. How muc
 - Two neighboring blocks stay joined, unless those currents pull on their seam harder than its strength, at the setting that the step is given.
 - Every continent that has such a seam tears, at one of them. Its two parts are then continents of their own, unless there's a collision in the same step.
 - If the continents lay apart before the step, its tears push none of them into another.
-- The planet keeps its latest six events for the news. Each rift is such a tear, and each collision is between continents that overlapped.
+- The planet keeps its latest six events. Each rift is such a tear, and each collision is between continents that overlapped.
 
 It's also proved that a current that's the same everywhere never tears a continent, however fast it is. A seam's strength is the chosen percentage of its weaker side's, which goes with thickness, and is halved by the fresh scar of a collision.
 
@@ -85,11 +99,22 @@ Rifts aren't held open, so the flow or a neighbor may close one.
 - No two continents ever share a name, and nor do two of the rows that the table is given.
 - A step leaves each continent its name, unless it tears or collides. The torch, a drop and a lift rename none.
 - The search for a free name keeps the plain one if it can, and otherwise finds the lowest free number from 2.
-- Each rift in the news has the name that its continent had before it tore.
+- Each rift that a step announces has the name that its continent had before it tore.
 
 **A finger that lands while another holds the tool changes nothing.** It's proved of the part that picks which pointer to follow that the first to press takes the tool, and keeps it until it lifts. A later one's press, moves and lift are all refused, even after the first has gone. That the page asks that part about every event is only tested.
 
-**Where the proofs stop.** They cover the rules above, and the panel's figures for heat and for blocks. They don't cover its headlines, dates, thicknesses or pulls, the loop that passes on the sliders and the pointer, where a tool acts, or anything that's drawn. They also say nothing of a call that panics. Overflow, a bad index and a flow that isn't finite are checked as the page runs, wherever they aren't ruled out, and would stop the planet.
+**A past moment is exactly the planet that was, and looking at it changes nothing.** It's proved that:
+- Whatever moment is showing, chosen or replayed, is identical to one that was the present in this run: the whole planet, with its heat, crust and braid, and its settings. A replay goes through those moments in order, and skips none.
+- There's a stop at each multiple of 10 million years since the oldest, which has the planet as it first reached that age, and choosing it shows that. A stop goes only once it's over a billion years old, or is later than the moment that a class goes on from.
+- Choosing a stop, replaying and going back to now change nothing but which moment is showing. While the past is showing, every step, tool and change of setting is refused, and changes nothing.
+
+**Going on with the same settings and actions gives the same future.** It's proved that:
+- "Go on from here" makes the present identical to the moment that was showing. "Start again" makes it the planet at its birth, with the settings that were showing.
+- What a step, a tool or a change of setting leads to depends on the present planet and its settings alone. The same actions means at the same steps, and for the torch the same places and times, which no hand repeats exactly.
+
+It's also proved that the tally counts both tries over the same ages, and that the stop which is worked out for a headline is the last before its event. The counting, and that the timeline gives the tally and the news the right events and ages, are only tested.
+
+**Where the proofs stop.** They cover the rules above, and the panel's figures for heat and for blocks. They don't cover its headlines, dates, thicknesses or pulls, the loop that passes on the sliders, the pointer and the timeline's controls, where a tool acts, or anything that's drawn. They also say nothing of a call that panics. Overflow, a bad index and a flow that isn't finite are checked as the page runs, wherever they aren't ruled out, and would stop the planet.
 
 ## What's only tested
 - The flow, its currents, and how much heat moves at each step. Those use floats. Warm rock rises, cool rock sinks, and a large continent warms the rock beneath it.
@@ -99,9 +124,12 @@ Rifts aren't held open, so the flow or a neighbor may close one.
 - How fast continents drift and stretch, and that collisions raise mountains.
 - That no crust passes through other crust, in rows of continents with any currents of up to 300 km a step.
 - That a rift isn't closed by the next tear, or by the stretching of its own sides. The flow can close it later, and a neighbor that runs into one side can close it at once.
-- Which name a new continent gets, and the words of each headline. Tests compare the table's rows and the news with a slow model, after any drops, lifts, torching and steps, and read the names back from the page.
+- Which name a new continent gets, and the words of each headline. Tests compare the table's rows and the headlines with a slow model, after any drops, lifts, torching and steps, and read the names back from the page.
 - That the page ignores a stray finger. Tests play scrambles of three fingers, a mouse and the keys, and compare the page with one that only the tool's holders touched. No test uses a pen.
-- That the braid has each homeland's strands where its crust was. Tests read rings of the picture at many ages: across rifts, drops and lifts, and after 1,260 million years, when the oldest records have gone, with the GPU lost and found too. They skip what's under a label, within a few pixels of a strand's edge, or in the last 30 million years or the fading outer rim.
+- That the braid has each homeland's strands where its crust was. Tests read rings of the picture at many ages: across rifts, drops and lifts, and after 1,260 million years, when the oldest records have gone, with the GPU lost and found too. They skip what's under a label or a mark, within a few pixels of a strand's edge, or in the last 30 million years or the fading outer rim.
+- That the page shows the past. Tests play the ticket's eight cases on it, work the timeline by mouse, finger and keys, and compare a stop's figures and picture with those that there were. They also compare the timeline and its headlines with a slow model that keeps every moment, after any actions, trips and replays.
+- Which headlines are listed and dimmed, where the marks are, the pace of a replay, and what's in view at 1366 by 768.
+- That the page grows by less than 30 MB in 1,260 million years. That it doesn't stutter was only measured by hand: on a hot, weak planet a billion years old, a frame's scripts take as long as they did without a timeline.
 - That a thread of the braid is broken just where its block has been in the tray, after any drops, lifts and torching.
 - That no land or other name is behind a name, for rows of up to eight continents on a canvas of 600 pixels or more. The same goes for one hot planet that breaks into over a dozen, on a phone's canvas too. A rim that's more crowded than that may not have room for them all.
 - The rest of the picture, the controls and the words. Tests open the page with a GPU, and look for the core, a plume, a slab, the specks, the sea, the rays, the continents, cracks, snow and a rift's flash. That GPU is drawn in software, and the page hasn't been tried on a real one.
@@ -112,6 +140,6 @@ The mantle is 256 by 40 cells of equally stiff rock. The core reaches 60% of the
 The braid has a record for every 2.5 million years, so a strand starts at the first record after its drop, and ends at the last before its lift.
 
 ## The code
-It's in site/src. rules/ has the planet, with no page or GPU in it, so start at rules/planet.stet. The claims are in planet, heat, convection, crust, continent, block and atlas, and outside rules/ in hand, grip and report. proofs/ at the top has the longer proofs that `stet prove` has saved. picture/ has the shaders, views/ has the panels, and session.stet runs the loop.
+It's in site/src. rules/ has the planet, with no page or GPU in it, so start at rules/planet.stet. The claims are in planet, heat, convection, crust, continent, block and atlas, and outside rules/ in hand, grip, report, world, timeline, chronicle and overview. timeline.stet keeps the past, and every change to the page's planet is a move that's made through it. proofs/ at the top has the longer proofs that `stet prove` has saved. picture/ has the shaders, views/ has the panels, and session.stet runs the loop.
 
-The page uses Stet's look, icons, data table, dialog, toasts, shortcuts and gestures, and zoomable's rules and buttons. It leaves out the `Zoomable` view, since a drag has to hold the torch, and the GPU redraws the picture sharply at each scale. The heat and crust accounts are sums rather than tables, so they're plain lists. There are no tooltips, since the chosen tool's hint is always shown.
+The page uses Stet's look, icons, data table, dialog, toasts, shortcuts and gestures, and zoomable's rules and buttons. It leaves out the `Zoomable` view, since a drag has to hold the torch, and the GPU redraws the picture sharply at each scale. The timeline is the browser's own slider, since range_slider has two thumbs, and it doesn't use extra/undo, which keeps a whole copy for every change. The heat and crust accounts are sums rather than tables, so they're plain lists. There are no tooltips, since the chosen tool's hint is always shown.
