@@ -132,11 +132,11 @@ fn Twin.point_of(self, tab: BrowserTab, event: Event) -> (F64, F64) {
   Ring.new(tab, @planet.steps - event.step, @planet.steps).point(event.eastern.west)
 }
 
-fn Twin.mark_boxes(self, tab: BrowserTab) -> List<BoundingBox> {
-  canvas = tab.bounding_box(css("canvas"))
-  @events.map(event => {
-    (x, y) = @point_of(tab, event)
-    BoundingBox { x: canvas.x + x - 7.5, y: canvas.y + y - 7.5, width: 15.0, height: 15.0 }
+// Whether a mark could reach either of the two points that are read for a position.
+fn Ring.is_marked(self, marks: [(F64, F64)], position: Position) -> Bool {
+  [0, 4].any(pixels => {
+    (x, y) = @point(position + pixels * @meters_per_pixel)
+    marks.any(mark => (mark.0 - x).hypot(mark.1 - y) < 8.5)
   })
 }
 
@@ -159,10 +159,12 @@ fn Twin.mark_at(self, tab: BrowserTab, event: Event) -> EventKind? {
 // crossed.
 fn Twin.check_ring(self, tab: BrowserTab, step: Int) -> List<Homeland> {
   ring = Ring.new(tab, @planet.steps - step, @planet.steps)
-  labels = tab.bounding_boxes(css(".slice > span")) + @mark_boxes(tab)
+  labels = tab.bounding_boxes(css(".slice > span"))
+  marks = @events.map(event => @point_of(tab, event))
   var strands = List<Homeland>(), previous: Homeland? = none, checked = 0
   for position in 0..circumference by circumference / 200 {
-    if ring.is_under(labels, position) or not @is_uniform(ring, step, position) { continue }
+    if ring.is_under(labels, position) or ring.is_marked(marks, position) { continue }
+    if not @is_uniform(ring, step, position) { continue }
 
     shown = ring.read(tab, position)
     expect (step, position, shown) == (step, position, @homeland_at(step, position))
@@ -187,7 +189,9 @@ test "a strand forks at a rift, and every strand is in its place" with test_tabs
   // Laurentia is the first to tear, once the crust has been weakened at step 372.
   rifts = twin.events.filter(event => event.kind == :rift)
   expect 372 < rifts[0].step < 600 and rifts[0].eastern.blocks[0].id < 16 and rifts.size > 5
-  rings = [100, 300, 600, 900, 1200, 1400].map(step => twin.check_ring(tab, step))
+
+  // Only one of the places that are read is on its thinner strand, and at 600 that's by a mark.
+  rings = [100, 300, 500, 600, 900, 1200, 1400].map(step => twin.check_ring(tab, step))
   expect rings[..3].map(strands => strands.count(home => home == :laurentia)) == [1, 1, 2]
 }
 
