@@ -5,14 +5,11 @@ A slice through a planet, for an earth science class. Hot rock rises from the co
     stet run    # serves it at http://127.0.0.1:8080, for a browser that has WebGPU
     stet prove --thorough && stet test --thorough --scripts
 
-## Questions for the owner
-- **Should a stop that has gone come back?** It doesn't. After going on from 270 on a planet that had reached 1,265, the timeline begins at 270, and only "Start again" goes further back. To bring them back, the page would have to keep every stop or work them out again.
-- **Is a run in which no time has passed a try?** It isn't, even on a new planet. So "Start again" at age 0 leaves one tally, and not a comparison from 0 to 0.
-
 ## What you can do
 - **Heat** the mantle, to start a plume, push a continent along or tear one from below.
 - **Drop** a new continent into a sea, or **lift** one off the planet.
 - **Look** closer, at the mountains and at the cracks that grow before a rift.
+- Give a continent a name of your own, by pressing its name in the table.
 - Change the core's temperature or the crust's strength, or stop continents from trapping heat.
 - Pause, speed up, or start a new planet. The guide has experiments to try, and the keys.
 - Go back in time, watch it again, or try it another way and compare the counts.
@@ -23,7 +20,15 @@ The torch warms rock toward 4,500 °C, whatever the settings. So it adds little 
 
 **One finger holds the tool.** With Heat, Drop or Lift, that's the first finger, pen or main mouse button to go down on the picture, until it lifts or is cancelled. Any other that lands there meanwhile does nothing for as long as it's down, even after the first has gone, and a mouse that's only hovering doesn't aim. The keys and the controls still work, and a tap beside the picture doesn't put the torch out. With Look, any fingers can pinch and drag.
 
-**Each continent has a name of its own.** It's named when it comes to be, on a new planet or by a drop, a rift or a collision, for the homelands that it's made of. If a continent afloat has that name, it takes the lowest free number from 2, as in "West Kalahari 2". It keeps the name until it tears, collides or is lifted, and the name is then free at once, even for its own parts. After a rift the western side is named first, and the events of one step are taken one at a time, rifts first. A headline has the names from just before its event, and never changes. The table, its pull bars and the picture all use the same name, and the table wraps one that's too wide.
+**Each continent has a name of its own.** It's named when it comes to be, on a new planet or by a drop, a rift or a collision, for the homelands that it's made of. If a continent afloat has that name, it takes the lowest free number from 2, as in "West Kalahari 2". It keeps the name until it's renamed, tears, collides or is lifted, and the name is then free at once, even for its own parts. After a rift the western side is named first, and the events of one step are taken one at a time, rifts first. A headline has the names from just before its event, and never changes. The table, its pull bars and the picture all use the same name, and the table wraps one that's too wide.
+
+**Pupils can rename a continent.** Pressing a name in the table pauses the planet, and opens a box with that name selected. Enter or "Rename" gives the continent what was typed, and Escape or "Cancel" leaves it as it was. The planet stays paused. Renaming changes nothing else, and new continents are still named for their homelands.
+- Spaces at the ends are dropped, and several in a row become one. What's left must be 1 to 20 characters, and is shown as plain text.
+- A character is what a reader sees as one, such as an emoji, or a letter with its accent however that was typed. Any kind of space counts as a space, and invisible characters that stand alone are dropped.
+- A name that another continent afloat has is refused. Capitals count, so "OZ" isn't "Oz".
+- The table can be a fifth of a second behind the planet. If no continent has the name and the very blocks of the row that was pressed, it has gone, and nothing is renamed.
+- A refusal says why, and leaves the box open. A press outside the box does nothing.
+- A renaming is part of the past, like a drop. Earlier stops have the old name, a replay renames it again, and going on from before it or starting again forgets it. In the past, pressing a name only pauses and raises a message.
 
 A continent of ten blocks or more has its name written above it. The name rises to clear any mountains, slides along the rim to clear other names, and has a dark backing where it lies over the braid.
 
@@ -32,15 +37,16 @@ A panel shows the heat ledger, the count of crust and the pull on each continent
 ## Going back in time
 **Look back.** The timeline has a stop at each multiple of 10 million years in the last billion, and one for now. Choosing a past stop pauses, and shows the planet and its settings as it first reached that age, before anything was done there. In the past the settings are locked, and Heat, Drop and Lift only raise a message. "Back to now" returns to the present, paused.
 
-**Watch it again.** Playing from the past replays every step, torching, drop, lift and change of setting, and pauses on reaching now.
+**Watch it again.** Playing from the past replays every step, torching, drop, lift, renaming and change of setting, and pauses on reaching now.
 
 **Try it another way.** "Go on from here" makes the moment that's showing the present, paused, and what came after is forgotten. "Start again" does that from the planet's birth, and keeps the settings that are showing. The run that was left becomes the last try, unless no time had passed in it. New planet keeps the settings that are showing, and forgets the timeline and the last try.
 
-**The tally** counts rifts and collisions from birth to now. With a last try it counts both tries, from the age where they parted to the latest that both have reached. Looking back doesn't change it.
+**The tally** counts rifts and collisions from birth to now. With a last try it counts both tries, from the age where they parted to the latest that both have reached, and also gives this try's counts from birth to now. Looking back doesn't change it.
 
 **The news** has every headline since the oldest stop, and always the latest six. Those later than the moment that's showing are dimmed. Pressing one goes to the last stop before its event, unless that stop has gone. Each rift and collision is marked on the timeline, and on the braid unless it's still to come. A rift is a diamond and a collision is a circle. On the braid they're hollow, and on a busy planet they shrink until together they reach over no more than 8% of it. Zooming in brings them back to full size.
 
 The smaller rules:
+- A stop that has gone stays gone, even after going on from an earlier age.
 - When now is exactly on a stop and nothing has been done there, they're one stop, and it isn't the past. After "Start again" or New planet, the stop at 0 has the settings that were kept.
 - An event on the very step of a stop has already happened there. So its headline goes to the stop before, and if two tries part there it counts for neither.
 - What was done while the clock was stopped is replayed quickly, at up to 16 frames' worth of torching, or one click, in each frame.
