@@ -108,6 +108,7 @@ h2 { margin: 0; font-size: 11px; font-weight: 600; letter-spacing: 0.1em; text-t
 :is(.continents, .tally) :is(th, td) { height: auto; padding: 3px 0 3px 8px; font-size: 12px; background: none; white-space: nowrap; }
 :is(.continents, .tally) :is(th, td):first-child { padding-left: 0; }
 .continents td:first-child { white-space: normal; } /* In a wide font, a name wraps and keeps its number. */
+.since-birth b { font-weight: 400; color: #fff4dc; white-space: nowrap; }
 .continents progress { width: 48px; }
 
 /* The table and the news share what the accounts leave, and each scrolls by itself. The news always

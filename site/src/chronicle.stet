@@ -52,16 +52,19 @@ pub fn Chronicle.go_back(edit self, now: Int, age: Int) {
 
 pub data Counts { rifts: Int = 0, collisions: Int = 0 }
 
-// It covers the events after the age `from`, up to and including `to`.
+// The tries cover the events after the age `from`, up to and including `to`. `since_birth` is all
+// of this try, however short the last one was.
 pub data Tally {
   from: Int = 0,
   to: Int = 0,
   this_try: Counts = Counts {},
   last_try: Counts? = none,
+  since_birth: Counts = Counts {},
 }
 
 pub fn Chronicle.tally(self, now: Int) -> Tally {
   claim result.this_try == counts_between(@headlines, result.from, result.to)
+  claim result.since_birth == counts_between(@headlines, 0, now)
   claim if @last_try is some(last) {
     // Both tries are counted over the same ages, and neither past where it has got to.
     result.last_try == counts_between(last.headlines, result.from, result.to)
@@ -71,14 +74,15 @@ pub fn Chronicle.tally(self, now: Int) -> Tally {
     result.last_try is none and result.from == 0 and result.to == now
   }
 
-  last = @last_try
-    else return Tally { from: 0, to: now, this_try: counts_between(@headlines, 0, now) }
+  since_birth = counts_between(@headlines, 0, now)
+  last = @last_try else return Tally { from: 0, to: now, this_try: since_birth, since_birth }
   (from, to) = (@began, min(now, last.reached))
   Tally {
     from,
     to,
     this_try: counts_between(@headlines, from, to),
     last_try: counts_between(last.headlines, from, to),
+    since_birth,
   }
 }
 

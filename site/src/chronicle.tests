@@ -48,3 +48,13 @@ test "a planet that hasn't run yet leaves no last try" {
   chronicle.note(:rift, [50])
   expect chronicle.summary(60) == "0 to 60: 1 and 0"
 }
+
+test "this try is also counted from birth, before the tries parted and after the last one ended" {
+  var chronicle = Chronicle.new()
+  chronicle.note(:rift, [1, 100, 105])
+  chronicle.go_back(110, 100)
+  chronicle.note(:collision, [110, 111])
+  chronicle.note(:rift, [500])
+  expect chronicle.summary(500) == "100 to 110: 0 and 1, against 1 and 0"
+  expect chronicle.tally(500).since_birth == Counts { rifts: 3, collisions: 2 }
+}

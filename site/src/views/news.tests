@@ -1,7 +1,7 @@
 import test_tabs { BoundingBox, BrowserTab, css }
 import ../tabs {
   age, choose_stop, click_and_settle, click_at, headlines, is_past, open_planet, press_headline,
-  run_to, settle,
+  run_to, settle, tally,
 }
 
 with test_tabs
@@ -54,4 +54,22 @@ test "with eleven continents the timeline, the tally and the newest headlines ar
   choose_stop(tab, 30)
   click_and_settle(tab, "Go on from here")
   expect headlines(tab) == ["28", "24", "21", "5"] and headlines(tab, selector: ".to-come") == []
+}
+
+test "after a very short try, the tally also has this try from birth to now, and all is in view" {
+  set_time_limit(15m)
+  tab = open_planet()
+  tab.resize(1366, 768)
+  run_to(tab, 15)
+  expect age(tab) == 15 and not tab.is_visible(css(".since-birth"))
+  tab.type("Crust strength", "25")
+  tab.click("Start again")
+  run_to(tab, 130)
+  expect tally(tab) == "From 0 to 15 million years: Rifts 1 0 Collisions 0 0"
+  since_birth: List<Text> = ["From birth to now, this try has 12 rifts and 5 collisions."]
+  expect tab.texts(css(".since-birth")) == since_birth
+  expect_in_view(tab)
+
+  choose_stop(tab, 20)
+  expect tab.texts(css(".since-birth")) == since_birth
 }

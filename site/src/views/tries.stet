@@ -34,5 +34,14 @@ pub view Tries(tally: Tally) {
       }
     </p>
     <data_table.Table table={@table} label="Tally" cards={false}/>
+    if @is_comparing {
+      <p class="note since-birth">
+        "From birth to now, this try has "
+        <b>{tally.since_birth.rifts.with_noun("rift", "rifts")}</b>
+        " and "
+        <b>{tally.since_birth.collisions.with_noun("collision", "collisions")}</b>
+        "."
+      </p>
+    }
   </section>
 }
