@@ -100,6 +100,10 @@ fn Register.strike(edit self, ids: List<BlockId>) -> Text {
   @names.swap_remove(ids) else panic("it was never entered")
 }
 
+fn Register.rename(edit self, ids: List<BlockId>, name: Str) {
+  if not @names.values().has(name) { @names[ids] = name }
+}
+
 fn Register.follow(edit self, event: Event) {
   (western, eastern) = (event.western.ids(), event.eastern.ids())
   if event.kind == :rift {
@@ -121,7 +125,14 @@ fn Register.expect_shown(self, planet: Planet) {
 }
 
 type Hundredths = Int where 0 <= it < 100
-type Move = drop(Position) | lift(which: u8) | torch(Hundredths) | wait(Toughness)
+
+type Move =
+  | drop(Position)
+  | lift(which: u8)
+  | rename(which: u8, after: BlockId?)
+  | torch(Hundredths)
+  | wait(Toughness)
+
 type Moves = List<Move> where it.size <= 12
 
 // Torching the weakest crust shatters it, with many rifts and collisions in a step.
@@ -144,6 +155,15 @@ test "whatever pupils do, each continent has a name of its own, and keeps it" (
         land = planet.crust.continents[which % planet.crust.continents.size]
         _ = register.strike(land.ids())
         planet.lift_continent(land.middle())
+      }
+      :rename(which, after) => {
+        if planet.crust.continents.is_empty() { continue }
+        land = planet.crust.continents[which % planet.crust.continents.size].identity()
+
+        // The name of a part of a homeland may be taken, or be wanted later.
+        name = if after is some(id) { atlas.name_of([id]) } else { "Group {which}" }
+        register.rename(land.ids, name)
+        planet.rename_continent(land, name) catch :taken_name {}
       }
       :torch(from) => sweep_torch(edit planet, from, from + 25)
       :wait(toughness) => for _ in 0..10 {

@@ -31,6 +31,12 @@ pub fn Continent.new(west: Position, take blocks: List<Block>, taken: [Text]) ->
   Continent { name, west, blocks }
 }
 
+// Picks out one continent, wherever it has drifted. Its name alone wouldn't, and nor would its first
+// block, since either may pass to another in a rift or a collision.
+pub data Identity { name: Text, ids: List<BlockId> }
+
+pub fn Continent.identity(self) -> Identity { Identity { name: @name, ids: @ids() } }
+
 pub fn span(blocks: [Block]) -> Int { blocks.sum(each => Int(each.width)) }
 
 pub fn Continent.width(self) -> Int { span(@blocks) }

@@ -32,6 +32,17 @@ pub spec fn Crust.keeps_name_of(self, land: Continent) -> Bool {
   any other in @continents { other.ids() == land.ids() and other.name == land.name }
 }
 
+// Nothing differs but the name of one continent.
+pub spec fn Crust.is_renamed_from(self, before: Crust, index: Int) -> Bool {
+  0 <= index < @continents.size
+    and @continents.size == before.continents.size
+    and @tray == before.tray
+    and every k, land in @continents {
+      was = before.continents[k]
+      land.west == was.west and land.blocks == was.blocks and (k == index or land.name == was.name)
+    }
+}
+
 pub spec fn Crust.keeps_seams_of(self, before: Crust) -> Bool {
   every western: BlockId, eastern: BlockId {
     if before.joins(western, eastern) { @joins(western, eastern) }
@@ -228,6 +239,14 @@ pub fn Crust.lift(edit self, index: Int) {
   claim @continents == (old @continents).without(index)
 
   @tray.append(@continents.remove(index).ids())
+}
+
+pub fn Crust.rename(edit self, index: Int, name: Str) {
+  require 0 <= index < @continents.size
+  proved require every k, other in @continents { k == index or other.name != name }
+  claim @is_renamed_from(old self, index) and @continents[index].name == name
+
+  @continents[index].name = name
 }
 
 pub fn Crust.drift(edit self, currents: Currents) {

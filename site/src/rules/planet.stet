@@ -1,14 +1,18 @@
 // The whole planet. The mantle drags the crust, and the crust blankets and brakes the mantle.
 import math { tau }
+import unicode
 import ./birth
 import ./block
-import ./continent { Continent, Currents, Position, Toughness, circumference, sector_width }
+import ./continent {
+  Continent, Currents, Identity, Position, Toughness, circumference, sector_width,
+}
 import ./convection
 import ./crust { Crust }
 import ./flow { Flow }
 import ./heat { Heat, Ledger, units_per_degree }
 import ./history { History }
 import ./mesh { Place, sectors }
+import ./naming
 
 pub const steps_per_second = 60
 pub const steps_per_million_years = 10
@@ -328,7 +332,7 @@ pub fn Planet.warm(edit self, place: Place, seconds: F64) {
   convection.apply_torch(edit @heat, place, seconds)
 }
 
-pub type Refusal = empty_tray | no_room | no_continent
+pub type Refusal = empty_tray | no_room | no_continent | gone | no_name | long_name | taken_name
 
 pub fn Planet.landing_near(self, position: Position) -> Continent? {
   @crust.landing_near(position, continent_size)
@@ -378,4 +382,40 @@ pub fn Planet.lift_continent(edit self, at: Position) {
 
   index = @crust.continents.find_where(land => land.covers(at)) else fail Refusal.no_continent
   @crust.lift(index)
+}
+
+pub fn Planet.rename_continent(edit self, which: Identity, typed: Str) {
+  // No heat moves, and neither the flow, the braid nor the events change.
+  claim identical(self, Planet { ..old self, crust: @crust })
+  claim if fails { identical(self, old self) }
+
+  // It's refused only if that continent has gone, or the name is the wrong length or is another's.
+  spec before = old @crust
+  spec wanted = naming.tidy(typed)
+  claim succeeds
+    == (1 <= unicode.grapheme_count(wanted) <= 20
+      and (any land in before.continents { land.name == which.name and land.ids() == which.ids })
+      and every land in before.continents { land.name == which.name or land.name != wanted })
+
+  // That continent gets the name. No crust moves, and every other keeps its own.
+  claim if succeeds {
+    any k, land in before.continents {
+      land.name == which.name
+        and @crust.is_renamed_from(before, k)
+        and @crust.continents[k].name == wanted
+    }
+  }
+
+  claim if before.lies_apart() { @crust.lies_apart() }
+
+  index = @crust.continents.find_where(land => land.identity() == which) else fail Refusal.gone
+  name = naming.tidy(typed)
+  length = unicode.grapheme_count(name)
+  if length == 0 { fail Refusal.no_name }
+  if length > naming.most_characters { fail Refusal.long_name }
+  if name != which.name and @crust.continents.any(land => land.name == name) {
+    fail Refusal.taken_name
+  }
+
+  @crust.rename(index, name)
 }

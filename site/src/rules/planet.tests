@@ -1,3 +1,6 @@
+import random
+import ./torching
+
 fn run(edit planet: Planet, seconds: Int, settings: Settings = Settings {}) -> List<Event> {
   var events = List<Event>()
   for _ in 0..seconds * steps_per_second { events.append(planet.step(settings)) }
@@ -137,4 +140,103 @@ test "whatever pupils do, the crust is all there, lies apart and the books balan
     expect planet.heat.cells.sum() + books.to_space
       == books.at_start + books.from_core + books.from_decay + books.from_pupils
   }
+}
+
+fn Planet.names(self) -> List<Text> { @crust.continents.map(land => land.name) }
+
+fn Planet.called(self, name: Str) -> Identity {
+  (@crust.continents.first_where(land => land.name == name) else panic("there's none")).identity()
+}
+
+test "a name has 1 to 20 characters, and can't be another continent's" {
+  set_time_limit(120s)
+  var planet = Planet.new(4)
+  (before, pilbara) = (copy planet, planet.called("Pilbara"))
+  expect planet.rename_continent(pilbara, "") fails Refusal.no_name
+  expect planet.rename_continent(pilbara, "   ") fails Refusal.no_name
+  expect planet.rename_continent(pilbara, "Abcdefghijklmnopqrstu") fails Refusal.long_name
+  expect planet.rename_continent(pilbara, " Sibe\u{200b}ria ") fails Refusal.taken_name
+  planet.rename_continent(pilbara, "Pilbara")
+  expect planet == before
+
+  scientists = "\u{1f469}\u{200d}\u{1f52c}".repeat(20)
+  for name in ["X", "SIBERIA", "Île de la Réunion 12", scientists] {
+    planet.rename_continent(planet.crust.continents[3].identity(), "  {unicode.nfd(name)}  ")
+    expect planet.names() == ["Laurenzonia", "Siberia", "Kalahari", name]
+  }
+}
+
+test "once a continent has gone, none that has its name or its first block is renamed instead" {
+  set_time_limit(120s)
+  var planet = Planet.new(4)
+  (siberia, pilbara) = (planet.called("Siberia"), planet.called("Pilbara"))
+  _ = run(edit planet, 5)
+  expect planet.called("Sibehari").ids[0] == siberia.ids[0]
+  expect planet.rename_continent(siberia, "Oz") fails Refusal.gone
+
+  // Drifting doesn't make it another continent.
+  planet.rename_continent(pilbara, "Siberia")
+  expect planet.rename_continent(siberia, "Oz") fails Refusal.gone
+  expect planet.names() == ["Laurenzonia", "Sibehari", "Siberia"]
+}
+
+test "a new continent is named for its homeland, with a number if pupils have used that name" {
+  set_time_limit(120s)
+  var planet = Planet.new(4)
+  planet.rename_continent(planet.called("Pilbara"), "Avalonia")
+  planet.drop_continent(0)
+  expect planet.names()[3..] == ["Avalonia", "Avalonia 2"]
+}
+
+fn Planet.expect_same_but_for_names(self, twin: Planet) {
+  expect Planet { ..self, crust: twin.crust, events: twin.events } == twin
+  expect @crust.tray == twin.crust.tray
+  expect @crust.continents.map(land => (land.west, land.blocks))
+    == twin.crust.continents.map(land => (land.west, land.blocks))
+  expect @events.map(event => (event.kind, event.step, event.eastern.west))
+    == twin.events.map(event => (event.kind, event.step, event.eastern.west))
+}
+
+fn Planet.play(edit self, move: Move) {
+  match move {
+    :drop(near) => @drop_continent(near) catch _ {}
+    :lift(at) => @lift_continent(at) catch _ {}
+    :warm(cell) => @warm(mesh.middle_of(cell), 1.0)
+    :wait(core_degrees, toughness, blankets) => for _ in 0..10 {
+      _ = @step(Settings { core_degrees, toughness, blankets })
+    }
+  }
+}
+
+// Most of these are names that a rift, a collision or a drop would want.
+const tempting_names: List<Text> = [
+  "Oz", "Laurentia", "West Laurentia", "Amazonia", "Baltica", "Sibehari", "Avalonia", "Siberia",
+]
+
+// Torching the weakest crust shatters it, with many rifts and collisions.
+test "a planet moves exactly as its twin does, however its continents are renamed" {
+  set_time_limit(10m)
+  seed = each(0..8)
+  var planet = Planet.new(seed), rng = random.new(seed)
+  torching.sweep_torch(edit planet, 0, 25)
+  var twin = copy planet
+  for _ in 0..100 {
+    for land in copy planet.crust.continents {
+      name = tempting_names[rng.below(tempting_names.size)]
+      planet.rename_continent(land.identity(), name) catch :taken_name {}
+    }
+
+    move: Move = match rng.below(10) {
+      0 => :drop(rng.below(circumference))
+      1 => :lift(rng.below(circumference))
+      2 => :warm(rng.below(mesh.cell_count))
+      else => :wait(5500, 25, true)
+    }
+
+    planet.play(move)
+    twin.play(move)
+    planet.expect_same_but_for_names(twin)
+  }
+
+  expect planet.events.size == events_kept
 }
