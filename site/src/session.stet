@@ -232,7 +232,7 @@ fn replay(edit timeline: Timeline, edit steps_due: F64) {
       :step => steps_due -= 1.0
       // A drop is as much work as many steps.
       :press(..) => deeds += most_deeds_per_frame
-      :hold(..) | :adjust(_) => deeds += 1
+      :hold(..) | :adjust(_) | :rename(..) => deeds += 1
     }
   }
 

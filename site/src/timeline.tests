@@ -118,6 +118,30 @@ test "going on from a stop or from part way through a replay gives the same futu
   expect timeline.present == first
 }
 
+fn Timeline.siberia(self) -> read Text { @showing().planet.crust.continents[1].name }
+
+test "a renaming is replayed, can't be done in the past, and is forgotten by going on from before" {
+  set_time_limit(120s)
+  var timeline = opening()
+  siberia = timeline.present.planet.crust.continents[1].identity()
+  timeline.run_to(10)
+  timeline.make(:rename(siberia, "Narnia"))
+  timeline.run_to(21)
+  timeline.look_at(200)
+  expect timeline.siberia() == "Narnia"
+
+  timeline.look_at(100)
+  expect timeline.make(:rename(siberia, "Oz")) fails InThePast {}
+  expect timeline.siberia() == "Siberia"
+  timeline.replay_move()
+  expect timeline.siberia() == "Narnia"
+
+  timeline.look_at(100)
+  timeline.go_on()
+  timeline.run_to(21)
+  expect timeline.siberia() == "Siberia"
+}
+
 type Hundredths = Int where 0 <= it < 100
 type Steps = Int where 0 <= it <= 120
 
@@ -126,6 +150,7 @@ type Act =
   | adjust(Toughness, blankets: Bool)
   | press(Tool, Hundredths)
   | hold(Hundredths)
+  | rename(which: u8, group: Hundredths)
   | look_at(stop: u8)
   | replay(Steps)
   | back_to_now
@@ -154,6 +179,7 @@ fn Album.make(edit self, move: Move) {
     :adjust(chosen) => settings = chosen
     :press(tool, place) => hand.press(edit planet, tool, place) catch _ { return }
     :hold(tool, place, seconds) => hand.hold(edit planet, tool, place, seconds)
+    :rename(which, typed) => planet.rename_continent(which, typed) catch _ { return }
   }
 
   @moments.push((planet, settings))
@@ -188,6 +214,12 @@ fn Act.perform(self, edit timeline: Timeline, edit album: Album) {
       make_both(edit timeline, edit album, :adjust(Settings { toughness, blankets }))
     :press(tool, at) => make_both(edit timeline, edit album, :press(tool, place_at(at)))
     :hold(at) => make_both(edit timeline, edit album, :hold(:heat, place_at(at), 0.1))
+    :rename(which, group) => {
+      lands = copy timeline.showing().planet.crust.continents
+      if lands.is_empty() { return }
+      land = lands[which % lands.size].identity()
+      make_both(edit timeline, edit album, :rename(land, "Group {group}"))
+    }
     :look_at(stop) => {
       steps = album.stops()[stop % album.stops().size]
       timeline.look_at(steps)
