@@ -107,7 +107,9 @@ h2 { margin: 0; font-size: 11px; font-weight: 600; letter-spacing: 0.1em; text-t
 :is(.continents, .tally) > div { margin: 0; padding: 0; }
 :is(.continents, .tally) :is(th, td) { height: auto; padding: 3px 0 3px 8px; font-size: 12px; background: none; white-space: nowrap; }
 :is(.continents, .tally) :is(th, td):first-child { padding-left: 0; }
-.continents td:first-child { white-space: normal; } /* In a wide font, a name wraps and keeps its number. */
+.continents td:first-child { padding: 0; white-space: normal; } /* A long name wraps, and can be read whole. */
+.continents td button { display: block; width: 100%; min-height: 24px; padding: 3px 0; outline-offset: -2px; font: inherit; text-align: left; white-space: inherit; overflow-wrap: anywhere; text-decoration: underline dotted var(--dim); text-underline-offset: 3px; }
+.continents td button:hover { color: #ffb066; }
 .since-birth b { font-weight: 400; color: #fff4dc; white-space: nowrap; }
 .continents progress { width: 48px; }
 
@@ -135,6 +137,9 @@ h2 { margin: 0; font-size: 11px; font-weight: 600; letter-spacing: 0.1em; text-t
 .guide h2 { outline: none; }
 .guide :is(ul, ol, dl, p) { margin: 6px 0 14px; }
 .guide li b { color: #ffb066; }
+
+.name-box { width: min(24rem, 92vw); background: #11152a; overflow-wrap: anywhere; }
+.name-box [role="alert"] { margin: 0; }
 
 /* Their usual corner has the news. */
 @media (min-width: 1001px) { .toasts { --toasts-inset: 8px 8px auto auto; } }

@@ -3,6 +3,7 @@ import widgets/toasts
 import ./session
 import ./views/controls { Experiments, Tools }
 import ./views/guide { Guide, Key }
+import ./views/name_box { NameBox }
 import ./views/news { News }
 import ./views/readings { Continents, CrustAccount, HeatAccount }
 import ./views/slice { Slice }
@@ -29,6 +30,7 @@ view Page() {
         <News stories={session.times.news}/>
       </div>
     }
+    if session.renaming is some(renaming) { <NameBox renaming={renaming}/> }
     <Guide/>
     <toasts.ToastList/>
   </main>

@@ -1,7 +1,7 @@
 // A class goes back in time on the opening planet. The figures are the teacher's own.
 import test_tabs { BrowserTab, css, wait }
 import ./tabs {
-  age, choose_stop, click_and_settle, click_at, figures, headlines, heat_figures, in_mantle,
+  age, choose_stop, click_and_settle, click_at, continents, figures, headlines, heat_figures, in_mantle,
   is_past, is_paused, open_planet, point_at, press_headline, run_to, settle, tally,
 }
 
@@ -11,10 +11,6 @@ fn left_alone() -> BrowserTab {
   tab = open_planet()
   run_to(tab, 582)
   tab
-}
-
-fn continents(tab: BrowserTab) -> Text {
-  tab.texts(css(".continents td:nth-child(-n + 2)")).join(" ")
 }
 
 test "look back, watch it again, and go on with nothing changed" {

@@ -2,7 +2,7 @@
 import fields
 import ./rules/atlas { Homeland }
 import ./rules/block { BlockId }
-import ./rules/continent { Continent }
+import ./rules/continent { Continent, Identity }
 import ./rules/crust { times_in }
 import ./rules/heat { Ledger }
 import ./rules/planet { Planet, Settings, steps_per_million_years }
@@ -22,8 +22,10 @@ pub fn stripes_of(ids: [BlockId]) -> List<Stripe> {
 }
 
 // `strain` is the pull at its most loaded seam, as a percentage of that seam's strength.
-pub data Landmass { first_block: Int, name: Text, blocks: Int, thickest_km: Int, strain: Int }
+pub data Landmass { ids: List<BlockId>, name: Text, blocks: Int, thickest_km: Int, strain: Int }
 pub Landmass is fields.Fields
+
+pub fn Landmass.identity(self) -> Identity { Identity { name: @name, ids: @ids } }
 
 pub data Report {
   million_years: Int,
@@ -73,11 +75,12 @@ pub fn Report.new(planet: Planet, settings: Settings) -> Report {
 
 fn landmass(land: Continent, planet: Planet, settings: Settings) -> Landmass {
   claim result.blocks == land.blocks.size and result.name == land.name
+  claim result.identity() == land.identity()
 
   percents = land.loads(planet.currents, settings.toughness)
     .map(load => (load * 100.0).to_int_clamped(0, 100))
   Landmass {
-    first_block: land.blocks[0].id,
+    ids: land.ids(),
     name: land.name,
     blocks: land.blocks.size,
     thickest_km: (land.blocks.map(each => each.thickness()).max() else 0) / 1000,

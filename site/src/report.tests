@@ -119,8 +119,8 @@ fn Register.follow(edit self, event: Event) {
 fn Register.expect_shown(self, planet: Planet) {
   report = Report.new(planet, weak)
   expect Set.of(report.landmasses.map(land => land.name)).size == report.landmasses.size
-  expect report.landmasses.map(land => (land.first_block, land.name)).sorted()
-    == @names.map((ids, name) => (Int(ids[0]), name)).sorted()
+  expect report.landmasses.map(land => (land.ids, land.name)).sorted()
+    == @names.map((ids, name) => (ids, name)).sorted()
   expect planet.events.map(event => Headline.of(event).text) == @news[max(@news.size - 6, 0)..]
 }
 

@@ -13,6 +13,7 @@ import ./picture/labels { Label }
 import ./picture/lens
 import ./picture/scene { Scene }
 import ./report { Report }
+import ./rules/continent { Identity }
 import ./rules/planet { Planet, Refusal, Settings, steps_per_second }
 import ./timeline { InThePast, Timeline }
 import ./world { Move }
@@ -34,7 +35,12 @@ pub const closest_zoom = 8.0
 // A way to go through time. A stop is known by its age in steps.
 pub type Trip = to_stop(Int) | earlier | later | back_to_now | go_on | start_again
 
-type Request = press(Tool, Vec2) | adjust(Settings) | travel(Trip)
+type Request = press(Tool, Vec2) | adjust(Settings) | rename(Identity, Text) | travel(Trip)
+
+// The continent that the name box is open for, and why the last name that was tried can't be given.
+pub data Renaming { continent: Identity, refusal: Text? = none }
+
+const past_message = "This is the past. Press “Go on from here” to change it, or “Back to now”."
 
 pub var has_gpu: Bool? = none
 pub var tool = Tool.heat
@@ -45,6 +51,7 @@ pub var zoom = Zoom.new()
 pub var latest: Report? = none
 pub var times = Overview {}
 pub var captions: List<Label> = []
+pub var renaming: Renaming? = none
 
 var seed = first_seed
 var gpu_losses = 0
@@ -79,6 +86,19 @@ pub fn travel(trip: Trip) {
   @is_paused = true
   @requests.push(:travel(trip))
 }
+
+pub fn start_renaming(continent: Identity) {
+  @is_paused = true
+  if @times.is_past { return toasts.show(past_message) }
+
+  @renaming = Renaming { continent }
+}
+
+pub fn rename(typed: Str) {
+  if @renaming is some(open) { @requests.push(:rename(open.continent, typed)) }
+}
+
+pub fn stop_renaming() { @renaming = none }
 
 pub fn press(at: Vec2) {
   // Without a GPU there's no picture to aim at, and there may be no next frame for a long while.
@@ -180,6 +200,7 @@ fn meet_requests(edit timeline: Timeline, canvas: HTMLCanvasElement) -> Bool {
       :press(tool, at) =>
         make(edit timeline, :press(tool, lens.place_at(camera_for(timeline, canvas), at)))
       :adjust(settings) => make(edit timeline, :adjust(settings))
+      :rename(continent, typed) => give_name(edit timeline, continent, typed)
       :travel(:to_stop(steps)) => timeline.look_at(steps)
       :travel(:earlier) => timeline.look_earlier()
       :travel(:later) => timeline.look_later()
@@ -199,10 +220,27 @@ fn make(edit timeline: Timeline, move: Move) {
       InThePast(_) => {
         // A torch that stayed lit would warm the present as soon as that was showing.
         @is_held = false
-        toasts.show("This is the past. Press “Go on from here” to change it, or “Back to now”.")
+        toasts.show(past_message)
       }
     }
   }
+}
+
+fn give_name(edit timeline: Timeline, continent: Identity, typed: Str) {
+  timeline.make(:rename(continent, typed)) catch failure {
+    // The box may have been closed since.
+    if edit @renaming is some(open) {
+      open.refusal = match failure {
+        Refusal(refusal) => explain(refusal)
+        InThePast(_) => past_message
+      }
+    }
+
+    return
+  }
+
+  stop_renaming()
+  show_figures(timeline)
 }
 
 fn hold_torch(edit timeline: Timeline, camera: Camera2d, seconds: F64) {

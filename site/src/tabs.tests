@@ -124,6 +124,17 @@ pub fn tally(tab: BrowserTab) -> Text {
   "{tab.texts(css(".tally .note"))[0]}: {tab.texts(css(".tally td")).join(" ")}"
 }
 
+// Each row's name and blocks.
+pub fn continents(tab: BrowserTab) -> Text {
+  tab.texts(css(".continents td:nth-child(-n + 2)")).join(" ")
+}
+
+pub fn rename(tab: BrowserTab, from: Str, to: Str) {
+  tab.click("Rename {from}")
+  tab.type("New name", to)
+  click_and_settle(tab, "Rename")
+}
+
 pub fn headlines(tab: BrowserTab, selector: Str = "button") -> List<Text> {
   tab.texts(css(".news {selector} span:first-child")).map(text => text.replace(" Myr", ""))
 }

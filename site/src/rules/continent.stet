@@ -31,8 +31,8 @@ pub fn Continent.new(west: Position, take blocks: List<Block>, taken: [Text]) ->
   Continent { name, west, blocks }
 }
 
-// Picks out one continent, wherever it has drifted. Its name alone wouldn't, and nor would its first
-// block, since either may pass to another in a rift or a collision.
+// Picks out one continent, wherever it has drifted. Its name alone wouldn't, and nor would its
+// first block, since either may pass to another in a rift or a collision.
 pub data Identity { name: Text, ids: List<BlockId> }
 
 pub fn Continent.identity(self) -> Identity { Identity { name: @name, ids: @ids() } }

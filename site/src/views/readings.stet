@@ -2,6 +2,7 @@
 import extra/data_table { column }
 import ../report { Landmass, Report }
 import ../rules/block { BlockId }
+import ../session
 
 pub view Continents(landmasses: List<Landmass>) {
   live columns = [
@@ -10,7 +11,7 @@ pub view Continents(landmasses: List<Landmass>) {
     column("thickest_km", "Thickest", sortable: false, width: 60, numeric: true),
     column("strain", "Pull", sortable: false, width: 56),
   ]
-  live table = data_table.table(landmasses, land => "{land.first_block}", @columns, is_paged: false)
+  live table = data_table.table(landmasses, land => "{land.ids[0]}", @columns, is_paged: false)
 
   <section class="continents">
     <h2>"Continents"</h2>
@@ -23,6 +24,13 @@ pub view Continents(landmasses: List<Landmass>) {
     >
       view cell(land, field) {
         match field {
+          "name" => <button
+            class="plain"
+            aria-label="Rename {land.name}"
+            on.click={session.start_renaming(land.identity())}
+          >
+            {land.name}
+          </button>
           "thickest_km" => "{land.thickest_km} km"
           "strain" => <progress
             aria-label="Pull on {land.name}"

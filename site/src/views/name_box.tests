@@ -1,0 +1,243 @@
+import test_tabs { BrowserTab, css, open_blank_tab, wait }
+import ../tabs {
+  choose_stop, click_and_settle, continents, figures, heat_figures, in_mantle, is_paused,
+  open_planet, rename, run_to, settle, touch,
+}
+
+with test_tabs
+
+const at_birth = "Laurenzonia 48 Siberia 16 Kalahari 16 Pilbara 16"
+
+fn open_undrawn() -> BrowserTab {
+  tab = open_planet()
+  tab.set_gpu_drawing(false)
+  tab
+}
+
+fn is_open(tab: BrowserTab) -> Bool { tab.is_visible("New name") }
+fn refusal(tab: BrowserTab) -> Text { tab.texts(css(".name-box [role=alert]")).join("") }
+fn labels(tab: BrowserTab) -> List<Text> { tab.texts(css(".label-continent")) }
+fn news(tab: BrowserTab) -> List<Text> { tab.texts(css(".news span")) }
+
+fn press_keys(tab: BrowserTab, keys: Str) {
+  for key in keys.chars {
+    tab.press(if key == ' ' { "space" } else { "{key}" })
+  }
+}
+
+test "a name is used by the table, its bar, the picture and later headlines, until a collision" {
+  set_time_limit(480s)
+  tab = open_undrawn()
+  wait(1s)
+  click_and_settle(tab, "Rename Siberia")
+  expect is_paused(tab) and tab.value("New name") == "Siberia"
+  ledger = heat_figures(tab)
+
+  tab.type("New name", "Narnia")
+  click_and_settle(tab, "Rename")
+  expect is_paused(tab) and not is_open(tab)
+  expect continents(tab) == "Laurenzonia 48 Narnia 16 Kalahari 16 Pilbara 16"
+  expect labels(tab).sorted() == ["Kalahari", "Laurenzonia", "Narnia", "Pilbara"]
+  expect tab.count(css("progress[aria-label='Pull on Narnia']")) == 1
+  expect heat_figures(tab) == ledger and tab.texts(css(".crust dd")) == ["96", "64", "160"]
+
+  run_to(tab, 40)
+  expect news(tab) == ["28 Myr", "Narnia collides with Kalahari."]
+  expect continents(tab) == "Laurenzonia 48 Sibehari 32 Pilbara 16"
+}
+
+test "typing sets off no shortcut, and the planet goes on as it would have" {
+  set_time_limit(20m)
+  tab = open_undrawn()
+  run_to(tab, 150)
+  tab.click("Rename Sibehari")
+  press_keys(tab, "  Group   4 P? ")
+  expect tab.value("New name") == "  Group   4 P? "
+  tab.press("enter")
+  settle()
+  expect tab.attribute(css(".continents button", text: "Group 4 P?"), "aria-label")
+    == "Rename Group 4 P?"
+  expect tab.attribute("Heat", "aria-pressed") == "true" and is_paused(tab)
+  expect tab.count(css("dialog")) == 0
+
+  run_to(tab, 240)
+  expect news(tab)
+    == ["224 Myr", "Group 4 P? tears in two.", "28 Myr", "Siberia collides with Kalahari."]
+  expect continents(tab) == "Laurenzonia 48 Kalahari 17 Pilbara 16 Siberia 15"
+  choose_stop(tab, 230)
+  expect in_mantle(tab) == 2_382_858_834
+}
+
+test "a name that can't be given is refused with the reason, and the box stays open" {
+  set_time_limit(480s)
+  tab = open_undrawn()
+  tab.click("Rename Pilbara")
+  expect refusal(tab) == ""
+  for (name, reason) in [
+    ("", "at least one character"),
+    ("Abcdefghijklmnopqrstu", "too long"),
+    ("   ", "at least one character"),
+    (" Siberia", "Another continent"),
+  ] {
+    tab.type("New name", name)
+    click_and_settle(tab, "Rename")
+    expect refusal(tab).contains(reason) and tab.value("New name") == name
+    expect continents(tab) == at_birth
+  }
+
+  tab.type("New name", "Île de la Réunion 12")
+  click_and_settle(tab, "Rename")
+  expect not is_open(tab) and continents(tab).ends_with(" Île de la Réunion 12 16")
+  expect labels(tab).has("Île de la Réunion 12")
+}
+
+test "Escape and Cancel leave the name, and one that's given by the keys alone is plain text" {
+  set_time_limit(480s)
+  tab = open_undrawn()
+  tab.click("Rename Pilbara")
+  tab.type("New name", "Oz")
+  click_and_settle(tab, "Cancel")
+  expect not is_open(tab) and continents(tab) == at_birth and is_paused(tab)
+
+  tab.click("Rename Pilbara")
+  expect tab.value("New name") == "Pilbara"
+  press_keys(tab, "Oz")
+  tab.press("escape")
+  settle()
+  expect not is_open(tab) and continents(tab) == at_birth and is_paused(tab)
+
+  tab.focus("Rename Kalahari")
+  tab.press("tab")
+  tab.press("enter")
+  press_keys(tab, "<b>Oz</b>")
+  tab.press("enter")
+  settle()
+  expect continents(tab).ends_with("Kalahari 16 <b>Oz</b> 16") and labels(tab).has("<b>Oz</b>")
+  expect tab.count(css(".continents b, .label-continent b")) == 0
+  expect tab.is_focused("Rename <b>Oz</b>")
+}
+
+test "no shortcut works while the box is open, wherever the focus is" {
+  set_time_limit(480s)
+  tab = open_undrawn()
+  click_and_settle(tab, "Rename Pilbara")
+  before = figures(tab)
+  tab.press("tab")
+  press_keys(tab, "p2?")
+
+  // This lands beside the box, on the planet.
+  wait(1s)
+  tab.point_at(css("dialog"), -60.0, 20.0)
+  tab.pointer_down()
+  tab.pointer_up()
+  press_keys(tab, "p3?")
+  settle()
+  expect is_open(tab) and tab.count(css("dialog")) == 1
+  tab.press("escape")
+  expect is_paused(tab)
+    and figures(tab) == before
+    and tab.attribute("Heat", "aria-pressed") == "true"
+}
+
+test "on a phone a finger renames a continent, and the name goes when it's lifted" {
+  set_time_limit(480s)
+  tab = open_blank_tab()
+  tab.add_gpu()
+  tab.add_touch_screen()
+  tab.resize(360, 740)
+  tab.set_frame_rate(10)
+  tab.visit("/")
+  tab.set_gpu_drawing(false)
+  settle()
+  tab.tap("Rename Pilbara")
+  box = tab.bounding_box(css("dialog"))
+  expect 0.0 <= box.x and box.x + box.width <= 360.0
+  tab.type("New name", "Oz")
+  tab.tap("Rename")
+  settle()
+  expect continents(tab).ends_with(" Oz 16")
+
+  tab.tap("Lift")
+  touch(tab, 1, 1.02, 0.72)
+  tab.finger_up()
+  tab.tap("Drop")
+  for _ in 0..6 {
+    touch(tab, 1, 1.1, 0.55)
+    tab.finger_up()
+  }
+
+  settle()
+  expect tab.is_visible("The tray is empty, and crust can't be made. Lift a continent first.")
+  expect continents(tab).contains("Pilbara 16") and not continents(tab).contains("Oz")
+}
+
+test "the smallest continent can be renamed, at the end of a table that scrolls" {
+  set_time_limit(15m)
+  tab = open_undrawn()
+  tab.type("Crust strength", "25")
+  tab.click("Start again")
+  run_to(tab, 126)
+  before = continents(tab)
+  tab.focus("Rename Laurentica")
+  for _ in 0..10 { tab.press("tab") }
+  tab.press("space")
+  press_keys(tab, "Tiny")
+  tab.press("enter")
+  settle()
+  expect before.ends_with(" East Kalahari 2 2")
+  expect continents(tab) == before.replace("East Kalahari 2 2", "Tiny 2")
+}
+
+test "nothing is renamed if the continent collided before the table had caught up" {
+  set_time_limit(480s)
+  tab = open_undrawn()
+
+  // At this speed the collision is in a frame that doesn't bring the table up to date.
+  tab.click("2×")
+  wait(2300ms)
+  expect labels(tab).has("Sibehari") and continents(tab) == at_birth
+  tab.click("Rename Siberia")
+  tab.type("New name", "Narnia")
+  click_and_settle(tab, "Rename")
+  expect refusal(tab).contains("collided")
+  click_and_settle(tab, "Cancel")
+  expect continents(tab) == "Laurenzonia 48 Sibehari 32 Pilbara 16"
+}
+
+test "the past has the old name and can't be renamed, and a replay gives the new one again" {
+  set_time_limit(480s)
+  tab = open_undrawn()
+  run_to(tab, 15)
+  rename(tab, "Pilbara", "Oz")
+  run_to(tab, 24)
+  choose_stop(tab, 10)
+  tab.click("1×")
+  click_and_settle(tab, "Rename Pilbara")
+  expect is_paused(tab) and not is_open(tab) and tab.has_text(css(".toast"), "This is the past.")
+  run_to(tab, 18)
+  expect continents(tab).ends_with(" Oz 16")
+  click_and_settle(tab, "Start again")
+  expect continents(tab) == at_birth
+}
+
+test "a continent can be renamed while the GPU is lost" {
+  set_time_limit(480s)
+  tab = open_undrawn()
+  tab.lose_gpu(missing_for: 10s)
+  settle()
+  rename(tab, "Pilbara", "Oz")
+  expect not is_open(tab) and continents(tab).ends_with(" Oz 16")
+}
+
+test "a finger that holds the torch while the mouse opens the box still puts it out by lifting" {
+  set_time_limit(480s)
+  tab = open_undrawn()
+  touch(tab, 1, 0.8, 0.25)
+  tab.click("Rename Pilbara")
+  settle()
+  tab.finger_up(finger: 1)
+  settle()
+  warmed = heat_figures(tab)
+  settle()
+  expect is_open(tab) and heat_figures(tab) == warmed and warmed[3] > 0
+}
