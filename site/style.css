@@ -30,7 +30,7 @@ h2 { margin: 0; font-size: 11px; font-weight: 600; letter-spacing: 0.1em; text-t
 .controls { grid-area: controls; }
 .readings { grid-area: readings; }
 
-.slice { grid-area: slice; position: relative; overflow: hidden; }
+.slice { grid-area: slice; position: relative; overflow: hidden; container-type: size; }
 .slice canvas { position: absolute; inset: 0; width: 100%; height: 100%; touch-action: none; cursor: pointer; }
 .slice .tool-heat { cursor: crosshair; }
 .slice .tool-look { cursor: grab; }
@@ -54,6 +54,8 @@ h2 { margin: 0; font-size: 11px; font-weight: 600; letter-spacing: 0.1em; text-t
   user-select: none;
 }
 .label-continent { letter-spacing: 0.06em; color: #fff4dc; text-shadow: 0 0 3px black, 0 0 2px black, 0 0 1px black; }
+/* A name that's so long that its ends would leave a small picture takes two lines. */
+.label-continent { width: max-content; max-width: 52cqmin; text-align: center; white-space: normal; overflow-wrap: anywhere; }
 .label-era { font-size: 10px; color: #c5cadf; }
 
 .tools { display: flex; gap: 6px; }
@@ -120,7 +122,7 @@ h2 { margin: 0; font-size: 11px; font-weight: 600; letter-spacing: 0.1em; text-t
 .continents > div, .news ol { min-height: 0; overflow-y: auto; scrollbar-width: thin; }
 .news ol { margin: 0 -4px; padding: 0; list-style: none; }
 .news li { margin: 0; }
-.news button { display: grid; grid-template-columns: minmax(58px, max-content) 1fr; align-items: start; gap: 4px; width: 100%; min-height: 24px; padding: 4px; border-radius: 4px; outline-offset: -2px; font-size: 12px; line-height: 1.25; text-align: left; opacity: 1; }
+.news button { display: grid; grid-template-columns: minmax(58px, max-content) 1fr; align-items: start; gap: 4px; width: 100%; min-height: 24px; padding: 4px; border-radius: 4px; outline-offset: -2px; font-size: 12px; line-height: 1.25; text-align: left; overflow-wrap: anywhere; opacity: 1; }
 .news button:enabled:hover { background: var(--rule); }
 .news button:enabled span:last-child { text-decoration: underline dotted var(--dim); text-underline-offset: 3px; }
 .news button.to-come { opacity: 0.5; }

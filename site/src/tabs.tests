@@ -1,6 +1,6 @@
 // Opening the page in a tab that has a GPU, and looking at its picture.
 import math { tau }
-import test_tabs { BrowserTab, TestColor, css, open_blank_tab, wait }
+import test_tabs { BoundingBox, BrowserTab, TestColor, css, open_blank_tab, wait }
 
 // `height` is the picture's. The window has the time bar too.
 pub fn open_planet(width: Int = 1240, height: Int = 680) -> BrowserTab {
@@ -68,6 +68,13 @@ pub fn touch(tab: BrowserTab, finger: Int, radius: F64, turn: F64) {
 pub fn slide(tab: BrowserTab, finger: Int, radius: F64, turn: F64) {
   (x, y) = pixel_of(tab, radius, turn)
   tab.finger_move(css("canvas"), x, y, finger: finger)
+}
+
+pub fn lies_in(inner: BoundingBox, outer: BoundingBox) -> Bool {
+  outer.x <= inner.x
+    and inner.x + inner.width <= outer.x + outer.width + 0.5
+    and outer.y <= inner.y
+    and inner.y + inner.height <= outer.y + outer.height + 0.5
 }
 
 // The page's clock, in millions of years.

@@ -1,5 +1,6 @@
 // The words that are laid over the picture.
 import shading { Camera2d, fract }
+import unicode
 import ../rules/continent { Continent }
 import ../rules/planet { Planet, Settings }
 import ./braid
@@ -17,11 +18,24 @@ const fewest_blocks = 10
 // A name lies between the land and the braid, unless mountains lift it higher.
 const usual_radius: F32 = 1.115
 
-// The room that style.css's names need: their height, a letter's width, and the padding at both
-// ends.
+// The room that style.css's names need: their height, and the padding at both ends.
 const name_pixels: F32 = 17
-const letter_pixels: F32 = 6.5
 const padding_pixels: F32 = 14
+
+// A pupil's name may be all capitals, or all emoji.
+fn width_pixels(name: Str) -> F32 {
+  var width: F32 = 0
+  for character in unicode.graphemes(name) {
+    width += match character[0] {
+      'M' | 'W' | 'm' | 'w' | '@' | '%' => 11.5
+      'A'..='Z' => 9
+      0..=127 => 6.5
+      else => if unicode.display_width(character) > 1 { 15 } else { 11.5 }
+    }
+  }
+
+  width
+}
 
 // `pixel_size` is that of a CSS pixel, in planet radii.
 pub fn place_all(planet: Planet, camera: Camera2d, pixel_size: F32) -> List<Label> {
@@ -53,7 +67,7 @@ fn place_names(continents: [Continent], camera: Camera2d, pixel_size: F32) -> Li
 }
 
 fn Name.new(named: Continent, pixel_size: F32) -> Name {
-  length = (F32(named.name.size) * letter_pixels + padding_pixels) * pixel_size
+  length = (width_pixels(named.name) + padding_pixels) * pixel_size
   Name { text: named.name, turn: turn_of(named.middle()), reach: length / 2 / (usual_radius * tau) }
 }
 

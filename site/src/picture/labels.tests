@@ -118,3 +118,8 @@ test "the name over a continent is its own, number and all" {
   expect place_names(sight.continents, sight.camera(), sight.pixel_size()).map(name => name.text)
     == ["West Laurentia 2"]
 }
+
+test "a character takes the same room however many bytes it has" {
+  expect width_pixels("🌋") == width_pixels("\u{1f469}\u{200d}\u{1f52c}")
+  expect width_pixels("Шé") == width_pixels("WW")
+}

@@ -1,6 +1,6 @@
 import test_tabs { BrowserTab, css, open_blank_tab, wait }
 import ../tabs {
-  choose_stop, click_and_settle, continents, figures, heat_figures, in_mantle, is_paused,
+  choose_stop, click_and_settle, continents, figures, heat_figures, in_mantle, is_paused, lies_in,
   open_planet, rename, run_to, settle, touch,
 }
 
@@ -240,4 +240,35 @@ test "a finger that holds the torch while the mouse opens the box still puts it 
   warmed = heat_figures(tab)
   settle()
   expect is_open(tab) and heat_figures(tab) == warmed and warmed[3] > 0
+}
+
+test "the longest and widest names can be read whole, on a wide screen and on a phone's" {
+  set_time_limit(20m)
+  tab = open_undrawn()
+  names: List<Text> = [
+    "Île de la Réunion 12",
+    "W".repeat(20),
+    "THE GREAT GROUP FOUR",
+    "🌋".repeat(20),
+  ]
+  for k, plain in ["Pilbara", "Siberia", "Kalahari", "Laurenzonia"] { rename(tab, plain, names[k]) }
+
+  // Siberia and Kalahari are about to touch.
+  run_to(tab, 27)
+  for (width, height) in [(1366, 768), (320, 640)] {
+    tab.resize(width, height)
+    settle()
+    boxes = names.map(name => tab.bounding_box(css(".label-continent", text: name)))
+    expect boxes.all(box => lies_in(box, tab.bounding_box(css("canvas"))))
+    expect not boxes[1].overlaps(boxes[2])
+    expect not tab.overflows_horizontally(css(".continents :is(td:first-child, button)"))
+    expect not tab.overflows_horizontally(css(".continents > div"))
+  }
+
+  run_to(tab, 30)
+  expect news(tab)[1] == "{names[1]} collides with {names[2]}."
+  for (width, height) in [(1366, 768), (320, 640)] {
+    tab.resize(width, height)
+    expect not tab.overflows_horizontally(css(".news ol, html"))
+  }
 }

@@ -1,17 +1,10 @@
 import test_tabs { BoundingBox, BrowserTab, css }
 import ../tabs {
-  age, choose_stop, click_and_settle, click_at, headlines, is_past, open_planet, press_headline,
+  age, choose_stop, click_and_settle, click_at, headlines, is_past, lies_in, open_planet, press_headline,
   run_to, settle, tally,
 }
 
 with test_tabs
-
-fn lies_in(inner: BoundingBox, outer: BoundingBox) -> Bool {
-  outer.x <= inner.x
-    and inner.x + inner.width <= outer.x + outer.width + 0.5
-    and outer.y <= inner.y
-    and inner.y + inner.height <= outer.y + outer.height + 0.5
-}
 
 fn expect_in_view(tab: BrowserTab) {
   window = BoundingBox { x: 0.0, y: 0.0, width: 1366.0, height: 768.0 }
