@@ -91,6 +91,10 @@ pub view Guide() {
       </ul>
       <h2>"Things to try"</h2>
       <ol>
+        <li>
+          "Press a continent's name in the table, and give it one of your own. "
+          "How long does it last before it tears or collides?"
+        </li>
         <li>"Keep an eye on the biggest continent, and wait. Where do the plumes go?"</li>
         <li>"Press a rift's headline, and play it again. What was the rock beneath it doing?"</li>
         <li>

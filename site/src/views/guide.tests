@@ -7,7 +7,7 @@ test "the guide opens and closes" {
   tab = open_tab("/")
   tab.click("Guide")
   expect tab.is_visible("Things to try") and tab.is_visible("Pause or play")
-  expect ["headline", "Go on from here", "Start again", "tally"].all(
+  expect ["name in the table", "headline", "Go on from here", "Start again", "tally"].all(
     words => tab.has_text(css("dialog ol"), words)
   )
   tab.click("Back to the planet")
