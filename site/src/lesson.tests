@@ -1,8 +1,8 @@
 // A class goes back in time on the opening planet. The figures are the teacher's own.
 import test_tabs { BrowserTab, css, wait }
 import ./tabs {
-  age, choose_stop, click_and_settle, click_at, continents, figures, headlines, heat_figures, in_mantle,
-  is_past, is_paused, open_planet, point_at, press_headline, run_to, settle, tally,
+  age, choose_stop, click_and_settle, click_at, continents, figures, headlines, heat_figures,
+  in_mantle, is_past, is_paused, open_planet, point_at, press_headline, run_to, settle, tally,
 }
 
 with test_tabs

@@ -1,7 +1,7 @@
 import test_tabs { BoundingBox, BrowserTab, css }
 import ../tabs {
-  age, choose_stop, click_and_settle, click_at, headlines, is_past, lies_in, open_planet, press_headline,
-  run_to, settle, tally,
+  age, choose_stop, click_and_settle, click_at, headlines, is_past, lies_in, open_planet,
+  press_headline, run_to, settle, tally,
 }
 
 with test_tabs
