@@ -56,6 +56,8 @@ h2 { margin: 0; font-size: 11px; font-weight: 600; letter-spacing: 0.1em; text-t
 .label-continent { letter-spacing: 0.06em; color: #fff4dc; text-shadow: 0 0 3px black, 0 0 2px black, 0 0 1px black; }
 /* A name that's so long that its ends would leave a small picture takes two lines. */
 .label-continent { width: max-content; max-width: 52cqmin; text-align: center; white-space: normal; overflow-wrap: anywhere; }
+/* Accents can be piled on a letter without end. */
+.label-continent, .news button { overflow: clip; }
 .label-era { font-size: 10px; color: #c5cadf; }
 
 .tools { display: flex; gap: 6px; }
