@@ -92,8 +92,7 @@ pub view Guide() {
       <h2>"Things to try"</h2>
       <ol>
         <li>
-          "Press a continent's name in the table, and give it one of your own. "
-          "How long does it last before it tears or collides?"
+          "Press a name in the table, and give that continent your own. How long does it last?"
         </li>
         <li>"Keep an eye on the biggest continent, and wait. Where do the plumes go?"</li>
         <li>"Press a rift's headline, and play it again. What was the rock beneath it doing?"</li>
