@@ -30,7 +30,7 @@ The torch warms rock toward 4,500 °C, whatever the settings. So it adds little 
 - A refusal says why, and leaves the box open. A press outside the box does nothing.
 - A renaming is part of the past, like a drop. Earlier stops have the old name, a replay renames it again, and going on from before it or starting again forgets it. In the past, pressing a name only pauses and raises a message.
 
-A continent of ten blocks or more has its name written above it. The name rises to clear any mountains, slides along the rim to clear other names, and has a dark backing where it lies over the braid.
+A continent of ten blocks or more has its name written above it, whoever named it. The name rises to clear any mountains, slides along the rim to clear other names, and has a dark backing where it lies over the braid.
 
 A panel shows the heat ledger, the count of crust and the pull on each continent, so a class can check the rules as it plays.
 
@@ -107,18 +107,24 @@ Rifts aren't held open, so the flow or a neighbor may close one.
 - The search for a free name keeps the plain one if it can, and otherwise finds the lowest free number from 2.
 - Each rift that a step announces has the name that its continent had before it tore.
 
+**Renaming moves no crust and no heat, and leaves every other continent its name.** It's proved that:
+- A renaming changes one continent's name, and nothing else about the planet. One that's refused changes nothing.
+- It's accepted just when a continent afloat has the name and the blocks that were asked for, and the tidied name has 1 to 20 characters and is no other's. That continent then has the tidied name.
+
+That the planet then moves exactly as it would have is only tested, and so are the tidying and the counting of characters.
+
 **A finger that lands while another holds the tool changes nothing.** It's proved of the part that picks which pointer to follow that the first to press takes the tool, and keeps it until it lifts. A later one's press, moves and lift are all refused, even after the first has gone. That the page asks that part about every event is only tested.
 
 **A past moment is exactly the planet that was, and looking at it changes nothing.** It's proved that:
 - Whatever moment is showing, chosen or replayed, is identical to one that was the present in this run: the whole planet, with its heat, crust and braid, and its settings. A replay goes through those moments in order, and skips none.
 - There's a stop at each multiple of 10 million years since the oldest, which has the planet as it first reached that age, and choosing it shows that. A stop goes only once it's over a billion years old, or is later than the moment that a class goes on from.
-- Choosing a stop, replaying and going back to now change nothing but which moment is showing. While the past is showing, every step, tool and change of setting is refused, and changes nothing.
+- Choosing a stop, replaying and going back to now change nothing but which moment is showing. While the past is showing, every step, tool, renaming and change of setting is refused, and changes nothing.
 
 **Going on with the same settings and actions gives the same future.** It's proved that:
 - "Go on from here" makes the present identical to the moment that was showing. "Start again" makes it the planet at its birth, with the settings that were showing.
-- What a step, a tool or a change of setting leads to depends on the present planet and its settings alone. The same actions means at the same steps, and for the torch the same places and times, which no hand repeats exactly.
+- What a step, a tool, a renaming or a change of setting leads to depends on the present planet and its settings alone. The same actions means at the same steps, and for the torch the same places and times, which no hand repeats exactly.
 
-It's also proved that the tally counts both tries over the same ages, and that the stop which is worked out for a headline is the last before its event. The counting, and that the timeline gives the tally and the news the right events and ages, are only tested.
+It's also proved that the tally counts both tries over the same ages and this one from birth to now, and that the stop which is worked out for a headline is the last before its event. The counting, and that the timeline gives the tally and the news the right events and ages, are only tested.
 
 **Where the proofs stop.** They cover the rules above, and the panel's figures for heat and for blocks. They don't cover its headlines, dates, thicknesses or pulls, the loop that passes on the sliders, the pointer and the timeline's controls, where a tool acts, or anything that's drawn. They also say nothing of a call that panics. Overflow, a bad index and a flow that isn't finite are checked as the page runs, wherever they aren't ruled out, and would stop the planet.
 
@@ -130,14 +136,16 @@ It's also proved that the tally counts both tries over the same ages, and that t
 - How fast continents drift and stretch, and that collisions raise mountains.
 - That no crust passes through other crust, in rows of continents with any currents of up to 300 km a step.
 - That a rift isn't closed by the next tear, or by the stretching of its own sides. The flow can close it later, and a neighbor that runs into one side can close it at once.
-- Which name a new continent gets, and the words of each headline. Tests compare the table's rows and the headlines with a slow model, after any drops, lifts, torching and steps, and read the names back from the page.
+- Which name a new continent gets, and the words of each headline. Tests compare the table's rows and the headlines with a slow model, after any drops, lifts, renamings, torching and steps, and read the names back from the page.
+- That names make no difference to how the planet moves. Eight planets are shattered, renamed at every turn, and compared with twins that weren't renamed.
+- The name box. Tests work it by mouse, finger and keys, in the past, on a continent that has just collided and with the GPU lost. They also check that four of the longest and widest names fit the table, the picture and the news, at 1366 and 320 pixels. No test has a phone's own keyboard.
 - That the page ignores a stray finger. Tests play scrambles of three fingers, a mouse and the keys, and compare the page with one that only the tool's holders touched. No test uses a pen.
 - That the braid has each homeland's strands where its crust was. Tests read rings of the picture at many ages: across rifts, drops and lifts, and after 1,260 million years, when the oldest records have gone, with the GPU lost and found too. They skip what's under a label or a mark, within a few pixels of a strand's edge, or in the last 30 million years or the fading outer rim.
 - That the page shows the past. Tests play the ticket's eight cases on it, work the timeline by mouse, finger and keys, and compare a stop's figures and picture with those that there were. They also compare the timeline and its headlines with a slow model that keeps every moment, after any actions, trips and replays.
 - Which headlines are listed and dimmed, where the marks are, the pace of a replay, and what's in view at 1366 by 768.
 - That the page grows by less than 30 MB in 1,260 million years. That it doesn't stutter was only measured by hand: on a hot, weak planet a billion years old, a frame's scripts take as long as they did without a timeline.
 - That a thread of the braid is broken just where its block has been in the tray, after any drops, lifts and torching.
-- That no land or other name is behind a name, for rows of up to eight continents on a canvas of 600 pixels or more. The same goes for one hot planet that breaks into over a dozen, on a phone's canvas too. A rim that's more crowded than that may not have room for them all.
+- That no land or other name is behind a name, for rows of up to eight continents on a canvas of 600 pixels or more. The same goes for one hot planet that breaks into over a dozen, on a phone's canvas too. A rim that's more crowded than that, or has many long names from pupils, may not have room for them all.
 - The rest of the picture, the controls and the words. Tests open the page with a GPU, and look for the core, a plume, a slab, the specks, the sea, the rays, the continents, cracks, snow and a rift's flash. That GPU is drawn in software, and the page hasn't been tried on a real one.
 
 ## What's simplified
@@ -148,4 +156,4 @@ The braid has a record for every 2.5 million years, so a strand starts at the fi
 ## The code
 It's in site/src. rules/ has the planet, with no page or GPU in it, so start at rules/planet.stet. The claims are in planet, heat, convection, crust, continent, block and atlas, and outside rules/ in hand, grip, report, world, timeline, chronicle and overview. timeline.stet keeps the past, and every change to the page's planet is a move that's made through it. proofs/ at the top has the longer proofs that `stet prove` has saved. picture/ has the shaders, views/ has the panels, and session.stet runs the loop.
 
-The page uses Stet's look, icons, data table, dialog, toasts, shortcuts and gestures, and zoomable's rules and buttons. It leaves out the `Zoomable` view, since a drag has to hold the torch, and the GPU redraws the picture sharply at each scale. The timeline is the browser's own slider, since range_slider has two thumbs, and it doesn't use extra/undo, which keeps a whole copy for every change. The heat and crust accounts are sums rather than tables, so they're plain lists. There are no tooltips, since the chosen tool's hint is always shown.
+The page uses Stet's look, icons, data table, dialog, toasts, shortcuts and gestures, and zoomable's rules and buttons. It leaves out the `Zoomable` view, since a drag has to hold the torch, and the GPU redraws the picture sharply at each scale. The timeline is the browser's own slider, since range_slider has two thumbs, and it doesn't use extra/undo, which keeps a whole copy for every change. A name is changed in a dialog, since the data table's grid is for editing cells as a spreadsheet does, with no buttons for a finger. The heat and crust accounts are sums rather than tables, so they're plain lists. There are no tooltips, since the chosen tool's hint is always shown.
