@@ -94,26 +94,26 @@ Those proofs would also hold if no heat moved, apart from radioactivity. How muc
 - Its currents are worked out from its flow, and its flow from the mantle's heat and the continents' braking. Those two formulas are only tested.
 - Two neighboring blocks stay joined, unless those currents pull on their seam harder than its strength, at the setting that the step is given.
 - Every continent that has such a seam tears, at one of them. Its two parts are then continents of their own, unless there's a collision in the same step.
-- If the continents lay apart before the step, its tears push none of them into another.
-- The planet keeps its latest six events. Each rift is such a tear, and each collision is between continents that overlapped.
+- A tear pushes no continent into another.
+- Each rift that the step announces is such a tear, and each collision is between continents that had run into each other.
 
 It's also proved that a current that's the same everywhere never tears a continent, however fast it is. A seam's strength is the chosen percentage of its weaker side's, which goes with thickness, and is halved by the fresh scar of a collision.
 
 Rifts aren't held open, so the flow or a neighbor may close one.
 
 **No two continents afloat have the same name, and a name lasts.** It's proved that:
-- No two continents ever share a name, and nor do two of the rows that the table is given.
+- No two continents ever share a name, and nor do two of the rows that the table is given. Names can still look alike, as with a letter from another alphabet, or an invisible character that's joined to a letter.
 - A step leaves each continent its name, unless it tears or collides. The torch, a drop and a lift rename none.
 - The search for a free name keeps the plain one if it can, and otherwise finds the lowest free number from 2.
 - Each rift that a step announces has the name that its continent had before it tore.
 
 **Renaming moves no crust and no heat, and leaves every other continent its name.** It's proved that:
 - A renaming changes one continent's name, and nothing else about the planet. One that's refused changes nothing.
-- It's accepted just when a continent afloat has the name and the blocks that were asked for, and the tidied name has 1 to 20 characters and is no other's. That continent then has the tidied name.
+- In the present, it's refused just when that continent has gone, or the new name, less its spare spaces, isn't 1 to 20 characters or is another continent's. Otherwise the continent gets that name.
 
-That the planet then moves exactly as it would have is only tested, and so are the tidying and the counting of characters.
+That the planet then moves exactly as it would have is only tested, and so are dropping the spaces and counting the characters.
 
-**A finger that lands while another holds the tool changes nothing.** It's proved of the part that picks which pointer to follow that the first to press takes the tool, and keeps it until it lifts. A later one's press, moves and lift are all refused, even after the first has gone. That the page asks that part about every event is only tested.
+**A finger that lands while another holds the tool changes nothing.** It's proved that the rule for who holds the tool gives it to the first to press, until that one lifts. It refuses a later one's press, moves and lift, even after the first has gone. That the page always obeys that rule is only tested.
 
 **A past moment is exactly the planet that was, and looking at it changes nothing.** It's proved that:
 - Whatever moment is showing, chosen or replayed, is identical to one that was the present in this run: the whole planet, with its heat, crust and braid, and its settings. A replay goes through those moments in order, and skips none.
@@ -122,11 +122,11 @@ That the planet then moves exactly as it would have is only tested, and so are t
 
 **Going on with the same settings and actions gives the same future.** It's proved that:
 - "Go on from here" makes the present identical to the moment that was showing. "Start again" makes it the planet at its birth, with the settings that were showing.
-- What a step, a tool, a renaming or a change of setting leads to depends on the present planet and its settings alone. The same actions means at the same steps, and for the torch the same places and times, which no hand repeats exactly.
+- From the same moment, the same steps, tools, renamings and changes of setting always lead to the same planet. They have to come at the very same steps, and the torch at the same places and for as long, which no hand repeats exactly.
 
-It's also proved that the tally counts both tries over the same ages and this one from birth to now, and that the stop which is worked out for a headline is the last before its event. The counting, and that the timeline gives the tally and the news the right events and ages, are only tested.
+**The tally compares like with like.** It's proved that both tries are counted over the same ages, and that this try's total runs from birth to now. It's also proved that the stop that's picked for a headline is the last before its event. That the counts are right, and that the tally and the news get the right events and ages, is only tested.
 
-**Where the proofs stop.** They cover the rules above, and the panel's figures for heat and for blocks. They don't cover its headlines, dates, thicknesses or pulls, the loop that passes on the sliders, the pointer and the timeline's controls, where a tool acts, or anything that's drawn. They also say nothing of a call that panics. Overflow, a bad index and a flow that isn't finite are checked as the page runs, wherever they aren't ruled out, and would stop the planet.
+**Where the proofs stop.** They cover the rules above, and the panel's figures for heat and for blocks. They don't cover its headlines, dates, thicknesses or pull bars, or anything that's drawn. Nor do they cover what a press or a key sets off: which rule it reaches, where a tool acts, or which continent is renamed. So they can't stop a press that was meant for the name box from reaching the planet. They also say nothing of a call that panics. Overflow, a bad index and a flow that isn't finite are checked as the page runs, wherever they aren't ruled out, and would stop the planet.
 
 ## What's only tested
 - The flow, its currents, and how much heat moves at each step. Those use floats. Warm rock rises, cool rock sinks, and a large continent warms the rock beneath it.
