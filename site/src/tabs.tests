@@ -149,3 +149,53 @@ pub fn headlines(tab: BrowserTab, selector: Str = "button") -> List<Text> {
 pub fn press_headline(tab: BrowserTab, text: Str) {
   click_and_settle(tab, css(".news span", text: text))
 }
+
+// A point in the window.
+pub data Spot { x: F64, y: F64 }
+
+pub fn middle_of(tab: BrowserTab, target: Str) -> Spot {
+  box = tab.bounding_box(target)
+  Spot { x: box.x + box.width / 2.0, y: box.y + box.height / 2.0 }
+}
+
+// These press whatever is at a spot, where the tab's own steps have to be told what that is.
+pub type Pointer = mouse | finger
+
+// A step can't name the page while that's behind a box.
+fn on_top_layer(tab: BrowserTab, spot: Spot) -> (Text, F64, F64) {
+  layer = css(if tab.count(css("dialog")) > 0 { "dialog" } else { "html" })
+  box = tab.bounding_box(layer)
+  (layer, spot.x - box.x, spot.y - box.y)
+}
+
+pub fn Pointer.move(self, tab: BrowserTab, spot: Spot) {
+  (layer, x, y) = on_top_layer(tab, spot)
+  match self {
+    :mouse => tab.point_at(layer, x, y)
+    :finger => tab.finger_move(layer, x, y)
+  }
+}
+
+pub fn Pointer.down(self, tab: BrowserTab, spot: Spot) {
+  (layer, x, y) = on_top_layer(tab, spot)
+  match self {
+    :mouse => {
+      tab.point_at(layer, x, y)
+      tab.pointer_down()
+    }
+    :finger => tab.finger_down(layer, x, y)
+  }
+}
+
+pub fn Pointer.up(self, tab: BrowserTab) {
+  match self {
+    :mouse => tab.pointer_up()
+    :finger => tab.finger_up()
+  }
+}
+
+pub fn Pointer.press(self, tab: BrowserTab, spot: Spot, held: Duration = 0ms) {
+  @down(tab, spot)
+  wait(held)
+  @up(tab)
+}
