@@ -1,8 +1,10 @@
 // The second press of a double click, which lands where a box has just been.
+import math { tau }
+import random
 import test_tabs { BrowserTab, css, wait }
 import ../tabs {
-  Pointer, age, choose_stop, continents, heat_figures, in_mantle, is_past, middle_of, open_planet,
-  run_to, settle,
+  Pointer, Spot, age, choose_stop, continents, heat_figures, in_mantle, is_past, middle_of,
+  open_planet, run_to, settle,
 }
 
 with test_tabs
@@ -69,4 +71,88 @@ test "a double click on Back to the planet doesn't reach the timeline" {
   tab.click("Guide")
   double_press(tab, :mouse, "Back to the planet")
   expect tab.count(css("dialog")) == 0 and age(tab) == now and not is_past(tab)
+}
+
+// The window is so tall that a press beside the guide, which closes it, can be over anything.
+test "whatever lies beneath, presses that follow the one that closed a box change nothing" {
+  set_time_limit(20m)
+  pointer = each(Pointer.mouse, Pointer.finger)
+  var rng = random.new(Int(pointer))
+  tab = open_paused_at(35)
+  tab.resize(1366, 1200)
+  settle()
+  before = tab.screen()
+  for target in [
+    "Lift", "Core temperature", "Crust strength", "Continents trap heat", "Guide", "New planet",
+    "Timeline", "Earlier stop", "4×", "Start again", "Zoom in", "Rename Pilbara",
+    css(".news button"),
+  ] {
+    spot = middle_of(tab, target)
+    (distance, angle) = (rng.float() * 25.0, rng.float() * tau)
+    tab.click("Guide")
+    pointer.press(tab, Spot {
+      x: spot.x + distance * angle.cos(),
+      y: spot.y + distance * angle.sin(),
+    })
+
+    // The last is held until well after the half second, and may be dragged onto the planet.
+    for _ in 0..rng.below(2) {
+      wait(100ms)
+      pointer.press(tab, spot)
+    }
+
+    wait(50ms * rng.below(8))
+    pointer.down(tab, spot)
+    wait(700ms)
+    if rng.below(3) == 0 { pointer.move(tab, middle_of(tab, css("canvas"))) }
+    pointer.up(tab)
+    settle()
+    expect tab.screen() == before
+  }
+}
+
+fn adds_heat(tab: BrowserTab, pointer: Pointer, spot: Spot) -> Bool {
+  before = from_pupils(tab)
+  pointer.press(tab, spot)
+  settle()
+  from_pupils(tab) > before
+}
+
+test "a press is ignored just when it's within 30 pixels and half a second of the closing one" {
+  set_time_limit(20m)
+  pointer = each(Pointer.mouse, Pointer.finger)
+  tab = open_paused_at(5)
+  for (dx, dy, delay, works) in [
+    (0.0, 0.0, 480ms, false),
+    (0.0, 0.0, 520ms, true),
+    (-29.0, 0.0, 0ms, false),
+    (-31.0, 0.0, 0ms, true),
+    (20.0, -20.0, 200ms, false),
+    (22.0, -22.0, 200ms, true),
+  ] {
+    tab.click("Rename Kalahari")
+    spot = middle_of(tab, "Cancel")
+    pointer.press(tab, spot)
+    wait(delay)
+    expect adds_heat(tab, pointer, Spot { x: spot.x + dx, y: spot.y + dy }) == works
+    wait(500ms)
+  }
+
+  // A press elsewhere doesn't cut the half second short, and any pointer is held to it.
+  tab.click("Rename Kalahari")
+  spot = middle_of(tab, "Cancel")
+  pointer.press(tab, spot)
+  expect adds_heat(tab, pointer, Spot { ..spot, y: spot.y - 100.0 })
+  expect not adds_heat(tab, if pointer == :mouse { :finger } else { :mouse }, spot)
+  wait(500ms)
+
+  // A box that a key closes leaves no spot to keep clear.
+  for key in ["escape", "enter"] {
+    tab.click("Rename Kalahari")
+    field = middle_of(tab, "New name")
+    pointer.press(tab, field)
+    tab.press(key)
+    settle()
+    expect adds_heat(tab, pointer, field)
+  }
 }
