@@ -6,6 +6,7 @@ import ./views/guide { Guide, Key }
 import ./views/name_box { NameBox }
 import ./views/news { News }
 import ./views/readings { Continents, CrustAccount, HeatAccount }
+import ./views/shield { Shield }
 import ./views/slice { Slice }
 import ./views/tries { Tries }
 import ./views/time_bar { TimeBar }
@@ -32,6 +33,7 @@ view Page() {
     }
     if session.renaming is some(renaming) { <NameBox renaming={renaming}/> }
     <Guide/>
+    <Shield is_box_open={session.renaming is not none or guide.is_open}/>
     <toasts.ToastList/>
   </main>
 }

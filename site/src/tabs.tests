@@ -136,10 +136,12 @@ pub fn continents(tab: BrowserTab) -> Text {
   tab.texts(css(".continents td:nth-child(-n + 2)")).join(" ")
 }
 
+// It waits until the button's spot can be pressed again.
 pub fn rename(tab: BrowserTab, from: Str, to: Str) {
   tab.click("Rename {from}")
   tab.type("New name", to)
-  click_and_settle(tab, "Rename")
+  tab.click("Rename")
+  wait(700ms)
 }
 
 pub fn headlines(tab: BrowserTab, selector: Str = "button") -> List<Text> {

@@ -18,7 +18,7 @@ const commands: List<Command<Action>> = [
 ]
 
 var listener = shortcuts.Listener()
-var is_open = false
+pub var is_open = false
 
 pub fn run_shortcut(event: KeyEvent) {
   match @listener.press(event, commands) else return {

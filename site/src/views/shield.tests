@@ -89,7 +89,7 @@ test "whatever lies beneath, presses that follow the one that closed a box chang
   ] {
     spot = middle_of(tab, target)
     (distance, angle) = (rng.float() * 25.0, rng.float() * tau)
-    tab.click("Guide")
+    tab.press("?")
     pointer.press(tab, Spot {
       x: spot.x + distance * angle.cos(),
       y: spot.y + distance * angle.sin(),
