@@ -116,3 +116,13 @@ class Page:
         for kind in ["mousePressed", "mouseReleased"]:
             self.call("Input.dispatchMouseEvent", type=kind, button="left", clickCount=1, **spot)
         self.settle()
+
+    def slide(self, slider, value):
+        self.run(f"one({slider!r}).value = {value}")
+        self.run(f"one({slider!r}).dispatchEvent(new Event('input', {{ bubbles: true }}))")
+        self.settle()
+
+    def run_to(self, million_years):
+        self.click("4×")
+        self.wait_for(f"one('.age b').textContent >= {million_years}")
+        self.click("Pause")
