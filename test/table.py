@@ -4,6 +4,12 @@ from chromium import Page
 
 TABLE = "one('.continents > div')"
 
+# The smallest, both sides of each change of layout, and some laptops.
+WINDOWS = [
+    (320, 500), (620, 500), (621, 500), (1000, 500), (1001, 500),
+    (1280, 600), (1366, 650), (1366, 768), (1920, 1080),
+]
+
 HELPERS = """
 // Whether none of an element is cut off, by the window or by anything that it's in.
 window.showsWhole = element => new Promise(answer => {
@@ -13,6 +19,15 @@ window.showsWhole = element => new Promise(answer => {
   });
   observer.observe(element);
 });
+
+// The cells whose words or bar reach out of the cell, or beyond the side of the table or window.
+window.cutAtSide = () => all(".continents :is(th, td)").filter(cell => {
+  const contents = new Range(), table = one(".continents > div");
+  contents.selectNodeContents(cell);
+  const { left, right } = contents.getBoundingClientRect(), room = cell.getBoundingClientRect();
+  const edge = table.getBoundingClientRect().left + table.clientWidth;
+  return left < room.left - 0.5 || right > Math.min(room.right, edge, visualViewport.width) + 0.5;
+}).map(cell => cell.outerHTML);
 """
 
 
@@ -36,9 +51,30 @@ def a_pull_of_81_percent_leaves_a_fifth_of_its_bar(page):
         assert shows_whole(page, bar) and shows_whole(page, ".continents th:last-child span"), size
 
 
+def rename(page, name, new_name):
+    page.click(f"Rename {name}")
+    page.call("Input.insertText", text=new_name)
+    page.click("Rename")
+    page.wait_for(f"one({'Rename ' + new_name!r})")
+
+
+def it_can_be_read_in_every_window(page):
+    for has_bars in [False, True]:
+        page.call("Emulation.setScrollbarsHidden", hidden=not has_bars)
+        for size in WINDOWS:
+            page.resize(*size)
+            where = (size, has_bars)
+            assert not scrolls_sideways(page), where
+            assert (cut := page.run("cutAtSide()")) == [], (where, cut)
+
+
 with Page(1366, 768) as page:
     page.run(HELPERS)
     page.slide("Crust strength", 25)
     page.click("Start again")
     page.run_to(140)
     a_pull_of_81_percent_leaves_a_fifth_of_its_bar(page)
+
+    page.click("Back to now")
+    rename(page, page.texts(".continents button")[1], "W" * 20)
+    it_can_be_read_in_every_window(page)
