@@ -111,6 +111,9 @@ h2 { margin: 0; font-size: 11px; font-weight: 600; letter-spacing: 0.1em; text-t
 :is(.continents, .tally) > div { margin: 0; padding: 0; }
 :is(.continents, .tally) :is(th, td) { height: auto; padding: 3px 0 3px 8px; font-size: 12px; background: none; white-space: nowrap; }
 :is(.continents, .tally) :is(th, td):first-child { padding-left: 0; }
+/* The names take what the other columns leave, which is less beside a scroll bar. */
+.continents table { min-width: 0; table-layout: auto; }
+.continents th:first-child { width: 100%; }
 .continents td:first-child { padding: 0; white-space: normal; } /* A long name wraps, and can be read whole. */
 .continents td button { display: block; width: 100%; min-height: 24px; padding: 3px 0; outline-offset: -2px; font: inherit; text-align: left; white-space: inherit; overflow-wrap: anywhere; text-decoration: underline dotted var(--dim); text-underline-offset: 3px; }
 .continents td button:hover { color: #ffb066; }

@@ -75,6 +75,7 @@ with Page(1366, 768) as page:
     page.run_to(140)
     a_pull_of_81_percent_leaves_a_fifth_of_its_bar(page)
 
+    page.resize(1366, 768)
     page.click("Back to now")
     rename(page, page.texts(".continents button")[1], "W" * 20)
     it_can_be_read_in_every_window(page)

@@ -6,10 +6,10 @@ import ../session
 
 pub view Continents(landmasses: List<Landmass>) {
   live columns = [
-    column("name", "Name", sortable: false, width: 100),
-    column("blocks", "Blocks", sortable: false, width: 48, numeric: true),
-    column("thickest_km", "Thickest", sortable: false, width: 60, numeric: true),
-    column("strain", "Pull", sortable: false, width: 56),
+    column("name", "Name", sortable: false),
+    column("blocks", "Blocks", sortable: false, numeric: true),
+    column("thickest_km", "Thickest", sortable: false, numeric: true),
+    column("strain", "Pull", sortable: false),
   ]
   live table = data_table.table(landmasses, land => "{land.ids[0]}", @columns, is_paged: false)
 
