@@ -39,6 +39,22 @@ def scrolls_sideways(page):
     return page.run(f"{TABLE}.scrollWidth > {TABLE}.clientWidth")
 
 
+def a_short_window_shows_all_four_opening_rows(page):
+    for size in [(1280, 600), (1280, 500)]:
+        page.resize(*size)
+        page.run(f"{TABLE}.scrollIntoView({{ block: 'nearest' }})")
+        whole = page.run("Promise.all(all('.continents tr').map(showsWhole))")
+        assert whole == [True] * 5, (size, whole)
+        for name in ["Laurenzonia", "Siberia", "Kalahari", "Pilbara"]:
+            page.click(f"Rename {name}")
+            assert page.run("one('New name').value") == name
+            page.call("Input.dispatchKeyEvent", type="keyDown", key="Escape", windowsVirtualKeyCode=27)
+            page.wait_for("!one('dialog')")
+
+        page.run("one('.news').scrollIntoView({ block: 'nearest' })")
+        assert shows_whole(page, ".news")
+
+
 def a_pull_of_81_percent_leaves_a_fifth_of_its_bar(page):
     bar = "[aria-label='Pull on Pilrentia']"
     page.slide("Timeline", 110)
@@ -70,6 +86,8 @@ def it_can_be_read_in_every_window(page):
 
 with Page(1366, 768) as page:
     page.run(HELPERS)
+    a_short_window_shows_all_four_opening_rows(page)
+
     page.slide("Crust strength", 25)
     page.click("Start again")
     page.run_to(140)
