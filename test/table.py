@@ -1,5 +1,6 @@
 #!/usr/bin/env -S python3 -B
 """The table of continents can be read where scroll bars take up room, as a test tab's don't."""
+import time
 from chromium import Page
 
 TABLE = "one('.continents > div')"
@@ -28,6 +29,28 @@ window.cutAtSide = () => all(".continents :is(th, td)").filter(cell => {
   const edge = table.getBoundingClientRect().left + table.clientWidth;
   return left < room.left - 0.5 || right > Math.min(room.right, edge, visualViewport.width) + 0.5;
 }).map(cell => cell.outerHTML);
+
+// How many pixels the table lacks for its headings and four rows of one line, or all of fewer.
+window.roomLacking = () => {
+  const table = one(".continents table"), has = table.parentElement.clientHeight;
+  return (table.ariaRowCount - 1 < 4 ? table.offsetHeight : table.tHead.offsetHeight + 4 * 25) - has;
+};
+
+// Only the rows near the view are drawn, so this goes down them in turn.
+window.rowsOutOfReach = async () => {
+  const missed = [];
+  one(".readings").scrollTop = one(".continents > div").scrollTop = 0;
+  one(".continents").scrollIntoView({ block: "start" });
+  await frame().then(frame);
+  for (let index = 2; index <= one(".continents table").ariaRowCount; index++) {
+    const row = one(`.continents tr[aria-rowindex="${index}"]`), name = row.querySelector("button");
+    row.scrollIntoView({ block: "nearest" });
+    const isWhole = await showsWhole(row), { x, top, bottom } = name.getBoundingClientRect();
+    const canPress = [top + 2, bottom - 2].every(y => document.elementFromPoint(x + 9, y) == name);
+    if (!isWhole || !canPress) missed.push(name.textContent);
+  }
+  return missed;
+};
 """
 
 
@@ -72,6 +95,7 @@ def rename(page, name, new_name):
     page.call("Input.insertText", text=new_name)
     page.click("Rename")
     page.wait_for(f"one({'Rename ' + new_name!r})")
+    time.sleep(0.6)  # Until then, the button's spot can't be pressed again.
 
 
 def it_can_be_read_in_every_window(page):
@@ -82,11 +106,19 @@ def it_can_be_read_in_every_window(page):
             where = (size, has_bars)
             assert not scrolls_sideways(page), where
             assert (cut := page.run("cutAtSide()")) == [], (where, cut)
+            assert (lacking := page.run("roomLacking()")) <= 0, (where, lacking)
+            assert (missed := page.run("rowsOutOfReach()")) == [], (where, missed)
 
 
 with Page(1366, 768) as page:
     page.run(HELPERS)
     a_short_window_shows_all_four_opening_rows(page)
+
+    page.resize(1366, 768)
+    page.run_to(30)
+    for name in ["Laurenzonia", "Sibehari", "Pilbara"]:
+        rename(page, name, name[0] + "W" * 19)
+    it_can_be_read_in_every_window(page)
 
     page.slide("Crust strength", 25)
     page.click("Start again")
