@@ -120,9 +120,10 @@ h2 { margin: 0; font-size: 11px; font-weight: 600; letter-spacing: 0.1em; text-t
 .since-birth b { font-weight: 400; color: #fff4dc; white-space: nowrap; }
 .continents progress { width: 48px; }
 
-/* The table and the news share what the accounts leave, and each scrolls by itself. The news always
-   has room for three headlines of two lines. */
-.readings .continents { flex: 0 1 auto; min-height: 110px; }
+/* The table and the news share what the accounts leave, and each scrolls by itself. The table always
+   has room for four rows of one line, or all of fewer, and the news for three headlines of two lines.
+   If that's more than the window has, the panel scrolls. */
+.readings .continents:not(.few) { flex: 0 1 auto; min-height: 186px; }
 .readings .news { flex: 1 0 0; min-height: 160px; }
 .continents > div, .news ol { min-height: 0; overflow-y: auto; scrollbar-width: thin; }
 .news ol { margin: 0 -4px; padding: 0; list-style: none; }

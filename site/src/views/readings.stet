@@ -13,7 +13,7 @@ pub view Continents(landmasses: List<Landmass>) {
   ]
   live table = data_table.table(landmasses, land => "{land.ids[0]}", @columns, is_paged: false)
 
-  <section class="continents">
+  <section class="continents" class.few={landmasses.size < 4}>
     <h2>"Continents"</h2>
     <p class="note">"One tears when the pull fills its bar."</p>
     <data_table.Table
