@@ -90,6 +90,25 @@ def a_pull_of_81_percent_leaves_a_fifth_of_its_bar(page):
         assert shows_whole(page, bar) and shows_whole(page, ".continents th:last-child span"), size
 
 
+def headings_when_scrolled(page, pixels):
+    """A picture of every pixel that the headings touch."""
+    page.run(f"{TABLE}.scrollTop = {pixels}; frame().then(frame)")
+    clip = page.run(f"""(() => {{
+      const {{ x, y }} = {TABLE}.getBoundingClientRect(), height = one(".continents th").offsetHeight;
+      return {{ x, y: Math.floor(y), width: {TABLE}.clientWidth, height: height + 1, scale: 1 }};
+    }})()""")
+    return page.call("Page.captureScreenshot", clip=clip)["data"]
+
+
+def the_headings_look_the_same_over_eleven_rows(page):
+    page.resize(1366, 768)
+    page.slide("Timeline", 130)
+    assert page.run("all('progress').length") == 11
+    assert headings_when_scrolled(page, 0) == headings_when_scrolled(page, 50)
+    page.run(f"{TABLE}.scrollTop = {TABLE}.scrollHeight")
+    assert shows_whole(page, ".continents tr[aria-rowindex='12']")
+
+
 def rename(page, name, new_name):
     page.click(f"Rename {name}")
     page.call("Input.insertText", text=new_name)
@@ -124,8 +143,8 @@ with Page(1366, 768) as page:
     page.click("Start again")
     page.run_to(140)
     a_pull_of_81_percent_leaves_a_fifth_of_its_bar(page)
+    the_headings_look_the_same_over_eleven_rows(page)
 
-    page.resize(1366, 768)
     page.click("Back to now")
     rename(page, page.texts(".continents button")[1], "W" * 20)
     it_can_be_read_in_every_window(page)
