@@ -127,6 +127,9 @@ def it_can_be_read_in_every_window(page):
             assert (cut := page.run("cutAtSide()")) == [], (where, cut)
             assert (lacking := page.run("roomLacking()")) <= 0, (where, lacking)
             assert (missed := page.run("rowsOutOfReach()")) == [], (where, missed)
+            if has_bars and page.run(f"{TABLE}.scrollHeight > {TABLE}.clientHeight"):
+                looks = {headings_when_scrolled(page, pixels) for pixels in [0, 11, 37, 70, 999]}
+                assert len(looks) == 1, where
 
 
 with Page(1366, 768) as page:
