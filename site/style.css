@@ -111,6 +111,7 @@ h2 { margin: 0; font-size: 11px; font-weight: 600; letter-spacing: 0.1em; text-t
 :is(.continents, .tally) > div { margin: 0; padding: 0; }
 :is(.continents, .tally) :is(th, td) { height: auto; padding: 3px 0 3px 8px; font-size: 12px; background: none; white-space: nowrap; }
 :is(.continents, .tally) :is(th, td):first-child { padding-left: 0; }
+.continents thead th { background: var(--space); } /* The rows scroll beneath them. */
 /* The names take what the other columns leave, which is less beside a scroll bar. */
 .continents table { min-width: 0; table-layout: auto; }
 .continents th:first-child { width: 100%; }
