@@ -1,4 +1,5 @@
 // The sliders lie right across a phone's page, so a swipe to scroll often begins on one.
+import random
 import test_tabs { BrowserTab, css, open_blank_tab, wait }
 import ../tabs { age, choose_stop, in_mantle, is_past, is_paused, run_to, settle }
 
@@ -79,4 +80,61 @@ test "a tap on a track and a sideways drag work the sliders" {
   tap_along(tab, "Timeline", 0.0)
   expect age(tab) == 0 and is_past(tab) and tab.value("Timeline") == "0"
   expect settings(tab) == "4,000 °C 100% 4000 100"
+}
+
+// It may rest or waver first, and slants by up to 45 degrees. The check is made at every stage.
+fn swipe(tab: BrowserTab, slider: Str, edit rng: random.Rng, is_as_it_was: fn() -> Bool) {
+  x = along(tab, slider, rng.float()).round()
+  (slant, length) = ([0.0, 0.5, 1.0][rng.below(3)], [-80.0, 80.0][rng.below(2)])
+  inward = if x < 150.0 { 1.0 } else { -1.0 }
+  tab.scroll_by(css("html"), 0.0, tab.bounding_box(slider).y - 300.0)
+  tab.finger_down(slider, x, 12.0)
+  top = page_top(tab)
+  wait(200ms * rng.below(3))
+  expect is_as_it_was()
+
+  if slant == 0.0 {
+    tab.finger_move(slider, x + inward * F64(rng.below(12)), 12.0)
+  }
+
+  tab.finger_move(slider, x + inward * slant * 80.0, 12.0 + length)
+  settle()
+  expect page_top(tab) != top and is_as_it_was()
+
+  if rng.below(4) == 0 { tab.cancel_touch() } else { tab.finger_up() }
+  settle()
+  expect is_as_it_was()
+}
+
+test "no swipe that scrolls the page changes anything on it, wherever it begins" {
+  set_time_limit(20m)
+  var rng = random.new(1)
+  tab = open_on_phone()
+  run_to(tab, 45)
+  present = tab.screen()
+  expect tab.count(css("input[type=range]")) == 3
+  for slider in ["Core temperature", "Crust strength", "Timeline"] {
+    for _ in 0..6 { swipe(tab, slider, edit rng, () => tab.screen() == present) }
+  }
+
+  // They still work afterward, for the keys too.
+  tab.press_in("Core temperature", "right")
+  tap_along(tab, "Crust strength", 1.0)
+  expect settings(tab) == "4,100 °C 300% 4100 300"
+
+  // Any press on the timeline stops a replay, and goes to a stop.
+  choose_stop(tab, 0)
+  tab.click("1×")
+  for _ in 0..3 {
+    swipe(tab, "Timeline", edit rng, () => is_past(tab) and not is_paused(tab))
+  }
+
+  run_to(tab, 35)
+  between = tab.screen()
+  for _ in 0..4 {
+    swipe(tab, "Timeline", edit rng, () => tab.screen() == between)
+  }
+
+  tap_along(tab, "Timeline", 0.6)
+  expect age(tab) == 30
 }
