@@ -3,6 +3,7 @@ import icons { Icon }
 import ../hand { Tool }
 import ../rules/planet { Settings }
 import ../session
+import ./slider { Slider }
 
 table icon_for(tool: Tool) -> icons.Drawing {
   :heat => icons.flame
@@ -34,28 +35,26 @@ pub view Experiments() {
     </h2>
     <label>
       <span>"Core temperature" <b>"{now.core_degrees.with_commas()} °C"</b></span>
-      <input
-        type="range"
+      <Slider
         aria-label="Core temperature"
         min="2500"
         max="5500"
         step="100"
-        value={now.core_degrees}
+        thumb={now.core_degrees}
         disabled={is_locked}
-        on.input={session.adjust(Settings { ..session.settings, core_degrees: value })}
+        on.choose={session.adjust(Settings { ..session.settings, core_degrees: value })}
       />
     </label>
     <label>
       <span>"Crust strength" <b>"{now.toughness}%"</b></span>
-      <input
-        type="range"
+      <Slider
         aria-label="Crust strength"
         min="25"
         max="300"
         step="5"
-        value={now.toughness}
+        thumb={now.toughness}
         disabled={is_locked}
-        on.input={session.adjust(Settings { ..session.settings, toughness: value })}
+        on.choose={session.adjust(Settings { ..session.settings, toughness: value })}
       />
     </label>
     <label>

@@ -21,6 +21,13 @@ fn along(tab: BrowserTab, slider: Str, share: F64) -> F64 {
   2.0 + (tab.bounding_box(slider).width - 4.0) * share
 }
 
+// The page is first scrolled so that there's room to swipe up or down.
+fn land_on(tab: BrowserTab, slider: Str, x: F64) {
+  tab.hover(slider)
+  tab.scroll_by(slider, 0.0, tab.bounding_box(slider).y - 300.0)
+  tab.finger_down(slider, x, 12.0)
+}
+
 fn page_top(tab: BrowserTab) -> F64 { tab.bounding_box(css("html")).y }
 
 // The settings, as they're written and as their thumbs have them.
@@ -39,7 +46,7 @@ test "a swipe up from any slider scrolls the page, and the planet plays on as it
     }
 
     x = along(tab, slider, 0.25)
-    tab.finger_down(slider, x, 12.0)
+    land_on(tab, slider, x)
     (top, before) = (page_top(tab), age(tab))
     settle()
     tab.finger_move(slider, x, -188.0)
@@ -87,8 +94,7 @@ fn swipe(tab: BrowserTab, slider: Str, edit rng: random.Rng, is_as_it_was: fn() 
   x = along(tab, slider, rng.float()).round()
   (slant, length) = ([0.0, 0.5, 1.0][rng.below(3)], [-80.0, 80.0][rng.below(2)])
   inward = if x < 150.0 { 1.0 } else { -1.0 }
-  tab.scroll_by(css("html"), 0.0, tab.bounding_box(slider).y - 300.0)
-  tab.finger_down(slider, x, 12.0)
+  land_on(tab, slider, x)
   top = page_top(tab)
   wait(200ms * rng.below(3))
   expect is_as_it_was()

@@ -4,6 +4,7 @@ import ../overview { Overview }
 import ../rules/planet { steps_per_million_years }
 import ../session
 import ../timeline { steps_per_stop }
+import ./slider { Slider }
 
 pub fn age_of(steps: Int) -> Text { (steps / steps_per_million_years).with_commas() }
 
@@ -66,16 +67,15 @@ view Stops(times: Overview) {
     </button>
     <div class="track">
       <Marks times={times}/>
-      <input
-        type="range"
+      <Slider
         aria-label="Timeline"
         aria-valuetext="{if times.is_past { "" } else { "Now, " }}{age_of(times.showing)} million years"
         min={first}
         max={last}
         step={notch}
-        value={thumb}
-        on.input={choose(value, last)}
-        on.pointerdown={if times.is_past { choose(thumb, last) }}
+        thumb={thumb}
+        can_choose_thumb={times.is_past}
+        on.choose={choose(value, last)}
         on.keydown={use_key(event)}
       />
       <p class="note ends"><span>"{age_of(times.oldest_stop)} Myr"</span><span>"Now"</span></p>
@@ -113,7 +113,7 @@ fn choose(million_years: Int, now: Int) {
 }
 
 // During a replay the thumb is on the stop that was last passed. The slider alone could never
-// choose that one, so its keys and a press on it are handled here.
+// choose that one, so its keys are handled here, and a press on it by `can_choose_thumb`.
 fn use_key(event: KeyEvent) {
   match event.key {
     "ArrowLeft" | "ArrowDown" => session.travel(:earlier)
