@@ -3,7 +3,7 @@
 A slice through a planet, for an earth science class. Hot rock rises from the core and cold slabs sink from the sea floor, dragging continents around the rim. They collide and pile up mountains, trap the heat beneath them, and tear apart over the plumes that gather there. A braid widens around the planet, and shows where each one has been for the last billion years. None of this is scripted: it all comes from the flow.
 
     stet run    # serves it at http://127.0.0.1:8080, for a browser that has WebGPU
-    stet prove --thorough && stet test --thorough --scripts
+    stet prove --thorough && stet test --thorough --scripts    # needs Chromium and Python 3
 
 ## What you can do
 - **Heat** the mantle, to start a plume, push a continent along or tear one from below.
@@ -14,11 +14,15 @@ A slice through a planet, for an earth science class. Hot rock rises from the co
 - Pause, speed up, or start a new planet. The guide has experiments to try, and the keys.
 - Go back in time, watch it again, or try it another way and compare the counts.
 
-Neither a planet nor its past is kept across a reload, and New planet doesn't ask first. A press on the planet does nothing while the browser has no GPU.
+A press on the planet does nothing while the browser has no GPU.
 
 The torch warms rock toward 4,500 °C, whatever the settings. So it adds little where the mantle is nearly that hot, as it gets with the hottest core, the strongest crust and the tray emptied.
 
 **One finger holds the tool.** With Heat, Drop or Lift, that's the first finger, pen or main mouse button to go down on the picture, until it lifts or is cancelled. Any other that lands there meanwhile does nothing for as long as it's down, even after the first has gone, and a mouse that's only hovering doesn't aim. The keys and the controls still work, and a tap beside the picture doesn't put the torch out. With Look, any fingers can pinch and drag.
+
+**Closing a box changes nothing beneath it.** For half a second after a press closes the name box or the guide, another press within 30 pixels of it does nothing, however long it's held and wherever it's dragged. That includes a press beside the guide, which closes it too. A press elsewhere or later works, and so does any press after a key has closed the box.
+
+**Scrolling the page changes nothing.** A finger or pen that lands on a slider moves it only on lifting, or once it has gone over 20 pixels sideways. If the browser takes it for a scroll, the settings, the moment that's showing and the pause stay as they were. The mouse and the keys work a slider at once.
 
 **Each continent has a name of its own.** It's named when it comes to be, on a new planet or by a drop, a rift or a collision, for the homelands that it's made of. If a continent afloat has that name, it takes the lowest free number from 2, as in "West Kalahari 2". It keeps the name until it's renamed, tears, collides or is lifted, and the name is then free at once, even for its own parts. After a rift the western side is named first, and the events of one step are taken one at a time, rifts first. A headline has the names from just before its event, and never changes. The table, its pull bars and the picture all use the same name, and the table wraps one that's too wide.
 
@@ -33,6 +37,8 @@ The torch warms rock toward 4,500 °C, whatever the settings. So it adds little 
 A continent of ten blocks or more has its name written above it, whoever named it. The name rises to clear any mountains, slides along the rim to clear other names, and has a dark backing where it lies over the braid.
 
 A panel shows the heat ledger, the count of crust and the pull on each continent, so a class can check the rules as it plays.
+
+**Every row of the table can be read whole and pressed,** in any window from 320 pixels wide and 500 high, whether or not scroll bars take up room. The table never scrolls sideways, and when it scrolls down its headings stay in view, with nothing showing through. It always has room for them and four rows of one line, or all of its rows if there are fewer. In a short window the panel scrolls to reach it and the news. Up to 1,000 pixels wide, the table is at its full length and scrolls with the page.
 
 ## Going back in time
 **Look back.** The timeline has a stop at each multiple of 10 million years in the last billion, and one for now. Choosing a past stop pauses, and shows the planet and its settings as it first reached that age, before anything was done there. In the past the settings are locked, and Heat, Drop and Lift only raise a message. "Back to now" returns to the present, paused.
@@ -126,7 +132,7 @@ That the planet then moves exactly as it would have is only tested, and so are d
 
 **The tally compares like with like.** It's proved that both tries are counted over the same ages, and that this try's total runs from birth to now. It's also proved that the stop that's picked for a headline is the last before its event. That the counts are right, and that the tally and the news get the right events and ages, is only tested.
 
-**Where the proofs stop.** They cover the rules above, and the panel's figures for heat and for blocks. They don't cover its headlines, dates, thicknesses or pull bars, or anything that's drawn. Nor do they cover what a press or a key sets off: which rule it reaches, where a tool acts, or which continent is renamed. So they can't stop a press that was meant for the name box from reaching the planet. They also say nothing of a call that panics. Overflow, a bad index and a flow that isn't finite are checked as the page runs, wherever they aren't ruled out, and would stop the planet.
+**Where the proofs stop.** They cover the rules above, and the panel's figures for heat and for blocks. They don't cover its headlines, dates, thicknesses or pull bars, or anything that's drawn. Nor do they cover what a press or a key sets off: which rule it reaches, where a tool acts, or which continent is renamed. They also say nothing of a call that panics. Overflow, a bad index and a flow that isn't finite are checked as the page runs, wherever they aren't ruled out, and would stop the planet.
 
 ## What's only tested
 - The flow, its currents, and how much heat moves at each step. Those use floats. Warm rock rises, cool rock sinks, and a large continent warms the rock beneath it.
@@ -139,6 +145,9 @@ That the planet then moves exactly as it would have is only tested, and so are d
 - Which name a new continent gets, and the words of each headline. Tests compare the table's rows and the headlines with a slow model, after any drops, lifts, renamings, torching and steps, and read the names back from the page.
 - That names make no difference to how the planet moves. Eight planets are shattered, renamed at every turn, and compared with twins that weren't renamed.
 - The name box. Tests work it by mouse, finger and keys, in the past, on a continent that has just collided and with the GPU lost. They also check that four of the longest and widest names fit the table, the picture and the news, at 1366 and 320 pixels. No test has a phone's own keyboard.
+- That a double click or tap doesn't go through a box. Tests close one over each kind of control, by mouse and by finger, and try both sides of the 30 pixels and the half second. A script has the second tap land before a slow frame has closed the box.
+- That a swipe to scroll changes nothing. Tests draw swipes from each slider, in the present and during a replay, and look at the page before, during and after each. They use Chromium's touch, and no real phone.
+- That the table can be read. A test tab's scroll bars take up no room, so a script opens the built page in plain Chromium. It reaches every row at nine sizes of window, with and without scroll bars, and compares pictures of the headings as the rows pass beneath.
 - That the page ignores a stray finger. Tests play scrambles of three fingers, a mouse and the keys, and compare the page with one that only the tool's holders touched. No test uses a pen.
 - That the braid has each homeland's strands where its crust was. Tests read rings of the picture at many ages: across rifts, drops and lifts, and after 1,260 million years, when the oldest records have gone, with the GPU lost and found too. They skip what's under a label or a mark, within a few pixels of a strand's edge, or in the last 30 million years or the fading outer rim.
 - That the page shows the past. Tests play the ticket's eight cases on it, work the timeline by mouse, finger and keys, and compare a stop's figures and picture with those that there were. They also compare the timeline and its headlines with a slow model that keeps every moment, after any actions, trips and replays.
@@ -148,12 +157,23 @@ That the planet then moves exactly as it would have is only tested, and so are d
 - That no land or other name is behind a name, for rows of up to eight continents on a canvas of 600 pixels or more. The same goes for one hot planet that breaks into over a dozen, on a phone's canvas too. A rim that's more crowded than that, or has many long names from pupils, may not have room for them all.
 - The rest of the picture, the controls and the words. Tests open the page with a GPU, and look for the core, a plume, a slab, the specks, the sea, the rays, the continents, cracks, snow and a rift's flash. That GPU is drawn in software, and the page hasn't been tried on a real one.
 
+## Known limits
+- Neither a planet nor its past is kept across a reload, and New planet doesn't ask first.
+- After New planet with the GPU lost, the clock and the panels still show the old planet until the GPU is back, and its continents can't be renamed.
+- Holding P down pauses and plays by turns, as the key repeats.
+- Lift goes by the direction from the planet's center, so a press in the core or far out in space lifts the continent that lies that way. A mouse lights it up first, but a finger gets no warning.
+- On a phone, the message "This is the past" can cover "Go on from here" and "Back to now", which it says to press, for about five seconds.
+- The guide's fifth experiment shows no difference on the opening planet, which tears 3 times in a billion years either way. The first sixteen planets come to 49 rifts with heat trapping, and 31 without.
+- "Start again" forgets every name that pupils gave.
+- A continent of under ten blocks has no name on the picture, even if it's been renamed. On a phone, long names on a crowded rim can end up over the wrong continent, or over the sea.
+- Two names can look the same, and one can look blank, if odd characters are pasted in.
+
 ## What's simplified
 The mantle is 256 by 40 cells of equally stiff rock. The core reaches 60% of the way to the surface, where Earth's reaches 55%. It stays at the temperature that it's set to, and never runs out. The crust is drawn many times too thick, and its peaks and coasts are shaped for show, so its area in the picture isn't exact. The years and degrees are roughly Earth's, and aren't calibrated.
 
 The braid has a record for every 2.5 million years, so a strand starts at the first record after its drop, and ends at the last before its lift.
 
 ## The code
-It's in site/src. rules/ has the planet, with no page or GPU in it, so start at rules/planet.stet. The claims are in planet, heat, convection, crust, continent, block and atlas, and outside rules/ in hand, grip, report, world, timeline, chronicle and overview. timeline.stet keeps the past, and every change to the page's planet is a move that's made through it. proofs/ at the top has the longer proofs that `stet prove` has saved. picture/ has the shaders, views/ has the panels, and session.stet runs the loop.
+It's in site/src. rules/ has the planet, with no page or GPU in it, so start at rules/planet.stet. The claims are in planet, heat, convection, crust, continent, block and atlas, and outside rules/ in hand, grip, report, world, timeline, chronicle and overview. timeline.stet keeps the past, and every change to the page's planet is a move that's made through it. proofs/ at the top has the longer proofs that `stet prove` has saved. picture/ has the shaders, views/ has the panels, and session.stet runs the loop. Stray presses are stopped by views/shield.stet, and swipes by views/slider.stet. test/ at the top has the scripts that drive the built page.
 
-The page uses Stet's look, icons, data table, dialog, toasts, shortcuts and gestures, and zoomable's rules and buttons. It leaves out the `Zoomable` view, since a drag has to hold the torch, and the GPU redraws the picture sharply at each scale. The timeline is the browser's own slider, since range_slider has two thumbs, and it doesn't use extra/undo, which keeps a whole copy for every change. A name is changed in a dialog, since the data table's grid is for editing cells as a spreadsheet does, with no buttons for a finger. The heat and crust accounts are sums rather than tables, so they're plain lists. There are no tooltips, since the chosen tool's hint is always shown.
+The page uses Stet's look, icons, data table, dialog, toasts, shortcuts and gestures, and zoomable's rules and buttons. It leaves out the `Zoomable` view, since a drag has to hold the torch, and the GPU redraws the picture sharply at each scale. The sliders are the browser's own, since range_slider has two thumbs, and the timeline doesn't use extra/undo, which keeps a whole copy for every change. A name is changed in a dialog, since the data table's grid is for editing cells as a spreadsheet does, with no buttons for a finger. The heat and crust accounts are sums rather than tables, so they're plain lists. There are no tooltips, since the chosen tool's hint is always shown.

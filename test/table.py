@@ -36,7 +36,7 @@ window.roomLacking = () => {
   return (table.ariaRowCount - 1 < 4 ? table.offsetHeight : table.tHead.offsetHeight + 4 * 25) - has;
 };
 
-// Only the rows near the view are drawn, so this goes down them in turn.
+// A long table draws only the rows near the view, so this goes down them in turn.
 window.rowsOutOfReach = async () => {
   const missed = [];
   one(".readings").scrollTop = one(".continents > div").scrollTop = 0;
