@@ -1,6 +1,9 @@
-import test_tabs { BrowserTab, css }
+import test_tabs { BrowserTab, css, wait }
 import ../hand { Tool }
-import ../tabs { age, click_at, color_at, colors_along, colors_around, open_planet, play_for }
+import ../tabs {
+  age, click_and_settle, click_at, color_at, colors_along, colors_around, continents, open_planet,
+  play_for, run_to, settle, tally,
+}
 
 with test_tabs
 
@@ -18,6 +21,21 @@ test "time runs at six million years a second, and can be doubled, paused and st
   tab.click("New planet")
   play_for(tab, 400ms)
   expect tab.texts(css(".age")) == ["0 million years"]
+}
+
+test "a slow computer runs the planet more slowly" {
+  set_time_limit(480s)
+  tab = open_planet()
+  tab.resize(1366, 768)
+  tab.set_gpu_drawing(false)
+  for (frames_a_second, time) in [(60, 5s), (10, 10s)] {
+    tab.set_frame_rate(frames_a_second)
+    click_and_settle(tab, "Start again")
+    tab.click("4×")
+    wait(time)
+    click_and_settle(tab, "Pause")
+    expect (frames_a_second, age(tab)) == (frames_a_second, 120)
+  }
 }
 
 // The core swirls, so this is the mean of a ring.
@@ -89,4 +107,20 @@ test "no tool changes a planet that can't be seen, by pointer or by key" {
   click_at(tab, 1.02, 0.0)
   play_for(tab, 300ms)
   expect tab.texts(css(".crust dd")) == ["48", "112", "160"]
+}
+
+// README.md has this among the known limits.
+test "after New planet with the GPU lost, the clock and the panels wait for it to come back" {
+  set_time_limit(480s)
+  tab = open_planet()
+  run_to(tab, 36)
+  tab.lose_gpu(missing_for: 1s)
+  settle()
+  click_and_settle(tab, "New planet")
+  expect age(tab) == 36 and continents(tab) == "Laurenzonia 48 Sibehari 32 Pilbara 16"
+  expect tab.attribute("Timeline", "aria-valuetext") == "Now, 0 million years"
+  expect tally(tab) == "From birth to now: Rifts 0 Collisions 0"
+
+  wait(3s)
+  expect age(tab) == 0 and continents(tab) == "Laurenzonia 48 Siberia 16 Kalahari 16 Pilbara 16"
 }

@@ -1,5 +1,5 @@
-import test_tabs { css, wait }
-import ../tabs { open_planet, play_for }
+import test_tabs { BrowserTab, css, wait }
+import ../tabs { click_and_settle, heat_figures, open_planet, play_for, settle }
 
 with test_tabs
 
@@ -39,4 +39,31 @@ test "the keys can aim and use a tool" {
   tab.press_in(css("canvas"), "enter")
   play_for(tab, 200ms)
   expect tab.texts(css(".label-continent")) == ["Siberia", "Kalahari", "Laurenzonia"]
+}
+
+fn place_of_pilbara(tab: BrowserTab) -> (F64, F64) {
+  settle()
+  name = tab.bounding_box(css(".label-continent", text: "Pilbara"))
+  (name.x, name.y)
+}
+
+test "with Look, the arrows move a picture that's zoomed in, and Show all puts it back" {
+  set_time_limit(480s)
+  tab = open_planet()
+  tab.resize(1366, 768)
+  tab.set_gpu_drawing(false)
+  click_and_settle(tab, "Start again")
+  at_first = place_of_pilbara(tab)
+  tab.press("4")
+  for _ in 0..3 { tab.click("Zoom in") }
+  expect tab.attribute("Look", "aria-pressed") == "true" and tab.is_disabled("Zoom in")
+
+  (x, y) = place_of_pilbara(tab)
+  for _ in 0..5 { tab.press_in(css("canvas"), "left") }
+  (moved_x, moved_y) = place_of_pilbara(tab)
+  expect (moved_x - x - tab.bounding_box(css("canvas")).width / 10.0).abs() < 0.5 and moved_y == y
+
+  tab.click("Show all")
+  expect place_of_pilbara(tab) == at_first and tab.is_disabled("Zoom out")
+  expect heat_figures(tab)[3] == 0
 }

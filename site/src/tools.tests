@@ -1,0 +1,65 @@
+// The tools at their limits, on the opening planet at its birth.
+import test_tabs { BrowserTab, css }
+import ./tabs {
+  choose_stop, click_and_settle, click_at, continents, figures, heat_figures, in_mantle,
+  open_planet, run_to, settle,
+}
+
+with test_tabs
+
+const only_sea = "There's only sea. Drop in a continent."
+
+fn use_tool(tab: BrowserTab, tool: Str, turns: [F64]) {
+  tab.click(tool)
+  for turn in turns { click_at(tab, 1.02, turn) }
+  settle()
+}
+
+test "a planet with no continents runs on, and can be given one again" {
+  set_time_limit(480s)
+  tab = open_planet()
+  tab.resize(1366, 768)
+  tab.set_gpu_drawing(false)
+  click_and_settle(tab, "Start again")
+  use_tool(tab, "Lift", [0.0, 0.3, 0.4, 0.72])
+  expect tab.is_visible(only_sea) and tab.texts(css(".crust dd")) == ["0", "160", "160"]
+
+  run_to(tab, 30)
+  expect tab.is_visible("Nothing has collided or torn yet.")
+  use_tool(tab, "Drop", [0.5])
+  expect continents(tab) == "Avalonia 16" and tab.texts(css(".crust dd")) == ["16", "144", "160"]
+
+  choose_stop(tab, 20)
+  expect tab.is_visible(only_sea) and in_mantle(tab) == 2_278_733_039
+}
+
+test "a drop is refused when no sea is wide enough, and changes nothing" {
+  set_time_limit(480s)
+  tab = open_planet()
+  tab.resize(1366, 768)
+  tab.set_gpu_drawing(false)
+  click_and_settle(tab, "Start again")
+  use_tool(tab, "Lift", [0.0])
+  use_tool(tab, "Drop", [0.07, 0.19, 0.51, 0.615, 0.835, 0.953])
+  expect tab.texts(css(".continents td:nth-child(2)")) == List.filled(9, "16")
+  expect tab.texts(css(".crust dd")) == ["144", "16", "160"] and tab.count(css(".toast")) == 0
+
+  before = figures(tab)
+  use_tool(tab, "Drop", [0.355])
+  expect tab.is_visible("No sea is wide enough just now.") and figures(tab) == before
+}
+
+test "a click in the core or out in space warms the nearest rock" {
+  set_time_limit(480s)
+  tab = open_planet()
+  tab.resize(1366, 768)
+  tab.set_gpu_drawing(false)
+  for (radius, units) in [
+    (0.3, 4_300_893), (0.62, 4_300_893), (1.3, 5_628_519), (0.95, 5_628_519),
+  ] {
+    click_and_settle(tab, "Start again")
+    click_at(tab, radius, 0.25)
+    settle()
+    expect (radius, heat_figures(tab)[3]) == (radius, units)
+  }
+}
