@@ -149,36 +149,46 @@ task play {
 
 fn play_until_gpu_is_lost(edit timeline: Timeline, canvas: HTMLCanvasElement) {
   losses = @gpu_losses
-  var scene = Scene.new(), steps_due = 0.25, next_report = 0.0
+  var player = Player { canvas, scene: Scene.new(), pace: Pace.new() }
   var last_frame = await Window.next_frame()
   loop {
     now = await Window.next_frame()
     if @gpu_losses != losses { return }
 
     // A hidden tab gets no frames, so the gap is limited.
-    seconds = min((now - last_frame) / 1000.0, 0.1)
+    player.play_frame(edit timeline, now, min((now - last_frame) / 1000.0, 0.1))
     last_frame = now
-    graphics.resize_to_display(canvas)
-    has_jumped = meet_requests(edit timeline, canvas)
-    if has_jumped { scene.jump_to(timeline.showing().planet) }
-
-    camera = camera_for(timeline, canvas)
-    hold_torch(edit timeline, camera, seconds)
-    was_playing = not @is_paused
-    if was_playing { advance(edit timeline, edit steps_due, seconds) }
-
-    shown = timeline.showing()
-    headlines = timeline.chronicle.headlines
-    scene.draw(canvas, camera, shown.planet, shown.settings, headlines, aim(timeline, camera))
-    pixel_size = camera.size.y / F32(max(canvas.client_height, 1))
-    @captions = labels.place_all(shown.planet, camera, pixel_size)
-    has_caught_up = was_playing and @is_paused
-    if has_jumped or has_caught_up or now >= next_report {
-      show_figures(timeline)
-      next_report = now + report_milliseconds
-    }
   }
 }
+
+// What's kept from one frame to the next, for as long as the GPU lasts.
+type Player { canvas: HTMLCanvasElement, scene: Scene, pace: Pace, next_report: F64 = 0.0 }
+
+// `now` is in milliseconds, and `seconds` have passed since the frame before.
+fn Player.play_frame(edit self, edit timeline: Timeline, now: F64, seconds: F64) {
+  graphics.resize_to_display(@canvas)
+  has_jumped = meet_requests(edit timeline, @canvas)
+  if has_jumped { @scene.jump_to(timeline.showing().planet) }
+
+  camera = camera_for(timeline, @canvas)
+  hold_torch(edit timeline, camera, seconds)
+  has_caught_up = advance(edit timeline, edit @pace, seconds)
+  @draw(timeline, camera)
+  if has_jumped or has_caught_up or now >= @next_report {
+    show_figures(timeline)
+    @next_report = now + report_milliseconds
+  }
+}
+
+fn Player.draw(edit self, timeline: Timeline, camera: Camera2d) {
+  shown = timeline.showing()
+  headlines = timeline.chronicle.headlines
+  @scene.draw(@canvas, camera, shown.planet, shown.settings, headlines, aim(timeline, camera))
+  pixel_size = camera.size.y / F32(max(@canvas.client_height, 1))
+  show_labels(labels.place_all(shown.planet, camera, pixel_size))
+}
+
+fn show_labels(placed: List<Label>) { @captions = placed }
 
 fn camera_for(timeline: Timeline, canvas: HTMLCanvasElement) -> Camera2d {
   aspect = F32(max(canvas.width, 1)) / F32(max(canvas.height, 1))
@@ -213,34 +223,34 @@ fn meet_requests(edit timeline: Timeline, canvas: HTMLCanvasElement) -> Bool {
   waiting.any(request => request is :travel(_))
 }
 
-fn make(edit timeline: Timeline, move: Move) {
+// Makes a move, or else returns the words for why it can't be made.
+fn attempt(edit timeline: Timeline, move: Move) -> Text? {
   timeline.make(move) catch failure {
-    match failure {
-      Refusal(refusal) => toasts.show(explain(refusal))
-      InThePast(_) => {
-        // A torch that stayed lit would warm the present as soon as that was showing.
-        @is_held = false
-        toasts.show(past_message)
-      }
+    return match failure {
+      Refusal(refusal) => explain(refusal)
+      InThePast(_) => past_message
     }
   }
+
+  none
+}
+
+fn make(edit timeline: Timeline, move: Move) {
+  reason = attempt(edit timeline, move) else return
+
+  // A torch that stayed lit would warm the present as soon as that was showing.
+  if timeline.past is not none { release() }
+  toasts.show(reason)
 }
 
 fn give_name(edit timeline: Timeline, continent: Identity, typed: Str) {
-  timeline.make(:rename(continent, typed)) catch failure {
+  if attempt(edit timeline, :rename(continent, typed)) is some(reason) {
     // The box may have been closed since.
-    if edit @renaming is some(open) {
-      open.refusal = match failure {
-        Refusal(refusal) => explain(refusal)
-        InThePast(_) => past_message
-      }
-    }
-
-    return
+    if edit @renaming is some(open) { open.refusal = reason }
+  } else {
+    stop_renaming()
+    show_figures(timeline)
   }
-
-  stop_renaming()
-  show_figures(timeline)
 }
 
 fn hold_torch(edit timeline: Timeline, camera: Camera2d, seconds: F64) {
@@ -249,25 +259,44 @@ fn hold_torch(edit timeline: Timeline, camera: Camera2d, seconds: F64) {
   }
 }
 
-// Steps are all the same length, so part of one may be left over for the next frame.
-fn advance(edit timeline: Timeline, edit steps_due: F64, seconds: F64) {
-  steps_due = min(steps_due + seconds * F64(@speed * steps_per_second), most_steps_per_frame)
-  if timeline.past is not none { return replay(edit timeline, edit steps_due) }
+// Returns whether a replay has just reached now, where it pauses.
+fn advance(edit timeline: Timeline, edit pace: Pace, seconds: F64) -> Bool {
+  if @is_paused { return false }
 
-  while steps_due >= 1.0 {
-    make(edit timeline, :step)
-    steps_due -= 1.0
-  }
+  has_caught_up = pace.advance(edit timeline, seconds, @speed)
+  if has_caught_up { @is_paused = true }
+  has_caught_up
 }
 
-fn replay(edit timeline: Timeline, edit steps_due: F64) {
+// Steps are all the same length, so part of one may be left over for the next frame.
+type Pace { steps_due: F64 }
+
+// At 60 frames a second each frame brings about one step, and at 120 about half of one. Starting a
+// quarter ahead keeps the total clear of whole numbers, where a tiny error in a frame's time would
+// give one frame no step and the next two.
+fn Pace.new() -> Pace { Pace { steps_due: 0.25 } }
+
+// Runs the present or replays the past, and returns whether a replay has just reached now.
+fn Pace.advance(edit self, edit timeline: Timeline, seconds: F64, speed: Int) -> Bool {
+  @steps_due = min(@steps_due + seconds * F64(speed * steps_per_second), most_steps_per_frame)
+  if timeline.past is not none { return @replay(edit timeline) }
+
+  while @steps_due >= 1.0 {
+    timeline.make(:step) catch _ { panic("a step in the present is never refused") }
+    @steps_due -= 1.0
+  }
+
+  false
+}
+
+fn Pace.replay(edit self, edit timeline: Timeline) -> Bool {
   var deeds = 0
   while timeline.next_move() is some(move) {
-    if deeds >= most_deeds_per_frame or (move is :step and steps_due < 1.0) { return }
+    if deeds >= most_deeds_per_frame or (move is :step and @steps_due < 1.0) { return false }
 
     timeline.replay_move()
     match move {
-      :step => steps_due -= 1.0
+      :step => @steps_due -= 1.0
       // A drop is as much work as many steps.
       :press(..) => deeds += most_deeds_per_frame
       :hold(..) | :adjust(_) | :rename(..) => deeds += 1
@@ -275,8 +304,8 @@ fn replay(edit timeline: Timeline, edit steps_due: F64) {
   }
 
   // It has reached now, and the steps that were left over aren't owed to the present.
-  steps_due -= steps_due.floor()
-  @is_paused = true
+  @steps_due -= @steps_due.floor()
+  true
 }
 
 fn aim(timeline: Timeline, camera: Camera2d) -> Aim {
