@@ -1,6 +1,7 @@
-// The page's layout. session.stet runs the planet, whose rules are in rules/.
+// The page's layout. session/ runs the planet, whose rules are in rules/.
 import widgets/toasts
-import ./session
+import ./session/display
+import ./session/renaming
 import ./views/controls { Experiments, Tools }
 import ./views/guide { Guide, Key }
 import ./views/name_box { NameBox }
@@ -21,19 +22,19 @@ view Page() {
     <Slice/>
     <TimeBar/>
     <div class="panel controls">
-      <Tools/><Experiments/><Tries tally={session.times.tally}/><Key/>
+      <Tools/><Experiments/><Tries tally={display.timeline_overview.tally}/><Key/>
     </div>
-    if session.latest is some(now) {
+    if display.planet_report is some(now) {
       <div class="panel readings">
         <HeatAccount now={now}/>
         <CrustAccount now={now}/>
         <Continents landmasses={now.landmasses}/>
-        <News stories={session.times.news}/>
+        <News stories={display.timeline_overview.news}/>
       </div>
     }
-    if session.renaming is some(renaming) { <NameBox renaming={renaming}/> }
+    if renaming.under_way is some(open) { <NameBox open={open}/> }
     <Guide/>
-    <Shield is_box_open={session.renaming is not none or guide.is_open}/>
+    <Shield is_box_open={renaming.under_way is not none or guide.is_open}/>
     <toasts.ToastList/>
   </main>
 }

@@ -1,5 +1,6 @@
 import test_tabs { BrowserTab, TestColor, css, open_tab, wait }
 import vectors { vec2 }
+import ./rules/birth { first_seed }
 import ./rules/mesh
 import ./rules/planet { Planet, Settings }
 import ./tabs {
@@ -23,7 +24,7 @@ test "the core glows, and space is dark" {
 test "a plume is drawn orange and a slab blue, where the rules have them" {
   set_time_limit(480s)
   tab = open_planet()
-  ring = Planet.new(session.first_seed).heat.cells[mesh.cell(12, 0)..mesh.cell(13, 0)]
+  ring = Planet.new(first_seed).heat.cells[mesh.cell(12, 0)..mesh.cell(13, 0)]
   for (units, is_warm) in [(ring.max(), true), (ring.min(), false)] {
     sector = ring.find_where(each => each == units) else panic("no such cell")
     color = color_at(tab, mesh.middle_radius(12), (F64(sector) + 0.5) / 256.0)
@@ -54,7 +55,7 @@ test "the braid widens, and shows where a continent was at each age" {
   expect colors_around(tab, 1.2, 24).all(color => brightness(color) < 130)
 
   // Where Pilbara's west coast was in each of the first twenty seconds.
-  var planet = Planet.new(session.first_seed), coasts = List<F64>()
+  var planet = Planet.new(first_seed), coasts = List<F64>()
   for _ in 0..20 {
     coasts.push(F64(planet.history.survey(planet.crust)[80]?.west else 0) / 40_960_000.0)
     for _ in 0..60 { _ = planet.step(Settings {}) }
@@ -146,7 +147,7 @@ test "a continent's name is written above it" {
     (tab.bounding_box(css(".label-continent", text: "Pilbara")), tab.bounding_box(css("canvas")))
 
   // Pilbara has been drifting for the twelve steps that it took to open the page.
-  var planet = Planet.new(session.first_seed)
+  var planet = Planet.new(first_seed)
   for _ in 0..12 { _ = planet.step(Settings {}) }
   (x, y) = pixel_of(tab, 1.115, F64(planet.crust.continents[3].middle()) / 40_960_000.0)
   expect (label.x + label.width / 2.0 - canvas.x - x).abs() < 1.0

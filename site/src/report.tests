@@ -2,7 +2,7 @@ import ./chronicle { Headline }
 import ./rules/continent { Position, Toughness }
 import ./rules/planet { Event }
 import ./rules/torching { sweep_torch }
-import ./session { first_seed }
+import ./rules/birth { first_seed }
 
 const weak = Settings { toughness: 25 }
 

@@ -3,7 +3,7 @@ import ./chronicle { Headline }
 import ./hand { Tool }
 import ./rules/continent { Toughness }
 import ./rules/mesh { Place }
-import ./session { first_seed }
+import ./rules/birth { first_seed }
 
 fn opening() -> Timeline { Timeline.new(Planet.new(first_seed), Settings {}) }
 

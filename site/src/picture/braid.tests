@@ -6,7 +6,7 @@ import ../rules/atlas { Homeland }
 import ../rules/continent { Continent, Position, circumference, wrap }
 import ../rules/planet { Event, EventKind, Settings }
 import ../rules/torching { sweep_torch }
-import ../session { first_seed }
+import ../rules/birth { first_seed }
 import ../tabs {
   age, brightness, choose_stop, click_and_settle, click_at, headlines, in_mantle, open_planet,
   play_for, tally,

@@ -3,6 +3,9 @@ import random
 import ./heat { Heat, Units, units_per_degree }
 import ./mesh { Place }
 
+// The page opens on this planet, which has a collision and a rift in its first minute.
+pub const first_seed = 4
+
 const plume_count = 6.0
 
 pub fn young_mantle(seed: Int) -> Heat {

@@ -1,7 +1,7 @@
 // Whole planets at the ends of the sliders. The claims say nothing of the floats, which could
 // overshoot or run away here.
 import ../report { Report }
-import ../session { first_seed }
+import ./birth { first_seed }
 import ./continent { wrap }
 import ./heat { units_per_degree }
 import ./planet { Event, Planet, Settings, steps_per_million_years }

@@ -1,7 +1,7 @@
 // Where plumes rise, counted over a billion years. One planet may go either way, so each test adds
 // up several.
 import random
-import ../session { first_seed }
+import ./birth { first_seed }
 import ./continent { Position, circumference }
 import ./heat { units_per_degree }
 import ./mesh { Sector, sectors }

@@ -2,7 +2,9 @@
 import icons { Icon }
 import ../hand { Tool }
 import ../rules/planet { Settings }
-import ../session
+import ../session/display
+import ../session/requests
+import ../session/tools
 import ./slider { Slider }
 
 table icon_for(tool: Tool) -> icons.Drawing {
@@ -16,18 +18,18 @@ pub view Tools() {
   <section aria-label="Tools">
     <div class="tools">
       for tool in Tool.all {
-        <button aria-pressed={session.tool == tool} on.click={session.choose(tool)}>
+        <button aria-pressed={tools.chosen == tool} on.click={tools.choose(tool)}>
           <Icon name={icon_for(tool)}/>
           {tool.label}
         </button>
       }
     </div>
-    <p class="hint">{session.tool.hint}</p>
+    <p class="hint">{tools.chosen.hint}</p>
   </section>
 }
 
 pub view Experiments() {
-  (now, is_locked) = (session.settings, session.times.is_past)
+  (now, is_locked) = (display.settings, display.timeline_overview.is_past)
 
   <section class="experiments">
     <h2>
@@ -42,7 +44,7 @@ pub view Experiments() {
         step="100"
         thumb={now.core_degrees}
         disabled={is_locked}
-        on.choose={session.adjust(Settings { ..session.settings, core_degrees: value })}
+        on.choose={requests.adjust(Settings { ..display.settings, core_degrees: value })}
       />
     </label>
     <label>
@@ -54,7 +56,7 @@ pub view Experiments() {
         step="5"
         thumb={now.toughness}
         disabled={is_locked}
-        on.choose={session.adjust(Settings { ..session.settings, toughness: value })}
+        on.choose={requests.adjust(Settings { ..display.settings, toughness: value })}
       />
     </label>
     <label>
@@ -63,7 +65,7 @@ pub view Experiments() {
         role="switch"
         checked={now.blankets}
         disabled={is_locked}
-        on.change={session.adjust(Settings { ..session.settings, blankets: checked })}
+        on.change={requests.adjust(Settings { ..display.settings, blankets: checked })}
       />
       "Continents trap heat"
     </label>

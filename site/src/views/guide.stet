@@ -4,7 +4,10 @@ import widgets/dialog
 import widgets/shortcuts { Command }
 import ../hand { Tool }
 import ../picture/interior
-import ../session
+import ../session/display
+import ../session/frames
+import ../session/playback
+import ../session/tools
 
 type Action = choose(Tool) | pause | explain
 
@@ -22,14 +25,14 @@ pub var is_open = false
 
 pub fn run_shortcut(event: KeyEvent) {
   match @listener.press(event, commands) else return {
-    :choose(tool) => session.choose(tool)
-    :pause => session.toggle_pause()
+    :choose(tool) => tools.choose(tool)
+    :pause => playback.toggle_pause()
     :explain => @is_open = true
   }
 }
 
 pub view Key() {
-  mean_degrees = session.latest?.mean_degrees else 2300
+  mean_degrees = display.planet_report?.mean_degrees else 2300
 
   <section class="key">
     <h2>"Key"</h2>
@@ -51,7 +54,7 @@ pub view Key() {
       <button class="small" on.click={@is_open = true}>
         <Icon name={icons.book_open}/>"Guide"
       </button>
-      <button class="small" on.click={session.start_over()}>
+      <button class="small" on.click={frames.new_planet()}>
         <Icon name={icons.rotate_ccw}/>"New planet"
       </button>
     </div>

@@ -2,23 +2,19 @@
 import browser
 import widgets/dialog
 import ../rules/naming
-import ../session { Renaming }
+import ../session/renaming { Renaming }
 
-pub view NameBox(renaming: Renaming) {
-  var typed = renaming.continent.name
+pub view NameBox(open: Renaming) {
+  var typed = open.continent.name
 
   // A press outside doesn't close it, so a stray finger on a class's whiteboard loses nothing.
-  <dialog.AlertDialog
-    class="name-box"
-    aria-label="Rename a continent"
-    on.close={session.stop_renaming()}
-  >
-    <form on.submit={session.rename(@typed)}>
+  <dialog.AlertDialog class="name-box" aria-label="Rename a continent" on.close={renaming.stop()}>
+    <form on.submit={renaming.submit(@typed)}>
       <label>
-        "New name for {renaming.continent.name}"
+        "New name for {open.continent.name}"
         <input
           aria-label="New name"
-          aria-invalid={renaming.refusal is not none}
+          aria-invalid={open.refusal is not none}
           autocomplete="off"
           spellcheck="false"
           autofocus
@@ -27,9 +23,9 @@ pub view NameBox(renaming: Renaming) {
         />
         <small>"Up to {naming.most_characters} characters"</small>
       </label>
-      <p role="alert" class="danger">{renaming.refusal else ""}</p>
+      <p role="alert" class="danger">{open.refusal else ""}</p>
       <footer>
-        <button type="button" on.click={session.stop_renaming()}>"Cancel"</button>
+        <button type="button" on.click={renaming.stop()}>"Cancel"</button>
         <button class="primary">"Rename"</button>
       </footer>
     </form>

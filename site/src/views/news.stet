@@ -1,6 +1,6 @@
 // The headlines, each of which leads back to the stop before its event.
 import ../overview { Story }
-import ../session
+import ../session/requests
 import ./time_bar { age_of }
 
 pub view News(stories: [Story]) {
@@ -14,7 +14,7 @@ pub view News(stories: [Story]) {
             class="plain"
             class.to-come={story.is_to_come}
             disabled={story.stop is none}
-            on.click={if story.stop is some(steps) { session.travel(:to_stop(steps)) }}
+            on.click={if story.stop is some(steps) { requests.travel(:to_stop(steps)) }}
           >
             <span>"{age_of(story.headline.step)} Myr"</span><span>{story.headline.text}</span>
           </button>

@@ -2,7 +2,7 @@
 import extra/data_table { column }
 import ../report { Landmass, Report }
 import ../rules/block { BlockId }
-import ../session
+import ../session/renaming
 
 pub view Continents(landmasses: List<Landmass>) {
   live columns = [
@@ -27,7 +27,7 @@ pub view Continents(landmasses: List<Landmass>) {
           "name" => <button
             class="plain"
             aria-label="Rename {land.name}"
-            on.click={session.start_renaming(land.identity())}
+            on.click={renaming.start(land.identity())}
           >
             {land.name}
           </button>

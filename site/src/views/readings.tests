@@ -1,6 +1,6 @@
 import test_tabs { css }
 import ../rules/planet { Planet, Settings }
-import ../session { first_seed }
+import ../rules/birth { first_seed }
 import ../tabs { click_at, heat_figures, open_planet, play_for }
 
 with test_tabs

@@ -4,7 +4,11 @@ import shading { Vec2, vec2 }
 import extra/gestures
 import extra/zoomable/buttons { Buttons }
 import ../grip { Grip }
-import ../session
+import ../session/display
+import ../session/frames
+import ../session/gpu_status
+import ../session/tools
+import ../session/viewport
 import ./time_bar
 
 const description = "A slice through a planet, with its continents' paths braided around it. "
@@ -22,33 +26,33 @@ fn point_of(event: PointerEvent) -> Vec2 {
 
 fn press(event: PointerEvent) {
   is_main = event.button == 0
-  if is_main and session.tool == :look { @pointers.press(event) }
+  if is_main and tools.chosen == :look { @pointers.press(event) }
 
-  uses_tool = is_main and session.tool != :look
-  if @grip.land(event.id, uses_tool) and uses_tool { session.press(point_of(event)) }
+  uses_tool = is_main and tools.chosen != :look
+  if @grip.land(event.id, uses_tool) and uses_tool { tools.press(point_of(event)) }
 }
 
 fn move(event: PointerEvent) {
-  if @grip.move(event.id) { session.point_at(point_of(event)) }
-  if @pointers.move(event) is some(motion) { session.pan(motion, event.width, event.height) }
+  if @grip.move(event.id) { tools.point_at(point_of(event)) }
+  if @pointers.move(event) is some(motion) { viewport.follow(motion, event.width, event.height) }
 }
 
 fn release(event: PointerEvent) {
   @pointers.cancel(event)
-  if @grip.lift(event.id) { session.release() }
+  if @grip.lift(event.id) { tools.release() }
 }
 
 fn leave(event: PointerEvent) {
   // A pointer that's down only leaves if the picture has lost it, and won't hear it lift.
   if @grip.holder == event.id { release(event) }
-  if @grip.is_aimed_by(event.id) { session.point_at(none) }
+  if @grip.is_aimed_by(event.id) { tools.point_at(none) }
 }
 
 pub fn notice_landing(event: PointerEvent) { @is_crowded = @grip.is_held_by_another(event.id) }
 
 // A tap beside the picture takes the focus from it, and that mustn't put out another's torch.
 fn lose_focus() {
-  if @grip.holder is none or not @is_crowded { session.release() }
+  if @grip.holder is none or not @is_crowded { tools.release() }
 }
 
 table step_for(key: Str) -> Vec2? {
@@ -60,41 +64,41 @@ table step_for(key: Str) -> Vec2? {
 }
 
 fn use_key(event: KeyEvent) {
-  aimed_at = session.pointer else vec2(0.5, 0.3)
-  if event.key == "Enter" and not event.repeat { session.press(aimed_at) }
+  aimed_at = tools.pointer else vec2(0.5, 0.3)
+  if event.key == "Enter" and not event.repeat { tools.press(aimed_at) }
 
   step = step_for(event.key) else return
   event.prevent_default()
-  if session.tool == :look {
-    session.slide(step)
+  if tools.chosen == :look {
+    viewport.pan_by(step)
   } else {
-    session.point_at((aimed_at + step).map(shading.saturate))
+    tools.point_at((aimed_at + step).map(shading.saturate))
   }
 }
 
 pub view Slice() {
-  <div class="slice" class.past={session.times.is_past}>
+  <div class="slice" class.past={display.timeline_overview.is_past}>
     <canvas
       role="application"
       aria-label={description}
       tabindex="0"
-      class="tool-{session.tool.name}"
-      on.mount={session.show_on(element)}
+      class="tool-{tools.chosen.name}"
+      on.mount={frames.show_on(element)}
       on.pointerdown={press(event)}
       on.pointermove={move(event)}
       on.pointerup={release(event)}
       on.pointercancel={release(event)}
       on.pointerleave={leave(event)}
-      on.wheel.prevent={session.pan(
+      on.wheel.prevent={viewport.follow(
         gestures.wheel(event, always_zooms: true),
         event.width,
         event.height,
       )}
       on.keydown={use_key(event)}
-      on.keyup={if event.key == "Enter" { session.release() }}
+      on.keyup={if event.key == "Enter" { tools.release() }}
       on.blur={lose_focus()}
     ></canvas>
-    for k, label in session.captions key k {
+    for k, label in display.captions key k {
       <span
         class="label-{label.kind.name}"
         style.left="{label.left}%"
@@ -105,17 +109,18 @@ pub view Slice() {
       </span>
     }
     <Buttons
-      can_zoom_in={session.zoom.scale < session.closest_zoom}
-      can_zoom_out={session.zoom.scale > 1.0}
-      on.zoom={session.zoom_by(value)}
+      can_zoom_in={viewport.zoom.scale < viewport.closest_zoom}
+      can_zoom_out={viewport.zoom.scale > 1.0}
+      on.zoom={viewport.zoom_by(value)}
     />
     <div role="status">
-      if session.times.is_past {
+      if display.timeline_overview.is_past {
         <p class="past-notice">
-          <b>"This is the past."</b>" Now is {time_bar.age_of(session.times.now)} million years."
+          <b>"This is the past."</b>
+          " Now is {time_bar.age_of(display.timeline_overview.now)} million years."
         </p>
       }
     </div>
-    if session.has_gpu == false { <p class="alert">"This page needs WebGPU."</p> }
+    if gpu_status.has_gpu == false { <p class="alert">"This page needs WebGPU."</p> }
   </div>
 }

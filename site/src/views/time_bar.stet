@@ -2,29 +2,31 @@
 import icons { Icon }
 import ../overview { Overview }
 import ../rules/planet { steps_per_million_years }
-import ../session
+import ../session/display
+import ../session/playback
+import ../session/requests
 import ../timeline { steps_per_stop }
 import ./slider { Slider }
 
 pub fn age_of(steps: Int) -> Text { (steps / steps_per_million_years).with_commas() }
 
 pub view TimeBar() {
-  times = session.times
+  times = display.timeline_overview
 
   <section class="time" class.past={times.is_past} aria-label="Time">
     <div class="pace">
       <p class="age">
-        <b>{(session.latest?.million_years else 0).with_commas()}</b>" million years"
+        <b>{(display.planet_report?.million_years else 0).with_commas()}</b>" million years"
       </p>
       <Speeds/>
       <div class="trips">
-        <button class="small" disabled={not times.is_past} on.click={session.travel(:back_to_now)}>
+        <button class="small" disabled={not times.is_past} on.click={requests.travel(:back_to_now)}>
           "Back to now"
         </button>
-        <button class="small" disabled={not times.is_past} on.click={session.travel(:go_on)}>
+        <button class="small" disabled={not times.is_past} on.click={requests.travel(:go_on)}>
           "Go on from here"
         </button>
-        <button class="small" on.click={session.travel(:start_again)}>"Start again"</button>
+        <button class="small" on.click={requests.travel(:start_again)}>"Start again"</button>
       </div>
     </div>
     <Stops times={times}/>
@@ -33,13 +35,13 @@ pub view TimeBar() {
 
 view Speeds() {
   <div class="segmented">
-    <button aria-label="Pause" aria-pressed={session.is_paused} on.click={session.toggle_pause()}>
+    <button aria-label="Pause" aria-pressed={playback.is_paused} on.click={playback.toggle_pause()}>
       <Icon name={icons.pause}/>
     </button>
     for speed in [1, 2, 4] {
       <button
-        aria-pressed={session.speed == speed and not session.is_paused}
-        on.click={session.play_at(speed)}
+        aria-pressed={playback.speed == speed and not playback.is_paused}
+        on.click={playback.play_at(speed)}
       >
         "{speed}×"
       </button>
@@ -55,14 +57,14 @@ view Stops(times: Overview) {
   last = first + times.past_stops * notch
 
   // A thumb that waited for the next frame would spring back from under the finger.
-  thumb = match session.next_trip {
+  thumb = match requests.next_trip {
     :to_stop(steps) => steps / steps_per_million_years
     :back_to_now => last
     else => if times.is_past { times.showing / steps_per_stop * notch } else { last }
   }
 
   <div class="timeline">
-    <button class="small icon" aria-label="Earlier stop" on.click={session.travel(:earlier)}>
+    <button class="small icon" aria-label="Earlier stop" on.click={requests.travel(:earlier)}>
       <Icon name={icons.chevron_left}/>
     </button>
     <div class="track">
@@ -80,7 +82,7 @@ view Stops(times: Overview) {
       />
       <p class="note ends"><span>"{age_of(times.oldest_stop)} Myr"</span><span>"Now"</span></p>
     </div>
-    <button class="small icon" aria-label="Later stop" on.click={session.travel(:later)}>
+    <button class="small icon" aria-label="Later stop" on.click={requests.travel(:later)}>
       <Icon name={icons.chevron_right}/>
     </button>
   </div>
@@ -103,7 +105,7 @@ view Marks(times: Overview) {
 }
 
 fn choose(million_years: Int, now: Int) {
-  session.travel(
+  requests.travel(
     if million_years == now {
       :back_to_now
     } else {
@@ -116,9 +118,9 @@ fn choose(million_years: Int, now: Int) {
 // choose that one, so its keys are handled here, and a press on it by `can_choose_thumb`.
 fn use_key(event: KeyEvent) {
   match event.key {
-    "ArrowLeft" | "ArrowDown" => session.travel(:earlier)
-    "ArrowRight" | "ArrowUp" => session.travel(:later)
-    "Home" => session.travel(:to_stop(session.times.oldest_stop))
+    "ArrowLeft" | "ArrowDown" => requests.travel(:earlier)
+    "ArrowRight" | "ArrowUp" => requests.travel(:later)
+    "Home" => requests.travel(:to_stop(display.timeline_overview.oldest_stop))
     else => return
   }
 

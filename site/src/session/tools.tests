@@ -1,6 +1,6 @@
 // The tools at their limits, on the opening planet at its birth.
 import test_tabs { BrowserTab, css }
-import ./tabs {
+import ../tabs {
   choose_stop, click_and_settle, click_at, continents, figures, heat_figures, in_mantle,
   open_planet, run_to, settle,
 }
