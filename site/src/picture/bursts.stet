@@ -2,20 +2,29 @@
 import gpu
 import graphics { RenderPass }
 import shading { Quad, Rgb, Vec2, abs, exp, random, rgb, saturate, smoothstep, vec2 }
-import ../rules/planet { Planet, steps_per_second }
+import ../chronicle { Headline }
+import ../rules/planet { steps_per_second }
 import ./polar { Polar, turn_of }
 
 const lifetime_steps = 5 * steps_per_second / 2
+const most_at_once = 6
 
 // `progress` goes from 0 to 1 over its life.
 data Burst { at: Vec2, progress: F32, color: Rgb }
 
-pub fn draw(edit pass: RenderPass, planet: Planet) {
-  recent = planet.events.filter(event => planet.steps - event.step < lifetime_steps)
-  bursts = recent.map(event => Burst {
-    at: Polar { radius: 1.03, turn: turn_of(event.eastern.west) }.point(),
-    progress: F32(planet.steps - event.step) / lifetime_steps,
-    color: if event.kind == :rift { rgb(1, 0.3, 0.04) } else { rgb(0.6, 0.7, 0.8) },
+// The latest events that are still bursting at this age. In the past, some are still to come.
+fn bursting(headlines: [Headline], steps: Int) -> List<Headline> {
+  claim result.size <= 6
+
+  recent = headlines.filter(headline => 0 <= steps - headline.step < lifetime_steps)
+  recent[max(recent.size - most_at_once, 0)..]
+}
+
+pub fn draw(edit pass: RenderPass, headlines: [Headline], steps: Int) {
+  bursts = bursting(headlines, steps).map(headline => Burst {
+    at: Polar { radius: 1.03, turn: turn_of(headline.position) }.point(),
+    progress: F32(steps - headline.step) / lifetime_steps,
+    color: if headline.kind == :rift { rgb(1, 0.3, 0.04) } else { rgb(0.6, 0.7, 0.8) },
   })
 
   pass.draw_quads(

@@ -1,5 +1,39 @@
 import test_tabs { BrowserTab }
+import ../rules/birth { first_seed }
+import ../rules/planet { Event, Planet, Settings }
+import ../rules/torching { sweep_torch }
+import ../timeline { Timeline }
 import ../tabs { choose_stop, color_at, open_planet, play_for, run_to }
+
+// Torching the weakest crust shatters it, with more rifts at once than can have a burst.
+test "each moment of a replay has the bursts of the latest six events that it had, while they last" {
+  set_time_limit(120s)
+  weak = Settings { toughness: 25 }
+  var planet = Planet.new(first_seed), events = List<Event>()
+  sweep_torch(edit planet, -10, 15)
+  var timeline = Timeline.new(planet, weak)
+  for _ in 0..600 { timeline.make(:step) }
+
+  timeline.look_at(0)
+  var counts = Set<Int>()
+  while timeline.past is not none {
+    timeline.replay_move()
+    events.append(planet.step(weak))
+    expected = events[max(events.size - 6, 0)..].filter(event => planet.steps - event.step < 150)
+    expect expected == planet.events.filter(event => planet.steps - event.step < 150)
+    shown = bursting(timeline.chronicle.headlines, timeline.showing().planet.steps)
+    expect shown.map(each => (each.kind, each.step, each.position))
+      == expected.map(each => (each.kind, each.step, each.eastern.west))
+    counts.add(shown.size)
+  }
+
+  expect events.count(event => event.step < 150) > 6 and counts.has(6) and counts.size > 2
+}
+
+test "a burst shows from its event's own step, for two and a half seconds" {
+  headlines = [Headline { kind: :rift, step: 500, position: 0, text: "" }]
+  expect [499, 500, 649, 650].map(steps => bursting(headlines, steps).size) == [0, 1, 1, 0]
+}
 
 // How many of three sparks show, where Sibehari's rift has them at 230 million years.
 fn sparks_seen(tab: BrowserTab) -> Int {

@@ -69,7 +69,7 @@ pub fn Scene.draw(
     @braid.draw(edit pass, planet.steps)
     land.draw(edit pass, columns, now.pixel_size, shading.white.opaque())
     marks.draw(edit pass, marked, mark_radius, now.pixel_size)
-    bursts.draw(edit pass, planet)
+    bursts.draw(edit pass, headlines, planet.steps)
     cursor.draw(edit pass, aim, now.pixel_size)
   })
 }
