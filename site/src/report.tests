@@ -1,29 +1,34 @@
-import ./chronicle { Headline }
-import ./rules/continent { Position, Toughness }
+import math { tau }
+import ./chronicle { Chronicle }
+import ./rules/birth { first_seed }
+import ./rules/continent { Position, Toughness, circumference }
+import ./rules/mesh { Place }
 import ./rules/planet { Event }
 import ./rules/torching { sweep_torch }
-import ./rules/birth { first_seed }
+import ./timeline { Timeline }
 
 const weak = Settings { toughness: 25 }
 
-fn run_until(edit planet: Planet, million_years: Int, settings: Settings) {
-  while planet.steps < million_years * steps_per_million_years { _ = planet.step(settings) }
+fn run_until(edit timeline: Timeline, million_years: Int) {
+  while timeline.present.planet.steps < million_years * 10 { timeline.make(:step) }
 }
 
 // The opening planet, with its crust made as weak as it can be after some steps.
-fn weakened(after_steps: Int, million_years: Int) -> Planet {
-  var planet = Planet.new(first_seed)
-  for _ in 0..after_steps { _ = planet.step(Settings {}) }
-  run_until(edit planet, million_years, weak)
-  planet
+fn weakened(after_steps: Int, million_years: Int) -> Timeline {
+  var timeline = Timeline.new(Planet.new(first_seed), Settings {})
+  for _ in 0..after_steps { timeline.make(:step) }
+  timeline.make(:adjust(weak))
+  run_until(edit timeline, million_years)
+  timeline
 }
 
-fn rows(planet: Planet) -> List<Text> {
-  Report.new(planet, weak).landmasses.map(land => "{land.name}: {land.blocks}")
+fn rows(timeline: Timeline) -> List<Text> {
+  Report.new(timeline.present.planet, weak).landmasses.map(land => "{land.name}: {land.blocks}")
 }
 
-fn news(planet: Planet) -> List<Text> {
-  planet.events.reversed().map(event => "{event.step / 10}: {Headline.of(event).text}")
+// It's newest first.
+fn news(timeline: Timeline) -> List<Text> {
+  timeline.chronicle.headlines.reversed().map(headline => "{headline.step / 10}: {headline.text}")
 }
 
 test "pieces of one homeland are told apart by their numbers" {
@@ -39,41 +44,42 @@ test "pieces of one homeland are told apart by their numbers" {
 
 test "lifting a continent changes no other's name, and no headline" {
   set_time_limit(120s)
-  var planet = weakened(0, 126)
-  (listed, headlines) = (rows(planet), news(planet))
+  var timeline = weakened(0, 126)
+  (listed, headlines) = (rows(timeline), news(timeline))
   expect headlines.has("115: West Kalahari 2 tears in two.")
 
-  lifted =
-    planet.crust.continents.first_where(land => land.blocks.size == 3) else panic("it's gone")
-  planet.lift_continent(lifted.middle())
-  expect rows(planet) == listed.filter(row => row != "West Kalahari: 3")
-  expect news(planet) == headlines
+  lifted = timeline.present.planet.crust.continents.first_where(land => land.blocks.size == 3)
+    else panic("it's gone")
+  angle = F64(lifted.middle()) / F64(circumference) * tau
+  timeline.make(:press(:lift, Place { radius: 1.0, angle }))
+  expect rows(timeline) == listed.filter(row => row != "West Kalahari: 3")
+  expect news(timeline) == headlines
 }
 
 test "a name that's free is used again, and the headlines keep the names that they had" {
   set_time_limit(120s)
-  var planet = weakened(0, 179)
+  var timeline = weakened(0, 179)
   headlines: List<Text> = [
     "178: West Kalahari 2 collides with West Kalahari 3.",
     "176: Siberia collides with West Kalahari.",
   ]
-  expect news(planet)[..2] == headlines and rows(planet).has("West Kalahari: 4")
+  expect news(timeline)[..2] == headlines and rows(timeline).has("West Kalahari: 4")
 
-  run_until(edit planet, 185, weak)
-  expect news(planet)[..2] == headlines
+  run_until(edit timeline, 185)
+  expect news(timeline)[..2] == headlines
 }
 
 test "left alone, the opening planet needs no number in any name for a billion years" {
   set_time_limit(10m)
-  var planet = Planet.new(first_seed), headlines = Set<Text>()
+  var timeline = Timeline.new(Planet.new(first_seed), Settings {})
   for million_years in 1..=1000 {
-    run_until(edit planet, million_years, Settings {})
-    for line in news(planet) { headlines.add(line) }
-    expect Report.new(planet, Settings {}).landmasses.map(land => land.name).sorted()
-      == planet.crust.continents.map(land => atlas.name_of(land.ids())).sorted()
+    run_until(edit timeline, million_years)
+    now = timeline.present.planet
+    expect Report.new(now, Settings {}).landmasses.map(land => land.name).sorted()
+      == now.crust.continents.map(land => atlas.name_of(land.ids())).sorted()
   }
 
-  expect headlines == Set.of([
+  expect news(timeline).reversed() == [
     "28: Siberia collides with Kalahari.",
     "224: Sibehari tears in two.",
     "349: Kalahari collides with Pilbara.",
@@ -82,7 +88,7 @@ test "left alone, the opening planet needs no number in any name for a billion y
     "516: Sibezonia tears in two.",
     "614: Sibebara tears in two.",
     "775: Siberia collides with Kalabara.",
-  ])
+  ]
 }
 
 // A slow model of the rules for names. It knows a continent by its blocks, and its news is oldest
@@ -116,12 +122,12 @@ fn Register.follow(edit self, event: Event) {
   }
 }
 
-fn Register.expect_shown(self, planet: Planet) {
+fn Register.expect_shown(self, planet: Planet, chronicle: Chronicle) {
   report = Report.new(planet, weak)
   expect Set.of(report.landmasses.map(land => land.name)).size == report.landmasses.size
   expect report.landmasses.map(land => (land.ids, land.name)).sorted()
     == @names.map((ids, name) => (ids, name)).sorted()
-  expect planet.events.map(event => Headline.of(event).text) == @news[max(@news.size - 6, 0)..]
+  expect chronicle.headlines.map(headline => headline.text) == @news
 }
 
 type Hundredths = Int where 0 <= it < 100
@@ -141,7 +147,7 @@ test "whatever pupils do, each continent has a name of its own, and keeps it" (
   moves: Moves,
 ) {
   set_time_limit(10m)
-  var planet = Planet.new(first_seed), register = Register {}
+  var planet = Planet.new(first_seed), chronicle = Chronicle.new(), register = Register {}
   for land in planet.crust.continents { register.enter(land.ids()) }
 
   for move in [Move.torch(torched), Move.wait(25)] + moves {
@@ -167,11 +173,13 @@ test "whatever pupils do, each continent has a name of its own, and keeps it" (
       }
       :torch(from) => sweep_torch(edit planet, from, from + 25)
       :wait(toughness) => for _ in 0..10 {
-        for event in planet.step(Settings { toughness }) { register.follow(event) }
-        register.expect_shown(planet)
+        events = planet.step(Settings { toughness })
+        chronicle.add(events)
+        for event in events { register.follow(event) }
+        register.expect_shown(planet, chronicle)
       }
     }
 
-    register.expect_shown(planet)
+    register.expect_shown(planet, chronicle)
   }
 }

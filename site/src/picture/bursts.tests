@@ -20,7 +20,6 @@ test "each moment of a replay has the bursts of the latest six events that it ha
     timeline.replay_move()
     events.append(planet.step(weak))
     expected = events[max(events.size - 6, 0)..].filter(event => planet.steps - event.step < 150)
-    expect expected == planet.events.filter(event => planet.steps - event.step < 150)
     shown = bursting(timeline.chronicle.headlines, timeline.showing().planet.steps)
     expect shown.map(each => (each.kind, each.step, each.position))
       == expected.map(each => (each.kind, each.step, each.eastern.west))

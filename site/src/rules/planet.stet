@@ -46,16 +46,12 @@ pub data Settings { core_degrees: Int = 4000, toughness: Toughness = 100, blanke
 pub type EventKind = collision | rift
 pub data Event { kind: EventKind, subject: Text, western: Continent, eastern: Continent, step: Int }
 
-const events_kept = 6
-
-// `events` has the latest few, oldest first.
 pub type Planet {
   pub readonly heat: Heat,
   pub readonly crust: Crust,
   pub readonly flow: Flow,
   pub readonly currents: Currents = List.filled(sectors, 0),
   pub readonly history: History = History.new(),
-  pub readonly events: List<Event> = [],
   pub readonly steps: Int = 0,
   braking: List<F64>,
 }
@@ -137,10 +133,6 @@ pub fn Planet.step(edit self, settings: Settings) -> List<Event> {
       or collides_in(result, land)
   }
 
-  // It keeps the latest of these events, which the picture shows as bursts.
-  spec news = old @events + result
-  claim @events == news[max(news.size - events_kept, 0)..]
-
   @steps += 1
   @update_flow()
   @move_heat(settings, step_seconds)
@@ -149,7 +141,7 @@ pub fn Planet.step(edit self, settings: Settings) -> List<Event> {
   rifts = @open_rifts(settings.toughness)
   @crust.drift(@currents)
   happened = rifts + @weld_collisions()
-  @remember(happened)
+  if @steps % history.steps_per_record == 0 { @history.add(@crust) }
   happened
 }
 
@@ -180,12 +172,6 @@ spec fn announces_rifts(
       and rift.subject == torn[k].name
       and torn[k].is_overloaded(rift.western.blocks.size, currents, toughness)
   }
-}
-
-fn Planet.remember(edit self, happened: [Event]) {
-  if @steps % history.steps_per_record == 0 { @history.add(@crust) }
-  @events.extend(happened)
-  @events.remove_range(0, max(@events.size - events_kept, 0))
 }
 
 pub fn Planet.million_years(self) -> F64 { F64(@steps) / F64(steps_per_million_years) }
@@ -385,7 +371,7 @@ pub fn Planet.lift_continent(edit self, at: Position) {
 }
 
 pub fn Planet.rename_continent(edit self, which: Identity, typed: Str) {
-  // No heat moves, and neither the flow, the braid nor the events change.
+  // No heat moves, and neither the flow nor the braid changes.
   claim identical(self, Planet { ..old self, crust: @crust })
   claim if fails { identical(self, old self) }
 

@@ -189,23 +189,28 @@ test "a new continent is named for its homeland, with a number if pupils have us
 }
 
 fn Planet.expect_same_but_for_names(self, twin: Planet) {
-  expect Planet { ..self, crust: twin.crust, events: twin.events } == twin
+  expect Planet { ..self, crust: twin.crust } == twin
   expect @crust.tray == twin.crust.tray
   expect @crust.continents.map(land => (land.west, land.blocks))
     == twin.crust.continents.map(land => (land.west, land.blocks))
-  expect @events.map(event => (event.kind, event.step, event.eastern.west))
-    == twin.events.map(event => (event.kind, event.step, event.eastern.west))
 }
 
-fn Planet.play(edit self, move: Move) {
+fn without_names(events: [Event]) -> List<(EventKind, Int, Position)> {
+  events.map(event => (event.kind, event.step, event.eastern.west))
+}
+
+fn Planet.play(edit self, move: Move) -> List<Event> {
+  var events = List<Event>()
   match move {
     :drop(near) => @drop_continent(near) catch _ {}
     :lift(at) => @lift_continent(at) catch _ {}
     :warm(cell) => @warm(mesh.middle_of(cell), 1.0)
     :wait(core_degrees, toughness, blankets) => for _ in 0..10 {
-      _ = @step(Settings { core_degrees, toughness, blankets })
+      events.append(@step(Settings { core_degrees, toughness, blankets }))
     }
   }
+
+  events
 }
 
 // Most of these are names that a rift, a collision or a drop would want.
@@ -219,7 +224,7 @@ test "a planet moves exactly as its twin does, however its continents are rename
   seed = each(0..8)
   var planet = Planet.new(seed), rng = random.new(seed)
   torching.sweep_torch(edit planet, 0, 25)
-  var twin = copy planet
+  var twin = copy planet, event_count = 0
   for _ in 0..100 {
     for land in copy planet.crust.continents {
       name = tempting_names[rng.below(tempting_names.size)]
@@ -233,10 +238,11 @@ test "a planet moves exactly as its twin does, however its continents are rename
       else => :wait(5500, 25, true)
     }
 
-    planet.play(move)
-    twin.play(move)
+    events = planet.play(move)
+    expect without_names(events) == without_names(twin.play(move))
+    event_count += events.size
     planet.expect_same_but_for_names(twin)
   }
 
-  expect planet.events.size == events_kept
+  expect event_count >= 6
 }
