@@ -3,10 +3,10 @@ import vectors { vec2 }
 import ./rules/birth { first_seed }
 import ./rules/mesh
 import ./rules/planet { Planet, Settings }
-import ./tabs {
-  brightness, click_at, color_at, colors_along, colors_around, open_planet, pixel_of, play_for,
-  point_at,
-}
+import ./testing/panels { names_on_picture, news }
+import ./testing/pixels { brightness, color_at, colors_along, colors_around, pixel_of }
+import ./testing/pointers { click_at, point_at }
+import ./testing/tabs { open_planet, play_for }
 
 with test_tabs
 
@@ -75,7 +75,7 @@ test "a collision makes the news, and raises snowy mountains" {
   set_time_limit(480s)
   tab = open_planet()
   play_for(tab, 7500ms)
-  expect tab.texts(css(".news span")) == ["28 Myr", "Siberia collides with Kalahari."]
+  expect news(tab) == ["28 Myr", "Siberia collides with Kalahari."]
   expect colors_along(tab, 1.078, 0.34, 50).any(color => brightness(color) > 700)
 }
 
@@ -142,7 +142,7 @@ test "a continent is previewed, dropped, picked out and lifted" {
 test "a continent's name is written above it" {
   set_time_limit(480s)
   tab = open_planet()
-  expect tab.texts(css(".label-continent")) == ["Siberia", "Kalahari", "Pilbara", "Laurenzonia"]
+  expect names_on_picture(tab) == ["Siberia", "Kalahari", "Pilbara", "Laurenzonia"]
   (label, canvas) =
     (tab.bounding_box(css(".label-continent", text: "Pilbara")), tab.bounding_box(css("canvas")))
 
@@ -188,7 +188,7 @@ test "heat under a continent tears it, with a flash and a headline" {
   point_at(tab, 0.85, 0.0)
   tab.pointer_down()
   play_for(tab, 400ms)
-  expect tab.texts(css(".news span")).has("Laurenzonia tears in two.")
+  expect news(tab).has("Laurenzonia tears in two.")
   expect [0.99, 0.995, 0.0, 0.005, 0.01].any(turn => color_at(tab, 1.075, turn).r > 110)
 }
 

@@ -1,4 +1,4 @@
-import ./rules/rafts { raft }
+import ./testing/rafts { raft }
 
 fn Chronicle.note(edit self, kind: EventKind, steps: [Int]) {
   (western, eastern) = (raft(0, 0, 2), raft(2, 16, 2))

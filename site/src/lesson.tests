@@ -1,9 +1,12 @@
 // A class goes back in time on the opening planet. The figures are the teacher's own.
 import test_tabs { BrowserTab, css, wait }
-import ./tabs {
-  age, choose_stop, click_and_settle, click_at, continents, figures, headlines, heat_figures,
-  in_mantle, is_past, is_paused, open_planet, point_at, press_headline, run_to, settle, tally,
+import ./testing/panels {
+  age, continents, crust_figures, figures, from_you, headlines, heat_figures, in_mantle, is_past,
+  is_paused, tally,
 }
+import ./testing/pointers { click_at, point_at }
+import ./testing/tabs { click_and_settle, open_planet, settle }
+import ./testing/travel { choose_stop, press_headline, run_to }
 
 with test_tabs
 
@@ -33,7 +36,7 @@ test "look back, watch it again, and go on with nothing changed" {
   tab.pointer_down()
   tab.pointer_up()
   settle()
-  expect tab.has_text(css(".toast"), "Go on from here") and tab.texts(css(".crust dd"))[0] == "96"
+  expect tab.has_text(css(".toast"), "Go on from here") and crust_figures(tab)[0] == "96"
   click_and_settle(tab, "Back to now")
   expect figures(tab) == present and is_paused(tab)
 
@@ -109,13 +112,12 @@ test "a replay has the drop, the torching and the change of setting" {
   noted = figures(tab)
 
   choose_stop(tab, 100)
-  expect tab.texts(css(".crust dd"))[..2] == ["96", "64"] and heat_figures(tab)[3] == 0
+  expect crust_figures(tab)[..2] == ["96", "64"] and from_you(tab) == 0
   expect tab.value("Core temperature") == "4000"
   run_to(tab, 104)
-  expect tab.texts(css(".crust dd"))[..2] == ["96", "64"]
-    and tab.value("Core temperature") == "4000"
+  expect crust_figures(tab)[..2] == ["96", "64"] and tab.value("Core temperature") == "4000"
   run_to(tab, 110)
-  expect tab.texts(css(".crust dd"))[..2] == ["112", "48"] and heat_figures(tab)[3] > 0
+  expect crust_figures(tab)[..2] == ["112", "48"] and from_you(tab) > 0
   expect tab.value("Core temperature") == "5000" and is_past(tab)
   tab.click("4×")
   wait(9s)

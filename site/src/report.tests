@@ -4,7 +4,7 @@ import ./rules/birth { first_seed }
 import ./rules/continent { Position, Toughness, circumference }
 import ./rules/mesh { Place }
 import ./rules/planet { Event }
-import ./rules/torching { sweep_torch }
+import ./testing/planets { sweep_torch }
 import ./timeline { Timeline }
 
 const weak = Settings { toughness: 25 }

@@ -1,9 +1,9 @@
 import math { tau }
 import ./chronicle { Headline }
 import ./hand { Tool }
+import ./rules/birth { first_seed }
 import ./rules/continent { Toughness }
 import ./rules/mesh { Place }
-import ./rules/birth { first_seed }
 
 fn opening() -> Timeline { Timeline.new(Planet.new(first_seed), Settings {}) }
 

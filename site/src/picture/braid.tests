@@ -3,14 +3,15 @@ import math
 import shading { Vec3, srgb, vec3 }
 import test_tabs { BoundingBox, BrowserTab, TestColor, css }
 import ../rules/atlas { Homeland }
+import ../rules/birth { first_seed }
 import ../rules/continent { Continent, Position, circumference, wrap }
 import ../rules/planet { Event, EventKind, Settings }
-import ../rules/torching { sweep_torch }
-import ../rules/birth { first_seed }
-import ../tabs {
-  age, brightness, choose_stop, click_and_settle, click_at, headlines, in_mantle, open_planet,
-  play_for, tally,
-}
+import ../testing/panels { age, headlines, in_mantle, tally }
+import ../testing/pixels { brightness }
+import ../testing/planets { sweep_torch }
+import ../testing/pointers { Spot, click_at }
+import ../testing/tabs { click_and_settle, open_planet, play_for }
+import ../testing/travel { choose_stop }
 
 // It takes the same steps as the page's planet. `trail` has the continents after each one, so that
 // nothing here depends on the planet's own history.

@@ -1,9 +1,11 @@
 import test_tabs { BrowserTab }
 import ../rules/birth { first_seed }
 import ../rules/planet { Event, Planet, Settings }
-import ../rules/torching { sweep_torch }
+import ../testing/pixels { color_at }
+import ../testing/planets { sweep_torch }
+import ../testing/tabs { open_planet, play_for }
+import ../testing/travel { choose_stop, run_to }
 import ../timeline { Timeline }
-import ../tabs { choose_stop, color_at, open_planet, play_for, run_to }
 
 // Torching the weakest crust shatters it, with more rifts at once than can have a burst.
 test "each moment of a replay has the bursts of the latest six events that it had, while they last" {

@@ -1,4 +1,4 @@
-import ./rafts { parting_at, raft, steady }
+import ../testing/rafts { parting_at, raft, steady }
 
 test "a continent rides a steady current over the top of the planet, and keeps its shape" {
   var land = raft(sectors - 1, 0, 4)

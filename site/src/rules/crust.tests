@@ -1,8 +1,8 @@
 import random
+import ../testing/rafts { around_the_rim, parting_at, raft, steady }
 import ./block { Width }
 import ./continent { sector_width }
 import ./mesh
-import ./rafts { around_the_rim, parting_at, raft, steady }
 
 fn with_rafts(rafts: [(Int, Int)]) -> Crust {
   var crust = Crust.new()

@@ -1,12 +1,12 @@
 // Whole planets at the ends of the sliders. The claims say nothing of the floats, which could
 // overshoot or run away here.
 import ../report { Report }
+import ../testing/planets { sweep_torch }
+import ../testing/rafts { around_the_rim }
 import ./birth { first_seed }
 import ./continent { wrap }
 import ./heat { units_per_degree }
 import ./planet { Event, Planet, Settings, steps_per_million_years }
-import ./rafts { around_the_rim }
-import ./torching { sweep_torch }
 
 const coldest_core = 2500
 const hottest_core = 5500

@@ -1,5 +1,5 @@
 import random
-import ./torching
+import ../testing/planets { sweep_torch }
 
 fn run(edit planet: Planet, seconds: Int, settings: Settings = Settings {}) -> List<Event> {
   var events = List<Event>()
@@ -223,7 +223,7 @@ test "a planet moves exactly as its twin does, however its continents are rename
   set_time_limit(10m)
   seed = each(0..8)
   var planet = Planet.new(seed), rng = random.new(seed)
-  torching.sweep_torch(edit planet, 0, 25)
+  sweep_torch(edit planet, 0, 25)
   var twin = copy planet, event_count = 0
   for _ in 0..100 {
     for land in copy planet.crust.continents {

@@ -1,9 +1,9 @@
 // The tools at their limits, on the opening planet at its birth.
 import test_tabs { BrowserTab, css }
-import ../tabs {
-  choose_stop, click_and_settle, click_at, continents, figures, heat_figures, in_mantle,
-  open_planet, run_to, settle,
-}
+import ../testing/panels { continents, crust_figures, figures, from_you, in_mantle }
+import ../testing/pointers { click_at }
+import ../testing/tabs { click_and_settle, open_planet, settle }
+import ../testing/travel { choose_stop, run_to }
 
 with test_tabs
 
@@ -22,12 +22,12 @@ test "a planet with no continents runs on, and can be given one again" {
   tab.set_gpu_drawing(false)
   click_and_settle(tab, "Start again")
   use_tool(tab, "Lift", [0.0, 0.3, 0.4, 0.72])
-  expect tab.is_visible(only_sea) and tab.texts(css(".crust dd")) == ["0", "160", "160"]
+  expect tab.is_visible(only_sea) and crust_figures(tab) == ["0", "160", "160"]
 
   run_to(tab, 30)
   expect tab.is_visible("Nothing has collided or torn yet.")
   use_tool(tab, "Drop", [0.5])
-  expect continents(tab) == "Avalonia 16" and tab.texts(css(".crust dd")) == ["16", "144", "160"]
+  expect continents(tab) == "Avalonia 16" and crust_figures(tab) == ["16", "144", "160"]
 
   choose_stop(tab, 20)
   expect tab.is_visible(only_sea) and in_mantle(tab) == 2_278_733_039
@@ -42,7 +42,7 @@ test "a drop is refused when no sea is wide enough, and changes nothing" {
   use_tool(tab, "Lift", [0.0])
   use_tool(tab, "Drop", [0.07, 0.19, 0.51, 0.615, 0.835, 0.953])
   expect tab.texts(css(".continents td:nth-child(2)")) == List.filled(9, "16")
-  expect tab.texts(css(".crust dd")) == ["144", "16", "160"] and tab.count(css(".toast")) == 0
+  expect crust_figures(tab) == ["144", "16", "160"] and tab.count(css(".toast")) == 0
 
   before = figures(tab)
   use_tool(tab, "Drop", [0.355])
@@ -60,6 +60,6 @@ test "a click in the core or out in space warms the nearest rock" {
     click_and_settle(tab, "Start again")
     click_at(tab, radius, 0.25)
     settle()
-    expect (radius, heat_figures(tab)[3]) == (radius, units)
+    expect (radius, from_you(tab)) == (radius, units)
   }
 }

@@ -1,9 +1,10 @@
 import test_tabs { BrowserTab, css, wait }
 import ../hand { Tool }
-import ../tabs {
-  age, click_and_settle, click_at, color_at, colors_along, colors_around, continents, open_planet,
-  play_for, run_to, settle, tally,
-}
+import ../testing/panels { age, continents, crust_figures, tally }
+import ../testing/pixels { color_at, colors_along, colors_around }
+import ../testing/pointers { click_at }
+import ../testing/tabs { click_and_settle, open_planet, play_for, settle }
+import ../testing/travel { run_to }
 
 with test_tabs
 
@@ -79,7 +80,7 @@ test "a click while the GPU is lost doesn't lift a continent once it's back" {
   expect tab.is_visible("This page needs WebGPU.")
   click_at(tab, 1.02, 0.0)
   play_for(tab, 2s)
-  expect age(tab) > 1 and tab.texts(css(".crust dd")) == ["96", "64", "160"]
+  expect age(tab) > 1 and crust_figures(tab) == ["96", "64", "160"]
 }
 
 test "no tool changes a planet that can't be seen, by pointer or by key" {
@@ -106,7 +107,7 @@ test "no tool changes a planet that can't be seen, by pointer or by key" {
   tab.click("Lift")
   click_at(tab, 1.02, 0.0)
   play_for(tab, 300ms)
-  expect tab.texts(css(".crust dd")) == ["48", "112", "160"]
+  expect crust_figures(tab) == ["48", "112", "160"]
 }
 
 // README.md has this among the known limits.

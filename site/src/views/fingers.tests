@@ -1,7 +1,10 @@
 // Several fingers on the picture at once, as on a class's whiteboard.
 import random
 import test_tabs { BrowserTab, css }
-import ../tabs { color_at, open_planet, play_for, point_at, settle, slide, touch }
+import ../testing/panels { crust_figures, from_you, names_on_picture }
+import ../testing/pixels { color_at }
+import ../testing/pointers { move_finger, point_at, touch }
+import ../testing/tabs { open_planet, play_for, settle }
 
 with test_tabs
 
@@ -15,14 +18,14 @@ fn open_paused(tool: Str) -> BrowserTab {
 
 fn blocks(tab: BrowserTab) -> List<Text> {
   settle()
-  tab.texts(css(".crust dd"))[..2]
+  crust_figures(tab)[..2]
 }
 
 fn is_torch_lit(tab: BrowserTab) -> Bool {
   settle()
-  before = tab.texts(css(".heat dd"))[3]
+  before = from_you(tab)
   settle()
-  tab.texts(css(".heat dd"))[3] != before
+  from_you(tab) != before
 }
 
 test "two fingers drop one continent, by the first" {
@@ -35,8 +38,7 @@ test "two fingers drop one continent, by the first" {
   expect blocks(tab) == ["112", "48"]
 
   // The names over the planet go clockwise from its top.
-  expect tab.texts(css(".label-continent"))
-    == ["Siberia", "Kalahari", "Avalonia", "Pilbara", "Laurenzonia"]
+  expect names_on_picture(tab) == ["Siberia", "Kalahari", "Avalonia", "Pilbara", "Laurenzonia"]
 
   touch(tab, 1, 1.1, 0.18)
   tab.finger_up()
@@ -50,7 +52,7 @@ test "two fingers lift one continent, and a third on the sea raises no message" 
   touch(tab, 2, 1.02, 0.3)
   touch(tab, 3, 1.02, 0.55)
   expect blocks(tab) == ["48", "112"]
-  expect tab.texts(css(".label-continent")) == ["Siberia", "Kalahari", "Pilbara"]
+  expect names_on_picture(tab) == ["Siberia", "Kalahari", "Pilbara"]
   expect not tab.is_visible("There's only sea there.")
 
   // An interrupted touch lets go of the tool too.
@@ -69,14 +71,14 @@ test "a second finger can't move the torch, put it out or keep it lit" {
 
   touch(tab, 1, 0.8, 0.25)
   touch(tab, 2, 0.8, 0.75)
-  slide(tab, 2, 0.8, 0.7)
+  move_finger(tab, 2, 0.8, 0.7)
   settle()
   tab.finger_up(finger: 2)
   expect is_torch_lit(tab)
 
   touch(tab, 2, 0.8, 0.75)
   tab.finger_up(finger: 1)
-  slide(tab, 2, 0.8, 0.7)
+  move_finger(tab, 2, 0.8, 0.7)
   expect not is_torch_lit(tab)
 
   // Rock is colored against the mantle's mean, which the torch raises a little.
@@ -126,7 +128,7 @@ test "with Look, two fingers pinch" {
   touch(tab, 1, 0.2, 0.25)
   touch(tab, 2, 0.2, 0.75)
   expect tab.is_disabled("Zoom out")
-  slide(tab, 2, 0.8, 0.75)
+  move_finger(tab, 2, 0.8, 0.75)
   expect tab.is_enabled("Zoom out")
 }
 
@@ -180,7 +182,7 @@ fn Act.perform(self, tab: BrowserTab) {
     }
     :down(finger, turn) => touch(tab, finger, 0.8, turn)
     :move(pointer, turn) if pointer == mouse => point_at(tab, 0.8, turn)
-    :move(finger, turn) => slide(tab, finger, 0.8, turn)
+    :move(finger, turn) => move_finger(tab, finger, 0.8, turn)
     :up(pointer) if pointer == mouse => tab.pointer_up()
     :up(finger) => tab.finger_up(finger: finger)
     :tap_beside_picture => {

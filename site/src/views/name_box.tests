@@ -1,8 +1,11 @@
 import test_tabs { BrowserTab, css, open_blank_tab, wait }
-import ../tabs {
-  choose_stop, click_and_settle, continents, figures, heat_figures, in_mantle, is_paused, lies_in,
-  open_planet, rename, run_to, settle, touch,
+import ../testing/panels {
+  continents, crust_figures, figures, from_you, heat_figures, in_mantle, is_paused,
+  names_on_picture, news,
 }
+import ../testing/pointers { touch }
+import ../testing/tabs { click_and_settle, lies_in, open_planet, settle }
+import ../testing/travel { choose_stop, run_to }
 
 with test_tabs
 
@@ -16,8 +19,14 @@ fn open_undrawn() -> BrowserTab {
 
 fn is_open(tab: BrowserTab) -> Bool { tab.is_visible("New name") }
 fn refusal(tab: BrowserTab) -> Text { tab.texts(css(".name-box [role=alert]")).join("") }
-fn labels(tab: BrowserTab) -> List<Text> { tab.texts(css(".label-continent")) }
-fn news(tab: BrowserTab) -> List<Text> { tab.texts(css(".news span")) }
+
+// It waits until the button's spot can be pressed again.
+fn rename(tab: BrowserTab, from: Str, to: Str) {
+  tab.click("Rename {from}")
+  tab.type("New name", to)
+  tab.click("Rename")
+  wait(700ms)
+}
 
 fn press_keys(tab: BrowserTab, keys: Str) {
   for key in keys.chars {
@@ -37,9 +46,9 @@ test "a name is used by the table, its bar, the picture and later headlines, unt
   click_and_settle(tab, "Rename")
   expect is_paused(tab) and not is_open(tab)
   expect continents(tab) == "Laurenzonia 48 Narnia 16 Kalahari 16 Pilbara 16"
-  expect labels(tab).sorted() == ["Kalahari", "Laurenzonia", "Narnia", "Pilbara"]
+  expect names_on_picture(tab).sorted() == ["Kalahari", "Laurenzonia", "Narnia", "Pilbara"]
   expect tab.count(css("progress[aria-label='Pull on Narnia']")) == 1
-  expect heat_figures(tab) == ledger and tab.texts(css(".crust dd")) == ["96", "64", "160"]
+  expect heat_figures(tab) == ledger and crust_figures(tab) == ["96", "64", "160"]
 
   run_to(tab, 40)
   expect news(tab) == ["28 Myr", "Narnia collides with Kalahari."]
@@ -88,7 +97,7 @@ test "a name that can't be given is refused with the reason, and the box stays o
   tab.type("New name", "Île de la Réunion 12")
   click_and_settle(tab, "Rename")
   expect not is_open(tab) and continents(tab).ends_with(" Île de la Réunion 12 16")
-  expect labels(tab).has("Île de la Réunion 12")
+  expect names_on_picture(tab).has("Île de la Réunion 12")
 }
 
 test "Escape and Cancel leave the name, and one that's given by the keys alone is plain text" {
@@ -112,7 +121,8 @@ test "Escape and Cancel leave the name, and one that's given by the keys alone i
   press_keys(tab, "<b>Oz</b>")
   tab.press("enter")
   settle()
-  expect continents(tab).ends_with("Kalahari 16 <b>Oz</b> 16") and labels(tab).has("<b>Oz</b>")
+  expect continents(tab).ends_with("Kalahari 16 <b>Oz</b> 16")
+    and names_on_picture(tab).has("<b>Oz</b>")
   expect tab.count(css(".continents b, .label-continent b")) == 0
   expect tab.is_focused("Rename <b>Oz</b>")
 }
@@ -195,7 +205,7 @@ test "nothing is renamed if the continent collided before the table had caught u
   // At this speed the collision is in a frame that doesn't bring the table up to date.
   tab.click("2×")
   wait(2300ms)
-  expect labels(tab).has("Sibehari") and continents(tab) == at_birth
+  expect names_on_picture(tab).has("Sibehari") and continents(tab) == at_birth
   tab.click("Rename Siberia")
   tab.type("New name", "Narnia")
   click_and_settle(tab, "Rename")
@@ -239,7 +249,7 @@ test "a finger that holds the torch while the mouse opens the box still puts it 
   settle()
   warmed = heat_figures(tab)
   settle()
-  expect is_open(tab) and heat_figures(tab) == warmed and warmed[3] > 0
+  expect is_open(tab) and heat_figures(tab) == warmed and from_you(tab) > 0
 }
 
 test "the longest and widest names can be read whole, on a wide screen and on a phone's" {

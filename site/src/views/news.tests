@@ -1,8 +1,8 @@
 import test_tabs { BoundingBox, BrowserTab, css }
-import ../tabs {
-  age, choose_stop, click_and_settle, click_at, headlines, is_past, lies_in, open_planet,
-  press_headline, run_to, settle, tally,
-}
+import ../testing/panels { age, headlines, is_past, news, tally }
+import ../testing/pointers { click_at }
+import ../testing/tabs { click_and_settle, lies_in, open_planet, settle }
+import ../testing/travel { choose_stop, press_headline, run_to }
 
 with test_tabs
 
@@ -26,7 +26,7 @@ test "with eleven continents the timeline, the tally and the newest headlines ar
   tab.click("Start again")
   run_to(tab, 126)
   expect tab.count(css(".continents progress")) == 11 and headlines(tab).size == 17
-  expect tab.texts(css(".news span")).count(text => text.ends_with("tears in two.")) == 12
+  expect news(tab).count(text => text.ends_with("tears in two.")) == 12
   expect headlines(tab)[..3] == ["116", "115", "112"]
   expect_in_view(tab)
 

@@ -1,14 +1,16 @@
 import test_tabs { css }
-import ../rules/planet { Planet, Settings }
 import ../rules/birth { first_seed }
-import ../tabs { click_at, heat_figures, open_planet, play_for }
+import ../rules/planet { Planet, Settings }
+import ../testing/panels { crust_figures, from_you, heat_figures, news }
+import ../testing/pointers { click_at }
+import ../testing/tabs { open_planet, play_for }
 
 with test_tabs
 
 test "the heat account adds up, and shows the pupils' share" {
   set_time_limit(480s)
   tab = open_planet()
-  expect heat_figures(tab)[3] == 0
+  expect from_you(tab) == 0
   click_at(tab, 0.7, 0.5)
   play_for(tab, 1s)
 
@@ -52,13 +54,13 @@ test "each line of the heat account has the planet's own figure, at the settings
 test "the crust comes to 160 blocks, even once the tray is empty" {
   set_time_limit(480s)
   tab = open_planet()
-  expect tab.texts(css(".crust dd")) == ["96", "64", "160"]
+  expect crust_figures(tab) == ["96", "64", "160"]
   expect tab.texts(css(".continents td"))[..3] == ["Laurenzonia", "48", "35 km"]
 
   tab.click("Drop")
   for turn in [0.18, 0.5, 0.6, 0.82, 0.5] { click_at(tab, 1.1, turn) }
   play_for(tab, 300ms)
-  expect tab.texts(css(".crust dd")) == ["160", "0", "160"]
+  expect crust_figures(tab) == ["160", "0", "160"]
   expect tab.count(css(".continents progress")) == 8 and tab.is_visible(css("td", text: "Yilgarn"))
   expect tab.is_visible("The tray is empty, and crust can't be made. Lift a continent first.")
 }
@@ -82,7 +84,7 @@ test "the table, its bars and the news tell the pieces of a homeland apart" {
     expect tab.count(css("progress[aria-label='Pull on {name}']")) == 1
   }
 
-  expect tab.texts(css(".news span"))[2..4] == ["115 Myr", "West Kalahari 2 tears in two."]
+  expect news(tab)[2..4] == ["115 Myr", "West Kalahari 2 tears in two."]
 
   // No name is cut short, on a wide screen or on a phone's.
   for width in [1240, 320] {

@@ -2,10 +2,10 @@
 import math { tau }
 import random
 import test_tabs { BrowserTab, css, wait }
-import ../tabs {
-  Pointer, Spot, age, choose_stop, continents, heat_figures, in_mantle, is_past, middle_of,
-  open_planet, run_to, settle,
-}
+import ../testing/panels { age, continents, crust_figures, from_you, in_mantle, is_past }
+import ../testing/pointers { Pointer, Spot, middle_of }
+import ../testing/tabs { open_planet, settle }
+import ../testing/travel { choose_stop, run_to }
 
 with test_tabs
 
@@ -24,15 +24,13 @@ fn double_press(tab: BrowserTab, pointer: Pointer, target: Str, held: Duration =
   wait(500ms)
 }
 
-fn from_pupils(tab: BrowserTab) -> Int { heat_figures(tab)[3] }
-
 test "a double click on Rename adds no heat, though its second press is held" {
   set_time_limit(20m)
   tab = open_paused_at(5)
   tab.click("Rename Kalahari")
   tab.type("New name", "Oz")
   double_press(tab, :mouse, "Rename", held: 1s)
-  expect from_pupils(tab) == 0
+  expect from_you(tab) == 0
   expect continents(tab) == "Laurenzonia 48 Siberia 16 Oz 16 Pilbara 16"
 
   run_to(tab, 240)
@@ -49,7 +47,7 @@ test "a double click or tap on Cancel lifts and drops nothing, and a later click
       tab.click("Rename Kalahari")
       double_press(tab, pointer, "Cancel")
       expect continents(tab) == "Laurenzonia 48 Siberia 16 Kalahari 16 Pilbara 16"
-      expect tab.texts(css(".crust dd")) == ["96", "64", "160"]
+      expect crust_figures(tab) == ["96", "64", "160"]
     }
   }
 
@@ -58,10 +56,10 @@ test "a double click or tap on Cancel lifts and drops nothing, and a later click
   spot = middle_of(tab, "Cancel")
   Pointer.mouse.press(tab, spot)
   wait(1s)
-  expect from_pupils(tab) == 0
+  expect from_you(tab) == 0
   Pointer.mouse.press(tab, spot)
   settle()
-  expect from_pupils(tab) > 0
+  expect from_you(tab) > 0
 }
 
 test "a double click on Back to the planet doesn't reach the timeline" {
@@ -112,10 +110,10 @@ test "whatever lies beneath, presses that follow the one that closed a box chang
 }
 
 fn adds_heat(tab: BrowserTab, pointer: Pointer, spot: Spot) -> Bool {
-  before = from_pupils(tab)
+  before = from_you(tab)
   pointer.press(tab, spot)
   settle()
-  from_pupils(tab) > before
+  from_you(tab) > before
 }
 
 test "a press is ignored just when it's within 30 pixels and half a second of the closing one" {

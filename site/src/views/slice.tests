@@ -1,5 +1,6 @@
 import test_tabs { BrowserTab, css, wait }
-import ../tabs { click_and_settle, heat_figures, open_planet, play_for, settle }
+import ../testing/panels { from_you, names_on_picture }
+import ../testing/tabs { click_and_settle, open_planet, play_for, settle }
 
 with test_tabs
 
@@ -38,7 +39,7 @@ test "the keys can aim and use a tool" {
   for _ in 0..13 { tab.press_in(css("canvas"), "down") }
   tab.press_in(css("canvas"), "enter")
   play_for(tab, 200ms)
-  expect tab.texts(css(".label-continent")) == ["Siberia", "Kalahari", "Laurenzonia"]
+  expect names_on_picture(tab) == ["Siberia", "Kalahari", "Laurenzonia"]
 }
 
 fn place_of_pilbara(tab: BrowserTab) -> (F64, F64) {
@@ -65,5 +66,5 @@ test "with Look, the arrows move a picture that's zoomed in, and Show all puts i
 
   tab.click("Show all")
   expect place_of_pilbara(tab) == at_first and tab.is_disabled("Zoom out")
-  expect heat_figures(tab)[3] == 0
+  expect from_you(tab) == 0
 }

@@ -1,7 +1,9 @@
 // The sliders lie right across a phone's page, so a swipe to scroll often begins on one.
 import random
 import test_tabs { BrowserTab, css, open_blank_tab, wait }
-import ../tabs { age, choose_stop, in_mantle, is_past, is_paused, run_to, settle }
+import ../testing/panels { age, in_mantle, is_past, is_paused }
+import ../testing/tabs { settle }
+import ../testing/travel { choose_stop, run_to }
 
 with test_tabs
 

@@ -1,8 +1,9 @@
 import test_tabs { BrowserTab, css, wait }
-import ../tabs {
-  age, choose_stop, click_and_settle, click_at, colors_around, figures, heat_figures, is_past,
-  is_paused, open_planet, play_for, point_at, run_to, settle,
-}
+import ../testing/panels { age, figures, from_you, is_past, is_paused }
+import ../testing/pixels { colors_around }
+import ../testing/pointers { click_at, point_at }
+import ../testing/tabs { click_and_settle, open_planet, play_for, settle }
+import ../testing/travel { choose_stop, run_to }
 
 with test_tabs
 
@@ -165,13 +166,13 @@ test "a long torching while paused is replayed over several frames" {
   wait(8s)
   tab.pointer_up()
   settle()
-  (present, from_pupils) = (figures(tab), heat_figures(tab)[3])
+  (present, added) = (figures(tab), from_you(tab))
 
   choose_stop(tab, 10)
   tab.click("2×")
   wait(400ms)
   click_and_settle(tab, "Pause")
-  expect age(tab) == 12 and is_past(tab) and 0 < heat_figures(tab)[3] < from_pupils
+  expect age(tab) == 12 and is_past(tab) and 0 < from_you(tab) < added
   tab.click("2×")
   wait(400ms)
   expect figures(tab) == present and not is_past(tab)

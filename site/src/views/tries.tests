@@ -1,8 +1,8 @@
 import test_tabs { css, wait }
-import ../tabs {
-  age, choose_stop, click_and_settle, figures, heat_figures, is_past, is_paused, open_planet,
-  run_to, settle, tally, touch,
-}
+import ../testing/panels { age, figures, from_you, is_past, is_paused, tally }
+import ../testing/pointers { touch }
+import ../testing/tabs { click_and_settle, open_planet, settle }
+import ../testing/travel { choose_stop, run_to }
 
 with test_tabs
 
@@ -52,11 +52,11 @@ test "the torch goes out when another finger goes back in time" {
   tab.finger_down("Timeline", 8.0, 12.0, finger: 2)
   tab.finger_up(finger: 2)
   settle()
-  expect age(tab) == 0 and heat_figures(tab)[3] == 0
+  expect age(tab) == 0 and from_you(tab) == 0
   click_and_settle(tab, "Back to now")
   clicked = figures(tab)
   settle()
-  expect figures(tab) == clicked and heat_figures(tab)[3] > 0
+  expect figures(tab) == clicked and from_you(tab) > 0
   tab.finger_up()
 
   // The keys still work once the button that had the focus is disabled.

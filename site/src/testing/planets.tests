@@ -1,8 +1,8 @@
 // The torch works while time is paused, so pupils can heat a great deal of rock between two steps.
 // That drives currents several times as fast as any core.
 import math { tau }
-import ./mesh { Place }
-import ./planet { Planet }
+import ../rules/mesh { Place }
+import ../rules/planet { Planet }
 
 // Torches the whole depth of the mantle, between two places that are in hundredths of a turn.
 pub fn sweep_torch(edit planet: Planet, from: Int, to: Int) {

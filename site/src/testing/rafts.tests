@@ -1,7 +1,7 @@
 // Continents and currents for tests to use.
-import ./block { Block, BlockId }
-import ./continent { Continent, Currents, sector_width }
-import ./mesh { Sector, sectors }
+import ../rules/block { Block, BlockId }
+import ../rules/continent { Continent, Currents, sector_width }
+import ../rules/mesh { Sector, sectors }
 
 // Each of its blocks covers one sector.
 pub fn raft(west: Sector, first_id: Int, size: Size) -> Continent {
