@@ -6,7 +6,7 @@ import ./rules/planet { Planet, Settings }
 import ./testing/panels { names_on_picture, news }
 import ./testing/pixels { brightness, color_at, colors_along, colors_around, pixel_of }
 import ./testing/pointers { click_at, point_at }
-import ./testing/tabs { open_planet, play_for }
+import ./testing/tabs { open_page, play_for, steps_at_opening }
 
 with test_tabs
 
@@ -16,14 +16,14 @@ test "a browser with no GPU is told why there's no picture" {
 
 test "the core glows, and space is dark" {
   set_time_limit(480s)
-  tab = open_planet()
+  tab = open_page(is_drawn: true)
   expect colors_around(tab, 0.44, 8).all(color => color.r > 230 and color.g > 130)
   expect colors_around(tab, 1.39, 8).all(color => brightness(color) < 100)
 }
 
 test "a plume is drawn orange and a slab blue, where the rules have them" {
   set_time_limit(480s)
-  tab = open_planet()
+  tab = open_page(is_drawn: true)
   ring = Planet.new(first_seed).heat.cells[mesh.cell(12, 0)..mesh.cell(13, 0)]
   for (units, is_warm) in [(ring.max(), true), (ring.min(), false)] {
     sector = ring.find_where(each => each == units) else panic("no such cell")
@@ -34,7 +34,7 @@ test "a plume is drawn orange and a slab blue, where the rules have them" {
 
 test "each continent is drawn in its homeland's color, with sea between them" {
   set_time_limit(480s)
-  tab = open_planet()
+  tab = open_page(is_drawn: true)
   (laurentia, baltica) = (color_at(tab, 1.02, 240.0 / 256.0), color_at(tab, 1.02, 0.002))
   expect laurentia.r > laurentia.g > laurentia.b + 50
   expect baltica.g > max(baltica.r, baltica.b) + 30
@@ -51,7 +51,7 @@ fn is_pink(color: TestColor) -> Bool {
 
 test "the braid widens, and shows where a continent was at each age" {
   set_time_limit(480s)
-  tab = open_planet()
+  tab = open_page(is_drawn: true)
   expect colors_around(tab, 1.2, 24).all(color => brightness(color) < 130)
 
   // Where Pilbara's west coast was in each of the first twenty seconds.
@@ -73,7 +73,7 @@ test "the braid widens, and shows where a continent was at each age" {
 
 test "a collision makes the news, and raises snowy mountains" {
   set_time_limit(480s)
-  tab = open_planet()
+  tab = open_page()
   play_for(tab, 7500ms)
   expect news(tab) == ["28 Myr", "Siberia collides with Kalahari."]
   expect colors_along(tab, 1.078, 0.34, 50).any(color => brightness(color) > 700)
@@ -81,7 +81,7 @@ test "a collision makes the news, and raises snowy mountains" {
 
 test "heat rays leave the sea but not the land" {
   set_time_limit(480s)
-  tab = open_planet()
+  tab = open_page(is_drawn: true)
   expect colors_along(tab, 1.045, 0.5, 30).any(color => color.r > 90)
   expect colors_along(tab, 1.075, 0.99, 30).all(color => color.r < 50)
 }
@@ -94,7 +94,7 @@ fn find_specks(tab: BrowserTab) -> List<Int> {
 
 test "specks streak the mantle, and move on" {
   set_time_limit(480s)
-  tab = open_planet()
+  tab = open_page(is_drawn: true)
   before = find_specks(tab)
   play_for(tab, 500ms)
   after = find_specks(tab)
@@ -103,7 +103,7 @@ test "specks streak the mantle, and move on" {
 
 test "the torch shows where it's aimed, and makes the rock there white hot" {
   set_time_limit(480s)
-  tab = open_planet()
+  tab = open_page(is_drawn: true)
   point_at(tab, 0.75, 0.45)
   wait(100ms)
   expect color_at(tab, 0.75, 0.45).g < 130
@@ -116,7 +116,7 @@ test "the torch shows where it's aimed, and makes the rock there white hot" {
 
 test "a continent is previewed, dropped, picked out and lifted" {
   set_time_limit(480s)
-  tab = open_planet()
+  tab = open_page(is_drawn: true)
   sea = color_at(tab, 1.02, 0.55)
   tab.click("Drop")
   point_at(tab, 1.1, 0.55)
@@ -141,14 +141,14 @@ test "a continent is previewed, dropped, picked out and lifted" {
 
 test "a continent's name is written above it" {
   set_time_limit(480s)
-  tab = open_planet()
+  tab = open_page()
   expect names_on_picture(tab) == ["Siberia", "Kalahari", "Pilbara", "Laurenzonia"]
   (label, canvas) =
     (tab.bounding_box(css(".label-continent", text: "Pilbara")), tab.bounding_box(css("canvas")))
 
-  // Pilbara has been drifting for the twelve steps that it took to open the page.
+  // Pilbara has been drifting while the page opened.
   var planet = Planet.new(first_seed)
-  for _ in 0..12 { _ = planet.step(Settings {}) }
+  for _ in 0..steps_at_opening { _ = planet.step(Settings {}) }
   (x, y) = pixel_of(tab, 1.115, F64(planet.crust.continents[3].middle()) / 40_960_000.0)
   expect (label.x + label.width / 2.0 - canvas.x - x).abs() < 1.0
   expect (label.y + label.height / 2.0 - canvas.y - y).abs() < 1.0
@@ -156,7 +156,7 @@ test "a continent's name is written above it" {
 
 test "with the braid at its full width, a name is clear of the tallest mountains" {
   set_time_limit(60m)
-  tab = open_planet(width: 1366, height: 768)
+  tab = open_page(screen: :picture(1366, 768))
   tab.click("2×")
   play_for(tab, 83_300ms)
 
@@ -182,7 +182,7 @@ test "with the braid at its full width, a name is clear of the tallest mountains
 
 test "heat under a continent tears it, with a flash and a headline" {
   set_time_limit(480s)
-  tab = open_planet()
+  tab = open_page(is_drawn: true)
   expect tab.is_visible("Nothing has collided or torn yet.")
   expect color_at(tab, 1.075, 0.0).r < 60
   point_at(tab, 0.85, 0.0)
@@ -194,7 +194,7 @@ test "heat under a continent tears it, with a flash and a headline" {
 
 test "cracks glow in a continent as the pull nears its strength" {
   set_time_limit(480s)
-  tab = open_planet()
+  tab = open_page()
   play_for(tab, 2s)
   tab.click("Pause")
   tab.type("Crust strength", "300")

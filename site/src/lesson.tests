@@ -5,20 +5,14 @@ import ./testing/panels {
   is_paused, tally,
 }
 import ./testing/pointers { click_at, point_at }
-import ./testing/tabs { click_and_settle, open_planet, settle }
+import ./testing/tabs { click_and_settle, open_page, settle }
 import ./testing/travel { choose_stop, press_headline, run_to }
 
 with test_tabs
 
-fn left_alone() -> BrowserTab {
-  tab = open_planet()
-  run_to(tab, 582)
-  tab
-}
-
 test "look back, watch it again, and go on with nothing changed" {
   set_time_limit(40m)
-  tab = left_alone()
+  tab = open_page(paused_at: 582)
   present = figures(tab)
   expect tally(tab) == "From birth to now: Rifts 2 Collisions 4"
 
@@ -60,7 +54,7 @@ test "look back, watch it again, and go on with nothing changed" {
 
 test "go on with stronger crust, and nothing tears" {
   set_time_limit(40m)
-  tab = left_alone()
+  tab = open_page(paused_at: 582)
   choose_stop(tab, 220)
   click_and_settle(tab, "Go on from here")
   tab.type("Crust strength", "300")
@@ -79,7 +73,7 @@ test "go on with stronger crust, and nothing tears" {
 
 test "start again twice with heat trapping off, and then make a new planet" {
   set_time_limit(40m)
-  tab = left_alone()
+  tab = open_page(paused_at: 582)
   tab.click("Continents trap heat")
   for _ in 0..2 { click_and_settle(tab, "Start again") }
   expect age(tab) == 0 and is_paused(tab) and headlines(tab) == []
@@ -98,8 +92,7 @@ test "start again twice with heat trapping off, and then make a new planet" {
 
 test "a replay has the drop, the torching and the change of setting" {
   set_time_limit(20m)
-  tab = open_planet()
-  run_to(tab, 105)
+  tab = open_page(paused_at: 105)
   tab.click("Drop")
   click_at(tab, 1.1, 0.5)
   tab.click("Heat")

@@ -10,7 +10,7 @@ import ../testing/panels { age, headlines, in_mantle, tally }
 import ../testing/pixels { brightness }
 import ../testing/planets { sweep_torch }
 import ../testing/pointers { Spot, click_at }
-import ../testing/tabs { click_and_settle, open_planet, play_for }
+import ../testing/tabs { click_and_settle, open_page, play_for, steps_at_opening }
 import ../testing/travel { choose_stop }
 
 // It takes the same steps as the page's planet. `trail` has the continents after each one, so that
@@ -22,11 +22,10 @@ data Twin {
   events: List<Event> = [],
 }
 
-// Opening the page takes twelve steps.
-fn Twin.new() -> Twin {
+fn Twin.new(steps: Int = steps_at_opening) -> Twin {
   planet = Planet.new(first_seed)
   var twin = Twin { trail: [planet.crust.continents], planet }
-  twin.step(12)
+  twin.step(steps)
   twin
 }
 
@@ -180,7 +179,7 @@ fn Twin.check_ring(self, tab: BrowserTab, step: Int) -> List<Homeland> {
 
 test "a strand forks at a rift, and every strand is in its place" with test_tabs {
   set_time_limit(15m)
-  tab = open_planet()
+  tab = open_page()
   var twin = Twin.new()
   twin.play(tab, 3)
   tab.type("Crust strength", "25")
@@ -199,7 +198,7 @@ test "a strand forks at a rift, and every strand is in its place" with test_tabs
 test "each event is marked where it happened, and on the timeline, but not on an earlier braid"
     with test_tabs {
   set_time_limit(15m)
-  tab = open_planet()
+  tab = open_page()
   var twin = Twin.new()
   twin.play(tab, 24)
   expect twin.events.map(event => event.step / 10) == [28, 224]
@@ -214,8 +213,7 @@ test "each event is marked where it happened, and on the timeline, but not on an
     expect (share * 2900.0 - F64(event.step)).abs() < 5.0
   }
 
-  var earlier = Twin.new()
-  earlier.step(2200 - 12)
+  earlier = Twin.new(steps: 2200)
   choose_stop(tab, 220)
   expect twin.events.map(event => earlier.mark_at(tab, event)) == [some(EventKind.collision), none]
   expect tab.count(css(".marks i")) == 2
@@ -238,7 +236,7 @@ fn Twin.lift(edit self, tab: BrowserTab, home: Homeland) {
 test "a strand starts at a drop, ends at a lift, and starts again where its crust next lands"
     with test_tabs {
   set_time_limit(15m)
-  tab = open_planet()
+  tab = open_page()
   var twin = Twin.new()
   twin.play(tab, 3)
   twin.drop_at_bottom(tab)
@@ -278,7 +276,7 @@ fn Twin.shown_at_top(self, tab: BrowserTab, step: Int) -> Homeland? {
 
 test "seen up close, a strand ends at the last record before its lift" with test_tabs {
   set_time_limit(15m)
-  tab = open_planet()
+  tab = open_page()
   var twin = Twin.new()
   twin.play(tab, 3)
   twin.lift(tab, :baltica)
@@ -291,7 +289,7 @@ test "seen up close, a strand ends at the last record before its lift" with test
 
 test "seen up close, no thread follows crust that's lifted and at once dropped" with test_tabs {
   set_time_limit(15m)
-  tab = open_planet()
+  tab = open_page()
   var twin = Twin.new()
   twin.play(tab, 3)
   for _ in 0..4 { twin.drop_at_bottom(tab) }
@@ -310,7 +308,7 @@ test "seen up close, no thread follows crust that's lifted and at once dropped" 
 test "after a billion years the oldest records have gone, and the rest are in their places"
     with test_tabs {
   set_time_limit(40m)
-  tab = open_planet(width: 1560, height: 1000)
+  tab = open_page(screen: :picture(1560, 1000))
   var twin = Twin.new()
   at_first = tab.memory()
   twin.play(tab, 105)
@@ -333,8 +331,7 @@ test "after a billion years the oldest records have gone, and the rest are in th
   expect tally(tab) == "From birth to now: Rifts 4 Collisions 5"
 
   // The oldest that's left has its own braid, which goes back to birth.
-  var earlier = Twin.new()
-  earlier.step(2700 - 12)
+  earlier = Twin.new(steps: 2700)
   choose_stop(tab, 270)
   expect in_mantle(tab) == 2_389_385_451
   for step in [150, 1500] { expect Set.of(earlier.check_ring(tab, step)).size == 6 }

@@ -3,8 +3,8 @@ import ../rules/birth { first_seed }
 import ../rules/planet { Event, Planet, Settings }
 import ../testing/pixels { color_at }
 import ../testing/planets { sweep_torch }
-import ../testing/tabs { open_planet, play_for }
-import ../testing/travel { choose_stop, run_to }
+import ../testing/tabs { open_page, play_for }
+import ../testing/travel { choose_stop }
 import ../timeline { Timeline }
 
 // Torching the weakest crust shatters it, with more rifts at once than can have a burst.
@@ -54,9 +54,7 @@ fn rings_seen(tab: BrowserTab) -> Int {
 test "a stop just after a rift has its sparks and rings, and the stops on each side have none"
     with test_tabs {
   set_time_limit(15m)
-  tab = open_planet()
-  tab.resize(1366, 768)
-  run_to(tab, 245)
+  tab = open_page(screen: :laptop, paused_at: 245)
   for (stop, sparks, rings) in [(220, 0, 0), (230, 3, 2), (240, 0, 0)] {
     tab.set_gpu_drawing(false)
     choose_stop(tab, stop)

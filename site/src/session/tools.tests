@@ -2,7 +2,7 @@
 import test_tabs { BrowserTab, css }
 import ../testing/panels { continents, crust_figures, figures, from_you, in_mantle }
 import ../testing/pointers { click_at }
-import ../testing/tabs { click_and_settle, open_planet, settle }
+import ../testing/tabs { click_and_settle, open_page, settle }
 import ../testing/travel { choose_stop, run_to }
 
 with test_tabs
@@ -17,9 +17,7 @@ fn use_tool(tab: BrowserTab, tool: Str, turns: [F64]) {
 
 test "a planet with no continents runs on, and can be given one again" {
   set_time_limit(480s)
-  tab = open_planet()
-  tab.resize(1366, 768)
-  tab.set_gpu_drawing(false)
+  tab = open_page(screen: :laptop)
   click_and_settle(tab, "Start again")
   use_tool(tab, "Lift", [0.0, 0.3, 0.4, 0.72])
   expect tab.is_visible(only_sea) and crust_figures(tab) == ["0", "160", "160"]
@@ -35,9 +33,7 @@ test "a planet with no continents runs on, and can be given one again" {
 
 test "a drop is refused when no sea is wide enough, and changes nothing" {
   set_time_limit(480s)
-  tab = open_planet()
-  tab.resize(1366, 768)
-  tab.set_gpu_drawing(false)
+  tab = open_page(screen: :laptop)
   click_and_settle(tab, "Start again")
   use_tool(tab, "Lift", [0.0])
   use_tool(tab, "Drop", [0.07, 0.19, 0.51, 0.615, 0.835, 0.953])
@@ -51,9 +47,7 @@ test "a drop is refused when no sea is wide enough, and changes nothing" {
 
 test "a click in the core or out in space warms the nearest rock" {
   set_time_limit(480s)
-  tab = open_planet()
-  tab.resize(1366, 768)
-  tab.set_gpu_drawing(false)
+  tab = open_page(screen: :laptop)
   for (radius, units) in [
     (0.3, 4_300_893), (0.62, 4_300_893), (1.3, 5_628_519), (0.95, 5_628_519),
   ] {

@@ -1,15 +1,41 @@
 // Opening the page in a tab that has a GPU, and waiting for its frames.
 import test_tabs { BoundingBox, BrowserTab, css, open_blank_tab, wait }
+import ./travel { run_to }
 
-// `height` is the picture's. The window has the time bar too.
-pub fn open_planet(width: Int = 1240, height: Int = 680) -> BrowserTab {
+// With `picture`, the height is the picture's, and the window has the time bar too.
+pub type Screen = picture(width: Int, height: Int) | laptop | phone(width: Int)
+
+// The planet has taken this many steps by the time that the page is open.
+pub const steps_at_opening = 12
+
+// Opens the page at ten frames a second. Its picture isn't drawn until a test asks for that, here
+// or by `play_for`. `paused_at` is in millions of years.
+pub fn open_page(
+  screen: Screen = :picture(1240, 680),
+  is_drawn: Bool = false,
+  paused_at: Int? = none,
+  tool: Str? = none,
+) -> BrowserTab {
+  (width, height) = match screen {
+    :picture(across, down) => (across, down)
+    :laptop => (1366, 768)
+    :phone(across) => (across, 740)
+  }
+
   tab = open_blank_tab()
   tab.add_gpu()
+  if screen is :phone(_) { tab.add_touch_screen() }
   tab.resize(width, height)
   tab.set_frame_rate(10)
   tab.visit("/")
-  tab.resize(width, height + tab.bounding_box(css(".time")).height.to_int_clamped(0, 1000))
-  play_for(tab, 200ms)
+  tab.set_gpu_drawing(false)
+  if screen is :picture(..) {
+    tab.resize(width, height + tab.bounding_box(css(".time")).height.to_int_clamped(0, 1000))
+  }
+
+  if is_drawn { play_for(tab, 200ms) } else { settle() }
+  if paused_at is some(million_years) { run_to(tab, million_years) }
+  if tool is some(label) { tab.click(label) }
   tab
 }
 

@@ -3,14 +3,13 @@ import ../hand { Tool }
 import ../testing/panels { age, continents, crust_figures, tally }
 import ../testing/pixels { color_at, colors_along, colors_around }
 import ../testing/pointers { click_at }
-import ../testing/tabs { click_and_settle, open_planet, play_for, settle }
-import ../testing/travel { run_to }
+import ../testing/tabs { click_and_settle, open_page, play_for, settle }
 
 with test_tabs
 
 test "time runs at six million years a second, and can be doubled, paused and started over" {
   set_time_limit(480s)
-  tab = open_planet()
+  tab = open_page()
   play_for(tab, 800ms)  // Opening it took the rest of a second.
   expect age(tab) == 6
   tab.click("2×")
@@ -26,9 +25,7 @@ test "time runs at six million years a second, and can be doubled, paused and st
 
 test "a slow computer runs the planet more slowly" {
   set_time_limit(480s)
-  tab = open_planet()
-  tab.resize(1366, 768)
-  tab.set_gpu_drawing(false)
+  tab = open_page(screen: :laptop)
   for (frames_a_second, time) in [(60, 5s), (10, 10s)] {
     tab.set_frame_rate(frames_a_second)
     click_and_settle(tab, "Start again")
@@ -44,7 +41,7 @@ fn core_green(tab: BrowserTab) -> Int { colors_around(tab, 0.375, 8).sum(color =
 
 test "each experiment changes the planet" {
   set_time_limit(480s)
-  tab = open_planet()
+  tab = open_page(is_drawn: true)
   core = core_green(tab)
   tab.type("Core temperature", "3000")
   tab.type("Crust strength", "25")
@@ -60,7 +57,7 @@ test "each experiment changes the planet" {
 
 test "the planet carries on after the GPU is lost and comes back" {
   set_time_limit(480s)
-  tab = open_planet()
+  tab = open_page()
   play_for(tab, 4s)
   tab.click("Pause")
   play_for(tab, 400ms)
@@ -73,7 +70,7 @@ test "the planet carries on after the GPU is lost and comes back" {
 
 test "a click while the GPU is lost doesn't lift a continent once it's back" {
   set_time_limit(480s)
-  tab = open_planet()
+  tab = open_page()
   tab.click("Lift")
   tab.lose_gpu(missing_for: 3s)
   play_for(tab, 2500ms)
@@ -85,7 +82,7 @@ test "a click while the GPU is lost doesn't lift a continent once it's back" {
 
 test "no tool changes a planet that can't be seen, by pointer or by key" {
   set_time_limit(480s)
-  tab = open_planet()
+  tab = open_page()
   tab.click("Pause")
   play_for(tab, 300ms)
   before = tab.texts(css(".readings"))
@@ -113,8 +110,7 @@ test "no tool changes a planet that can't be seen, by pointer or by key" {
 // README.md has this among the known limits.
 test "after New planet with the GPU lost, the clock and the panels wait for it to come back" {
   set_time_limit(480s)
-  tab = open_planet()
-  run_to(tab, 36)
+  tab = open_page(paused_at: 36)
   tab.lose_gpu(missing_for: 1s)
   settle()
   click_and_settle(tab, "New planet")

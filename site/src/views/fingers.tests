@@ -4,17 +4,9 @@ import test_tabs { BrowserTab, css }
 import ../testing/panels { crust_figures, from_you, names_on_picture }
 import ../testing/pixels { color_at }
 import ../testing/pointers { move_finger, point_at, touch }
-import ../testing/tabs { open_planet, play_for, settle }
+import ../testing/tabs { open_page, play_for, settle }
 
 with test_tabs
-
-fn open_paused(tool: Str) -> BrowserTab {
-  tab = open_planet()
-  tab.set_gpu_drawing(false)
-  tab.click("Pause")
-  tab.click(tool)
-  tab
-}
 
 fn blocks(tab: BrowserTab) -> List<Text> {
   settle()
@@ -30,7 +22,7 @@ fn is_torch_lit(tab: BrowserTab) -> Bool {
 
 test "two fingers drop one continent, by the first" {
   set_time_limit(480s)
-  tab = open_paused("Drop")
+  tab = open_page(paused_at: 1, tool: "Drop")
   touch(tab, 1, 1.1, 0.55)
   touch(tab, 2, 1.1, 0.18)
   tab.finger_up(finger: 1)
@@ -47,7 +39,7 @@ test "two fingers drop one continent, by the first" {
 
 test "two fingers lift one continent, and a third on the sea raises no message" {
   set_time_limit(480s)
-  tab = open_paused("Lift")
+  tab = open_page(paused_at: 1, tool: "Lift")
   touch(tab, 1, 1.02, 0.0)
   touch(tab, 2, 1.02, 0.3)
   touch(tab, 3, 1.02, 0.55)
@@ -64,7 +56,7 @@ test "two fingers lift one continent, and a third on the sea raises no message" 
 
 test "a second finger can't move the torch, put it out or keep it lit" {
   set_time_limit(480s)
-  tab = open_paused("Heat")
+  tab = open_page(paused_at: 1, tool: "Heat")
   play_for(tab, 200ms)
   left = [0.7, 0.75].map(turn => color_at(tab, 0.8, turn))
   tab.set_gpu_drawing(false)
@@ -89,7 +81,7 @@ test "a second finger can't move the torch, put it out or keep it lit" {
 
 test "a finger that landed late doesn't put out the keyboard's torch as it lifts" {
   set_time_limit(480s)
-  tab = open_paused("Heat")
+  tab = open_page(paused_at: 1, tool: "Heat")
   touch(tab, 1, 0.8, 0.25)
   touch(tab, 2, 0.8, 0.75)
   tab.finger_up(finger: 1)
@@ -103,7 +95,7 @@ test "a finger that landed late doesn't put out the keyboard's torch as it lifts
 
 test "the mouse's torch outlasts a tap that takes the focus, but not a key that does" {
   set_time_limit(480s)
-  tab = open_paused("Heat")
+  tab = open_page(paused_at: 1, tool: "Heat")
   point_at(tab, 0.8, 0.25)
   tab.pointer_down()
   tab.tap(css("h1"))
@@ -124,7 +116,7 @@ test "the mouse's torch outlasts a tap that takes the focus, but not a key that 
 
 test "with Look, two fingers pinch" {
   set_time_limit(480s)
-  tab = open_paused("Look")
+  tab = open_page(paused_at: 1, tool: "Look")
   touch(tab, 1, 0.2, 0.25)
   touch(tab, 2, 0.2, 0.75)
   expect tab.is_disabled("Zoom out")
@@ -199,7 +191,7 @@ test "in any scramble, the page is just as if only those who held the tool had t
   acts = draw_scramble(each(1, 2), 80)
   var screens = List<Text>()
 
-  orderly = open_paused("Heat")
+  orderly = open_page(paused_at: 1, tool: "Heat")
   for (act, counts) in acts {
     if counts { act.perform(orderly) }
     settle()
@@ -209,7 +201,7 @@ test "in any scramble, the page is just as if only those who held the tool had t
   orderly.close()
   expect Set.of(screens).size > 20
 
-  crowded = open_paused("Heat")
+  crowded = open_page(paused_at: 1, tool: "Heat")
   for k, (act, _) in acts {
     act.perform(crowded)
     settle()

@@ -1,21 +1,15 @@
-import test_tabs { BrowserTab, css, open_blank_tab, wait }
+import test_tabs { BrowserTab, css, wait }
 import ../testing/panels {
   continents, crust_figures, figures, from_you, heat_figures, in_mantle, is_paused,
   names_on_picture, news,
 }
 import ../testing/pointers { touch }
-import ../testing/tabs { click_and_settle, lies_in, open_planet, settle }
+import ../testing/tabs { click_and_settle, lies_in, open_page, settle }
 import ../testing/travel { choose_stop, run_to }
 
 with test_tabs
 
 const at_birth = "Laurenzonia 48 Siberia 16 Kalahari 16 Pilbara 16"
-
-fn open_undrawn() -> BrowserTab {
-  tab = open_planet()
-  tab.set_gpu_drawing(false)
-  tab
-}
 
 fn is_open(tab: BrowserTab) -> Bool { tab.is_visible("New name") }
 fn refusal(tab: BrowserTab) -> Text { tab.texts(css(".name-box [role=alert]")).join("") }
@@ -36,7 +30,7 @@ fn press_keys(tab: BrowserTab, keys: Str) {
 
 test "a name is used by the table, its bar, the picture and later headlines, until a collision" {
   set_time_limit(480s)
-  tab = open_undrawn()
+  tab = open_page()
   wait(1s)
   click_and_settle(tab, "Rename Siberia")
   expect is_paused(tab) and tab.value("New name") == "Siberia"
@@ -57,8 +51,7 @@ test "a name is used by the table, its bar, the picture and later headlines, unt
 
 test "typing sets off no shortcut, and the planet goes on as it would have" {
   set_time_limit(20m)
-  tab = open_undrawn()
-  run_to(tab, 150)
+  tab = open_page(paused_at: 150)
   tab.click("Rename Sibehari")
   press_keys(tab, "  Group   4 P? ")
   expect tab.value("New name") == "  Group   4 P? "
@@ -79,7 +72,7 @@ test "typing sets off no shortcut, and the planet goes on as it would have" {
 
 test "a name that can't be given is refused with the reason, and the box stays open" {
   set_time_limit(480s)
-  tab = open_undrawn()
+  tab = open_page()
   tab.click("Rename Pilbara")
   expect refusal(tab) == ""
   for (name, reason) in [
@@ -102,7 +95,7 @@ test "a name that can't be given is refused with the reason, and the box stays o
 
 test "Escape and Cancel leave the name, and one that's given by the keys alone is plain text" {
   set_time_limit(480s)
-  tab = open_undrawn()
+  tab = open_page()
   tab.click("Rename Pilbara")
   tab.type("New name", "Oz")
   click_and_settle(tab, "Cancel")
@@ -129,7 +122,7 @@ test "Escape and Cancel leave the name, and one that's given by the keys alone i
 
 test "no shortcut works while the box is open, wherever the focus is" {
   set_time_limit(480s)
-  tab = open_undrawn()
+  tab = open_page()
   click_and_settle(tab, "Rename Pilbara")
   before = figures(tab)
   tab.press("tab")
@@ -151,14 +144,7 @@ test "no shortcut works while the box is open, wherever the focus is" {
 
 test "on a phone a finger renames a continent, and the name goes when it's lifted" {
   set_time_limit(480s)
-  tab = open_blank_tab()
-  tab.add_gpu()
-  tab.add_touch_screen()
-  tab.resize(360, 740)
-  tab.set_frame_rate(10)
-  tab.visit("/")
-  tab.set_gpu_drawing(false)
-  settle()
+  tab = open_page(screen: :phone(360))
   tab.tap("Rename Pilbara")
   box = tab.bounding_box(css("dialog"))
   expect 0.0 <= box.x and box.x + box.width <= 360.0
@@ -183,7 +169,7 @@ test "on a phone a finger renames a continent, and the name goes when it's lifte
 
 test "the smallest continent can be renamed, at the end of a table that scrolls" {
   set_time_limit(15m)
-  tab = open_undrawn()
+  tab = open_page()
   tab.type("Crust strength", "25")
   tab.click("Start again")
   run_to(tab, 126)
@@ -200,7 +186,7 @@ test "the smallest continent can be renamed, at the end of a table that scrolls"
 
 test "nothing is renamed if the continent collided before the table had caught up" {
   set_time_limit(480s)
-  tab = open_undrawn()
+  tab = open_page()
 
   // At this speed the collision is in a frame that doesn't bring the table up to date.
   tab.click("2×")
@@ -216,8 +202,7 @@ test "nothing is renamed if the continent collided before the table had caught u
 
 test "the past has the old name and can't be renamed, and a replay gives the new one again" {
   set_time_limit(480s)
-  tab = open_undrawn()
-  run_to(tab, 15)
+  tab = open_page(paused_at: 15)
   rename(tab, "Pilbara", "Oz")
   run_to(tab, 24)
   choose_stop(tab, 10)
@@ -232,7 +217,7 @@ test "the past has the old name and can't be renamed, and a replay gives the new
 
 test "a continent can be renamed while the GPU is lost" {
   set_time_limit(480s)
-  tab = open_undrawn()
+  tab = open_page()
   tab.lose_gpu(missing_for: 10s)
   settle()
   rename(tab, "Pilbara", "Oz")
@@ -241,7 +226,7 @@ test "a continent can be renamed while the GPU is lost" {
 
 test "a finger that holds the torch while the mouse opens the box still puts it out by lifting" {
   set_time_limit(480s)
-  tab = open_undrawn()
+  tab = open_page()
   touch(tab, 1, 0.8, 0.25)
   tab.click("Rename Pilbara")
   settle()
@@ -254,7 +239,7 @@ test "a finger that holds the torch while the mouse opens the box still puts it 
 
 test "the longest and widest names can be read whole, on a wide screen and on a phone's" {
   set_time_limit(20m)
-  tab = open_undrawn()
+  tab = open_page()
   names: List<Text> = [
     "Île de la Réunion 12",
     "W".repeat(20),

@@ -1,7 +1,7 @@
 import test_tabs { BoundingBox, BrowserTab, css }
 import ../testing/panels { age, headlines, is_past, news, tally }
 import ../testing/pointers { click_at }
-import ../testing/tabs { click_and_settle, lies_in, open_planet, settle }
+import ../testing/tabs { click_and_settle, lies_in, open_page, settle }
 import ../testing/travel { choose_stop, press_headline, run_to }
 
 with test_tabs
@@ -20,8 +20,7 @@ fn expect_in_view(tab: BrowserTab) {
 
 test "with eleven continents the timeline, the tally and the newest headlines are in view" {
   set_time_limit(15m)
-  tab = open_planet()
-  tab.resize(1366, 768)
+  tab = open_page(screen: :laptop)
   tab.type("Crust strength", "25")
   tab.click("Start again")
   run_to(tab, 126)
@@ -51,9 +50,7 @@ test "with eleven continents the timeline, the tally and the newest headlines ar
 
 test "after a very short try, the tally also has this try from birth to now, and all is in view" {
   set_time_limit(15m)
-  tab = open_planet()
-  tab.resize(1366, 768)
-  run_to(tab, 15)
+  tab = open_page(screen: :laptop, paused_at: 15)
   expect age(tab) == 15 and not tab.is_visible(css(".since-birth"))
   tab.type("Crust strength", "25")
   tab.click("Start again")

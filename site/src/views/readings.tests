@@ -3,13 +3,13 @@ import ../rules/birth { first_seed }
 import ../rules/planet { Planet, Settings }
 import ../testing/panels { crust_figures, from_you, heat_figures, news }
 import ../testing/pointers { click_at }
-import ../testing/tabs { open_planet, play_for }
+import ../testing/tabs { open_page, play_for, steps_at_opening }
 
 with test_tabs
 
 test "the heat account adds up, and shows the pupils' share" {
   set_time_limit(480s)
-  tab = open_planet()
+  tab = open_page()
   expect from_you(tab) == 0
   click_at(tab, 0.7, 0.5)
   play_for(tab, 1s)
@@ -23,16 +23,15 @@ test "the heat account adds up, and shows the pupils' share" {
 
 test "each line of the heat account has the planet's own figure, at the settings that were chosen" {
   set_time_limit(480s)
-  tab = open_planet()
+  tab = open_page()
   tab.type("Core temperature", "5500")
   tab.click("Continents trap heat")
   play_for(tab, 1s)
   tab.click("Pause")
   play_for(tab, 300ms)
 
-  // Opening the page took twelve steps.
   var planet = Planet.new(first_seed)
-  for _ in 0..12 { _ = planet.step(Settings {}) }
+  for _ in 0..steps_at_opening { _ = planet.step(Settings {}) }
   for _ in 0..60 {
     _ = planet.step(Settings { core_degrees: 5500, blankets: false })
   }
@@ -41,7 +40,7 @@ test "each line of the heat account has the planet's own figure, at the settings
   lines = [
     ("At the start", books.at_start),
     ("+ From the core", books.from_core),
-    ("+ From radioactivity", 72 * 8 * 10_240),
+    ("+ From radioactivity", (steps_at_opening + 60) * 8 * 10_240),
     ("+ From you", 0),
     ("− Lost to space", books.to_space),
     ("= Should be left", left),
@@ -53,7 +52,7 @@ test "each line of the heat account has the planet's own figure, at the settings
 
 test "the crust comes to 160 blocks, even once the tray is empty" {
   set_time_limit(480s)
-  tab = open_planet()
+  tab = open_page()
   expect crust_figures(tab) == ["96", "64", "160"]
   expect tab.texts(css(".continents td"))[..3] == ["Laurenzonia", "48", "35 km"]
 
@@ -67,7 +66,7 @@ test "the crust comes to 160 blocks, even once the tray is empty" {
 
 test "the table, its bars and the news tell the pieces of a homeland apart" {
   set_time_limit(480s)
-  tab = open_planet()
+  tab = open_page()
   tab.type("Crust strength", "25")
   tab.click("2×")
   play_for(tab, 10_400ms)

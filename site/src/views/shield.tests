@@ -4,17 +4,10 @@ import random
 import test_tabs { BrowserTab, css, wait }
 import ../testing/panels { age, continents, crust_figures, from_you, in_mantle, is_past }
 import ../testing/pointers { Pointer, Spot, middle_of }
-import ../testing/tabs { open_planet, settle }
+import ../testing/tabs { open_page, settle }
 import ../testing/travel { choose_stop, run_to }
 
 with test_tabs
-
-fn open_paused_at(million_years: Int) -> BrowserTab {
-  tab = open_planet()
-  tab.resize(1366, 768)
-  run_to(tab, million_years)
-  tab
-}
 
 fn double_press(tab: BrowserTab, pointer: Pointer, target: Str, held: Duration = 0ms) {
   spot = middle_of(tab, target)
@@ -26,7 +19,7 @@ fn double_press(tab: BrowserTab, pointer: Pointer, target: Str, held: Duration =
 
 test "a double click on Rename adds no heat, though its second press is held" {
   set_time_limit(20m)
-  tab = open_paused_at(5)
+  tab = open_page(screen: :laptop, paused_at: 5)
   tab.click("Rename Kalahari")
   tab.type("New name", "Oz")
   double_press(tab, :mouse, "Rename", held: 1s)
@@ -40,7 +33,7 @@ test "a double click on Rename adds no heat, though its second press is held" {
 
 test "a double click or tap on Cancel lifts and drops nothing, and a later click works" {
   set_time_limit(480s)
-  tab = open_paused_at(5)
+  tab = open_page(screen: :laptop, paused_at: 5)
   for pointer in Pointer.all {
     for tool in ["Lift", "Drop"] {
       tab.click(tool)
@@ -64,7 +57,7 @@ test "a double click or tap on Cancel lifts and drops nothing, and a later click
 
 test "a double click on Back to the planet doesn't reach the timeline" {
   set_time_limit(480s)
-  tab = open_paused_at(53)
+  tab = open_page(screen: :laptop, paused_at: 53)
   now = age(tab)
   tab.click("Guide")
   double_press(tab, :mouse, "Back to the planet")
@@ -76,7 +69,7 @@ test "whatever lies beneath, presses that follow the one that closed a box chang
   set_time_limit(20m)
   pointer = each(Pointer.mouse, Pointer.finger)
   var rng = random.new(Int(pointer))
-  tab = open_paused_at(35)
+  tab = open_page(screen: :laptop, paused_at: 35)
   tab.resize(1366, 1200)
   settle()
   before = tab.screen()
@@ -119,7 +112,7 @@ fn adds_heat(tab: BrowserTab, pointer: Pointer, spot: Spot) -> Bool {
 test "a press is ignored just when it's within 30 pixels and half a second of the closing one" {
   set_time_limit(20m)
   pointer = each(Pointer.mouse, Pointer.finger)
-  tab = open_paused_at(5)
+  tab = open_page(screen: :laptop, paused_at: 5)
   for (dx, dy, delay, works) in [
     (0.0, 0.0, 480ms, false),
     (0.0, 0.0, 520ms, true),

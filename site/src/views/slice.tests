@@ -1,12 +1,12 @@
 import test_tabs { BrowserTab, css, wait }
 import ../testing/panels { from_you, names_on_picture }
-import ../testing/tabs { click_and_settle, open_planet, play_for, settle }
+import ../testing/tabs { click_and_settle, open_page, play_for, settle }
 
 with test_tabs
 
 test "the view zooms and pans, and tools still act on what's under the pointer" {
   set_time_limit(480s)
-  tab = open_planet()
+  tab = open_page(is_drawn: true)
   tab.click("Pause")
   tab.click("Zoom in")
   tab.click("Look")
@@ -32,8 +32,7 @@ test "the view zooms and pans, and tools still act on what's under the pointer" 
 
 test "the keys can aim and use a tool" {
   set_time_limit(480s)
-  tab = open_planet()
-  tab.set_gpu_drawing(false)
+  tab = open_page()
   tab.click("Lift")
   for _ in 0..15 { tab.press_in(css("canvas"), "left") }
   for _ in 0..13 { tab.press_in(css("canvas"), "down") }
@@ -50,9 +49,7 @@ fn place_of_pilbara(tab: BrowserTab) -> (F64, F64) {
 
 test "with Look, the arrows move a picture that's zoomed in, and Show all puts it back" {
   set_time_limit(480s)
-  tab = open_planet()
-  tab.resize(1366, 768)
-  tab.set_gpu_drawing(false)
+  tab = open_page(screen: :laptop)
   click_and_settle(tab, "Start again")
   at_first = place_of_pilbara(tab)
   tab.press("4")

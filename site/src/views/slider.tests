@@ -1,23 +1,11 @@
 // The sliders lie right across a phone's page, so a swipe to scroll often begins on one.
 import random
-import test_tabs { BrowserTab, css, open_blank_tab, wait }
+import test_tabs { BrowserTab, css, wait }
 import ../testing/panels { age, in_mantle, is_past, is_paused }
-import ../testing/tabs { settle }
+import ../testing/tabs { open_page, settle }
 import ../testing/travel { choose_stop, run_to }
 
 with test_tabs
-
-fn open_on_phone() -> BrowserTab {
-  tab = open_blank_tab()
-  tab.add_gpu()
-  tab.add_touch_screen()
-  tab.resize(390, 740)
-  tab.set_frame_rate(10)
-  tab.visit("/")
-  tab.set_gpu_drawing(false)
-  settle()
-  tab
-}
 
 fn along(tab: BrowserTab, slider: Str, share: F64) -> F64 {
   2.0 + (tab.bounding_box(slider).width - 4.0) * share
@@ -40,7 +28,7 @@ fn settings(tab: BrowserTab) -> Text {
 
 test "a swipe up from any slider scrolls the page, and the planet plays on as it was" {
   set_time_limit(20m)
-  tab = open_on_phone()
+  tab = open_page(screen: :phone(390))
   for slider in ["Core temperature", "Crust strength", "Timeline"] {
     if slider == "Timeline" {
       run_to(tab, 102)
@@ -73,8 +61,7 @@ fn tap_along(tab: BrowserTab, slider: Str, share: F64) {
 
 test "a tap on a track and a sideways drag work the sliders" {
   set_time_limit(20m)
-  tab = open_on_phone()
-  run_to(tab, 105)
+  tab = open_page(screen: :phone(390), paused_at: 105)
   tap_along(tab, "Crust strength", 0.0)
   expect settings(tab) == "4,000 °C 25% 4000 25"
 
@@ -117,8 +104,7 @@ fn swipe(tab: BrowserTab, slider: Str, edit rng: random.Rng, is_as_it_was: fn() 
 test "no swipe that scrolls the page changes anything on it, wherever it begins" {
   set_time_limit(20m)
   var rng = random.new(1)
-  tab = open_on_phone()
-  run_to(tab, 45)
+  tab = open_page(screen: :phone(390), paused_at: 45)
   present = tab.screen()
   expect tab.count(css("input[type=range]")) == 3
   for slider in ["Core temperature", "Crust strength", "Timeline"] {

@@ -2,7 +2,7 @@ import test_tabs { BrowserTab, css, wait }
 import ../testing/panels { age, figures, from_you, is_past, is_paused }
 import ../testing/pixels { colors_around }
 import ../testing/pointers { click_at, point_at }
-import ../testing/tabs { click_and_settle, open_planet, play_for, settle }
+import ../testing/tabs { click_and_settle, open_page, play_for, settle }
 import ../testing/travel { choose_stop, run_to }
 
 with test_tabs
@@ -16,8 +16,7 @@ fn along(tab: BrowserTab, share: F64) -> F64 {
 
 test "the timeline works by mouse, finger and keys, and choosing a stop pauses" {
   set_time_limit(480s)
-  tab = open_planet()
-  run_to(tab, 44)
+  tab = open_page(paused_at: 44)
   now = age(tab)
   tab.click("1×")
   tab.point_at("Timeline", along(tab, 0.4), 12.0)
@@ -51,8 +50,7 @@ test "the timeline works by mouse, finger and keys, and choosing a stop pauses" 
 
 test "in the past the settings are locked, the tools only raise a message, and Look still works" {
   set_time_limit(480s)
-  tab = open_planet()
-  run_to(tab, 15)
+  tab = open_page(paused_at: 15)
   present = figures(tab)
   controls = ["Core temperature", "Crust strength", "Continents trap heat"]
   choose_stop(tab, 10)
@@ -87,8 +85,7 @@ fn outer_picture(tab: BrowserTab) -> List<test_tabs.TestColor> {
 
 test "a stop has the picture that there was, even if it's chosen while the GPU is lost" {
   set_time_limit(480s)
-  tab = open_planet()
-  run_to(tab, 30)
+  tab = open_page(paused_at: 30)
   (then, picture) = (figures(tab), outer_picture(tab))
   tab.type("Core temperature", "3000")
   run_to(tab, 45)
@@ -108,8 +105,7 @@ test "a stop has the picture that there was, even if it's chosen while the GPU i
 
 test "a replay goes at the chosen speed, can be paused anywhere, and pauses on reaching now" {
   set_time_limit(480s)
-  tab = open_planet()
-  run_to(tab, 18)
+  tab = open_page(paused_at: 18)
   between = figures(tab)
   run_to(tab, 40)
   present = figures(tab)
@@ -146,8 +142,7 @@ test "a replay goes at the chosen speed, can be paused anywhere, and pauses on r
 
 test "a torch that's held through the end of a replay doesn't warm the present" {
   set_time_limit(480s)
-  tab = open_planet()
-  run_to(tab, 15)
+  tab = open_page(paused_at: 15)
   present = figures(tab)
   choose_stop(tab, 10)
   tab.click("1×")
@@ -159,8 +154,7 @@ test "a torch that's held through the end of a replay doesn't warm the present" 
 
 test "a long torching while paused is replayed over several frames" {
   set_time_limit(480s)
-  tab = open_planet()
-  run_to(tab, 12)
+  tab = open_page(paused_at: 12)
   point_at(tab, 0.8, 0.25)
   tab.pointer_down()
   wait(8s)

@@ -1,14 +1,14 @@
 import test_tabs { css, wait }
 import ../testing/panels { age, figures, from_you, is_past, is_paused, tally }
 import ../testing/pointers { touch }
-import ../testing/tabs { click_and_settle, open_planet, settle }
+import ../testing/tabs { click_and_settle, open_page, settle }
 import ../testing/travel { choose_stop, run_to }
 
 with test_tabs
 
 test "a class can go on from part way through a replay, and compare the two tries" {
   set_time_limit(480s)
-  tab = open_planet()
+  tab = open_page()
   expect tally(tab) == "From birth to now: Rifts 0 Collisions 0"
   run_to(tab, 36)
   expect tally(tab) == "From birth to now: Rifts 0 Collisions 1"
@@ -28,7 +28,7 @@ test "a class can go on from part way through a replay, and compare the two trie
 
 test "starting again or a new planet keeps the settings that are showing, even in the past" {
   set_time_limit(480s)
-  tab = open_planet()
+  tab = open_page()
   tab.type("Core temperature", "3000")
   run_to(tab, 15)
   tab.type("Core temperature", "5000")
@@ -46,8 +46,7 @@ test "starting again or a new planet keeps the settings that are showing, even i
 
 test "the torch goes out when another finger goes back in time" {
   set_time_limit(480s)
-  tab = open_planet()
-  run_to(tab, 24)
+  tab = open_page(paused_at: 24)
   touch(tab, 1, 0.8, 0.25)
   tab.finger_down("Timeline", 8.0, 12.0, finger: 2)
   tab.finger_up(finger: 2)
