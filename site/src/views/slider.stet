@@ -47,8 +47,16 @@ pub view Slider(thumb: Int, can_choose_thumb: Bool = false, on.choose: Int, ...i
     put_thumb(thumb)
   }
 
-  fn end_scrolling() {
-    if @touch is :scrolling { @touch = :ordinary }
+  action end_scrolling() {
+    overlap if running
+
+    if @touch is not :scrolling { return }
+    @touch = :ordinary
+
+    // Stet holds back a new `thumb` from an input until its change, and a scroll ends with none.
+    if @field is some(field) {
+      _ = await field.dispatch_event(browser.Event("change", bubbles: true))
+    }
   }
 
   fn attach(field: HTMLInputElement) {

@@ -132,3 +132,19 @@ test "no swipe that scrolls the page changes anything on it, wherever it begins"
   tap_along(tab, "Timeline", 0.6)
   expect age(tab) == 30
 }
+
+// At this slant the browser goes on sliding its thumb as it scrolls.
+test "the timeline's thumb still follows a replay after a swipe from it" {
+  set_time_limit(20m)
+  tab = open_page(screen: :phone(390), paused_at: 35)
+  for (from, to) in [(75.0, 155.0), (200.0, 120.0), (75.0, 155.0)] {
+    choose_stop(tab, 0)
+    tab.click("1×")
+    land_on(tab, "Timeline", from)
+    tab.finger_move("Timeline", to, -68.0)
+    settle()
+    tab.finger_up()
+    wait(2s)
+    expect age(tab) == 13 and tab.value("Timeline") == "10"
+  }
+}
