@@ -2,9 +2,10 @@ import test_tabs { BrowserTab, TestColor, css, open_tab, wait }
 import vectors { vec2 }
 import ./rules/birth { first_seed }
 import ./rules/mesh
-import ./rules/planet { Planet, Settings }
+import ./rules/planet { Planet }
 import ./testing/panels { names_on_picture, news }
 import ./testing/pixels { brightness, color_at, colors_along, colors_around, pixel_of }
+import ./testing/planets { run }
 import ./testing/pointers { click_at, point_at }
 import ./testing/tabs { open_page, play_for, steps_at_opening }
 
@@ -58,7 +59,7 @@ test "the braid widens, and shows where a continent was at each age" {
   var planet = Planet.new(first_seed), coasts = List<F64>()
   for _ in 0..20 {
     coasts.push(F64(planet.history.survey(planet.crust)[80]?.west else 0) / 40_960_000.0)
-    for _ in 0..60 { _ = planet.step(Settings {}) }
+    _ = run(edit planet, 60)
   }
 
   play_for(tab, 20s)
@@ -148,7 +149,7 @@ test "a continent's name is written above it" {
 
   // Pilbara has been drifting while the page opened.
   var planet = Planet.new(first_seed)
-  for _ in 0..steps_at_opening { _ = planet.step(Settings {}) }
+  _ = run(edit planet, steps_at_opening)
   (x, y) = pixel_of(tab, 1.115, F64(planet.crust.continents[3].middle()) / 40_960_000.0)
   expect (label.x + label.width / 2.0 - canvas.x - x).abs() < 1.0
   expect (label.y + label.height / 2.0 - canvas.y - y).abs() < 1.0

@@ -4,21 +4,17 @@ import ./rules/birth { first_seed }
 import ./rules/continent { Position, Toughness, circumference }
 import ./rules/mesh { Place }
 import ./rules/planet { Event }
-import ./testing/planets { sweep_torch }
+import ./testing/planets { run_timeline_to, sweep_torch }
 import ./timeline { Timeline }
 
 const weak = Settings { toughness: 25 }
-
-fn run_until(edit timeline: Timeline, million_years: Int) {
-  while timeline.present.planet.steps < million_years * 10 { timeline.make(:step) }
-}
 
 // The opening planet, with its crust made as weak as it can be after some steps.
 fn weakened(after_steps: Int, million_years: Int) -> Timeline {
   var timeline = Timeline.new(Planet.new(first_seed), Settings {})
   for _ in 0..after_steps { timeline.make(:step) }
   timeline.make(:adjust(weak))
-  run_until(edit timeline, million_years)
+  run_timeline_to(edit timeline, million_years)
   timeline
 }
 
@@ -65,7 +61,7 @@ test "a name that's free is used again, and the headlines keep the names that th
   ]
   expect news(timeline)[..2] == headlines and rows(timeline).has("West Kalahari: 4")
 
-  run_until(edit timeline, 185)
+  run_timeline_to(edit timeline, 185)
   expect news(timeline)[..2] == headlines
 }
 
@@ -73,7 +69,7 @@ test "left alone, the opening planet needs no number in any name for a billion y
   set_time_limit(10m)
   var timeline = Timeline.new(Planet.new(first_seed), Settings {})
   for million_years in 1..=1000 {
-    run_until(edit timeline, million_years)
+    run_timeline_to(edit timeline, million_years)
     now = timeline.present.planet
     expect Report.new(now, Settings {}).landmasses.map(land => land.name).sorted()
       == now.crust.continents.map(land => atlas.name_of(land.ids())).sorted()

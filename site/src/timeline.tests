@@ -4,12 +4,9 @@ import ./hand { Tool }
 import ./rules/birth { first_seed }
 import ./rules/continent { Toughness }
 import ./rules/mesh { Place }
+import ./testing/planets { run_timeline_to }
 
 fn opening() -> Timeline { Timeline.new(Planet.new(first_seed), Settings {}) }
-
-fn Timeline.run_to(edit self, million_years: Int) {
-  while @present.planet.steps < million_years * 10 { @make(:step) }
-}
 
 fn Timeline.replay_to_now(edit self) {
   while @past is not none { @replay_move() }
@@ -21,7 +18,7 @@ test "a stop has the planet as it first reached that age, before anything was do
   set_time_limit(120s)
   var timeline = opening()
   expect timeline.past_stops() == []
-  timeline.run_to(10)
+  run_timeline_to(edit timeline, 10)
   arrived = copy timeline.present
   expect timeline.past_stops() == [0]
 
@@ -37,7 +34,7 @@ test "a stop has the planet as it first reached that age, before anything was do
 test "the stops can be taken one at a time, from now or from part way through a replay" {
   set_time_limit(120s)
   var timeline = opening(), ages = List<Int>()
-  timeline.run_to(25)
+  run_timeline_to(edit timeline, 25)
   for _ in 0..4 {
     timeline.look_earlier()
     ages.push(timeline.showing().planet.steps)
@@ -61,7 +58,7 @@ test "nothing can be done in the past, and a press that's refused isn't kept" {
   expect timeline.make(:press(:lift, bottom)) fails planet.Refusal.no_continent
   expect timeline.past_stops() == []
 
-  timeline.run_to(1)
+  run_timeline_to(edit timeline, 1)
   present = copy timeline.present
   timeline.look_at(0)
   for move in [Move.step, :adjust(Settings { blankets: false }), :press(:drop, bottom)] {
@@ -75,9 +72,9 @@ test "nothing can be done in the past, and a press that's refused isn't kept" {
 test "a stop goes once it's over a billion years old, and the oldest still replays to now" {
   set_time_limit(10m)
   var timeline = opening()
-  timeline.run_to(15)
+  run_timeline_to(edit timeline, 15)
   timeline.make(:press(:heat, bottom))
-  timeline.run_to(1000)
+  run_timeline_to(edit timeline, 1000)
   expect timeline.past_stops() == List.filled_by(100, k => k * 100)
   timeline.make(:step)
   expect timeline.past_stops() == List.filled_by(100, k => k * 100 + 100)
@@ -96,12 +93,12 @@ test "a stop goes once it's over a billion years old, and the oldest still repla
 }
 
 fn Timeline.meddle(edit self) {
-  @run_to(14)
+  run_timeline_to(edit self, 14)
   @make(:press(:drop, bottom))
   @make(:adjust(Settings { core_degrees: 5000 }))
-  @run_to(17)
+  run_timeline_to(edit self, 17)
   @make(:hold(:heat, bottom, 0.5))
-  @run_to(25)
+  run_timeline_to(edit self, 25)
 }
 
 test "going on from a stop or from part way through a replay gives the same future" {
@@ -124,9 +121,9 @@ test "a renaming is replayed, can't be done in the past, and is forgotten by goi
   set_time_limit(120s)
   var timeline = opening()
   siberia = timeline.present.planet.crust.continents[1].identity()
-  timeline.run_to(10)
+  run_timeline_to(edit timeline, 10)
   timeline.make(:rename(siberia, "Narnia"))
-  timeline.run_to(21)
+  run_timeline_to(edit timeline, 21)
   timeline.look_at(200)
   expect timeline.siberia() == "Narnia"
 
@@ -138,7 +135,7 @@ test "a renaming is replayed, can't be done in the past, and is forgotten by goi
 
   timeline.look_at(100)
   timeline.go_on()
-  timeline.run_to(21)
+  run_timeline_to(edit timeline, 21)
   expect timeline.siberia() == "Siberia"
 }
 

@@ -8,7 +8,7 @@ import ../rules/continent { Continent, Position, circumference, wrap }
 import ../rules/planet { Event, EventKind, Settings }
 import ../testing/panels { age, headlines, in_mantle, tally }
 import ../testing/pixels { brightness }
-import ../testing/planets { sweep_torch }
+import ../testing/planets { run, sweep_torch }
 import ../testing/pointers { Spot, click_at }
 import ../testing/tabs { click_and_settle, open_page, play_for, steps_at_opening }
 import ../testing/travel { choose_stop }
@@ -364,9 +364,7 @@ test "the hottest core never moves a block fast enough to break its thread" {
   set_time_limit(10m)
   var planet = Planet.new(first_seed)
   for _ in 0..each(0, 4) { planet.drop_continent(0) }
-  for _ in 0..10_000 {
-    _ = planet.step(Settings { core_degrees: 5500, toughness: 25 })
-  }
+  _ = run(edit planet, 10_000, settings: Settings { core_degrees: 5500, toughness: 25 })
 
   // The first record was made before the drops.
   expect planet.history.count == 401
@@ -376,10 +374,6 @@ test "the hottest core never moves a block fast enough to break its thread" {
       expect (shift_of(newer[id], older[id]) is none) == planet.crust.tray.has(id)
     }
   }
-}
-
-fn run(edit planet: Planet, steps: Int) {
-  for _ in 0..steps { _ = planet.step(Settings {}) }
 }
 
 // The blocks that have no thread between the two latest records.
@@ -392,19 +386,19 @@ fn latest_breaks(planet: Planet) -> List<Int> {
 test "a continent keeps its strand, however fast the torch drives it" {
   var planet = Planet.new(first_seed)
   sweep_torch(edit planet, 50, 68)
-  run(edit planet, steps_per_record)
+  _ = run(edit planet, steps_per_record)
   expect latest_breaks(planet) == List.filled_by(64, k => 96 + k)
 }
 
 test "crust that's lifted and at once dropped nearby starts a new strand" {
   var planet = Planet.new(first_seed)
   for _ in 0..4 { planet.drop_continent(circumference / 2) }
-  run(edit planet, steps_per_record)
+  _ = run(edit planet, steps_per_record)
 
   // Pilbara is moved a little way east.
   planet.lift_continent(184 * 160_000)
   planet.drop_continent(190 * 160_000)
-  run(edit planet, steps_per_record)
+  _ = run(edit planet, steps_per_record)
   expect latest_breaks(planet) == List.filled_by(16, k => 80 + k)
 }
 
@@ -429,7 +423,7 @@ test "whatever pupils do, a thread is broken just where its block has been in th
       }
       :torch(from, length) => sweep_torch(edit planet, 4 * from, 4 * from + length)
       :wait => {
-        run(edit planet, steps_per_record)
+        _ = run(edit planet, steps_per_record)
         expect latest_breaks(planet)
           == List.filled_by(supply, id => id).filter(id => lifted.has(id))
         lifted = Set.of(planet.crust.tray)

@@ -2,7 +2,7 @@ import test_tabs { BrowserTab }
 import ../rules/birth { first_seed }
 import ../rules/planet { Event, Planet, Settings }
 import ../testing/pixels { color_at }
-import ../testing/planets { sweep_torch }
+import ../testing/planets { run_timeline_to, sweep_torch }
 import ../testing/tabs { open_page, play_for }
 import ../testing/travel { choose_stop }
 import ../timeline { Timeline }
@@ -14,7 +14,7 @@ test "each moment of a replay has the bursts of the latest six events that it ha
   var planet = Planet.new(first_seed), events = List<Event>()
   sweep_torch(edit planet, -10, 15)
   var timeline = Timeline.new(planet, weak)
-  for _ in 0..600 { timeline.make(:step) }
+  run_timeline_to(edit timeline, 60)
 
   timeline.look_at(0)
   var counts = Set<Int>()

@@ -2,6 +2,7 @@ import shading { Vec2, vec2 }
 import extra/zoomable/zoom { Zoom }
 import ../rules/block { Block, Width, supply }
 import ../rules/continent { Position }
+import ../testing/planets { run, with_tray_emptied }
 import ./lens
 
 type BlockCount = Int where 1 <= it <= 24
@@ -91,12 +92,9 @@ test "no name is written over another" (row: Row, canvas_size: CanvasSize, age: 
 
 test "names stay readable as a hot core breaks a crowded planet into many continents" {
   set_time_limit(10m)
-  var planet = Planet.new(4), most = 0
-  for _ in 0..4 { planet.drop_continent(0) }
+  var planet = with_tray_emptied(4), most = 0
   for age in 10..=1000 by 10 {
-    for _ in 0..100 {
-      _ = planet.step(Settings { core_degrees: 5500, toughness: 25 })
-    }
+    _ = run(edit planet, 100, settings: Settings { core_degrees: 5500, toughness: 25 })
 
     // The smaller canvas is a phone's.
     for canvas_size in [360, 600] {

@@ -1,7 +1,7 @@
 // Whole planets at the ends of the sliders. The claims say nothing of the floats, which could
 // overshoot or run away here.
 import ../report { Report }
-import ../testing/planets { sweep_torch }
+import ../testing/planets { run, sweep_torch, with_tray_emptied }
 import ../testing/rafts { around_the_rim }
 import ./birth { first_seed }
 import ./continent { wrap }
@@ -12,13 +12,6 @@ const coldest_core = 2500
 const hottest_core = 5500
 const hot_and_weak = Settings { core_degrees: hottest_core, toughness: 25 }
 
-fn with_tray_emptied(seed: Int) -> Planet {
-  var planet = Planet.new(seed)
-  for _ in 0..4 { planet.drop_continent(0) }
-  expect planet.crust.tray.is_empty()
-  planet
-}
-
 fn hottest_degrees(planet: Planet) -> Int { (planet.heat.cells.max() else 0) / units_per_degree }
 
 // Checks the planet after each million years, and returns how many rifts there were.
@@ -26,7 +19,7 @@ fn run_soundly(edit planet: Planet, million_years: Int, settings: Settings) -> I
   ceiling = max(settings.core_degrees, hottest_degrees(planet))
   var events = List<Event>()
   for _ in 0..million_years {
-    for _ in 0..steps_per_million_years { events.append(planet.step(settings)) }
+    events.append(run(edit planet, steps_per_million_years, settings: settings))
 
     // A flow that overshot would leave some rock too hot, and drain other rock of all its heat.
     expect hottest_degrees(planet) <= ceiling and not planet.heat.cells.has(0)
@@ -111,9 +104,9 @@ fn fleeting_rifts(events: [Event]) -> List<Int> {
 
 test "as weak crust shatters, one tear doesn't slam another shut" {
   set_time_limit(120s)
-  var planet = Planet.new(first_seed), events = List<Event>()
+  var planet = Planet.new(first_seed)
   sweep_torch(edit planet, -10, 15)
-  for _ in 0..steps_per_million_years { events.append(planet.step(Settings { toughness: 25 })) }
+  events = run(edit planet, steps_per_million_years, settings: Settings { toughness: 25 })
   expect events.count(event => event.kind == :rift) > 10
   expect fleeting_rifts(events) == []
 }
@@ -123,7 +116,7 @@ test "as weak crust shatters, one tear doesn't slam another shut" {
 fn with_supercontinent_torched() -> Planet {
   var planet = with_tray_emptied(first_seed)
   sweep_torch(edit planet, 50, 75)
-  for _ in 0..200 { _ = planet.step(Settings { toughness: 25 }) }
+  _ = run(edit planet, 200, settings: Settings { toughness: 25 })
   expect planet.crust.continents.any(land => land.blocks.size > 100)
   sweep_torch(edit planet, -4, 26)
   planet

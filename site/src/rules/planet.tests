@@ -1,11 +1,5 @@
 import random
-import ../testing/planets { sweep_torch }
-
-fn run(edit planet: Planet, seconds: Int, settings: Settings = Settings {}) -> List<Event> {
-  var events = List<Event>()
-  for _ in 0..seconds * steps_per_second { events.append(planet.step(settings)) }
-  events
-}
+import ../testing/planets { run, sweep_torch }
 
 // It covers a quarter of the rim, from the top of the planet to its right side.
 fn with_supercontinent(seed: Int) -> Planet {
@@ -39,7 +33,7 @@ test "left alone, continents collide and split, and never overlap" {
 fn upwelling(edit planet: Planet, settings: Settings) -> F64 {
   var total = 0.0
   for _ in 0..30 {
-    _ = run(edit planet, 1, settings: settings)
+    _ = run(edit planet, steps_per_second, settings: settings)
     for sector in planet.crust.continents[0].sectors_under() {
       total += planet.flow.upward(20, sector)
     }
@@ -66,7 +60,7 @@ test "heat under a continent tears it there, when it would otherwise have held" 
 
   expect events.map(event => event.kind) == [EventKind.rift]
   expect 24 < events[0].eastern.west / sector_width < 40
-  expect run(edit left_alone, 4, settings: settings).is_empty()
+  expect run(edit left_alone, 4 * steps_per_second, settings: settings).is_empty()
 }
 
 // The claims about rifts take `currents_of` on trust, so this works a current out another way.
@@ -97,7 +91,7 @@ test "a continent of any size settles into its grip, and doesn't shake" {
 test "a rift doesn't close as soon as it has opened" {
   set_time_limit(120s)
   var planet = Planet.new(8)
-  events = run(edit planet, 40, settings: Settings { toughness: 40 })
+  events = run(edit planet, 40 * steps_per_second, settings: Settings { toughness: 40 })
   expect events.count(event => event.kind == :rift) >= 3
   for k in 1..events.size {
     is_same_seam = events[k].eastern.blocks[0].id == events[k - 1].eastern.blocks[0].id
@@ -170,7 +164,7 @@ test "once a continent has gone, none that has its name or its first block is re
   set_time_limit(120s)
   var planet = Planet.new(4)
   (siberia, pilbara) = (planet.called("Siberia"), planet.called("Pilbara"))
-  _ = run(edit planet, 5)
+  _ = run(edit planet, 5 * steps_per_second)
   expect planet.called("Sibehari").ids[0] == siberia.ids[0]
   expect planet.rename_continent(siberia, "Oz") fails Refusal.gone
 

@@ -1,6 +1,7 @@
 // Where plumes rise, counted over a billion years. One planet may go either way, so each test adds
 // up several.
 import random
+import ../testing/planets { run }
 import ./birth { first_seed }
 import ./continent { Position, circumference }
 import ./heat { units_per_degree }
@@ -38,7 +39,7 @@ fn Survey.look_at(edit self, planet: Planet) {
 fn survey(take planet: Planet, settings: Settings = Settings {}) -> Survey {
   var found = Survey {}
   for _ in 0..200 {
-    for _ in 0..5 * steps_per_million_years { found.events.append(planet.step(settings)) }
+    found.events.append(run(edit planet, 5 * steps_per_million_years, settings: settings))
     found.look_at(planet)
   }
 

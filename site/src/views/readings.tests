@@ -2,6 +2,7 @@ import test_tabs { css }
 import ../rules/birth { first_seed }
 import ../rules/planet { Planet, Settings }
 import ../testing/panels { crust_figures, from_you, heat_figures, news }
+import ../testing/planets { run }
 import ../testing/pointers { click_at }
 import ../testing/tabs { open_page, play_for, steps_at_opening }
 
@@ -31,10 +32,8 @@ test "each line of the heat account has the planet's own figure, at the settings
   play_for(tab, 300ms)
 
   var planet = Planet.new(first_seed)
-  for _ in 0..steps_at_opening { _ = planet.step(Settings {}) }
-  for _ in 0..60 {
-    _ = planet.step(Settings { core_degrees: 5500, blankets: false })
-  }
+  _ = run(edit planet, steps_at_opening)
+  _ = run(edit planet, 60, settings: Settings { core_degrees: 5500, blankets: false })
 
   (books, left) = (planet.heat.ledger, planet.heat.cells.sum())
   lines = [
