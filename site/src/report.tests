@@ -1,10 +1,11 @@
 import math { tau }
 import ./chronicle { Chronicle }
 import ./rules/birth { first_seed }
-import ./rules/continent { Position, Toughness, circumference }
+import ./rules/continent { circumference }
 import ./rules/mesh { Place }
 import ./rules/planet { Event }
-import ./testing/planets { run_timeline_to, sweep_torch }
+import ./testing/actions { Hundredths, PupilAction, PupilActions, perform }
+import ./testing/planets { run_timeline_to }
 import ./timeline { Timeline }
 
 const weak = Settings { toughness: 25 }
@@ -126,56 +127,30 @@ fn Register.expect_shown(self, planet: Planet, chronicle: Chronicle) {
   expect chronicle.headlines.map(headline => headline.text) == @news
 }
 
-type Hundredths = Int where 0 <= it < 100
-
-type Move =
-  | drop(Position)
-  | lift(which: u8)
-  | rename(which: u8, after: BlockId?)
-  | torch(Hundredths)
-  | wait(Toughness)
-
-type Moves = List<Move> where it.size <= 12
-
 // Torching the weakest crust shatters it, with many rifts and collisions in a step.
 test "whatever pupils do, each continent has a name of its own, and keeps it" (
   torched: Hundredths,
-  moves: Moves,
+  actions: PupilActions,
 ) {
   set_time_limit(10m)
   var planet = Planet.new(first_seed), chronicle = Chronicle.new(), register = Register {}
   for land in planet.crust.continents { register.enter(land.ids()) }
 
-  for move in [Move.torch(torched), Move.wait(25)] + moves {
-    match move {
-      :drop(near) => {
-        planet.drop_continent(near) catch :empty_tray | :no_room { continue }
-        register.enter(planet.crust.continents[planet.crust.continents.size - 1].ids())
+  for drawn in [PupilAction.sweep(torched, 25), :wait(4000, 25, true)] + actions {
+    // A wait is ten steps long, and the names are checked after each.
+    for _ in 0..if drawn is :wait(..) { 10 } else { 1 } {
+      match perform(edit planet, drawn, steps_per_wait: 1) {
+        :nothing => {}
+        :dropped(ids) => register.enter(ids)
+        :lifted(ids) => _ = register.strike(ids)
+        :tried_name(ids, name) => register.rename(ids, name)
+        :waited(events) => {
+          chronicle.add(events)
+          for event in events { register.follow(event) }
+        }
       }
-      :lift(which) => {
-        if planet.crust.continents.is_empty() { continue }
-        land = planet.crust.continents[which % planet.crust.continents.size]
-        _ = register.strike(land.ids())
-        planet.lift_continent(land.middle())
-      }
-      :rename(which, after) => {
-        if planet.crust.continents.is_empty() { continue }
-        land = planet.crust.continents[which % planet.crust.continents.size].identity()
 
-        // The name of a part of a homeland may be taken, or be wanted later.
-        name = if after is some(id) { atlas.name_of([id]) } else { "Group {which}" }
-        register.rename(land.ids, name)
-        planet.rename_continent(land, name) catch :taken_name {}
-      }
-      :torch(from) => sweep_torch(edit planet, from, from + 25)
-      :wait(toughness) => for _ in 0..10 {
-        events = planet.step(Settings { toughness })
-        chronicle.add(events)
-        for event in events { register.follow(event) }
-        register.expect_shown(planet, chronicle)
-      }
+      register.expect_shown(planet, chronicle)
     }
-
-    register.expect_shown(planet, chronicle)
   }
 }

@@ -4,6 +4,7 @@ import ./hand { Tool }
 import ./rules/birth { first_seed }
 import ./rules/continent { Toughness }
 import ./rules/mesh { Place }
+import ./testing/actions { Hundredths, pick }
 import ./testing/planets { run_timeline_to }
 
 fn opening() -> Timeline { Timeline.new(Planet.new(first_seed), Settings {}) }
@@ -139,7 +140,6 @@ test "a renaming is replayed, can't be done in the past, and is forgotten by goi
   expect timeline.siberia() == "Siberia"
 }
 
-type Hundredths = Int where 0 <= it < 100
 type Steps = Int where 0 <= it <= 120
 
 type Act =
@@ -212,10 +212,8 @@ fn Act.perform(self, edit timeline: Timeline, edit album: Album) {
     :press(tool, at) => make_both(edit timeline, edit album, :press(tool, place_at(at)))
     :hold(at) => make_both(edit timeline, edit album, :hold(:heat, place_at(at), 0.1))
     :rename(which, group) => {
-      lands = copy timeline.showing().planet.crust.continents
-      if lands.is_empty() { return }
-      land = lands[which % lands.size].identity()
-      make_both(edit timeline, edit album, :rename(land, "Group {group}"))
+      land = pick(timeline.showing().planet, which) else return
+      make_both(edit timeline, edit album, :rename(land.identity(), "Group {group}"))
     }
     :look_at(stop) => {
       steps = album.stops()[stop % album.stops().size]

@@ -6,6 +6,7 @@ import ../rules/atlas { Homeland }
 import ../rules/birth { first_seed }
 import ../rules/continent { Continent, Position, circumference, wrap }
 import ../rules/planet { Event, EventKind, Settings }
+import ../testing/actions { PupilAction, PupilActions, perform }
 import ../testing/panels { age, headlines, in_mantle, tally }
 import ../testing/pixels { brightness }
 import ../testing/planets { run, sweep_torch }
@@ -402,32 +403,18 @@ test "crust that's lifted and at once dropped nearby starts a new strand" {
   expect latest_breaks(planet) == List.filled_by(16, k => 80 + k)
 }
 
-type Hundredths = Int where 0 <= it <= 25
-type Move = drop(Position) | lift(Position) | torch(from: Hundredths, length: Hundredths) | wait
-type Moves = List<Move> where it.size <= 8
-
 test "whatever pupils do, a thread is broken just where its block has been in the tray" (
-  moves: Moves,
+  actions: PupilActions,
 ) {
   set_time_limit(10m)
   var planet = Planet.new(first_seed), lifted = Set.of(planet.crust.tray)
   for _ in 0..4 { planet.drop_continent(0) }
-  for move in moves + [Move.wait] {
-    match move {
-      :drop(near) => {
-        _ = planet.drop_continent(near) catch :empty_tray { continue }
-      }
-      :lift(at) => {
-        _ = planet.lift_continent(at) catch :no_continent { continue }
-        for id in planet.crust.tray { lifted.add(id) }
-      }
-      :torch(from, length) => sweep_torch(edit planet, 4 * from, 4 * from + length)
-      :wait => {
-        _ = run(edit planet, steps_per_record)
-        expect latest_breaks(planet)
-          == List.filled_by(supply, id => id).filter(id => lifted.has(id))
-        lifted = Set.of(planet.crust.tray)
-      }
+  for drawn in actions + [PupilAction.wait(4000, 100, true)] {
+    _ = perform(edit planet, drawn, steps_per_wait: steps_per_record)
+    for id in planet.crust.tray { lifted.add(id) }
+    if drawn is :wait(..) {
+      expect latest_breaks(planet) == List.filled_by(supply, id => id).filter(id => lifted.has(id))
+      lifted = Set.of(planet.crust.tray)
     }
   }
 }

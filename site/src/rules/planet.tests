@@ -1,4 +1,5 @@
 import random
+import ../testing/actions { Outcome, PupilAction, PupilActions, perform }
 import ../testing/planets { run, sweep_torch }
 
 // It covers a quarter of the rim, from the top of the planet to its right side.
@@ -99,33 +100,13 @@ test "a rift doesn't close as soon as it has opened" {
   }
 }
 
-type CoreDegrees = Int where 2500 <= it <= 5500
-
-type Move =
-  | drop(Position)
-  | lift(Position)
-  | warm(cell: mesh.Cell)
-  | wait(CoreDegrees, Toughness, Bool)
-
-type Moves = List<Move> where it.size <= 12
-
-test "whatever pupils do, the crust is all there, lies apart and the books balance" (moves: Moves) {
+test "whatever pupils do, the crust is all there, lies apart and the books balance" (
+  actions: PupilActions,
+) {
   set_time_limit(120s)
   var planet = Planet.new(4)
-  for move in moves {
-    match move {
-      :drop(near) => {
-        _ = planet.drop_continent(near) catch :empty_tray { continue }
-      }
-      :lift(at) => {
-        _ = planet.lift_continent(at) catch :no_continent { continue }
-      }
-      :warm(cell) => planet.warm(mesh.middle_of(cell), 1.0)
-      :wait(core_degrees, toughness, blankets) => for _ in 0..10 {
-        _ = planet.step(Settings { core_degrees, toughness, blankets })
-      }
-    }
-
+  for drawn in actions {
+    _ = perform(edit planet, drawn)
     ids = planet.crust.continents.flat_map(land => land.ids()) + planet.crust.tray
     expect ids.size == 160 and Set.of(ids).size == 160
     covered = planet.crust.continents.flat_map(land => land.sectors_under())
@@ -189,22 +170,9 @@ fn Planet.expect_same_but_for_names(self, twin: Planet) {
     == twin.crust.continents.map(land => (land.west, land.blocks))
 }
 
-fn without_names(events: [Event]) -> List<(EventKind, Int, Position)> {
+fn events_less_names(outcome: Outcome) -> List<(EventKind, Int, Position)> {
+  :waited(events) = outcome else return []
   events.map(event => (event.kind, event.step, event.eastern.west))
-}
-
-fn Planet.play(edit self, move: Move) -> List<Event> {
-  var events = List<Event>()
-  match move {
-    :drop(near) => @drop_continent(near) catch _ {}
-    :lift(at) => @lift_continent(at) catch _ {}
-    :warm(cell) => @warm(mesh.middle_of(cell), 1.0)
-    :wait(core_degrees, toughness, blankets) => for _ in 0..10 {
-      events.append(@step(Settings { core_degrees, toughness, blankets }))
-    }
-  }
-
-  events
 }
 
 // Most of these are names that a rift, a collision or a drop would want.
@@ -225,15 +193,15 @@ test "a planet moves exactly as its twin does, however its continents are rename
       planet.rename_continent(land.identity(), name) catch :taken_name {}
     }
 
-    move: Move = match rng.below(10) {
+    drawn: PupilAction = match rng.below(10) {
       0 => :drop(rng.below(circumference))
-      1 => :lift(rng.below(circumference))
+      1 => :lift_at(rng.below(circumference))
       2 => :warm(rng.below(mesh.cell_count))
       else => :wait(5500, 25, true)
     }
 
-    events = planet.play(move)
-    expect without_names(events) == without_names(twin.play(move))
+    events = events_less_names(perform(edit planet, drawn))
+    expect events == events_less_names(perform(edit twin, drawn))
     event_count += events.size
     planet.expect_same_but_for_names(twin)
   }
