@@ -1,34 +1,14 @@
 import shading { Vec2, vec2 }
 import extra/zoomable/zoom { Zoom }
-import ../rules/block { Block, Width, supply }
+import ../rules/block { Block }
 import ../rules/continent { Position }
 import ../testing/planets { run, with_tray_emptied }
+import ../testing/rafts { Raft, in_a_row }
 import ./lens
-
-type BlockCount = Int where 1 <= it <= 24
-type Strait = Int where 0 <= it <= 500_000
-
-// A continent whose blocks are all one width, and the sea to its east.
-data Raft { blocks: BlockCount, width: Width, strait: Strait }
 
 type Rafts = List<Raft> where it.size <= 8
 type CanvasSize = Int where 600 <= it <= 1400
 type Age = Int where 0 <= it <= 1000
-
-data Row { west: Position, rafts: Rafts }
-
-fn Row.continents(self) -> List<Continent> {
-  var continents = List<Continent>(), west = @west, used = 0
-  for raft in @rafts {
-    if used + raft.blocks > supply { break }
-    blocks = List.filled_by(raft.blocks, k => Block { id: used + k, width: raft.width })
-    continents.push(Continent.new(west, blocks, continents.map(each => each.name)))
-    west = continent.wrap(west + raft.blocks * raft.width + raft.strait)
-    used += raft.blocks
-  }
-
-  continents
-}
 
 // The canvas is a square.
 data Sight { continents: List<Continent>, canvas_size: Int, age: Age }
@@ -78,16 +58,22 @@ fn Sight.expect_names_apart(self) {
 }
 
 test "every sizable continent is named, and no land is drawn behind a name" (
-  row: Row,
+  start: Position,
+  rafts: Rafts,
   canvas_size: CanvasSize,
   age: Age,
 ) {
   set_time_limit(120s)
-  Sight { continents: row.continents(), canvas_size, age }.expect_names_clear_of_land()
+  Sight { continents: in_a_row(start, rafts), canvas_size, age }.expect_names_clear_of_land()
 }
 
-test "no name is written over another" (row: Row, canvas_size: CanvasSize, age: Age) {
-  Sight { continents: row.continents(), canvas_size, age }.expect_names_apart()
+test "no name is written over another" (
+  start: Position,
+  rafts: Rafts,
+  canvas_size: CanvasSize,
+  age: Age,
+) {
+  Sight { continents: in_a_row(start, rafts), canvas_size, age }.expect_names_apart()
 }
 
 test "names stay readable as a hot core breaks a crowded planet into many continents" {

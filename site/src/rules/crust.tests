@@ -1,6 +1,5 @@
 import random
-import ../testing/rafts { around_the_rim, parting_at, raft, steady }
-import ./block { Width }
+import ../testing/rafts { Raft, around_the_rim, in_a_row, parting_at, raft, steady }
 import ./continent { sector_width }
 import ./mesh
 
@@ -96,37 +95,33 @@ test "however hard a continent is pulled apart, its rift stays open" (
 
 // The torch can drive currents of over 200 km a step.
 type Speed = Int where -300_000 <= it <= 300_000
-type FewBlocks = Int where 1 <= it <= 12
-type Strait = Int where 0 <= it <= 100_000
 
-// A continent whose blocks are all one width, the sea to its east, and the current under it.
-data Raft { blocks: FewBlocks, width: Width, strait: Strait, speed: Speed }
+// These lie close enough to meet in one step.
+type CloseRaft = Raft where it.blocks <= 12 and it.strait <= 100_000
 
-type Rafts = List<Raft> where it.size <= 12
+data Drifter { raft: CloseRaft, current: Speed }
+
+type Drifters = List<Drifter> where it.size <= 12
 
 // The list of continents is shuffled, since its order shouldn't matter.
-fn in_a_row(start: Position, rafts: Rafts, seed: Int) -> (Crust, Currents) {
-  var continents = List<Continent>(), currents = steady(0), west = start, used = 0
-  for each in rafts {
-    blocks = List.filled_by(each.blocks, k => Block { id: used + k, width: each.width })
-    land = Continent.new(west, blocks, continents.map(other => other.name))
-    for sector in land.sectors_under() { currents[sector] = each.speed }
-    west = wrap(west + land.width() + each.strait)
-    used += each.blocks
-    continents.push(land)
+fn adrift(start: Position, drifters: Drifters, seed: Int) -> (Crust, Currents) {
+  var continents = in_a_row(start, drifters.map(each => each.raft)), currents = steady(0)
+  for k, land in continents {
+    for sector in land.sectors_under() { currents[sector] = drifters[k].current }
   }
 
   var rng = random.new(seed)
   rng.shuffle(edit continents)
+  used = continents.sum(land => land.blocks.size)
   (Crust { continents, tray: List.filled_by(supply - used, k => used + k) }, currents)
 }
 
 test "whatever the currents, no crust passes through other crust" (
   start: Position,
-  rafts: Rafts,
+  drifters: Drifters,
   seed: Int,
 ) {
-  (row, currents) = in_a_row(start, rafts, seed)
+  (row, currents) = adrift(start, drifters, seed)
   var crust = copy row
   for index in 0..row.continents.size { _ = crust.rift(index, currents, 100) }
   crust.drift(currents)

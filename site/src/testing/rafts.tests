@@ -1,11 +1,31 @@
 // Continents and currents for tests to use.
-import ../rules/block { Block, BlockId }
-import ../rules/continent { Continent, Currents, sector_width }
+import ../rules/block { Block, BlockId, Width, supply }
+import ../rules/continent { Continent, Currents, Position, sector_width, wrap }
 import ../rules/mesh { Sector, sectors }
 
 // Each of its blocks covers one sector.
 pub fn raft(west: Sector, first_id: Int, size: Size) -> Continent {
   Continent.new(west * sector_width, List.filled_by(size, k => Block { id: first_id + k }), [])
+}
+
+type BlockCount = Int where 1 <= it <= 24
+type Strait = Int where 0 <= it <= 500_000
+
+// For drawn tests, a continent whose blocks are all one width, and the sea to its east.
+pub data Raft { blocks: BlockCount, width: Width, strait: Strait }
+
+// Lays them out going east, for as long as there are blocks enough.
+pub fn in_a_row(start: Position, rafts: [Raft]) -> List<Continent> {
+  var continents = List<Continent>(), west = start, used = 0
+  for each in rafts {
+    if used + each.blocks > supply { break }
+    blocks = List.filled_by(each.blocks, k => Block { id: used + k, width: each.width })
+    continents.push(Continent.new(west, blocks, continents.map(other => other.name)))
+    west = wrap(west + each.blocks * each.width + each.strait)
+    used += each.blocks
+  }
+
+  continents
 }
 
 pub fn steady(speed: Int) -> Currents { List.filled(sectors, speed) }
