@@ -8,9 +8,9 @@ import ../rules/continent { Continent, Position, circumference, wrap }
 import ../rules/planet { Event, EventKind, Settings }
 import ../testing/actions { PupilAction, PupilActions, perform }
 import ../testing/panels { age, headlines, in_mantle, tally }
-import ../testing/pixels { brightness }
+import ../testing/pixels { brightness, color_at, colors_around }
 import ../testing/planets { run, sweep_torch }
-import ../testing/pointers { Spot, click_at }
+import ../testing/pointers { click_at }
 import ../testing/tabs { click_and_settle, open_page, play_for, steps_at_opening }
 import ../testing/travel { choose_stop }
 
@@ -176,6 +176,32 @@ fn Twin.check_ring(self, tab: BrowserTab, step: Int) -> List<Homeland> {
 
   expect checked >= 100
   strands
+}
+
+fn is_pink(color: TestColor) -> Bool {
+  color.r > color.g + 30 and color.b > color.g + 20 and color.r > 90
+}
+
+test "the braid widens, and shows where a continent was at each age" with test_tabs {
+  set_time_limit(480s)
+  tab = open_page(is_drawn: true)
+  expect colors_around(tab, 1.2, 24).all(color => brightness(color) < 130)
+
+  // Where Pilbara's west coast was in each of the first twenty seconds.
+  var planet = Planet.new(first_seed), coasts = List<F64>()
+  for _ in 0..20 {
+    coasts.push(F64(planet.history.survey(planet.crust)[80]?.west else 0) / 40_960_000.0)
+    _ = run(edit planet, 60)
+  }
+
+  play_for(tab, 20s)
+  expect (coasts[1] - coasts[18]).abs() > 0.01
+  for (second, radius) in [(1, 1.275), (18, 1.165)] {
+    expect is_pink(color_at(tab, radius, coasts[second] + 0.005))
+    expect not is_pink(color_at(tab, radius, coasts[second] - 0.005))
+  }
+
+  expect colors_around(tab, 1.3, 24).all(color => brightness(color) < 130)
 }
 
 test "a strand forks at a rift, and every strand is in its place" with test_tabs {

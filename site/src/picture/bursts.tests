@@ -1,8 +1,10 @@
 import test_tabs { BrowserTab }
 import ../rules/birth { first_seed }
 import ../rules/planet { Event, Planet, Settings }
+import ../testing/panels { news }
 import ../testing/pixels { color_at }
 import ../testing/planets { run_timeline_to, sweep_torch }
+import ../testing/pointers { point_at }
 import ../testing/tabs { open_page, play_for }
 import ../testing/travel { choose_stop }
 import ../timeline { Timeline }
@@ -61,4 +63,16 @@ test "a stop just after a rift has its sparks and rings, and the stops on each s
     play_for(tab, 100ms)
     expect (stop, sparks_seen(tab), rings_seen(tab)) == (stop, sparks, rings)
   }
+}
+
+test "heat under a continent tears it, with a flash and a headline" with test_tabs {
+  set_time_limit(480s)
+  tab = open_page(is_drawn: true)
+  expect tab.is_visible("Nothing has collided or torn yet.")
+  expect color_at(tab, 1.075, 0.0).r < 60
+  point_at(tab, 0.85, 0.0)
+  tab.pointer_down()
+  play_for(tab, 400ms)
+  expect news(tab).has("Laurenzonia tears in two.")
+  expect [0.99, 0.995, 0.0, 0.005, 0.01].any(turn => color_at(tab, 1.075, turn).r > 110)
 }

@@ -1,9 +1,16 @@
 import shading { Vec2, vec2 }
+import test_tabs { css }
+import vectors
 import extra/zoomable/zoom { Zoom }
+import ../rules/birth { first_seed }
 import ../rules/block { Block }
 import ../rules/continent { Position }
+import ../testing/panels { names_on_picture }
+import ../testing/pixels { brightness, pixel_of }
 import ../testing/planets { run, with_tray_emptied }
+import ../testing/pointers { click_at }
 import ../testing/rafts { Raft, in_a_row }
+import ../testing/tabs { open_page, play_for, steps_at_opening }
 import ./lens
 
 type Rafts = List<Raft> where it.size <= 8
@@ -106,4 +113,45 @@ test "the name over a continent is its own, number and all" {
 test "a character takes the same room however many bytes it has" {
   expect width_pixels("🌋") == width_pixels("\u{1f469}\u{200d}\u{1f52c}")
   expect width_pixels("Шé") == width_pixels("WW")
+}
+
+test "a continent's name is written above it" with test_tabs {
+  set_time_limit(480s)
+  tab = open_page()
+  expect names_on_picture(tab) == ["Siberia", "Kalahari", "Pilbara", "Laurenzonia"]
+  (label, canvas) =
+    (tab.bounding_box(css(".label-continent", text: "Pilbara")), tab.bounding_box(css("canvas")))
+
+  // Pilbara has been drifting while the page opened.
+  var planet = Planet.new(first_seed)
+  _ = run(edit planet, steps_at_opening)
+  (x, y) = pixel_of(tab, 1.115, F64(planet.crust.continents[3].middle()) / 40_960_000.0)
+  expect (label.x + label.width / 2.0 - canvas.x - x).abs() < 1.0
+  expect (label.y + label.height / 2.0 - canvas.y - y).abs() < 1.0
+}
+
+test "with the braid at its full width, a name is clear of the tallest mountains" with test_tabs {
+  set_time_limit(60m)
+  tab = open_page(screen: :picture(1366, 768))
+  tab.click("2×")
+  play_for(tab, 83_300ms)
+
+  // These two collide at once, and make a continent that's 70 km thick at its middle.
+  tab.click("Drop")
+  for _ in 0..2 { click_at(tab, 1.1, 0.1) }
+  play_for(tab, 1500ms)
+  expect tab.texts(css(".continents td")).join(" ").contains("Avameria 32 70 km")
+
+  (name, canvas) =
+    (tab.bounding_box(css(".label-continent", text: "Avameria")), tab.bounding_box(css("canvas")))
+  center = vectors.vec2(canvas.width, canvas.height) / 2.0
+  middle = vectors.vec2(name.x + name.width / 2.0 - canvas.x, name.y + name.height / 2.0 - canvas.y)
+  down = (center - middle).normalize_or_zero()
+  colors = List.filled_by(14, pixels => {
+    at = middle + down * F64(pixels)
+    tab.color_at(css("canvas"), at.x, at.y)
+  })
+
+  // The name reaches 7 pixels below its middle, and the snow starts just under that.
+  expect (colors.find_where(color => brightness(color) > 700) else panic("there's no snow")) > 7
 }

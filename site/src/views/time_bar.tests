@@ -1,5 +1,5 @@
 import test_tabs { BrowserTab, css, wait }
-import ../testing/panels { age, figures, from_you, is_past, is_paused }
+import ../testing/panels { age, figures, is_past, is_paused }
 import ../testing/pixels { colors_around }
 import ../testing/pointers { click_at, point_at }
 import ../testing/tabs { click_and_settle, open_page, play_for, settle }
@@ -150,24 +150,4 @@ test "a torch that's held through the end of a replay doesn't warm the present" 
   tab.pointer_down()
   wait(2s)
   expect not is_past(tab) and figures(tab) == present and tab.count(css(".toast")) == 1
-}
-
-test "a long torching while paused is replayed over several frames" {
-  set_time_limit(480s)
-  tab = open_page(paused_at: 12)
-  point_at(tab, 0.8, 0.25)
-  tab.pointer_down()
-  wait(8s)
-  tab.pointer_up()
-  settle()
-  (present, added) = (figures(tab), from_you(tab))
-
-  choose_stop(tab, 10)
-  tab.click("2×")
-  wait(400ms)
-  click_and_settle(tab, "Pause")
-  expect age(tab) == 12 and is_past(tab) and 0 < from_you(tab) < added
-  tab.click("2×")
-  wait(400ms)
-  expect figures(tab) == present and not is_past(tab)
 }

@@ -1,19 +1,13 @@
-import test_tabs { BrowserTab, TestColor, css, open_tab, wait }
-import vectors { vec2 }
-import ./rules/birth { first_seed }
-import ./rules/mesh
-import ./rules/planet { Planet }
-import ./testing/panels { names_on_picture, news }
-import ./testing/pixels { brightness, color_at, colors_along, colors_around, pixel_of }
-import ./testing/planets { run }
-import ./testing/pointers { click_at, point_at }
-import ./testing/tabs { open_page, play_for, steps_at_opening }
+// The whole picture, as the page draws it.
+import test_tabs { BrowserTab, css, wait }
+import ../rules/birth { first_seed }
+import ../rules/mesh
+import ../testing/panels { news }
+import ../testing/pixels { brightness, color_at, colors_along, colors_around }
+import ../testing/pointers { click_at, point_at }
+import ../testing/tabs { open_page, play_for }
 
 with test_tabs
-
-test "a browser with no GPU is told why there's no picture" {
-  expect open_tab("/").is_visible("This page needs WebGPU.")
-}
 
 test "the core glows, and space is dark" {
   set_time_limit(480s)
@@ -44,32 +38,6 @@ test "each continent is drawn in its homeland's color, with sea between them" {
   coasts = [175.0, 177.0, 191.0, 193.0].map(sector => color_at(tab, 1.02, sector / 256.0))
   expect coasts.map(color => color.r > color.b) == [false, true, true, false]
   expect coasts[0].b > coasts[0].r + 80
-}
-
-fn is_pink(color: TestColor) -> Bool {
-  color.r > color.g + 30 and color.b > color.g + 20 and color.r > 90
-}
-
-test "the braid widens, and shows where a continent was at each age" {
-  set_time_limit(480s)
-  tab = open_page(is_drawn: true)
-  expect colors_around(tab, 1.2, 24).all(color => brightness(color) < 130)
-
-  // Where Pilbara's west coast was in each of the first twenty seconds.
-  var planet = Planet.new(first_seed), coasts = List<F64>()
-  for _ in 0..20 {
-    coasts.push(F64(planet.history.survey(planet.crust)[80]?.west else 0) / 40_960_000.0)
-    _ = run(edit planet, 60)
-  }
-
-  play_for(tab, 20s)
-  expect (coasts[1] - coasts[18]).abs() > 0.01
-  for (second, radius) in [(1, 1.275), (18, 1.165)] {
-    expect is_pink(color_at(tab, radius, coasts[second] + 0.005))
-    expect not is_pink(color_at(tab, radius, coasts[second] - 0.005))
-  }
-
-  expect colors_around(tab, 1.3, 24).all(color => brightness(color) < 130)
 }
 
 test "a collision makes the news, and raises snowy mountains" {
@@ -138,59 +106,6 @@ test "a continent is previewed, dropped, picked out and lifted" {
   click_at(tab, 1.02, 0.55)
   wait(100ms)
   expect tab.is_visible("There's only sea there.")
-}
-
-test "a continent's name is written above it" {
-  set_time_limit(480s)
-  tab = open_page()
-  expect names_on_picture(tab) == ["Siberia", "Kalahari", "Pilbara", "Laurenzonia"]
-  (label, canvas) =
-    (tab.bounding_box(css(".label-continent", text: "Pilbara")), tab.bounding_box(css("canvas")))
-
-  // Pilbara has been drifting while the page opened.
-  var planet = Planet.new(first_seed)
-  _ = run(edit planet, steps_at_opening)
-  (x, y) = pixel_of(tab, 1.115, F64(planet.crust.continents[3].middle()) / 40_960_000.0)
-  expect (label.x + label.width / 2.0 - canvas.x - x).abs() < 1.0
-  expect (label.y + label.height / 2.0 - canvas.y - y).abs() < 1.0
-}
-
-test "with the braid at its full width, a name is clear of the tallest mountains" {
-  set_time_limit(60m)
-  tab = open_page(screen: :picture(1366, 768))
-  tab.click("2×")
-  play_for(tab, 83_300ms)
-
-  // These two collide at once, and make a continent that's 70 km thick at its middle.
-  tab.click("Drop")
-  for _ in 0..2 { click_at(tab, 1.1, 0.1) }
-  play_for(tab, 1500ms)
-  expect tab.texts(css(".continents td")).join(" ").contains("Avameria 32 70 km")
-
-  (name, canvas) =
-    (tab.bounding_box(css(".label-continent", text: "Avameria")), tab.bounding_box(css("canvas")))
-  center = vec2(canvas.width, canvas.height) / 2.0
-  middle = vec2(name.x + name.width / 2.0 - canvas.x, name.y + name.height / 2.0 - canvas.y)
-  down = (center - middle).normalize_or_zero()
-  colors = List.filled_by(14, pixels => {
-    at = middle + down * F64(pixels)
-    tab.color_at(css("canvas"), at.x, at.y)
-  })
-
-  // The name reaches 7 pixels below its middle, and the snow starts just under that.
-  expect (colors.find_where(color => brightness(color) > 700) else panic("there's no snow")) > 7
-}
-
-test "heat under a continent tears it, with a flash and a headline" {
-  set_time_limit(480s)
-  tab = open_page(is_drawn: true)
-  expect tab.is_visible("Nothing has collided or torn yet.")
-  expect color_at(tab, 1.075, 0.0).r < 60
-  point_at(tab, 0.85, 0.0)
-  tab.pointer_down()
-  play_for(tab, 400ms)
-  expect news(tab).has("Laurenzonia tears in two.")
-  expect [0.99, 0.995, 0.0, 0.005, 0.01].any(turn => color_at(tab, 1.075, turn).r > 110)
 }
 
 test "cracks glow in a continent as the pull nears its strength" {

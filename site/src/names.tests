@@ -1,9 +1,13 @@
+// The names that continents get, as the table's rows and the headlines have them.
 import math { tau }
 import ./chronicle { Chronicle }
+import ./report { Report }
+import ./rules/atlas
 import ./rules/birth { first_seed }
+import ./rules/block { BlockId }
 import ./rules/continent { circumference }
 import ./rules/mesh { Place }
-import ./rules/planet { Event }
+import ./rules/planet { Event, Planet, Settings }
 import ./testing/actions { Hundredths, PupilAction, PupilActions, perform }
 import ./testing/planets { run_timeline_to }
 import ./timeline { Timeline }
