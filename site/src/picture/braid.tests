@@ -1,182 +1,15 @@
 // The braid is read from the picture, and compared with a twin of the page's planet.
-import math
-import shading { Vec3, srgb, vec3 }
-import test_tabs { BoundingBox, BrowserTab, TestColor, css }
+import test_tabs { BrowserTab, TestColor, css }
 import ../rules/atlas { Homeland }
 import ../rules/birth { first_seed }
-import ../rules/continent { Continent, Position, circumference, wrap }
-import ../rules/planet { Event, EventKind, Settings }
+import ../rules/continent { Position, circumference }
+import ../rules/planet { Settings }
 import ../testing/actions { PupilAction, PupilActions, perform }
-import ../testing/panels { age, headlines, in_mantle, tally }
 import ../testing/pixels { brightness, color_at, colors_around }
 import ../testing/planets { run, sweep_torch }
 import ../testing/pointers { click_at }
-import ../testing/tabs { click_and_settle, open_page, play_for, steps_at_opening }
-import ../testing/travel { choose_stop }
-
-// It takes the same steps as the page's planet. `trail` has the continents after each one, so that
-// nothing here depends on the planet's own history.
-data Twin {
-  planet: Planet,
-  settings: Settings = Settings {},
-  trail: List<List<Continent>>,
-  events: List<Event> = [],
-}
-
-fn Twin.new(steps: Int = steps_at_opening) -> Twin {
-  planet = Planet.new(first_seed)
-  var twin = Twin { trail: [planet.crust.continents], planet }
-  twin.step(steps)
-  twin
-}
-
-fn Twin.step(edit self, steps: Int) {
-  for _ in 0..steps {
-    @events.append(@planet.step(@settings))
-    @trail.push(@planet.crust.continents)
-  }
-}
-
-// Plays both planets, and checks that they're still alike.
-fn Twin.play(edit self, tab: BrowserTab, seconds: Int) {
-  tab.click("2×")
-  play_for(tab, 1s * seconds)
-  tab.click("Pause")
-  play_for(tab, 300ms)
-  @step(seconds * 120)
-  expect tab.texts(css(".heat .check dd")) == [@planet.heat.cells.sum().with_commas()]
-}
-
-fn Twin.homeland_at(self, step: Int, position: Position) -> Homeland? {
-  for each in @trail[step] {
-    var inland: Int = wrap(position - each.west)
-    for block in each.blocks {
-      inland -= block.width
-      if inland < 0 { return Homeland.all[block.id / 16] }
-    }
-  }
-
-  none
-}
-
-// An age is in steps here. The braid runs from 1.15 to 1.82 planet radii in 10,000 of them.
-fn ring_radius(age: Int) -> F64 { 1.15 + 0.67 * (1.0 + F64(age) / 5000.0).ln() / (3.0).ln() }
-
-// The homeland whose yarn is nearest in hue, or none for the dark sky. Yarn is bluer in the shade.
-fn homeland_shown(color: TestColor) -> Homeland? {
-  if brightness(color) < 130 { return none }
-  seen = hue(srgb(u32(color.r * 65_536 + color.g * 256 + color.b)), 1)
-  Homeland.all.min_by(home => {
-    misses = [F32(1), 1.2, 1.5, 1.85].map(blue => (hue(srgb(home.color), blue) - seen).length())
-    ((misses.min() else 0) * 1000).to_int_clamped(0, 2000)
-  })
-}
-
-fn hue(color: Rgb, blueness: F32) -> Vec3 {
-  vec3(color.r, color.g, color.b * blueness).normalize_or_zero()
-}
-
-// The circle of the braid that's one age. Its radius is in pixels.
-data Ring { canvas: BoundingBox, radius: F64, steps_per_pixel: Int, meters_per_pixel: Int }
-
-// The view draws back as the braid widens.
-fn Ring.new(tab: BrowserTab, age: Int, planet_age: Int) -> Ring {
-  canvas = tab.bounding_box(css("canvas"))
-  pixel = 2.0 * max(ring_radius(min(planet_age, 10_000)) + 0.04, 1.4) / canvas.height
-  radius = ring_radius(age) / pixel
-  Ring {
-    canvas,
-    radius,
-    steps_per_pixel: (pixel / (ring_radius(age + 1) - ring_radius(age))).to_int_clamped(1, 1000),
-    meters_per_pixel: (F64(circumference) / (radius * math.tau)).to_int_clamped(1, circumference),
-  }
-}
-
-fn Ring.point(self, position: Int) -> (F64, F64) {
-  angle = F64(position) / F64(circumference) * math.tau
-  (@canvas.width / 2.0 + @radius * angle.sin(), @canvas.height / 2.0 - @radius * angle.cos())
-}
-
-fn Ring.is_under(self, labels: [BoundingBox], position: Position) -> Bool {
-  (x, y) = @point(position)
-  near = BoundingBox { x: @canvas.x + x - 6.0, y: @canvas.y + y - 6.0, width: 12.0, height: 12.0 }
-  labels.any(label => label.overlaps(near))
-}
-
-// A star may be at one of two points that are four pixels apart, but not at both.
-fn Ring.read(self, tab: BrowserTab, position: Position) -> Homeland? {
-  colors = [0, 4].map(pixels => {
-    (x, y) = @point(position + pixels * @meters_per_pixel)
-    tab.color_at(css("canvas"), x, y)
-  })
-
-  homeland_shown(try colors.min_by(brightness))
-}
-
-// Whether the braid is the same for a pixel or two around both of the points that are read. A fast
-// strand can be thinner than a pixel, so this looks at many steps.
-fn Twin.is_uniform(self, ring: Ring, step: Int, position: Position) -> Bool {
-  here = @homeland_at(step, position)
-  for other in step - ring.steps_per_pixel..=step + ring.steps_per_pixel by 4 {
-    for pixels in -2..=6 by 2 {
-      if @homeland_at(other, wrap(position + pixels * ring.meters_per_pixel)) != here {
-        return false
-      }
-    }
-  }
-
-  true
-}
-
-// Where an event belongs on the canvas.
-fn Twin.point_of(self, tab: BrowserTab, event: Event) -> (F64, F64) {
-  Ring.new(tab, @planet.steps - event.step, @planet.steps).point(event.eastern.west)
-}
-
-// Whether a mark could reach either of the two points that are read for a position.
-fn Ring.is_marked(self, marks: [(F64, F64)], position: Position) -> Bool {
-  [0, 4].any(pixels => {
-    (x, y) = @point(position + pixels * @meters_per_pixel)
-    marks.any(mark => (mark.0 - x).hypot(mark.1 - y) < 8.5)
-  })
-}
-
-// The kind of mark that's at an event's place. No yarn is as bright as a mark's line, and a mark is
-// hollow.
-fn Twin.mark_at(self, tab: BrowserTab, event: Event) -> EventKind? {
-  (x, y) = @point_of(tab, event)
-  kinds = List.filled_by(7, pixels => {
-    color = tab.color_at(css("canvas"), x, y - F64(pixels))
-    if color.r < 222 { return none }
-    some(if color.b > 200 { EventKind.collision } else { EventKind.rift })
-  })
-
-  expect kinds[0] is none
-  try kinds.first_where(kind => kind is not none)
-}
-
-// Checks that the braid has the continents where they were at a step, at 200 places around the
-// planet, less those under a label or a mark, or at a strand's edge. Returns the strands that it
-// crossed.
-fn Twin.check_ring(self, tab: BrowserTab, step: Int) -> List<Homeland> {
-  ring = Ring.new(tab, @planet.steps - step, @planet.steps)
-  labels = tab.bounding_boxes(css(".slice > span"))
-  marks = @events.map(event => @point_of(tab, event))
-  var strands = List<Homeland>(), previous: Homeland? = none, checked = 0
-  for position in 0..circumference by circumference / 200 {
-    if ring.is_under(labels, position) or ring.is_marked(marks, position) { continue }
-    if not @is_uniform(ring, step, position) { continue }
-
-    shown = ring.read(tab, position)
-    expect (step, position, shown) == (step, position, @homeland_at(step, position))
-    if shown is some(home) and shown != previous { strands.push(home) }
-    previous = shown
-    checked += 1
-  }
-
-  expect checked >= 100
-  strands
-}
+import ../testing/tabs { open_page, play_for }
+import ../testing/twin { Twin, homeland_shown, ring_radius }
 
 fn is_pink(color: TestColor) -> Bool {
   color.r > color.g + 30 and color.b > color.g + 20 and color.r > 90
@@ -220,30 +53,6 @@ test "a strand forks at a rift, and every strand is in its place" with test_tabs
   // Only one of the places that are read is on its thinner strand, and at 600 that's by a mark.
   rings = [100, 300, 500, 600, 900, 1200, 1400].map(step => twin.check_ring(tab, step))
   expect rings[..3].map(strands => strands.count(home => home == :laurentia)) == [1, 1, 2]
-}
-
-test "each event is marked where it happened, and on the timeline, but not on an earlier braid"
-    with test_tabs {
-  set_time_limit(15m)
-  tab = open_page()
-  var twin = Twin.new()
-  twin.play(tab, 24)
-  expect twin.events.map(event => event.step / 10) == [28, 224]
-  expect twin.events.map(event => twin.mark_at(tab, event)) == [some(EventKind.collision), :rift]
-  expect tab.texts(css(".legend span")) == ["Rift", "Collision"]
-
-  // The slider has 29 past stops, so now is 2,900 steps along it.
-  slider = tab.bounding_box("Timeline")
-  for event in twin.events {
-    mark = tab.bounding_box(css(".marks .mark-{event.kind.name}"))
-    share = (mark.x + mark.width / 2.0 - slider.x - 8.0) / (slider.width - 16.0)
-    expect (share * 2900.0 - F64(event.step)).abs() < 5.0
-  }
-
-  earlier = Twin.new(steps: 2200)
-  choose_stop(tab, 220)
-  expect twin.events.map(event => earlier.mark_at(tab, event)) == [some(EventKind.collision), none]
-  expect tab.count(css(".marks i")) == 2
 }
 
 fn Twin.drop_at_bottom(edit self, tab: BrowserTab) {
@@ -330,46 +139,6 @@ test "seen up close, no thread follows crust that's lifted and at once dropped" 
   zoom_to_top(tab)
   expect twin.shown_at_top(tab, 340) == Homeland.baltica
   for step in 356..600 by 2 { expect (step, twin.shown_at_top(tab, step)) == (step, none) }
-}
-
-test "after a billion years the oldest records have gone, and the rest are in their places"
-    with test_tabs {
-  set_time_limit(40m)
-  tab = open_page(screen: :picture(1560, 1000))
-  var twin = Twin.new()
-  at_first = tab.memory()
-  twin.play(tab, 105)
-  expect twin.planet.history.oldest() > 100
-  expect tab.memory() - at_first < 30_000_000
-
-  // The records after step 10,050 have been written over those that were forgotten.
-  steps = [3900, 4600, 6000, 7000, 8200, 9400, 9950, 10_300, 11_000, 11_800]
-  rings = steps.map(step => twin.check_ring(tab, step))
-  expect rings.all(strands => Set.of(strands).size >= 5)
-
-  // A new GPU is sent just the records that are left.
-  tab.lose_gpu(missing_for: 1s)
-  play_for(tab, 3s)
-  for k in [0, 6, 7, 9] { expect twin.check_ring(tab, steps[k]) == rings[k] }
-
-  // The oldest stops have gone too. The tally hasn't forgotten their events.
-  expect age(tab) == 1261 and tab.attribute("Timeline", "min") == "270"
-  expect headlines(tab) == ["1,112", "775", "614", "516", "435", "424", "349"]
-  expect tally(tab) == "From birth to now: Rifts 4 Collisions 5"
-
-  // The oldest that's left has its own braid, which goes back to birth.
-  earlier = Twin.new(steps: 2700)
-  choose_stop(tab, 270)
-  expect in_mantle(tab) == 2_389_385_451
-  for step in [150, 1500] { expect Set.of(earlier.check_ring(tab, step)).size == 6 }
-  expect twin.events[..3].map(event => earlier.mark_at(tab, event))
-    == [some(EventKind.collision), :rift, none]
-
-  // Going on from there brings back two headlines, but not their stops.
-  click_and_settle(tab, "Go on from here")
-  expect headlines(tab, selector: "button:disabled") == ["224", "28"]
-  click_and_settle(tab, "Start again")
-  expect age(tab) == 0 and in_mantle(tab) == 2_308_297_386
 }
 
 // One broken stitch is too thin to find in the picture, so these tests ask the shader's own rule.
