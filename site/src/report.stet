@@ -5,7 +5,7 @@ import ./rules/block { BlockId }
 import ./rules/continent { Continent, Identity }
 import ./rules/crust { times_in }
 import ./rules/heat { Ledger }
-import ./rules/planet { Planet, Settings, steps_per_million_years }
+import ./rules/planet { Planet, Settings }
 
 // Some blocks in a row that come from the same homeland.
 pub data Stripe { homeland: Homeland, blocks: Int }
@@ -28,7 +28,6 @@ pub Landmass is fields.Fields
 pub fn Landmass.identity(self) -> Identity { Identity { name: @name, ids: @ids } }
 
 pub data Report {
-  million_years: Int,
   mean_degrees: Int,
   landmasses: List<Landmass>,
   afloat: List<BlockId>,
@@ -63,7 +62,6 @@ pub fn Report.new(planet: Planet, settings: Settings) -> Report {
   proof crust.all_present(planet.crust, continents, afloat)
   landmasses = continents.map(land => landmass(land, planet, settings))
   Report {
-    million_years: planet.steps / steps_per_million_years,
     mean_degrees: planet.mean_degrees(),
     landmasses,
     afloat,

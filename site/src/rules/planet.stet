@@ -12,7 +12,7 @@ import ./flow { Flow }
 import ./heat { Heat, Ledger, units_per_degree }
 import ./history { History }
 import ./mesh { Place, sectors }
-import ./naming
+import ./typed_names
 
 pub const steps_per_second = 60
 pub const steps_per_million_years = 10
@@ -28,12 +28,12 @@ const decay = 8
 const blanket_leak = 0.01
 
 // The stress between a continent and the mantle, for each radian a second of slip. It's slip
-// that tears a continent, so a firm grip lets a large one last until plumes have gathered under it.
-const grip = 350.0
+// that tears a continent, so a high stress lets a large one last until plumes have gathered there.
+const stress_per_slip = 350.0
 
-// The share of the way that the stress moves at each step. The firmer the grip, the less that can
+// The share of the way that the stress moves at each step. The higher it is, the less that can
 // be without overshooting, which would shake a large continent apart.
-const grip_catch_up = 7.0 / grip
+const stress_catch_up = 7.0 / stress_per_slip
 
 // A new continent has this many blocks.
 pub const continent_size = 16
@@ -85,7 +85,7 @@ fn Planet.with_crust(seed: Int, take crust: Crust) -> Planet {
   }
 
   planet.heat = Heat.new(planet.heat.cells)
-  planet.take_grip()
+  planet.settle_braking()
   planet.history.add(planet.crust)
   planet
 }
@@ -185,7 +185,7 @@ fn Planet.update_flow(edit self) {
 }
 
 // Lets the braking catch up with a new continent, which unbraked currents would tear at once.
-fn Planet.take_grip(edit self) {
+fn Planet.settle_braking(edit self) {
   for _ in 0..20 { @update_flow() }
 }
 
@@ -223,14 +223,14 @@ fn Planet.brake_mantle(edit self) {
   for land in @crust.continents {
     speed = land.speed(@currents)
     for sector in land.sectors_under() {
-      stress = grip * F64(@currents[sector] - speed) / current_scale
+      stress = stress_per_slip * F64(@currents[sector] - speed) / current_scale
       wanted[sector] += stress / 2.0
       wanted[mesh.east_of(sector)] += stress / 2.0
     }
   }
 
   for corner in 0..sectors {
-    @braking[corner] += (wanted[corner] - @braking[corner]) * grip_catch_up
+    @braking[corner] += (wanted[corner] - @braking[corner]) * stress_catch_up
   }
 }
 
@@ -348,7 +348,7 @@ pub fn Planet.drop_continent(edit self, near: Position) {
   land = @landing_near(near) else fail Refusal.no_room
   @crust.drop(land.west, land.blocks.size)
   @history.note_drop(land.ids())
-  @take_grip()
+  @settle_braking()
 }
 
 pub fn Planet.lift_continent(edit self, at: Position) {
@@ -377,7 +377,7 @@ pub fn Planet.rename_continent(edit self, which: Identity, typed: Str) {
 
   // It's refused only if that continent has gone, or the name is the wrong length or is another's.
   spec before = old @crust
-  spec wanted = naming.tidy(typed)
+  spec wanted = typed_names.tidy(typed)
   claim succeeds
     == (1 <= unicode.grapheme_count(wanted) <= 20
       and (any land in before.continents { land.name == which.name and land.ids() == which.ids })
@@ -395,10 +395,10 @@ pub fn Planet.rename_continent(edit self, which: Identity, typed: Str) {
   claim if before.lies_apart() { @crust.lies_apart() }
 
   index = @crust.continents.find_where(land => land.identity() == which) else fail Refusal.gone
-  name = naming.tidy(typed)
+  name = typed_names.tidy(typed)
   length = unicode.grapheme_count(name)
   if length == 0 { fail Refusal.no_name }
-  if length > naming.most_characters { fail Refusal.long_name }
+  if length > typed_names.most_characters { fail Refusal.long_name }
   if name != which.name and @crust.continents.any(land => land.name == name) {
     fail Refusal.taken_name
   }

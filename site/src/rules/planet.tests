@@ -78,7 +78,7 @@ test "a current is the distance that the top of the mantle moves east in one ste
   }
 }
 
-test "a continent of any size settles into its grip, and doesn't shake" {
+test "a continent of any size settles its braking, and doesn't shake" {
   var crust = Crust.new()
   crust.drop(0, each(16, 64, 160))
   var planet = Planet.with_crust(3, crust)

@@ -25,4 +25,8 @@ internal fn show_figures(timeline: Timeline) {
 
 internal fn show_settings(chosen: Settings) { @settings = chosen }
 internal fn show_captions(take placed: List<Label>) { @captions = placed }
-internal fn forget_timeline() { @timeline_overview = Overview {} }
+
+// The clock keeps to the panels, which show the old planet until a frame has the new one.
+internal fn forget_timeline() {
+  @timeline_overview = Overview { showing: @timeline_overview.showing }
+}

@@ -1,7 +1,7 @@
 // The box in which pupils give a continent a name.
 import browser
 import widgets/dialog
-import ../rules/naming
+import ../rules/typed_names
 import ../session/renaming { Renaming }
 
 pub view NameBox(open: Renaming) {
@@ -21,7 +21,7 @@ pub view NameBox(open: Renaming) {
           value={edit @typed}
           on.mount={element.select()}
         />
-        <small>"Up to {naming.most_characters} characters"</small>
+        <small>"Up to {typed_names.most_characters} characters"</small>
       </label>
       <p role="alert" class="danger">{open.refusal else ""}</p>
       <footer>

@@ -1,7 +1,7 @@
 // The headlines, each of which leads back to the stop before its event.
 import ../overview { Story }
 import ../session/requests
-import ./time_bar { age_of }
+import ./ages { age_of }
 
 pub view News(stories: [Story]) {
   <section class="news">

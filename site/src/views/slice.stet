@@ -9,7 +9,7 @@ import ../session/frames
 import ../session/gpu_status
 import ../session/tools
 import ../session/viewport
-import ./time_bar
+import ./ages { age_of }
 
 const description = "A slice through a planet, with its continents' paths braided around it. "
   + "The arrow keys aim the tool, and Enter uses it."
@@ -117,7 +117,7 @@ pub view Slice() {
       if display.timeline_overview.is_past {
         <p class="past-notice">
           <b>"This is the past."</b>
-          " Now is {time_bar.age_of(display.timeline_overview.now)} million years."
+          " Now is {age_of(display.timeline_overview.now)} million years."
         </p>
       }
     </div>

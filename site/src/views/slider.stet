@@ -41,7 +41,7 @@ pub view Slider(thumb: Int, can_choose_thumb: Bool = false, on.choose: Int, ...i
     on.choose(choice)
   }
 
-  fn slide(to: Int) {
+  fn hear_input(to: Int) {
     if @touch is :ordinary { return on.choose(to) }
     if edit @touch is :undecided(landing) { landing.choice = to }
     put_thumb(thumb)
@@ -81,6 +81,6 @@ pub view Slider(thumb: Int, can_choose_thumb: Bool = false, on.choose: Int, ...i
     on.mount={attach(element)}
     on.pointerdown={land(event)}
     on.pointerup={accept(event.id)}
-    on.input={slide(value)}
+    on.input={hear_input(value)}
   />
 }

@@ -6,30 +6,33 @@ import ../session/display
 import ../session/playback
 import ../session/requests
 import ../timeline { steps_per_stop }
+import ./ages { age_of }
 import ./slider { Slider }
 
-pub fn age_of(steps: Int) -> Text { (steps / steps_per_million_years).with_commas() }
-
 pub view TimeBar() {
-  times = display.timeline_overview
+  overview = display.timeline_overview
 
-  <section class="time" class.past={times.is_past} aria-label="Time">
+  <section class="time" class.past={overview.is_past} aria-label="Time">
     <div class="pace">
       <p class="age">
-        <b>{(display.planet_report?.million_years else 0).with_commas()}</b>" million years"
+        <b>{age_of(overview.showing)}</b>" million years"
       </p>
       <Speeds/>
       <div class="trips">
-        <button class="small" disabled={not times.is_past} on.click={requests.travel(:back_to_now)}>
+        <button
+          class="small"
+          disabled={not overview.is_past}
+          on.click={requests.travel(:back_to_now)}
+        >
           "Back to now"
         </button>
-        <button class="small" disabled={not times.is_past} on.click={requests.travel(:go_on)}>
+        <button class="small" disabled={not overview.is_past} on.click={requests.travel(:go_on)}>
           "Go on from here"
         </button>
         <button class="small" on.click={requests.travel(:start_again)}>"Start again"</button>
       </div>
     </div>
-    <Stops times={times}/>
+    <Stops overview={overview}/>
   </section>
 }
 
@@ -52,15 +55,21 @@ view Speeds() {
 // The slider counts in millions of years, and now is one notch after the latest past stop.
 const notch = steps_per_stop / steps_per_million_years
 
-view Stops(times: Overview) {
-  first = times.oldest_stop / steps_per_million_years
-  last = first + times.past_stops * notch
+view Stops(overview: Overview) {
+  first = overview.oldest_stop / steps_per_million_years
+  last = first + overview.past_stops * notch
 
   // A thumb that waited for the next frame would spring back from under the finger.
   thumb = match requests.next_trip {
     :to_stop(steps) => steps / steps_per_million_years
     :back_to_now => last
-    else => if times.is_past { times.showing / steps_per_stop * notch } else { last }
+    else => if overview.is_past { overview.showing / steps_per_stop * notch } else { last }
+  }
+
+  spoken_age = if overview.is_past {
+    age_of(overview.showing)
+  } else {
+    "Now, {age_of(overview.now)}"
   }
 
   <div class="timeline">
@@ -68,19 +77,19 @@ view Stops(times: Overview) {
       <Icon name={icons.chevron_left}/>
     </button>
     <div class="track">
-      <Marks times={times}/>
+      <Marks overview={overview}/>
       <Slider
         aria-label="Timeline"
-        aria-valuetext="{if times.is_past { "" } else { "Now, " }}{age_of(times.showing)} million years"
+        aria-valuetext="{spoken_age} million years"
         min={first}
         max={last}
         step={notch}
         thumb={thumb}
-        can_choose_thumb={times.is_past}
+        can_choose_thumb={overview.is_past}
         on.choose={choose(value, last)}
         on.keydown={use_key(event)}
       />
-      <p class="note ends"><span>"{age_of(times.oldest_stop)} Myr"</span><span>"Now"</span></p>
+      <p class="note ends"><span>"{age_of(overview.oldest_stop)} Myr"</span><span>"Now"</span></p>
     </div>
     <button class="small icon" aria-label="Later stop" on.click={requests.travel(:later)}>
       <Icon name={icons.chevron_right}/>
@@ -88,12 +97,12 @@ view Stops(times: Overview) {
   </div>
 }
 
-view Marks(times: Overview) {
-  span = max(times.past_stops, 1) * steps_per_stop
+view Marks(overview: Overview) {
+  span = max(overview.past_stops, 1) * steps_per_stop
 
   <div class="marks" aria-hidden="true">
-    for story in times.news {
-      since_oldest = story.headline.step - times.oldest_stop
+    for story in overview.news {
+      since_oldest = story.headline.step - overview.oldest_stop
       if since_oldest >= 0 {
         <i
           class="mark-{story.headline.kind.name}"

@@ -2,7 +2,7 @@
 import fields
 import extra/data_table { column }
 import ../chronicle { Tally }
-import ./time_bar { age_of }
+import ./ages { age_of }
 
 data Row { kind: Text, this_try: Int, last_try: Int? }
 Row is fields.Fields

@@ -1,4 +1,5 @@
-// The names that pupils type. A character is what a reader sees as one.
+// The names that pupils type. A character is what a reader sees as one. New continents get their
+// names from atlas.stet.
 import unicode
 
 pub const most_characters = 20
