@@ -30,6 +30,7 @@ h2 { margin: 0; font-size: 11px; font-weight: 600; letter-spacing: 0.1em; text-t
 .controls { grid-area: controls; }
 .readings { grid-area: readings; }
 
+/* The picture, and the words over it. */
 .slice { grid-area: slice; position: relative; overflow: hidden; container-type: size; }
 .slice canvas { position: absolute; inset: 0; width: 100%; height: 100%; touch-action: none; cursor: pointer; }
 .slice .tool-heat { cursor: crosshair; }
@@ -47,25 +48,31 @@ h2 { margin: 0; font-size: 11px; font-weight: 600; letter-spacing: 0.1em; text-t
   padding: 1px 6px;
   border-radius: 8px;
   background: #080a14b0;
-  font-size: 11px;
   line-height: 1.2;
-  white-space: nowrap;
   pointer-events: none;
   user-select: none;
 }
-.label-continent { letter-spacing: 0.06em; color: #fff4dc; text-shadow: 0 0 3px black, 0 0 2px black, 0 0 1px black; }
-/* A name that's so long that its ends would leave a small picture takes two lines. */
-.label-continent { width: max-content; max-width: 52cqmin; text-align: center; white-space: normal; overflow-wrap: anywhere; }
-/* Accents can be piled on a letter without end. */
-.label-continent, .news button { overflow: clip; }
-.label-era { font-size: 10px; color: #c5cadf; }
+.label-continent {
+  width: max-content;
+  max-width: 52cqmin; /* A name that's so long that its ends would leave a small picture takes two lines. */
+  overflow: clip; /* Accents can be piled on a letter without end. */
+  overflow-wrap: anywhere;
+  font-size: 11px;
+  letter-spacing: 0.06em;
+  text-align: center;
+  color: #fff4dc;
+  text-shadow: 0 0 3px black, 0 0 2px black, 0 0 1px black;
+}
+.label-era { font-size: 10px; white-space: nowrap; color: #c5cadf; }
 
+/* The tools. */
 .tools { display: flex; gap: 6px; }
 .tools button { flex: 1; flex-direction: column; gap: 3px; height: auto; padding: 8px 0 6px; }
 .tools button[aria-pressed="true"] { border-color: #f5761f; background: #3a1d14; color: #ffc48a; }
 .tools svg { width: 20px; height: 20px; }
 .hint { min-height: 2lh; font-size: 12.5px; color: #d5d9ea; }
 
+/* The clock and the timeline. */
 .time { grid-area: time; display: grid; gap: 4px; padding: 8px 12px; }
 .pace, .trips, .timeline { display: flex; align-items: center; gap: 6px; }
 .pace { flex-wrap: wrap; }
@@ -91,6 +98,7 @@ h2 { margin: 0; font-size: 11px; font-weight: 600; letter-spacing: 0.1em; text-t
 .marks i { position: absolute; top: 1px; translate: -50%; }
 .marks .mark-collision { top: 21px; }
 
+/* The settings. */
 .experiments label { gap: 2px 8px; font-size: 13px; font-weight: 400; }
 .experiments label > span { display: flex; justify-content: space-between; }
 .experiments label:has(:disabled) { color: inherit; opacity: 1; } /* A locked setting still has to be read. */
@@ -98,6 +106,7 @@ h2 { margin: 0; font-size: 11px; font-weight: 600; letter-spacing: 0.1em; text-t
 .experiments b { font-weight: 400; color: #ffb066; }
 .note { font-size: 12px; color: var(--dim); }
 
+/* The accounts of heat and crust. */
 .readings dl { display: block; margin: 0; font-size: 13px; }
 .readings dl > div { display: flex; justify-content: space-between; }
 .readings dt { font-weight: 400; color: #c5cadf; white-space: nowrap; }
@@ -108,28 +117,37 @@ h2 { margin: 0; font-size: 11px; font-weight: 600; letter-spacing: 0.1em; text-t
 .total dd, .check dd { color: #fff4dc; }
 .stripes { display: flex; height: 9px; border-radius: 2px; overflow: hidden; }
 
+/* What the two tables have in common. */
 :is(.continents, .tally) > div { margin: 0; padding: 0; }
 :is(.continents, .tally) :is(th, td) { height: auto; padding: 3px 0 3px 8px; font-size: 12px; background: none; white-space: nowrap; }
 :is(.continents, .tally) :is(th, td):first-child { padding-left: 0; }
-.continents thead th { background: var(--space); } /* The rows scroll beneath them. */
-/* The names take what the other columns leave, which is less beside a scroll bar. */
-.continents table { min-width: 0; table-layout: auto; }
-.continents th:first-child { width: 100%; }
-.continents td:first-child { padding: 0; white-space: normal; } /* A long name wraps, and can be read whole. */
-.continents td button { display: block; width: 100%; min-height: 24px; padding: 3px 0; outline-offset: -2px; font: inherit; text-align: left; white-space: inherit; overflow-wrap: anywhere; text-decoration: underline dotted var(--dim); text-underline-offset: 3px; }
-.continents td button:hover { color: #ffb066; }
+
+/* The tally. */
 .since-birth b { font-weight: 400; color: #fff4dc; white-space: nowrap; }
+
+/* The table of continents. It and the news share what the accounts leave, and each scrolls by itself.
+   If the least that they need is more than the window has, the panel scrolls. */
+.continents {
+  --name-height: 24px;
+  --continent-height: calc(var(--name-height) + 1px); /* A row of one line, with the rule beneath it. */
+  --above-rows: 86px; /* The section's rule and padding 15, title 14, note 18, two gaps 16, and headings 23. */
+}
+/* readings.stet sets --rows-in-view, and a table that has fewer keeps its whole height. */
+.readings .continents:not(.few) { flex: 0 1 auto; min-height: calc(var(--above-rows) + var(--rows-in-view) * var(--continent-height)); }
+.continents > div { min-height: 0; overflow-y: auto; scrollbar-width: thin; }
+.continents thead th { background: var(--space); } /* The rows scroll beneath them. */
+.continents table { min-width: 0; table-layout: auto; }
+.continents th:first-child { width: 100%; } /* The names take what the other columns leave, which is less beside a scroll bar. */
+.continents td:first-child { padding: 0; white-space: normal; } /* A long name wraps, and can be read whole. */
+.continents td button { display: block; width: 100%; min-height: var(--name-height); padding: 3px 0; outline-offset: -2px; font: inherit; text-align: left; white-space: inherit; overflow-wrap: anywhere; text-decoration: underline dotted var(--dim); text-underline-offset: 3px; }
+.continents td button:hover { color: #ffb066; }
 .continents progress { width: 48px; }
 
-/* The table and the news share what the accounts leave, and each scrolls by itself. The table always
-   has room for four rows of one line, or all of fewer, and the news for three headlines of two lines.
-   If that's more than the window has, the panel scrolls. */
-.readings .continents:not(.few) { flex: 0 1 auto; min-height: 186px; }
+/* The news always has room for three headlines of two lines. */
 .readings .news { flex: 1 0 0; min-height: 160px; }
-.continents > div, .news ol { min-height: 0; overflow-y: auto; scrollbar-width: thin; }
-.news ol { margin: 0 -4px; padding: 0; list-style: none; }
+.news ol { min-height: 0; margin: 0 -4px; padding: 0; overflow-y: auto; scrollbar-width: thin; list-style: none; }
 .news li { margin: 0; }
-.news button { display: grid; grid-template-columns: minmax(58px, max-content) 1fr; align-items: start; gap: 4px; width: 100%; min-height: 24px; padding: 4px; border-radius: 4px; outline-offset: -2px; font-size: 12px; line-height: 1.25; text-align: left; overflow-wrap: anywhere; opacity: 1; }
+.news button { display: grid; grid-template-columns: minmax(58px, max-content) 1fr; align-items: start; gap: 4px; width: 100%; min-height: 24px; padding: 4px; border-radius: 4px; outline-offset: -2px; font-size: 12px; line-height: 1.25; text-align: left; overflow: clip; overflow-wrap: anywhere; opacity: 1; }
 .news button:enabled:hover { background: var(--rule); }
 .news button:enabled span:last-child { text-decoration: underline dotted var(--dim); text-underline-offset: 3px; }
 .news button.to-come { opacity: 0.5; }
@@ -138,10 +156,12 @@ h2 { margin: 0; font-size: 11px; font-weight: 600; letter-spacing: 0.1em; text-t
 /* There can be hundreds of each, which needn't be painted again whenever a name moves. */
 .marks, .news ol { will-change: transform; }
 
+/* The key. */
 .scale { display: flex; height: 10px; margin-bottom: 3px; border-radius: 3px; overflow: hidden; }
 .scale span { flex: 1; }
 .ends { display: flex; justify-content: space-between; }
 
+/* The two boxes. */
 .guide { width: min(46rem, 92vw); max-width: none; background: #11152a; }
 .guide h2 { outline: none; }
 .guide :is(ul, ol, dl, p) { margin: 6px 0 14px; }

@@ -4,6 +4,9 @@ import ../report { Landmass, Report }
 import ../rules/block { BlockId }
 import ../session/renaming
 
+// However short the window is, the table has room for this many rows, or for all of fewer.
+const rows_in_view = 4
+
 pub view Continents(landmasses: List<Landmass>) {
   live columns = [
     column("name", "Name", sortable: false),
@@ -13,7 +16,11 @@ pub view Continents(landmasses: List<Landmass>) {
   ]
   live table = data_table.table(landmasses, land => "{land.ids[0]}", @columns, is_paged: false)
 
-  <section class="continents" class.few={landmasses.size < 4}>
+  <section
+    class="continents"
+    class.few={landmasses.size < rows_in_view}
+    style.--rows-in-view={rows_in_view}
+  >
     <h2>"Continents"</h2>
     <p class="note">"One tears when the pull fills its bar."</p>
     <data_table.Table
