@@ -1,8 +1,8 @@
 // A class goes back in time on the opening planet. The figures are the teacher's own.
 import test_tabs { BrowserTab, css, wait }
 import ./testing/panels {
-  age, continents, crust_figures, figures, from_you, headlines, heat_figures, in_mantle, is_past,
-  is_paused, tally,
+  news, age, continents, crust_figures, figures, from_you, headlines, heat_figures, in_mantle,
+  is_past, is_paused, tally,
 }
 import ./testing/pointers { click_at, point_at }
 import ./testing/tabs { click_and_settle, open_page, settle }
@@ -115,4 +115,29 @@ test "a replay has the drop, the torching and the change of setting" {
   tab.click("4×")
   wait(9s)
   expect figures(tab) == noted and is_paused(tab) and not is_past(tab)
+}
+
+test "README.md's first lesson runs as it's shown" {
+  set_time_limit(40m)
+  tab = open_page()
+  expect continents(tab) == "Laurenzonia 48 Siberia 16 Kalahari 16 Pilbara 16"
+  run_to(tab, 30)
+  expect continents(tab) == "Laurenzonia 48 Sibehari 32 Pilbara 16"
+  run_to(tab, 250)
+  expect news(tab)
+    == ["224 Myr", "Sibehari tears in two.", "28 Myr", "Siberia collides with Kalahari."]
+  paused_at = age(tab)
+
+  press_headline(tab, "Sibehari tears in two.")
+  expect age(tab) == 220
+  tab.click("1×")
+  wait(6s)
+  expect age(tab) == paused_at and is_paused(tab)
+
+  press_headline(tab, "Sibehari tears in two.")
+  click_and_settle(tab, "Go on from here")
+  tab.type("Crust strength", "300")
+  run_to(tab, 305)
+  expect continents(tab) == "Laurenzonia 48 Sibehari 32 Pilbara 16"
+  expect tally(tab) == "From 220 to {paused_at} million years: Rifts 0 1 Collisions 0 0"
 }
