@@ -14,6 +14,14 @@ type Touch = ordinary | undecided(Landing) | scrolling
 pub view Slider(thumb: Int, can_choose_thumb: Bool = false, on.choose: Int, ...input) {
   var touch = Touch.ordinary
   var field: HTMLInputElement? = none
+  var has_scrolled = false
+
+  // Stet holds back a new `thumb` from an input until its change, and a scroll ends with none.
+  task follow_thumb {
+    restart on thumb
+
+    if @has_scrolled { put_thumb(thumb) }
+  }
 
   fn put_thumb(at: Int) {
     if @field is some(field) { field.value = "{at}" }
@@ -22,6 +30,7 @@ pub view Slider(thumb: Int, can_choose_thumb: Bool = false, on.choose: Int, ...i
   fn land(event: PointerEvent) {
     choice = if can_choose_thumb { some(thumb) } else { none }
     @touch = :undecided(Landing { pointer: event.id, x: event.client_x, y: event.client_y, choice })
+    @has_scrolled = false
     if not event.touch and not event.pen { accept(event.id) }
   }
 
@@ -47,16 +56,8 @@ pub view Slider(thumb: Int, can_choose_thumb: Bool = false, on.choose: Int, ...i
     put_thumb(thumb)
   }
 
-  action end_scrolling() {
-    overlap if running
-
-    if @touch is not :scrolling { return }
-    @touch = :ordinary
-
-    // Stet holds back a new `thumb` from an input until its change, and a scroll ends with none.
-    if @field is some(field) {
-      _ = await field.dispatch_event(browser.Event("change", bubbles: true))
-    }
+  fn end_scrolling() {
+    if @touch is :scrolling { @touch = :ordinary }
   }
 
   fn attach(field: HTMLInputElement) {
@@ -69,7 +70,7 @@ pub view Slider(thumb: Int, can_choose_thumb: Bool = false, on.choose: Int, ...i
     field.on_touchstart(_ => if @touch is :ordinary { @touch = :scrolling }, passive: true)
 
     // The browser may go on sliding the thumb after it has cancelled the pointer to scroll.
-    field.on_pointercancel(_ => @touch = :scrolling)
+    field.on_pointercancel(_ => (@touch, @has_scrolled) = (:scrolling, true))
     field.on_touchend(_ => end_scrolling())
     field.on_touchcancel(_ => end_scrolling())
   }
